@@ -1,0 +1,44 @@
+# Notes
+
+## Open questions
+The brief is silent on these. Each says what the app does today.
+
+- **Does a week with no promises count as a zero?** No. Someone's "last three weeks" are the last three closed weeks in which they promised something, so a holiday doesn't lower their limit.
+- **What's the limit after only one or two weeks?** Still the starting limit, which is one number for the whole team.
+- **Does closing a week wait for the reasons?** No, since one absent teammate would hold up everyone. Instead, nobody can promise anything new while they owe a reason.
+- **Who says that a task is finished?** Its owner, and nobody else. A tick that's forgotten until the week is closed is a miss for good, so the lead is shown what's unfinished before closing.
+
+## Rules that always hold
+Who may see and do what:
+
+- A visitor sees only the sign-in form. People join by invitation.
+- A teammate sees the backlog, everyone's promises, limits and reasons, and the charts.
+- Only its owner makes, resizes, finishes or explains a promise.
+- Only its owner and the leads can read the private note on a miss.
+- Only a lead changes the settings, locks a week or closes it. A lead makes promises too, under the same rules.
+- Before the lock, a lead may also put someone else's promise back in the backlog.
+- Only leads see email addresses, and invite or disable teammates. An admin is a lead who also gives out roles.
+
+Promises:
+
+- A person's limit is the middle value of the points that they delivered in their last three weeks, plus one. Until they have three, it's the starting limit.
+- Nobody promises more points in a week than their limit.
+- Once a week is locked, nobody can add, remove, resize, reword or hand over a promise, including the lead.
+- A task earns all of its points if it's finished, and none if it isn't.
+- A task is ticked or unticked only while its week is locked and not yet closed.
+- A week is planned, then locked, then closed, and never goes back. Only one is under way at a time.
+- Nobody makes a new promise while they owe a reason for a miss.
+
+## Other rules that a user would notice
+- Nobody can promise anything until a lead has set the starting limit.
+- A promise and the starting limit are each a whole number of points from 1 to 100.
+- Closing a week opens the next for planning at once. It can't be locked before its Monday, in the team's time zone, or while it has no promises.
+- A week that isn't locked by Sunday night moves on to the next Monday, with its promises.
+- A lead may close a locked week on any day. Until they do, tasks can be ticked off, even after Sunday.
+- Locking or closing is refused once if the promises have changed since the lead saw them.
+- A new starting limit applies to the week that's being planned, and never to a locked one. It's refused if it would put someone over their limit.
+- The backlog is shared: anyone may add, reword or delete a task in it. A task leaves it when it's promised, and comes back if it's put back or missed.
+- An owner may give a reason before the week closes, to warn the team. Finishing the task after all removes the reason and its note.
+- A reason can be corrected later, but not taken away.
+- The charts count closed weeks only. A share that's kept is rounded down, so 100% means that nothing was missed.
+- Someone who is disabled stays in the history and the charts.
