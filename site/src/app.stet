@@ -1,8 +1,9 @@
 // The page. Each screen is a view with an address. To add one, write it in a file of its own and
 // import that file here.
 import calls { CallError }
+import icons { Icon }
 import site
-import ./layout { Layout }
+import ./layout { Lobby }
 import ./account_screen
 import ./backlog_screen
 import ./people_screen
@@ -14,9 +15,14 @@ const config = site.Config {}
 
 // This takes a screen's place if there's no such address, or if a query that the screen awaits is
 // refused.
-view ErrorPage(error: CallError) at else in Layout {
+view ErrorPage(error: CallError) at else in Lobby {
   // If a session has just ended, the layout is already offering a sign-in.
   if error.kind is :signed_out and not Server.session_ended {
+    <hgroup class="pitch">
+      <Icon name={icons.handshake}/>
+      <h1>"Promises for the Week"</h1>
+      <p>"Promise what you can finish. Earn room for more by finishing it."</p>
+    </hgroup>
     <SignInForm/>
   } else {
     <h1>{error.message}</h1>

@@ -1,13 +1,12 @@
 // The tasks that are waiting to be promised.
 import ../../src/backlog
-import ./layout { Layout }
+import ./layout { Shell }
 
-view BacklogScreen() at "/" in Layout {
+view BacklogScreen() at "/" in Shell {
   live tasks = await Server.backlog.list()
 
   <header>
     <h1>"Backlog"</h1>
-    <button on.click={Server.sign_out("/")}>"Sign out"</button>
   </header>
   <form
     class="row"
