@@ -1,6 +1,7 @@
 // The tasks that are waiting to be promised. The whole team shares them.
 import server/backend { Tx, User }
-import ./state { State, Title }
+import ./promise { Title }
+import ./state { State }
 
 pub data Task { key id: Text, title: Title }
 

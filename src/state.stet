@@ -1,24 +1,68 @@
 // What the server saves, and the rules that it follows. Rows are held in memory, and each change is
 // synced to a log on disk before the reply is sent.
+import time
 import server/members
 import server/saved_state
 import server/store
+import ./promise { Points, Promise, Stage, Title }
 import ./roles { Role }
 
 // A form shows the message that follows each `where`.
 pub type UserName = Text
   where not it.is_blank() and it.char_count() <= 100, "Enter a name of up to 100 characters."
 
-pub type Title = Text
-  where not it.is_blank() and it.char_count() <= 120, "Name the task, in up to 120 characters."
+// The time zone says when Monday begins.
+pub data Settings { starting_limit: Points, time_zone: Text }
+
+// What's fixed about a week when it's locked.
+pub data LockedWeek { monday: time.Date, starting_limit: Points }
+
+// A week's number and a task's id. So a task has at most one owner in a week.
+pub type PromiseKey = (Int, Text)
+
+pub data PromiseIndexes {
+  owner_and_week: store.Index<(Text, Int)>,
+  unfinished_by: store.Index<Text>,
+  task_id: store.Index<Text>,
+}
+
+pub PromiseIndexes is store.Indexes<PromiseKey, Promise> {
+  fn add_keys(edit self, key: PromiseKey, promise: Promise) {
+    (week, task_id) = key
+    @owner_and_week.add((promise.owner_id, week))
+    @task_id.add(task_id)
+    if promise.progress is :unfinished { @unfinished_by.add(promise.owner_id) }
+  }
+}
 
 pub type State {
   // By user id. Show these to others, and not email addresses.
   pub names: store.Table<Text, UserName> = store.Table(),
 
+  // This is none until a lead has set the team up.
+  pub settings: Settings? = none,
+
+  // Weeks are numbered from 1, and all those before the current one are closed.
+  pub current_week: Int = 1,
+  pub locked_weeks: store.Table<Int, LockedWeek> = store.Table(),
+
   // The tasks that are waiting for someone to promise them, by id.
   pub backlog: store.Table<Text, Title> = store.Table(),
+  pub promises: store.Table<PromiseKey, Promise, store.InMemory, PromiseIndexes> = store.Table(),
 }
+
+pub fn State.stage_of(self, week: Int) -> Stage {
+  if week < @current_week { return :closed }
+  if @locked_weeks.has(week) { :locked } else { :planning }
+}
+
+// A locked week keeps the starting limit that it was planned under.
+pub fn State.starting_limit_in(self, week: Int) -> Int {
+  if @locked_weeks.get(week) is some(locked) { return locked.starting_limit }
+  if @settings is some(settings) { settings.starting_limit } else { 0 }
+}
+
+pub fn State.promises_in(self, week: Int) -> List<Promise> { @promises.all().under(week).values() }
 
 pub State is store.Tables
 
@@ -44,7 +88,7 @@ pub State is saved_state.Stored {
   // nothing is saved. To add a rule, copy one of these, and test it in state.tests.
   fn rules(before: State, after: State, edit tx: saved_state.Tx) {
     // A new table won't compile until it's listed here. Give it a rule, or write `name: _`.
-    State { names, backlog: _ } = after
+    State { names, .. } = after
 
     only_own_name = names.all_changes(before.names, (member_id, _, _) => member_id == tx.user_id)
     tx.guard_rule(

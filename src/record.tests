@@ -1,0 +1,51 @@
+import ./promise { Points, Progress }
+import ./state { Settings }
+
+// Each row is a week, an owner, a size and how it ended. The starting limit is 8.
+fn team(current_week: Int, rows: [(Int, Str, Points, Progress)]) -> State {
+  var db = State { current_week, settings: Settings { starting_limit: 8, time_zone: "UTC" } }
+  for i, (week, owner_id, points, progress) in rows {
+    db.promises.insert((week, "{i}"), Promise { owner_id, title: "Task", points, progress })
+  }
+
+  db
+}
+
+test "a limit comes from the owner's last three weeks, and from nobody else's" {
+  db = team(5, [
+    (1, "ann", 9, :finished),
+    (2, "ann", 2, :finished),
+    (3, "ann", 3, :finished),
+    (3, "ann", 1, :finished),
+    (3, "bo", 7, :finished),
+    (4, "ann", 6, :finished),
+  ])
+  expect recent_deliveries(db, "ann", 5) == [6, 4, 2] and limit_of(db, "ann", 5) == 5
+  expect recent_deliveries(db, "ann", 4) == [4, 2, 9]
+  expect limit_of(db, "ann", 3) == 8 and limit_of(db, "bo", 5) == 8
+}
+
+test "a week off is skipped, but a week of misses counts as zero" {
+  db = team(7, [
+    (1, "ann", 5, :finished),
+    (3, "ann", 5, :explained(:away)),
+    (5, "ann", 5, :unfinished),
+  ])
+  expect recent_deliveries(db, "ann", 7) == [0, 0, 5] and limit_of(db, "ann", 7) == 1
+}
+
+test "someone at their limit isn't over it" {
+  expect anyone_over_limit(team(1, [(1, "ann", 8, :unfinished), (1, "bo", 8, :unfinished)])) is none
+  expect anyone_over_limit(team(1, [(1, "bo", 8, :unfinished), (1, "bo", 1, :unfinished)])) == "bo"
+}
+
+test "a reason is owed only for one's own unexplained misses in closed weeks" {
+  db = team(2, [
+    (1, "ann", 1, :unfinished),
+    (1, "ann", 1, :explained(:blocked)),
+    (1, "ann", 1, :finished),
+    (1, "bo", 1, :unfinished),
+    (2, "ann", 1, :unfinished),
+  ])
+  expect unexplained_misses(db, "ann") == [(1, "0")]
+}
