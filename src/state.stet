@@ -6,6 +6,7 @@ import server/saved_state
 import server/store
 import ./promise { Points, Promise, Stage, Title }
 import ./roles { Role }
+import ./rules
 
 // A form shows the message that follows each `where`.
 pub type UserName = Text
@@ -85,15 +86,59 @@ pub State is saved_state.Stored {
   staff_role = Role.lead.rank()  // The lowest rank for an export that takes `Staff`.
 
   // This runs after every change, whichever mutation, job or sign-up made it. If a rule is broken,
-  // nothing is saved. To add a rule, copy one of these, and test it in state.tests.
+  // nothing is saved. Each `proved require` also has it proved that no mutation can break its rule.
   fn rules(before: State, after: State, edit tx: saved_state.Tx) {
-    // A new table won't compile until it's listed here. Give it a rule, or write `name: _`.
-    State { names, .. } = after
+    is_lead = tx.role >= Role.lead.rank()
 
-    only_own_name = names.all_changes(before.names, (member_id, _, _) => member_id == tx.user_id)
-    tx.guard_rule(
-      "only a lead can set someone else's name",
-      only_own_name or tx.role >= Role.lead.rank(),
+    only_own_name = after.names.all_changes(before.names, (id, _, _) => id == tx.user_id)
+    tx.guard_rule("only a lead can set someone else's name", only_own_name or is_lead)
+
+    kept_locked = tx.keeps_rule(
+      "a locked week's promises can't be added to, removed or altered",
+      rules.locked_promises_stand(before, after),
     )
+    proved require kept_locked
+
+    kept_limits = tx.keeps_rule(
+      "nobody promises more than their limit",
+      rules.promises_fit_limits(before, after),
+    )
+    proved require kept_limits
+
+    kept_owners = tx.keeps_rule(
+      "only its owner makes or changes a promise",
+      rules.promises_are_their_owners(before, after, tx.user_id, is_lead),
+    )
+    proved require kept_owners
+
+    kept_ticks = tx.keeps_rule(
+      "a task is ticked or unticked only while its week is locked",
+      rules.ticks_change_only_while_locked(before, after),
+    )
+    proved require kept_ticks
+
+    kept_reasons = tx.keeps_rule(
+      "nobody makes a promise while they owe a reason",
+      rules.reasons_come_first(before, after),
+    )
+    proved require kept_reasons
+
+    kept_order = tx.keeps_rule(
+      "a week is planned, then locked, then closed",
+      rules.weeks_go_forward(before, after),
+    )
+    proved require kept_order
+
+    kept_leads = tx.keeps_rule(
+      "only a lead locks a week, closes it or changes the settings",
+      is_lead or rules.weeks_and_settings_are_unchanged(before, after),
+    )
+    proved require kept_leads
+
+    kept_settings = tx.keeps_rule(
+      "a new starting limit puts nobody over their limit",
+      rules.settings_fit_promises(before, after),
+    )
+    proved require kept_settings
   }
 }

@@ -1,0 +1,69 @@
+// The tests behind the rules that `State.rules` names. Each compares the data as it was before a
+// change with the data after it.
+import ./promise { Promise }
+import ./record
+import ./state { State }
+
+// ## Promises
+
+pub fn locked_promises_stand(before: State, after: State) -> Bool {
+  after.promises.all_changes(before.promises, ((week, _), old_row, new_row) => {
+    if before.stage_of(week) is :planning { return true }
+    (some(was), some(now)) = (old_row, new_row) else return false
+    now == Promise { ..was, progress: now.progress }
+  })
+}
+
+pub fn promises_fit_limits(before: State, after: State) -> Bool {
+  after.promises.all_changes(before.promises, ((week, _), old_row, new_row) => {
+    now = new_row else return true
+    is_same_load = old_row?.points == now.points and old_row?.owner_id == now.owner_id
+    is_same_load
+      or (week == after.current_week and record.points_left(after, now.owner_id, week) >= 0)
+  })
+}
+
+// A lead may remove someone else's promise, but can't make or change one.
+pub fn promises_are_their_owners(before: State, after: State, user_id: Str, is_lead: Bool) -> Bool {
+  after.promises.all_changes(before.promises, (_, old_row, new_row) => match (old_row, new_row) {
+    (some(was), some(now)) => was.owner_id == user_id and now.owner_id == user_id
+    (some(was), none) => was.owner_id == user_id or is_lead
+    (none, _) => new_row?.owner_id == user_id
+  })
+}
+
+pub fn ticks_change_only_while_locked(before: State, after: State) -> Bool {
+  after.promises.all_changes(before.promises, ((week, _), old_row, new_row) => {
+    (old_row?.progress == :finished) == (new_row?.progress == :finished)
+      or before.stage_of(week) is :locked
+  })
+}
+
+pub fn reasons_come_first(before: State, after: State) -> Bool {
+  after.promises.all_changes(before.promises, (_, old_row, new_row) => {
+    (none, some(added)) = (old_row, new_row) else return true
+    record.unexplained_misses(before, added.owner_id).is_empty()
+  })
+}
+
+// ## Weeks and settings
+
+pub fn weeks_go_forward(before: State, after: State) -> Bool {
+  week = before.current_week
+  only_locks_this_week = after.locked_weeks.all_changes(before.locked_weeks, (number, was, now) => {
+    number == week and was is none and now?.starting_limit == before.starting_limit_in(week)
+  })
+
+  closes_it = after.current_week - 1 == week and before.stage_of(week) is :locked
+  only_locks_this_week and (after.current_week == week or closes_it)
+}
+
+pub fn weeks_and_settings_are_unchanged(before: State, after: State) -> Bool {
+  after.settings == before.settings
+    and after.current_week == before.current_week
+    and after.locked_weeks.all_changes(before.locked_weeks, (_, _, _) => false)
+}
+
+pub fn settings_fit_promises(before: State, after: State) -> Bool {
+  after.settings == before.settings or record.anyone_over_limit(after) is none
+}
