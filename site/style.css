@@ -10,6 +10,7 @@ h1 { font-size: 2rem; line-height: 1.15 }
 .brand { font-size: 1.25rem }
 .columns { align-items: start }
 .account-link { color: inherit; text-decoration: none; --gap: .5rem }
+.settings { max-width: 34rem }
 
 .lobby { padding-top: 10vh }
 .pitch { display: grid; justify-items: center; gap: .5rem; text-align: center }

@@ -68,6 +68,9 @@ view Navigation(is_lead: Bool) {
       <a href="/people" aria-current={if @section == "people" { "page" }}>
         <Icon name={icons.users}/>"People"
       </a>
+      <a href="/settings" aria-current={if @section == "settings" { "page" }}>
+        <Icon name={icons.settings}/>"Settings"
+      </a>
     }
   </nav>
 }
