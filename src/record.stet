@@ -43,3 +43,9 @@ pub fn unexplained_misses(db: State, person_id: Str) -> List<PromiseKey> {
   unfinished = db.promises.all_with_key(it => it.unfinished_by, person_id).keys()
   unfinished.filter(((week, _)) => db.stage_of(week) is :closed)
 }
+
+// A finished task is never promised again, so each earlier promise of a task was a miss.
+pub fn times_missed(db: State, task_id: Str, before_week: Int) -> Int {
+  promised_in = db.promises.all_with_key(it => it.task_id, task_id).keys()
+  promised_in.count(((week, _)) => week < before_week)
+}

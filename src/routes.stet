@@ -4,7 +4,9 @@ import server/http
 import ./account
 import ./account_mail
 import ./backlog
+import ./board
 import ./people
+import ./planning
 import ./reset
 import ./state { database }
 import ./team_settings
@@ -20,7 +22,9 @@ pub fn config() -> http.Config {
 pub fn add(edit router: backend.Router) {
   account.add_routes(edit router)
   backlog.add_routes(edit router)
+  board.add_routes(edit router)
   people.add_routes(edit router)
+  planning.add_routes(edit router)
   reset.add_routes(edit router)
   team_settings.add_routes(edit router)
   backend.add_sign_out(edit router, database)

@@ -1,0 +1,30 @@
+// Who may do what, and when. Each refusal here is in words that the person will read.
+import calls
+import ./record
+import ./roles { Role }
+import ./state { State }
+
+pub fn is_lead(rank: Int) -> Bool { rank >= Role.lead.rank() }
+
+// Calls name their week, so that a screen that's out of date can't act on a later one.
+pub fn check_planning(db: State, week: Int) {
+  claim succeeds == (week == db.current_week and not db.locked_weeks.has(week))
+
+  if week > db.current_week { fail calls.invalid("That week isn't open yet.") }
+  match db.stage_of(week) {
+    :planning => {}
+    :locked => fail calls.invalid("The week is locked, so its promises can't be changed.")
+    :closed => fail calls.invalid("That week is closed, so its promises can't be changed.")
+  }
+}
+
+pub fn check_may_promise(db: State, person_id: Str, week: Int) {
+  check_planning(db, week)
+  if db.settings is none {
+    fail calls.invalid("Your lead hasn't set the starting limit yet.")
+  }
+
+  if not record.unexplained_misses(db, person_id).is_empty() {
+    fail calls.invalid("Give a reason for each of your misses before you promise more.")
+  }
+}

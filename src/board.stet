@@ -1,0 +1,78 @@
+// A week as the whole team sees it: every promise, and where each person stands.
+import time { Date }
+import server/backend { Now, User }
+import ./access
+import ./mondays { monday_of }
+import ./promise { Points, Progress, Promise, Stage, Tally, Title }
+import ./record
+import ./state { database, PromiseKey, State }
+
+// A promise as it's shown. `times_missed` counts the earlier weeks in which its task was promised.
+pub data Card {
+  week: Int,
+  key task_id: Text,
+  owner_id: Text,
+  title: Title,
+  points: Points,
+  progress: Progress,
+  times_missed: Int,
+}
+
+pub data Week { number: Int, monday: Date, stage: Stage, cards: List<Card> }
+
+// `recent` has the points delivered in the weeks that `limit` comes from, the latest first.
+pub data Standing { key person_id: Text, name: Text, tally: Tally, limit: Int, recent: List<Int> }
+
+pub data Board {
+  week: Week,
+  tally: Tally,
+  standings: List<Standing>,
+  is_set_up: Bool,
+  viewer_id: Text,
+  viewer_is_lead: Bool,
+}
+
+export query current(request: backend.Request, user: User, now: Now) -> Board {
+  active = database.members().list().items.filter(it => not it.disabled and not it.invited)
+  active_ids = active.map(member => member.id)
+  database.read(request, db => board_of(db, user, db.current_week, now, active_ids))
+}
+
+// It has everyone with a promise in that week, and also those in `always_shown`.
+fn board_of(db: State, user: User, week: Int, now: Moment, always_shown: [Text]) -> Board {
+  Board {
+    week: week_of(db, week, now),
+    tally: Tally.of(db.promises_in(week)),
+    standings: standings(db, week)
+      .filter(it => it.tally.made > 0 or always_shown.has(it.person_id)),
+    is_set_up: db.settings is not none,
+    viewer_id: user.id,
+    viewer_is_lead: access.is_lead(user.role),
+  }
+}
+
+pub fn week_of(db: State, number: Int, now: Moment) -> Week {
+  Week {
+    number,
+    monday: monday_of(db, number, now),
+    stage: db.stage_of(number),
+    cards: db.promises.all().under(number).map(row => card_of(db, row.key(), row.value())),
+  }
+}
+
+pub fn card_of(db: State, key: PromiseKey, promise: Promise) -> Card {
+  (week, task_id) = key
+  Promise { owner_id, title, points, progress } = promise
+  times_missed = record.times_missed(db, task_id, week)
+  Card { week, task_id, owner_id, title, points, progress, times_missed }
+}
+
+fn standings(db: State, week: Int) -> List<Standing> {
+  db.names.all().map(row => Standing {
+    person_id: row.key(),
+    name: row.value(),
+    tally: record.tally(db, row.key(), week),
+    limit: record.limit_of(db, row.key(), week),
+    recent: record.recent_deliveries(db, row.key(), week),
+  })
+}

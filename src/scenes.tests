@@ -1,0 +1,35 @@
+// The steps that many scenes share.
+import calls { Edit }
+import server/scenarios { TestClient }
+import ./account { signed_in }
+import ./board { Board, Card, Standing }
+import ./planning
+import ./promise { Points }
+import ./team_settings { Choices }
+
+// Returns the first lead, who has set the starting limit to 8.
+pub fn ready_lead() -> TestClient {
+  lead = signed_in("admin")
+  set_starting_limit(lead, 8)
+  lead
+}
+
+pub fn set_starting_limit(lead: TestClient, starting_limit: Points) {
+  saved = lead.send(Server.team_settings.current())
+  _ = lead.send(Server.team_settings.save(Edit.of(saved, Choices { starting_limit })))
+}
+
+pub fn board_for(person: TestClient) -> Board { person.send(Server.board.current()) }
+
+pub fn standing_of(person: TestClient) -> Standing {
+  shown = board_for(person)
+  shown.standings.first_where(it => it.person_id == shown.viewer_id) else panic("not on the board")
+}
+
+pub fn card_called(person: TestClient, title: Str) -> Card {
+  board_for(person).week.cards.first_where(it => it.title == title) else panic("not promised")
+}
+
+pub fn make_promise(person: TestClient, title: Str, points: Points) {
+  person.send(Server.planning.promise_new(board_for(person).week.number, title, points))
+}
