@@ -22,3 +22,51 @@ h1 { font-size: 2rem; line-height: 1.15 }
 .sign-in-again > .row { order: -1 }
 .sign-in-again::backdrop { background: var(--background) }
 fieldset[name=code] { display: contents }
+
+/* The color of each outcome, for whatever shows one. */
+.open { --tone: var(--chart-1) }
+.kept { --tone: var(--success-mark) }
+.slipping { --tone: var(--warning-mark) }
+.missed { --tone: light-dark(#d4583f, #f08a73) }
+
+/* The week's header */
+.stages { display: flex; margin: 0; padding: 3px; list-style: none; border-radius: 2rem; background: var(--secondary) }
+.stages li { display: flex; align-items: center; gap: .35rem; margin: 0; padding: .3rem .75rem; border-radius: 2rem; color: var(--muted-foreground); font-size: .8125rem }
+.stages [aria-current] { background: var(--card); color: var(--primary-text); font-weight: 600; box-shadow: 0 1px 2px #0002 }
+.how-it-works { display: grid; grid-template-columns: repeat(auto-fit, minmax(15rem, 1fr)); gap: 1rem; padding: 0; list-style: none }
+.how-it-works li { display: grid; align-content: start; gap: .5rem; margin: 0 }
+
+/* The viewer's own promises, with their limit beside them */
+.desk { display: grid; grid-template-columns: minmax(0, 1fr); gap: 1rem }
+@media (min-width: 56rem) {
+  .desk { grid-template-columns: minmax(0, 1fr) calc((100% - 2rem) / 3) }
+}
+.desk .card { align-content: start }
+.limit-card { background: var(--selected); border-color: transparent; --gap: .75rem }
+.limit { font-size: 2.25rem; font-weight: 650; line-height: 1; color: var(--primary-text) }
+.workings { display: flex; gap: .5rem; margin: 0; padding: 0; list-style: none }
+.workings li { flex: 1; margin: 0; padding: .4rem; border-radius: var(--radius); background: var(--card); font-size: 1.125rem; text-align: center }
+.workings .middle { background: var(--primary); color: var(--primary-foreground); font-weight: 650 }
+.promise-form { display: grid; grid-template-columns: minmax(0, 1fr) 5.5rem auto; align-items: start; gap: .5rem; width: 100%; max-width: none }
+.promise-form > :nth-child(n + 4) { grid-column: 1 / -1 }
+@media (max-width: 32rem) {
+  .promise-form { grid-template-columns: minmax(0, 1fr) auto }
+  .promise-form > :first-child { grid-column: 1 / -1 }
+}
+
+/* Lists of promises */
+.meter { display: flex; height: .625rem; overflow: hidden; border-radius: 1rem; background: var(--accent) }
+.meter span { background: var(--tone); transition: width .2s, background-color .2s }
+.meter span + span { border-inline-start: 2px solid var(--card) }
+.promises { margin: 0; padding: 0; list-style: none }
+.promises:not(:has(li)) { display: none }
+.promises > li { display: flex; align-items: center; gap: .6rem; margin: 0; padding-block: .55rem }
+.promises > li + li { border-top: 1px solid var(--border) }
+.what { display: grid; flex: 1; justify-items: start; gap: .125rem; min-width: 0; overflow-wrap: anywhere }
+.mine .title { font-size: 1rem }
+.points { flex: none; color: var(--muted-foreground); font-size: .8125rem; font-weight: 600; font-variant-numeric: tabular-nums }
+
+.lanes { display: grid; grid-template-columns: repeat(auto-fill, minmax(min(19rem, 100%), 1fr)); gap: 1rem }
+.lane { align-content: start; --gap: .75rem }
+.lane > header { display: flex; flex-wrap: nowrap; align-items: center; gap: .6rem }
+.lane > header > div { flex: 1; min-width: 0; overflow-wrap: anywhere }

@@ -6,6 +6,7 @@ import site
 import ./layout { Lobby }
 import ./account_screen
 import ./backlog_screen
+import ./board_screen
 import ./people_screen
 import ./reset_screens
 import ./settings_screen

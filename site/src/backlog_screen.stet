@@ -2,7 +2,7 @@
 import ../../src/backlog
 import ./layout { Shell }
 
-view BacklogScreen() at "/" in Shell {
+view BacklogScreen() at "/backlog" in Shell {
   live tasks = await Server.backlog.list()
 
   <header>

@@ -62,6 +62,9 @@ view Navigation(is_lead: Bool) {
 
   <nav>
     <a href="/" aria-current={if @section == "" { "page" }}>
+      <Icon name={icons.calendar_check}/>"This week"
+    </a>
+    <a href="/backlog" aria-current={if @section == "backlog" { "page" }}>
       <Icon name={icons.inbox}/>"Backlog"
     </a>
     if is_lead {

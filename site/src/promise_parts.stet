@@ -1,0 +1,48 @@
+// The pieces that a list of promises is drawn with.
+import ../../src/board { Card, Standing, Week }
+import ../../src/promise { Progress, Stage, Tally }
+import ./words
+
+// How a promise looks, which depends on its week's stage too.
+pub type Outcome = open | kept | slipping | missed
+
+pub table outcome(progress: Progress, stage: Stage) -> Outcome {
+  :finished     | _       => :kept
+  _             | :closed => :missed
+  :explained(_) | _       => :slipping
+  :unfinished   | _       => :open
+}
+
+pub fn cards_of(week: Week, standing: Standing) -> List<Card> {
+  week.cards.filter(card => card.owner_id == standing.person_id)
+}
+
+pub fn summary(standing: Standing, stage: Stage) -> Text {
+  if stage is not :planning { return delivered(standing.tally) }
+  "{standing.tally.promised} of {words.points(standing.limit)} promised"
+}
+
+pub fn delivered(tally: Tally) -> Text {
+  "{tally.delivered} of {words.points(tally.promised)} delivered"
+}
+
+// A bar as long as someone's limit, with a piece for each promise.
+pub view Meter(week: Week, standing: Standing) {
+  <div class="meter" aria-hidden="true">
+    for card in cards_of(week, standing) {
+      <span
+        class={outcome(card.progress, week.stage).name}
+        style.width="{percent(card.points, standing.limit)}%"
+        data-tip={card.title}
+      ></span>
+    }
+  </div>
+}
+
+pub fn percent(part: Int, whole: Int) -> F64 {
+  if whole == 0 { 0.0 } else { (F64(part) * 1000.0 / F64(whole)).round() / 10.0 }
+}
+
+pub view PointsChip(points: Int) {
+  <span class="points">{points.with_noun("pt", "pts")}</span>
+}

@@ -1,0 +1,35 @@
+// A week's title, and the stage that it has reached.
+import icons { Icon }
+import ../../src/board { Board }
+import ../../src/promise { Stage }
+import ./words
+
+pub view WeekHeader(shown: Board) {
+  <header>
+    <hgroup>
+      <h1>{words.week_title(shown.week.monday)}</h1>
+      <p>{advice(shown.week.stage)}</p>
+    </hgroup>
+    <Stages current={shown.week.stage}/>
+  </header>
+}
+
+table advice(stage: Stage) -> Str {
+  :planning => "Choose what you'll finish. You can change your mind until the lock."
+  :locked   => "The promises are fixed. Tick each one off when it's completely done."
+  :closed   => "The results are final. Only finished tasks earned their points."
+}
+
+view Stages(current: Stage) {
+  <ol class="stages" aria-label="Stage">
+    for stage in Stage.all key stage {
+      <li aria-current={if stage == current { "step" }}>
+        match stage {
+          :planning => { <Icon name={icons.pencil_line}/> "Planning" }
+          :locked => { <Icon name={icons.lock}/> "Locked" }
+          :closed => { <Icon name={icons.flag}/> "Closed" }
+        }
+      </li>
+    }
+  </ol>
+}

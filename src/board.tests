@@ -1,0 +1,76 @@
+import test_tabs { css }
+import server/scenarios { becomes_true, wait }
+import ./account { joined, signed_in }
+import ./main { play }
+import ./people { invited }
+import ./scenes { board_for, make_promise, ready_lead }
+
+with scenarios
+
+test "a new team is led to its starting limit, and then to the board" with test_tabs {
+  play(() => {
+    (lead, ann) = (signed_in("admin").open_tab("/"), joined("ann").open_tab("/"))
+    expect ann.is_visible("You can make promises as soon as your lead has set the starting limit.")
+    lead.click("Set the starting limit")
+    lead.click("Save settings")
+    expect lead.is_visible("Week of March 1, 2027")
+    expect becomes_true(15s, () => ann.texts(css(".limit")) == ["8 points"])
+  })
+}
+
+test "the board adds up each person's promises, and the team's" with test_tabs {
+  play(() => {
+    (_, ann, bo) = (ready_lead(), joined("ann"), joined("bo"))
+    make_promise(ann, "Report", 4)
+    make_promise(bo, "Survey", 3)
+    make_promise(ann, "Slides", 2)
+    tab = ann.open_tab("/")
+    expect tab.texts(css(".mine .title")) == ["Report", "Slides"]
+    expect tab.texts(css(".mine .points")) == ["4 pts", "2 pts"]
+    expect tab.texts(css(".mine .summary")) == ["6 of 8 points promised"]
+    expect tab.is_visible("You have 2 points left to promise.")
+    expect tab.attribute(css(".lane .meter span"), "style") == "width: 37.5%;"
+    expect tab.texts(css(".lane h3")) == ["Admin", "bo"]
+    expect tab.texts(css(".lane .title")) == ["Survey"]
+    expect tab.texts(css(".lane .summary")) == ["0 of 8 points promised", "3 of 8 points promised"]
+    expect tab.is_visible("Whole team: 9 points promised")
+  })
+}
+
+test "a promise that doesn't fit is explained, and what was typed stays" with test_tabs {
+  play(() => {
+    tab = ready_lead().open_tab("/")
+    tab.type("Task", "Report")
+    tab.type("Points", "0")
+    tab.click("Promise")
+    expect tab.is_visible("Choose a whole number of points, from 1 to 100.")
+    tab.type("Points", "9")
+    tab.click("Promise")
+    expect tab.is_visible("That would make 9 points, and your limit this week is 8.")
+    tab.type("Points", "8")
+    tab.click("Promise")
+    expect tab.texts(css(".mine .title")) == ["Report"] and tab.value("Task") == ""
+  })
+}
+
+test "a promise is made once, whatever the network does" with test_tabs {
+  play(() => {
+    tab = ready_lead().open_tab("/")
+    tab.type("Task", "Report")
+    tab.type("Points", "2")
+    tab.set_network(each(:lost_request(1), :lost_reply(1), :repeat(5s)))
+    tab.click("Promise")
+    wait(45s)
+    expect tab.texts(css(".mine .title")) == ["Report"]
+  })
+}
+
+test "someone who has left, or hasn't yet joined, is on the board only if they have a promise" {
+  play(() => {
+    (lead, (ann, ann_id), (_, bo_id)) = (ready_lead(), invited("ann"), invited("bo"))
+    make_promise(ann, "Report", 4)
+    lead.send(Server.people.invite("cy", "cy@example.com", :teammate))
+    for id in [ann_id, bo_id] { lead.send(Server.people.set_disabled(id, true)) }
+    expect board_for(lead).standings.map(it => it.name) == ["Admin", "ann"]
+  })
+}
