@@ -10,6 +10,10 @@ h1 { font-size: 2rem; line-height: 1.15 }
 .brand { font-size: 1.25rem }
 .columns { align-items: start }
 .account-link { color: inherit; text-decoration: none; --gap: .5rem }
+.one-line { align-items: start; width: 100%; max-width: none }
+.one-line > div:first-child { flex: 1 }
+.one-line input { width: 100% }
+.buttons { display: flex; align-items: center; justify-content: end; gap: .25rem }
 .settings { max-width: 34rem }
 
 .lobby { padding-top: 10vh }

@@ -1,5 +1,7 @@
 // Who may do what, and when. Each refusal here is in words that the person will read.
 import calls
+import ./account
+import ./promise { Title }
 import ./record
 import ./roles { Role }
 import ./state { State }
@@ -27,4 +29,13 @@ pub fn check_may_promise(db: State, person_id: Str, week: Int) {
   if not record.unexplained_misses(db, person_id).is_empty() {
     fail calls.invalid("Give a reason for each of your misses before you promise more.")
   }
+}
+
+// The title of a task that's in the backlog, where anyone on the team may change it.
+pub fn waiting_task(db: State, id: Str) -> Title {
+  if db.promises.get((db.current_week, id)) is some(promise) {
+    fail calls.invalid("{account.name_of(db, promise.owner_id)} has just promised that task.")
+  }
+
+  db.backlog.get(id) else fail calls.not_found("That task is no longer in the backlog.")
 }

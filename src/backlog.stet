@@ -1,14 +1,38 @@
 // The tasks that are waiting to be promised. The whole team shares them.
+import calls { Edit, Seen }
+import fields
 import server/backend { Tx, User }
+import ./access
 import ./promise { Title }
+import ./record
 import ./state { State }
 
-pub data Task { key id: Text, title: Title }
+pub data Task { key id: Text, title: Title, times_missed: Int }
 
+pub Task is fields.Fields
+
+pub fn task_of(db: State, id: Str, title: Title) -> Task {
+  Task { id, title, times_missed: record.times_missed(db, id, db.current_week) }
+}
+
+// Those that have been missed most come first, and then the oldest.
 export query list(_: User, db: State) -> List<Task> {
-  db.backlog.all().map(row => Task { id: row.key(), title: row.value() })
+  tasks = db.backlog.all().map(row => task_of(db, row.key(), row.value()))
+  tasks.sorted_by(it => -it.times_missed)
 }
 
 export mutation add(_: User, edit db: State, edit tx: Tx, title: Title) {
   db.backlog.insert(tx.new_id(), title)
+}
+
+export mutation reword(_: User, edit db: State, id: Text, title: Edit<Title>) -> Title {
+  new_title = title.over(access.waiting_task(db, id))
+  db.backlog.put(id, new_title)
+  new_title
+}
+
+export mutation delete(_: User, edit db: State, seen: Seen<Task>) {
+  id = seen.value.id
+  seen.check_unchanged(task_of(db, id, access.waiting_task(db, id)))
+  db.backlog.remove(id)
 }

@@ -3,11 +3,31 @@ import server/scenarios
 import ./account { joined }
 import ./main { play }
 
-test "a task that one teammate adds is listed for another" with scenarios, test_tabs {
+with scenarios
+
+test "one teammate adds a task, and another rewords it and deletes it" with test_tabs {
   play(() => {
-    tab = joined("ann").open_tab("/backlog")
-    tab.type("New task", "Fix the login")
-    tab.click("Add")
-    expect joined("bo").open_tab("/backlog").texts(css("li")) == ["Fix the login"]
+    ann = joined("ann").open_tab("/backlog")
+    ann.type("New task", "Fix the login")
+    ann.click("Add")
+
+    bo = joined("bo").open_tab("/backlog")
+    bo.click("Edit Fix the login")
+    bo.type("Title", "Fix the logout")
+    bo.click("Save")
+    expect bo.texts(css("td .title")) == ["Fix the logout"]
+    bo.click("Delete Fix the logout")
+    bo.click("Delete")
+    expect bo.is_visible("Nothing is waiting. Add a task above.")
+  })
+}
+
+test "a task isn't deleted if it has been reworded since it was seen" {
+  play(() => {
+    ann = joined("ann")
+    ann.send(Server.backlog.add("Old idea"))
+    seen = copy ann.send(Server.backlog.list())[0]
+    _ = ann.send(Server.backlog.reword(seen.id, Edit.of(seen.title, "Vital fix")))
+    expect ann.send(Server.backlog.delete(Seen.of(seen))) fails e and e.code == "changed_elsewhere"
   })
 }

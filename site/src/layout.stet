@@ -81,3 +81,10 @@ view Navigation(is_lead: Bool) {
 // An input and its label. If what's typed is refused, Stet puts the reason after the label, inside
 // the div.
 pub view Field(label: Str, ...input) {<div><label>{label} <input .../></label></div>}
+
+// A row's button. Its tooltip is the verb, and a screen reader also hears what it acts on.
+pub view IconButton(verb: Str, subject: Str, icon: icons.Drawing, ...button) {
+  <button class="ghost icon small" aria-label="{verb} {subject}" data-tip={verb} ...>
+    <Icon name={icon}/>
+  </button>
+}

@@ -46,3 +46,11 @@ pub fn percent(part: Int, whole: Int) -> F64 {
 pub view PointsChip(points: Int) {
   <span class="points">{points.with_noun("pt", "pts")}</span>
 }
+
+pub view MissedBefore(times: Int) {
+  if times > 0 {
+    <span class="badge warning">
+      if times == 1 { "Missed once before" } else { "Missed {times} times before" }
+    </span>
+  }
+}
