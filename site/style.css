@@ -57,6 +57,9 @@ fieldset[name=code] { display: contents }
   .promise-form { grid-template-columns: minmax(0, 1fr) auto }
   .promise-form > :first-child { grid-column: 1 / -1 }
 }
+.picker { padding-top: 1rem; border-top: 1px solid var(--border); font-size: .8125rem; --gap: .5rem }
+.picker button { max-width: min(17rem, 100%); border-radius: 2rem; font-weight: 400 }
+.picker button span { overflow: hidden; text-overflow: ellipsis; white-space: nowrap }
 
 /* Lists of promises */
 .meter { display: flex; height: .625rem; overflow: hidden; border-radius: 1rem; background: var(--accent) }

@@ -1,10 +1,10 @@
 // Who may do what, and when. Each refusal here is in words that the person will read.
 import calls
 import ./account
-import ./promise { Title }
+import ./promise { Promise, Title }
 import ./record
 import ./roles { Role }
-import ./state { State }
+import ./state { PromiseKey, State }
 
 pub fn is_lead(rank: Int) -> Bool { rank >= Role.lead.rank() }
 
@@ -38,4 +38,18 @@ pub fn waiting_task(db: State, id: Str) -> Title {
   }
 
   db.backlog.get(id) else fail calls.not_found("That task is no longer in the backlog.")
+}
+
+pub fn own_promise(db: State, person_id: Str, key: PromiseKey) -> Promise {
+  promise = any_promise(db, key)
+  if promise.owner_id != person_id { fail calls.forbidden("That's someone else's promise.") }
+  promise
+}
+
+pub fn promise_to_put_back(db: State, person_id: Str, rank: Int, key: PromiseKey) -> Promise {
+  if is_lead(rank) { any_promise(db, key) } else { own_promise(db, person_id, key) }
+}
+
+fn any_promise(db: State, key: PromiseKey) -> Promise {
+  db.promises.get(key) else fail calls.not_found("That promise is no longer on the board.")
 }

@@ -1,10 +1,14 @@
 // Making promises and changing them, before the week is locked.
-import calls
+import calls { Edit, Seen }
 import server/backend { Tx }
 import ./access
+import ./backlog { Task, task_of }
+import ./board { Card, card_of }
 import ./promise { Points, Promise, Title }
 import ./record
 import ./state { PromiseKey, State }
+
+pub data Terms { title: Title, points: Points }
 
 // Promises a task that isn't in the backlog.
 export mutation promise_new(edit db: State, edit tx: Tx, week: Int, title: Title, points: Points) {
@@ -12,6 +16,47 @@ export mutation promise_new(edit db: State, edit tx: Tx, week: Int, title: Title
   key = (week, tx.new_id())
   db.promises.insert(key, Promise { owner_id: tx.user_id, title, points })
   check_limit(db, tx.user_id, week)
+}
+
+export mutation promise_waiting(
+  edit db: State,
+  edit tx: Tx,
+  week: Int,
+  seen: Seen<Task>,
+  points: Points,
+) {
+  task_id = seen.value.id
+  access.check_may_promise(db, tx.user_id, week)
+  title = access.waiting_task(db, task_id)
+  seen.check_unchanged(task_of(db, task_id, title))
+  db.backlog.remove(task_id)
+  db.promises.insert((week, task_id), Promise { owner_id: tx.user_id, title, points })
+  check_limit(db, tx.user_id, week)
+}
+
+export mutation revise(
+  edit db: State,
+  edit tx: Tx,
+  week: Int,
+  task_id: Text,
+  change: Edit<Terms>,
+) -> Terms {
+  access.check_planning(db, week)
+  saved = access.own_promise(db, tx.user_id, (week, task_id))
+  terms = change.over(Terms { title: saved.title, points: saved.points })
+  db.promises.put((week, task_id), Promise { ..saved, title: terms.title, points: terms.points })
+  check_limit(db, tx.user_id, week)
+  terms
+}
+
+// Withdraws a promise, and leaves its task in the backlog.
+export mutation put_back(edit db: State, edit tx: Tx, seen: Seen<Card>) {
+  Card { week, task_id, .. } = seen.value
+  access.check_planning(db, week)
+  saved = access.promise_to_put_back(db, tx.user_id, tx.role, (week, task_id))
+  seen.check_unchanged(card_of(db, (week, task_id), saved))
+  db.promises.remove((week, task_id))
+  db.backlog.put(task_id, saved.title)
 }
 
 // This follows the edit that it judges, since a refusal undoes the whole change.

@@ -1,8 +1,11 @@
 import tasks
-import server/scenarios { anonymous, kill, start }
+import test_tabs { css }
+import server/scenarios { anonymous, becomes_true, kill, start }
 import ./account { joined }
 import ./main { play }
-import ./scenes { board_for, make_promise, ready_lead, set_starting_limit, standing_of }
+import ./scenes {
+  board_for, card_called, make_promise, ready_lead, set_starting_limit, standing_of,
+}
 
 with scenarios
 
@@ -66,5 +69,66 @@ test "the starting limit can't go below what a newcomer has promised" {
       and e.message.starts_with("ann has already promised 5 points")
     set_starting_limit(lead, 5)
     expect standing_of(ann).limit == 5
+  })
+}
+
+test "someone promises a waiting task, resizes it within their limit, and puts it back"
+    with test_tabs {
+  play(() => {
+    (_, ann) = (ready_lead(), joined("ann"))
+    ann.send(Server.backlog.add("Report"))
+    make_promise(ann, "Slides", 2)
+    tab = ann.open_tab(each("/", "/backlog"))
+    tab.click("Promise Report")
+    tab.type("Size in points", "7")
+    tab.click("Promise it")
+    expect tab.is_visible("That would make 9 points, and your limit this week is 8.")
+    tab.type("Size in points", "5")
+    tab.click("Promise it")
+    expect ann.send(Server.backlog.list()).is_empty()
+
+    tab.click("This week")
+    tab.click("Edit Report")
+    tab.type("New size", "8")
+    tab.click("Save")
+    expect tab.is_visible("That would make 10 points, and your limit this week is 8.")
+    tab.type("New size", "6")
+    tab.click("Save")
+    expect tab.texts(css(".mine .points")) == ["6 pts", "2 pts"]
+
+    tab.click("Put back Report")
+    expect tab.texts(css(".mine .title")) == ["Slides"] and tab.is_visible("Promise Report")
+  })
+}
+
+test "of two people who choose the same task, the second is told who has it" with test_tabs {
+  play(() => {
+    (lead, ann) = (ready_lead(), joined("ann"))
+    ann.send(Server.backlog.add("Report"))
+    tab = lead.open_tab("/")
+    tab.click("Promise Report")
+    tab.type("Size in points", "2")
+    ann.send(Server.planning.promise_waiting(1, Seen.of(ann.send(Server.backlog.list())[0]), 3))
+    tab.click("Promise it")
+    expect becomes_true(5s, () => tab.is_visible("ann has just promised that task."))
+    expect board_for(lead).week.cards.map(card => card.points) == [3]
+  })
+}
+
+test "nobody resizes someone else's promise, and only a lead puts it back" with test_tabs {
+  play(() => {
+    (lead, ann, bo) = (ready_lead(), joined("ann"), joined("bo"))
+    make_promise(ann, "Report", 5)
+    card = card_called(ann, "Report")
+    shrinking = Edit.of(Terms { title: "Report", points: 5 }, Terms { title: "Report", points: 1 })
+    for other in [copy lead, copy bo] {
+      expect other.send(Server.planning.revise(1, card.task_id, shrinking)) fails e
+        and e.kind is :forbidden
+    }
+
+    expect not bo.open_tab("/").is_visible("Put back Report")
+    expect bo.send(Server.planning.put_back(Seen.of(card))) fails e and e.kind is :forbidden
+    lead.open_tab("/").click("Put back Report")
+    expect standing_of(ann).tally.promised == 0
   })
 }

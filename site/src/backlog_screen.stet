@@ -5,17 +5,21 @@ import icons
 import extra/data_table { DataTable }
 import widgets/dialog
 import ../../src/backlog { Task }
+import ../../src/board
+import ./backlog_picker { SizingDialog }
 import ./layout { IconButton, Shell }
-import ./promise_parts { MissedBefore }
+import ./promise_parts { MissedBefore, own_standing, points_left }
 
 view BacklogScreen() at "/backlog" in Shell {
   live tasks = await Server.backlog.list()
+  live shown = await Server.board.current()
   live columns = [
     data_table.column("title", "Task", cell_class: "wrap"),
     data_table.actions_column("Actions", width: 190),
   ]
   live table = data_table.table(@tasks, it => it.id, @columns)
   var editing_id: Text? = none
+  var chosen: Task? = none
 
   <title>"Backlog"</title>
   <hgroup>
@@ -26,7 +30,12 @@ view BacklogScreen() at "/backlog" in Shell {
   <DataTable table={@table} label="Backlog" empty="Nothing is waiting. Add a task above.">
     view cell(waiting, field) {
       if field == "actions" {
-        <TaskButtons waiting={waiting} on.edit={@editing_id = waiting.id}/>
+        <TaskButtons
+          waiting={waiting}
+          may_promise={@shown.is_set_up and @shown.week.stage is :planning}
+          on.promise={@chosen = waiting}
+          on.edit={@editing_id = waiting.id}
+        />
       } else if @editing_id == waiting.id {
         <TitleEditor
           waiting={waiting}
@@ -40,6 +49,14 @@ view BacklogScreen() at "/backlog" in Shell {
       }
     }
   </DataTable>
+  if @chosen is some(chosen) and own_standing(@shown) is some(mine) {
+    <SizingDialog
+      week={@shown.week.number}
+      waiting={chosen}
+      points_left={points_left(mine)}
+      on.close={@chosen = none}
+    />
+  }
 }
 
 view NewTaskForm() {
@@ -57,10 +74,15 @@ view NewTaskForm() {
   </form>
 }
 
-view TaskButtons(waiting: Task, on.edit) {
+view TaskButtons(waiting: Task, may_promise: Bool, on.promise, on.edit) {
   live decision = calls.deciding_on(waiting)
 
   <div class="buttons">
+    if may_promise {
+      <button class="small" aria-label="Promise {waiting.title}" on.click={on.promise()}>
+        "Promise"
+      </button>
+    }
     <IconButton verb="Edit" subject={waiting.title} icon={icons.pencil} on.click={on.edit()}/>
     <IconButton
       verb="Delete"

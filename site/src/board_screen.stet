@@ -1,14 +1,15 @@
 // The first screen: this week's promises, the viewer's own first.
-import ../../src/board { Board }
+import ../../src/board
 import ./lanes { TeamLanes }
 import ./layout { Shell }
 import ./limit_card { LimitCard }
 import ./my_promises { MyPromises }
+import ./promise_parts { own_standing }
 import ./week_header { WeekHeader }
 
 view BoardScreen() at "/" in Shell {
   live shown = await Server.board.current()
-  live mine = @shown.standings.first_where(it => it.person_id == @shown.viewer_id)
+  live mine = own_standing(@shown)
   live others = @shown.standings.filter(it => it.person_id != @shown.viewer_id)
 
   <title>"This week"</title>

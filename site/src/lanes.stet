@@ -1,6 +1,8 @@
 // A card for each person, with their promises for a week.
 import avatar { Avatar }
 import ../../src/board { Board, Card, Standing }
+import ../../src/promise { Stage }
+import ./planning_forms { PutBackButton }
 import ./promise_parts { Meter, PointsChip, cards_of, delivered, summary }
 import ./words
 
@@ -44,14 +46,17 @@ view Lane(shown: Board, standing: Standing) {
     <Meter week={shown.week} standing={standing}/>
     if @cards.is_empty() { <p class="muted">"No promises."</p> }
     <ul class="promises">
-      for card in @cards { <LaneRow card={card}/> }
+      for card in @cards {
+        <LaneRow card={card} stage={shown.week.stage} is_lead={shown.viewer_is_lead}/>
+      }
     </ul>
   </article>
 }
 
-view LaneRow(card: Card) {
+view LaneRow(card: Card, stage: Stage, is_lead: Bool) {
   <li>
     <div class="what"><span class="title">{card.title}</span></div>
     <PointsChip points={card.points}/>
+    if is_lead and stage is :planning { <PutBackButton card={card}/> }
   </li>
 }

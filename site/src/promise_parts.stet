@@ -1,5 +1,5 @@
 // The pieces that a list of promises is drawn with.
-import ../../src/board { Card, Standing, Week }
+import ../../src/board { Board, Card, Standing, Week }
 import ../../src/promise { Progress, Stage, Tally }
 import ./words
 
@@ -13,9 +13,15 @@ pub table outcome(progress: Progress, stage: Stage) -> Outcome {
   :unfinished   | _       => :open
 }
 
+pub fn own_standing(shown: Board) -> Standing? {
+  shown.standings.first_where(it => it.person_id == shown.viewer_id)
+}
+
 pub fn cards_of(week: Week, standing: Standing) -> List<Card> {
   week.cards.filter(card => card.owner_id == standing.person_id)
 }
+
+pub fn points_left(standing: Standing) -> Int { standing.limit - standing.tally.promised }
 
 pub fn summary(standing: Standing, stage: Stage) -> Text {
   if stage is not :planning { return delivered(standing.tally) }
