@@ -37,6 +37,8 @@ fieldset[name=code] { display: contents }
 .stages { display: flex; margin: 0; padding: 3px; list-style: none; border-radius: 2rem; background: var(--secondary) }
 .stages li { display: flex; align-items: center; gap: .35rem; margin: 0; padding: .3rem .75rem; border-radius: 2rem; color: var(--muted-foreground); font-size: .8125rem }
 .stages [aria-current] { background: var(--card); color: var(--primary-text); font-weight: 600; box-shadow: 0 1px 2px #0002 }
+.week-controls { align-items: start }
+.lead-action { display: grid; gap: .25rem }
 .how-it-works { display: grid; grid-template-columns: repeat(auto-fit, minmax(15rem, 1fr)); gap: 1rem; padding: 0; list-style: none }
 .how-it-works li { display: grid; align-content: start; gap: .5rem; margin: 0 }
 
@@ -71,6 +73,10 @@ fieldset[name=code] { display: contents }
 .promises > li + li { border-top: 1px solid var(--border) }
 .what { display: grid; flex: 1; justify-items: start; gap: .125rem; min-width: 0; overflow-wrap: anywhere }
 .mine .title { font-size: 1rem }
+.what label { font-weight: 400; cursor: pointer }
+.what [type=checkbox] { width: 1.25rem; height: 1.25rem }
+.ticked .title { color: var(--muted-foreground); text-decoration: line-through }
+.mark { display: flex; color: var(--tone) }
 .points { flex: none; color: var(--muted-foreground); font-size: .8125rem; font-weight: 600; font-variant-numeric: tabular-nums }
 
 .lanes { display: grid; grid-template-columns: repeat(auto-fill, minmax(min(19rem, 100%), 1fr)); gap: 1rem }

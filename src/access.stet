@@ -1,6 +1,7 @@
 // Who may do what, and when. Each refusal here is in words that the person will read.
 import calls
 import ./account
+import ./mondays { monday_of, today }
 import ./promise { Promise, Title }
 import ./record
 import ./roles { Role }
@@ -18,6 +19,27 @@ pub fn check_planning(db: State, week: Int) {
     :locked => fail calls.invalid("The week is locked, so its promises can't be changed.")
     :closed => fail calls.invalid("That week is closed, so its promises can't be changed.")
   }
+}
+
+pub fn check_locked(db: State, week: Int) {
+  claim succeeds == (week == db.current_week and db.locked_weeks.has(week))
+
+  if week < db.current_week {
+    fail calls.invalid("That week is closed, so its results are final.")
+  }
+
+  if week > db.current_week or db.stage_of(week) is :planning {
+    fail calls.invalid("That week hasn't been locked yet.")
+  }
+}
+
+// The board asks this too, so that it can say why the button is off.
+pub fn lock_refusal(db: State, week: Int, now: Moment) -> Text? {
+  if db.stage_of(week) is not :planning { return "That week has already been locked." }
+  if week != db.current_week { return "That week isn't open yet." }
+  if today(db, now) < monday_of(db, week, now) { return "It can't be locked before its Monday." }
+  if db.promises.count_under(week) == 0 { return "There are no promises to lock yet." }
+  none
 }
 
 pub fn check_may_promise(db: State, person_id: Str, week: Int) {

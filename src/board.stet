@@ -28,6 +28,7 @@ pub data Board {
   tally: Tally,
   standings: List<Standing>,
   is_set_up: Bool,
+  lock_refusal: Text?,
   viewer_id: Text,
   viewer_is_lead: Bool,
 }
@@ -46,6 +47,7 @@ fn board_of(db: State, user: User, week: Int, now: Moment, always_shown: [Text])
     standings: standings(db, week)
       .filter(it => it.tally.made > 0 or always_shown.has(it.person_id)),
     is_set_up: db.settings is not none,
+    lock_refusal: access.lock_refusal(db, week, now),
     viewer_id: user.id,
     viewer_is_lead: access.is_lead(user.role),
   }

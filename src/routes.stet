@@ -5,11 +5,13 @@ import ./account
 import ./account_mail
 import ./backlog
 import ./board
+import ./outcomes
 import ./people
 import ./planning
 import ./reset
 import ./state { database }
 import ./team_settings
+import ./weeks
 
 // To keep one user from filling the server, add `calls_per_tenant` (`stet doc OVERLOAD`).
 pub fn config() -> http.Config {
@@ -23,10 +25,12 @@ pub fn add(edit router: backend.Router) {
   account.add_routes(edit router)
   backlog.add_routes(edit router)
   board.add_routes(edit router)
+  outcomes.add_routes(edit router)
   people.add_routes(edit router)
   planning.add_routes(edit router)
   reset.add_routes(edit router)
   team_settings.add_routes(edit router)
+  weeks.add_routes(edit router)
   backend.add_sign_out(edit router, database)
   router.background(() => account_mail.send_codes(database))
   router.background(() => account_mail.send_links(database))

@@ -1,11 +1,13 @@
 // The steps that many scenes share.
-import calls { Edit }
-import server/scenarios { TestClient }
+import calls { Edit, Seen }
+import server/scenarios { TestClient, wait }
 import ./account { signed_in }
 import ./board { Board, Card, Standing }
+import ./outcomes
 import ./planning
 import ./promise { Points }
 import ./team_settings { Choices }
+import ./weeks
 
 // Returns the first lead, who has set the starting limit to 8.
 pub fn ready_lead() -> TestClient {
@@ -33,3 +35,12 @@ pub fn card_called(person: TestClient, title: Str) -> Card {
 pub fn make_promise(person: TestClient, title: Str, points: Points) {
   person.send(Server.planning.promise_new(board_for(person).week.number, title, points))
 }
+
+pub fn finish(person: TestClient, title: Str) {
+  card = card_called(person, title)
+  person.send(Server.outcomes.set_finished(card.task_id, card.week, true))
+}
+
+pub fn lock_week(lead: TestClient) { lead.send(Server.weeks.lock(Seen.of(board_for(lead).week))) }
+pub fn close_week(lead: TestClient) { lead.send(Server.weeks.close(Seen.of(board_for(lead).week))) }
+pub fn wait_a_week() { wait(168h) }

@@ -3,7 +3,7 @@ import avatar { Avatar }
 import ../../src/board { Board, Card, Standing }
 import ../../src/promise { Stage }
 import ./planning_forms { PutBackButton }
-import ./promise_parts { Meter, PointsChip, cards_of, delivered, summary }
+import ./promise_parts { Meter, OutcomeMark, PointsChip, cards_of, delivered, outcome, summary }
 import ./words
 
 pub view TeamLanes(title: Str, shown: Board, standings: List<Standing>) {
@@ -54,7 +54,10 @@ view Lane(shown: Board, standing: Standing) {
 }
 
 view LaneRow(card: Card, stage: Stage, is_lead: Bool) {
-  <li>
+  live ending = outcome(card.progress, stage)
+
+  <li class={@ending.name}>
+    if stage is not :planning { <OutcomeMark ending={@ending}/> }
     <div class="what"><span class="title">{card.title}</span></div>
     <PointsChip points={card.points}/>
     if is_lead and stage is :planning { <PutBackButton card={card}/> }

@@ -1,6 +1,7 @@
 // The viewer's own promises, and what they can do with them.
 import ../../src/board { Standing, Week }
 import ./backlog_picker { BacklogPicker }
+import ./locked_promise { LockedPromise }
 import ./planning_forms { NewPromiseForm, PlannedPromise }
 import ./promise_parts { Meter, cards_of, points_left, summary }
 
@@ -17,7 +18,13 @@ pub view MyPromises(week: Week, standing: Standing) {
       <p class="empty">"You haven't promised anything this week."</p>
     }
     <ul class="promises" tabindex="-1">
-      for card in @cards { <PlannedPromise card={card}/> }
+      for card in @cards {
+        if week.stage is :planning {
+          <PlannedPromise card={card}/>
+        } else {
+          <LockedPromise card={card}/>
+        }
+      }
     </ul>
     if week.stage is :planning {
       <NewPromiseForm week={week.number} points_left={points_left(standing)}/>

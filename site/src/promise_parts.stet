@@ -1,16 +1,35 @@
 // The pieces that a list of promises is drawn with.
+import icons { Icon }
 import ../../src/board { Board, Card, Standing, Week }
 import ../../src/promise { Progress, Stage, Tally }
 import ./words
 
 // How a promise looks, which depends on its week's stage too.
-pub type Outcome = open | kept | slipping | missed
+pub table Outcome | label: Str {
+  open            | "Not finished yet"
+  kept            | "Kept"
+  slipping        | "Won't be finished"
+  missed          | "Missed"
+}
 
 pub table outcome(progress: Progress, stage: Stage) -> Outcome {
   :finished     | _       => :kept
   _             | :closed => :missed
   :explained(_) | _       => :slipping
   :unfinished   | _       => :open
+}
+
+pub view OutcomeMark(ending: Outcome) {
+  live icon = match ending {
+    :open => icons.circle_dashed
+    :kept => icons.circle_check
+    :slipping => icons.circle_alert
+    :missed => icons.circle_x
+  }
+
+  <span class="mark" role="img" aria-label={ending.label} data-tip={ending.label}>
+    <Icon name={@icon}/>
+  </span>
 }
 
 pub fn own_standing(shown: Board) -> Standing? {

@@ -2,6 +2,7 @@
 import icons { Icon }
 import ../../src/board { Board }
 import ../../src/promise { Stage }
+import ./lead_buttons { CloseButton, LockButton }
 import ./words
 
 pub view WeekHeader(shown: Board) {
@@ -10,7 +11,11 @@ pub view WeekHeader(shown: Board) {
       <h1>{words.week_title(shown.week.monday)}</h1>
       <p>{advice(shown.week.stage)}</p>
     </hgroup>
-    <Stages current={shown.week.stage}/>
+    <div class="row week-controls">
+      <Stages current={shown.week.stage}/>
+      if shown.viewer_is_lead and shown.week.stage is :planning { <LockButton shown={shown}/> }
+      if shown.viewer_is_lead and shown.week.stage is :locked { <CloseButton shown={shown}/> }
+    </div>
   </header>
 }
 

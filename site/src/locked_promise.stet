@@ -1,0 +1,24 @@
+// One of the viewer's promises in a locked week.
+import ../../src/board { Card }
+import ../../src/outcomes
+import ./promise_parts { PointsChip }
+
+pub view LockedPromise(card: Card) {
+  // A tick shows at once, and goes back if the server refuses it.
+  live is_finished = Server.outcomes.set_finished.pending_for(card.task_id)?.is_finished
+    else (card.progress is :finished)
+
+  <li class.ticked={@is_finished}>
+    <div class="what">
+      <label>
+        <input
+          type="checkbox"
+          checked={@is_finished}
+          on.change={Server.outcomes.set_finished(card.task_id, card.week, checked)}
+        />
+        <span class="title">{card.title}</span>
+      </label>
+    </div>
+    <PointsChip points={card.points}/>
+  </li>
+}
