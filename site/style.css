@@ -77,6 +77,12 @@ fieldset[name=code] { display: contents }
 .what [type=checkbox] { width: 1.25rem; height: 1.25rem }
 .ticked .title { color: var(--muted-foreground); text-decoration: line-through }
 .mark { display: flex; color: var(--tone) }
+.reason { color: var(--warning); font-weight: 500 }
+.missed .reason { color: var(--destructive) }
+.note { display: flex; gap: .3rem; color: var(--muted-foreground); white-space: pre-line }
+.note svg { flex: none; width: 1em; height: 1lh }
+.what > label ~ small { margin-inline-start: 1.75rem }
+.owed { background: var(--warning-soft); border-color: transparent }
 .points { flex: none; color: var(--muted-foreground); font-size: .8125rem; font-weight: 600; font-variant-numeric: tabular-nums }
 
 .lanes { display: grid; grid-template-columns: repeat(auto-fill, minmax(min(19rem, 100%), 1fr)); gap: 1rem }

@@ -1,8 +1,10 @@
 // Who may do what, and when. Each refusal here is in words that the person will read.
 import calls
+import server/backend { User }
+import server/private_rows
+import ../share/promise { Note, Promise, Title }
 import ./account
 import ./mondays { monday_of, today }
-import ./promise { Promise, Title }
 import ./record
 import ./roles { Role }
 import ./state { PromiseKey, State }
@@ -74,4 +76,15 @@ pub fn promise_to_put_back(db: State, person_id: Str, rank: Int, key: PromiseKey
 
 fn any_promise(db: State, key: PromiseKey) -> Promise {
   db.promises.get(key) else fail calls.not_found("That promise is no longer on the board.")
+}
+
+// The private note on a promise, if it has one that this user may read.
+pub fn note(db: State, user: User, key: PromiseKey) -> Note? {
+  claim if result is not none {
+    db.notes.row(key)?.owner == user.id or user.role >= Role.lead.rank()
+  }
+
+  stored = try db.notes.get(key)
+  reader = if is_lead(user.role) { stored.owner } else { user.id }
+  stored.read(private_rows.read_as(reader))
 }

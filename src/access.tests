@@ -4,7 +4,10 @@ import server/two_worlds
 import ./account { joined, signed_in }
 import ./main { play }
 import ./people { invited }
-import ./scenes { set_starting_limit }
+import ./scenes {
+  card_called, close_week, explaining, finish, lock_week, make_promise, ready_lead,
+  set_starting_limit,
+}
 
 // This fails if a user can see or change what's another's, or use what's only for staff. It finds
 // each export by itself, so keep it when you replace the example. If the app is meant to share
@@ -32,6 +35,26 @@ test "only a lead can tell what a member's email address is" with scenarios {
       () => admin.post_call(Server.people.invite("Ann", "ann@example.com", :teammate)),
       () => admin.post_call(Server.people.invite("Ann", "amy@example.com", :teammate)),
     )
+  })
+}
+
+test "a teammate can't tell what a private note says, or that there is one" with scenarios {
+  set_time_limit(5m)
+  two_worlds.run(play, worlds => {
+    (lead, ann, bo) = (ready_lead(), joined("ann"), joined("bo"))
+    make_promise(ann, "Report", 5)
+    lock_week(lead)
+    card = card_called(ann, "Report")
+    _ = worlds.secretly_either(
+      owner: ann,
+      outsiders: [bo, anonymous()],
+      () => ann.post_call(explaining(card, :away, note: "In hospital")),
+      () => ann.post_call(explaining(card, :away)),
+    )
+    expect bo.send(explaining(card, :other)) fails _
+    expect finish(bo, "Report") fails _
+    expect lock_week(bo) fails _
+    expect close_week(bo) fails _
   })
 }
 

@@ -2,8 +2,8 @@
 import calls { Edit, Seen }
 import fields
 import server/backend { Tx, User }
+import ../share/promise { Title }
 import ./access
-import ./promise { Title }
 import ./record
 import ./state { State }
 

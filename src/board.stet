@@ -1,9 +1,9 @@
 // A week as the whole team sees it: every promise, and where each person stands.
 import time { Date }
 import server/backend { Now, User }
+import ../share/promise { Note, Points, Progress, Promise, Stage, Tally, Title }
 import ./access
 import ./mondays { monday_of }
-import ./promise { Points, Progress, Promise, Stage, Tally, Title }
 import ./record
 import ./state { database, PromiseKey, State }
 
@@ -27,6 +27,7 @@ pub data Board {
   week: Week,
   tally: Tally,
   standings: List<Standing>,
+  notes: Map<Text, Note>,  // Those that the viewer may read, by task id.
   is_set_up: Bool,
   lock_refusal: Text?,
   viewer_id: Text,
@@ -46,6 +47,7 @@ fn board_of(db: State, user: User, week: Int, now: Moment, always_shown: [Text])
     tally: Tally.of(db.promises_in(week)),
     standings: standings(db, week)
       .filter(it => it.tally.made > 0 or always_shown.has(it.person_id)),
+    notes: readable_notes(db, user, week),
     is_set_up: db.settings is not none,
     lock_refusal: access.lock_refusal(db, week, now),
     viewer_id: user.id,
@@ -77,4 +79,13 @@ fn standings(db: State, week: Int) -> List<Standing> {
     limit: record.limit_of(db, row.key(), week),
     recent: record.recent_deliveries(db, row.key(), week),
   })
+}
+
+fn readable_notes(db: State, user: User, week: Int) -> Map<Text, Note> {
+  var notes = Map<Text, Note>()
+  for (_, task_id) in db.promises.all().under(week).keys() {
+    if access.note(db, user, (week, task_id)) is some(note) { notes[task_id] = note }
+  }
+
+  notes
 }

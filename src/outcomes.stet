@@ -1,7 +1,15 @@
 // How a promise turned out, which only its owner can say.
-import server/backend { Tx }
+import calls { Edit }
+import server/backend { Tx, User }
+import server/private_rows { Private }
+import ../share/promise { Note, Promise, Reason }
 import ./access
+import ./board { Card, card_of }
+import ./record
 import ./state { State }
+
+// `reason` is none only until one has been given.
+pub data Explanation { reason: Reason?, note: Note }
 
 export mutation set_finished(
   edit db: State,
@@ -15,4 +23,44 @@ export mutation set_finished(
   if is_finished == (promise.progress is :finished) { return }
   promise.progress = if is_finished { :finished } else { :unfinished }
   db.promises.put((week, task_id), promise)
+  db.notes.remove((week, task_id))
+}
+
+// Gives the reason for a miss, or corrects it. It may come before the week closes, as a warning.
+export mutation explain(
+  user: User,
+  edit db: State,
+  edit tx: Tx,
+  task_id: Text,
+  week: Int,
+  change: Edit<Explanation>,
+) -> Explanation {
+  key = (week, task_id)
+  promise = access.own_promise(db, tx.user_id, key)
+  if db.stage_of(week) is :planning { fail calls.invalid("That week hasn't been locked yet.") }
+  if promise.progress is :finished {
+    fail calls.invalid("That task is finished, so it needs no reason.")
+  }
+
+  saved = Explanation {
+    reason: promise.progress.reason(),
+    note: access.note(db, user, key) else "",
+  }
+
+  given = change.over(saved)
+  reason = given.reason else fail calls.invalid("Choose a reason.")
+  db.promises.put(key, Promise { ..promise, progress: :explained(reason) })
+  if given.note.is_blank() {
+    db.notes.remove(key)
+    return Explanation { reason, note: "" }
+  }
+
+  db.notes.put(key, Private(tx.user_id, given.note))
+  given
+}
+
+// The user's misses that have no reason yet.
+export query owed(user: User, db: State) -> List<Card> {
+  misses = db.promises.get_all(record.unexplained_misses(db, user.id))
+  misses.map(((key, promise)) => card_of(db, key, promise))
 }

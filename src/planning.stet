@@ -1,10 +1,10 @@
 // Making promises and changing them, before the week is locked.
 import calls { Edit, Seen }
 import server/backend { Tx }
+import ../share/promise { Points, Promise, Title }
 import ./access
 import ./backlog { Task, task_of }
 import ./board { Card, card_of }
-import ./promise { Points, Promise, Title }
 import ./record
 import ./state { PromiseKey, State }
 
@@ -55,6 +55,7 @@ export mutation put_back(edit db: State, edit tx: Tx, seen: Seen<Card>) {
   access.check_planning(db, week)
   saved = access.promise_to_put_back(db, tx.user_id, tx.role, (week, task_id))
   seen.check_unchanged(card_of(db, (week, task_id), saved))
+  if saved.progress is :finished { panic("nothing is finished before its week is locked") }
   db.promises.remove((week, task_id))
   db.backlog.put(task_id, saved.title)
 }

@@ -1,4 +1,4 @@
-import ./promise { Points, Progress }
+import ../share/promise { Points, Progress }
 import ./state { Settings }
 
 // Each row is a week, an owner, a size and how it ended. The starting limit is 8.

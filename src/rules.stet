@@ -1,6 +1,6 @@
 // The tests behind the rules that `State.rules` names. Each compares the data as it was before a
 // change with the data after it.
-import ./promise { Promise }
+import ../share/promise { Promise }
 import ./record
 import ./state { State }
 
@@ -43,6 +43,12 @@ pub fn reasons_come_first(before: State, after: State) -> Bool {
   after.promises.all_changes(before.promises, (_, old_row, new_row) => {
     (none, some(added)) = (old_row, new_row) else return true
     record.unexplained_misses(before, added.owner_id).is_empty()
+  })
+}
+
+pub fn notes_are_their_owners(before: State, after: State, user_id: Str) -> Bool {
+  after.notes.all_changes(before.notes, (key, _, new_row) => {
+    after.promises.get(key)?.owner_id == user_id and (new_row is none or new_row?.owner == user_id)
   })
 }
 

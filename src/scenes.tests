@@ -1,11 +1,11 @@
 // The steps that many scenes share.
-import calls { Edit, Seen }
+import calls { Edit, ExportCall, Seen }
 import server/scenarios { TestClient, wait }
+import ../share/promise { Note, Points, Reason }
 import ./account { signed_in }
 import ./board { Board, Card, Standing }
-import ./outcomes
+import ./outcomes { Explanation }
 import ./planning
-import ./promise { Points }
 import ./team_settings { Choices }
 import ./weeks
 
@@ -39,6 +39,12 @@ pub fn make_promise(person: TestClient, title: Str, points: Points) {
 pub fn finish(person: TestClient, title: Str) {
   card = card_called(person, title)
   person.send(Server.outcomes.set_finished(card.task_id, card.week, true))
+}
+
+// The call that gives a promise its first reason.
+pub fn explaining(card: Card, reason: Reason?, note: Note = "") -> ExportCall<Explanation> {
+  change = Edit.of(Explanation { reason: none, note: "" }, Explanation { reason, note })
+  Server.outcomes.explain(card.task_id, card.week, change)
 }
 
 pub fn lock_week(lead: TestClient) { lead.send(Server.weeks.lock(Seen.of(board_for(lead).week))) }

@@ -2,9 +2,10 @@
 // synced to a log on disk before the reply is sent.
 import time
 import server/members
+import server/private_rows { Private }
 import server/saved_state
 import server/store
-import ./promise { Points, Promise, Stage, Title }
+import ../share/promise { Note, Points, Promise, Stage, Title }
 import ./roles { Role }
 import ./rules
 
@@ -50,6 +51,9 @@ pub type State {
   // The tasks that are waiting for someone to promise them, by id.
   pub backlog: store.Table<Text, Title> = store.Table(),
   pub promises: store.Table<PromiseKey, Promise, store.InMemory, PromiseIndexes> = store.Table(),
+
+  // What an owner wrote about a miss. It may be personal, so only access.note can read it.
+  pub notes: store.Table<PromiseKey, Private<Note>> = store.Table(),
 }
 
 pub fn State.stage_of(self, week: Int) -> Stage {
@@ -140,5 +144,11 @@ pub State is saved_state.Stored {
       rules.settings_fit_promises(before, after),
     )
     proved require kept_settings
+
+    kept_notes = tx.keeps_rule(
+      "only its owner writes or removes a note",
+      rules.notes_are_their_owners(before, after, tx.user_id),
+    )
+    proved require kept_notes
   }
 }

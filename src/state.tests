@@ -1,6 +1,6 @@
 // These tests break each rule in `State.rules` on purpose. The mutations never do, so nothing else
 // would notice if a rule were weakened or removed.
-import ./promise { Progress }
+import ../share/promise { Progress }
 
 const report: PromiseKey = (1, "report")
 
@@ -101,4 +101,10 @@ test "a new starting limit puts nobody over their limit" {
   expect is_allowed("lee", :planning, db => set_starting_limit(edit db, 5))
   expect not is_allowed("lee", :planning, db => set_starting_limit(edit db, 4))
   expect is_allowed("lee", :locked, db => set_starting_limit(edit db, 4))
+}
+
+test "only its owner writes a note" {
+  (writer, owner) = (each("ann", "lee"), each("ann", "lee"))
+  is_saved = is_allowed(writer, :closed, db => db.notes.put(report, Private<Note>(owner, "Ill")))
+  expect is_saved == (writer == "ann" and owner == "ann")
 }

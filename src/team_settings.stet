@@ -2,8 +2,8 @@
 import calls { Edit }
 import tzdata
 import server/backend { Staff }
+import ../share/promise { Points }
 import ./account
-import ./promise { Points }
 import ./record
 import ./state { Settings, State }
 

@@ -3,10 +3,10 @@
 import calls { CallError }
 import icons { Icon }
 import site
-import ./layout { Lobby }
 import ./account_screen
 import ./backlog_screen
 import ./board_screen
+import ./layout { Lobby }
 import ./people_screen
 import ./reset_screens
 import ./settings_screen

@@ -1,14 +1,17 @@
 // The first screen: this week's promises, the viewer's own first.
 import ../../src/board
+import ../../src/outcomes
 import ./lanes { TeamLanes }
 import ./layout { Shell }
 import ./limit_card { LimitCard }
 import ./my_promises { MyPromises }
 import ./promise_parts { own_standing }
+import ./reasons { OwedReasons }
 import ./week_header { WeekHeader }
 
 view BoardScreen() at "/" in Shell {
   live shown = await Server.board.current()
+  live owed = await Server.outcomes.owed()
   live mine = own_standing(@shown)
   live others = @shown.standings.filter(it => it.person_id != @shown.viewer_id)
 
@@ -19,7 +22,11 @@ view BoardScreen() at "/" in Shell {
     <WeekHeader shown={@shown}/>
     if @mine is some(mine) {
       <div class="desk">
-        <MyPromises week={@shown.week} standing={mine}/>
+        if @owed.is_empty() {
+          <MyPromises shown={@shown} standing={mine}/>
+        } else {
+          <OwedReasons misses={@owed}/>
+        }
         <LimitCard standing={mine}/>
       </div>
     }

@@ -1,9 +1,11 @@
 // A card for each person, with their promises for a week.
 import avatar { Avatar }
 import ../../src/board { Board, Card, Standing }
-import ../../src/promise { Stage }
 import ./planning_forms { PutBackButton }
-import ./promise_parts { Meter, OutcomeMark, PointsChip, cards_of, delivered, outcome, summary }
+import ./promise_parts {
+  Meter, MissedBefore, OutcomeMark, PointsChip, cards_of, delivered, note_on, outcome, summary,
+}
+import ./reasons { GivenReason }
 import ./words
 
 pub view TeamLanes(title: Str, shown: Board, standings: List<Standing>) {
@@ -47,19 +49,25 @@ view Lane(shown: Board, standing: Standing) {
     if @cards.is_empty() { <p class="muted">"No promises."</p> }
     <ul class="promises">
       for card in @cards {
-        <LaneRow card={card} stage={shown.week.stage} is_lead={shown.viewer_is_lead}/>
+        <LaneRow shown={shown} card={card}/>
       }
     </ul>
   </article>
 }
 
-view LaneRow(card: Card, stage: Stage, is_lead: Bool) {
-  live ending = outcome(card.progress, stage)
+view LaneRow(shown: Board, card: Card) {
+  live is_planning = shown.week.stage is :planning
+  live ending = outcome(card.progress, shown.week.stage)
+  live note = note_on(shown, card)
 
   <li class={@ending.name}>
-    if stage is not :planning { <OutcomeMark ending={@ending}/> }
-    <div class="what"><span class="title">{card.title}</span></div>
+    if not @is_planning { <OutcomeMark ending={@ending}/> }
+    <div class="what">
+      <span class="title">{card.title}</span>
+      <GivenReason card={card} note={@note}/>
+      if @ending is not :kept { <MissedBefore times={card.times_missed}/> }
+    </div>
     <PointsChip points={card.points}/>
-    if is_lead and stage is :planning { <PutBackButton card={card}/> }
+    if @is_planning and shown.viewer_is_lead { <PutBackButton card={card}/> }
   </li>
 }

@@ -1,9 +1,11 @@
 // One of the viewer's promises in a locked week.
+import ../../share/promise { Note }
 import ../../src/board { Card }
 import ../../src/outcomes
 import ./promise_parts { PointsChip }
+import ./reasons { ExplainButton, GivenReason }
 
-pub view LockedPromise(card: Card) {
+pub view LockedPromise(card: Card, note: Note) {
   // A tick shows at once, and goes back if the server refuses it.
   live is_finished = Server.outcomes.set_finished.pending_for(card.task_id)?.is_finished
     else (card.progress is :finished)
@@ -18,7 +20,12 @@ pub view LockedPromise(card: Card) {
         />
         <span class="title">{card.title}</span>
       </label>
+      <GivenReason card={card} note={note}/>
     </div>
+    if not @is_finished {
+      label = if card.progress is :explained(_) { "Edit reason" } else { "I won't make it" }
+      <ExplainButton card={card} note={note} label={label} class="ghost small"/>
+    }
     <PointsChip points={card.points}/>
   </li>
 }

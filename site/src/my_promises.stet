@@ -1,34 +1,35 @@
 // The viewer's own promises, and what they can do with them.
-import ../../src/board { Standing, Week }
+import ../../src/board { Board, Standing }
 import ./backlog_picker { BacklogPicker }
 import ./locked_promise { LockedPromise }
 import ./planning_forms { NewPromiseForm, PlannedPromise }
-import ./promise_parts { Meter, cards_of, points_left, summary }
+import ./promise_parts { Meter, cards_of, note_on, points_left, summary }
 
-pub view MyPromises(week: Week, standing: Standing) {
-  live cards = cards_of(week, standing)
+pub view MyPromises(shown: Board, standing: Standing) {
+  live week = shown.week
+  live cards = cards_of(@week, standing)
 
   <section class="card stack mine">
     <header class="row">
       <h2>"Your promises"</h2>
-      <p class="end muted summary">{summary(standing, week.stage)}</p>
+      <p class="end muted summary">{summary(standing, @week.stage)}</p>
     </header>
-    <Meter week={week} standing={standing}/>
+    <Meter week={@week} standing={standing}/>
     if @cards.is_empty() {
       <p class="empty">"You haven't promised anything this week."</p>
     }
     <ul class="promises" tabindex="-1">
       for card in @cards {
-        if week.stage is :planning {
+        if @week.stage is :planning {
           <PlannedPromise card={card}/>
         } else {
-          <LockedPromise card={card}/>
+          <LockedPromise card={card} note={note_on(shown, card)}/>
         }
       }
     </ul>
-    if week.stage is :planning {
-      <NewPromiseForm week={week.number} points_left={points_left(standing)}/>
-      <BacklogPicker week={week.number} points_left={points_left(standing)}/>
+    if @week.stage is :planning {
+      <NewPromiseForm week={@week.number} points_left={points_left(standing)}/>
+      <BacklogPicker week={@week.number} points_left={points_left(standing)}/>
     }
   </section>
 }

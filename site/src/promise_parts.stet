@@ -1,7 +1,7 @@
 // The pieces that a list of promises is drawn with.
 import icons { Icon }
+import ../../share/promise { Note, Progress, Stage, Tally }
 import ../../src/board { Board, Card, Standing, Week }
-import ../../src/promise { Progress, Stage, Tally }
 import ./words
 
 // How a promise looks, which depends on its week's stage too.
@@ -35,6 +35,8 @@ pub view OutcomeMark(ending: Outcome) {
 pub fn own_standing(shown: Board) -> Standing? {
   shown.standings.first_where(it => it.person_id == shown.viewer_id)
 }
+
+pub fn note_on(shown: Board, card: Card) -> Note { shown.notes.get(card.task_id) else "" }
 
 pub fn cards_of(week: Week, standing: Standing) -> List<Card> {
   week.cards.filter(card => card.owner_id == standing.person_id)

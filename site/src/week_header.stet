@@ -1,7 +1,7 @@
 // A week's title, and the stage that it has reached.
 import icons { Icon }
+import ../../share/promise { Stage }
 import ../../src/board { Board }
-import ../../src/promise { Stage }
 import ./lead_buttons { CloseButton, LockButton }
 import ./words
 

@@ -5,6 +5,7 @@ pub type Title = Text
   where not it.is_blank() and it.char_count() <= 120, "Name the task, in up to 120 characters."
 
 pub type Points = Int where 1 <= it <= 100, "Choose a whole number of points, from 1 to 100."
+pub type Note = Text where it.char_count() <= 500, "Keep the note to 500 characters."
 
 // Why a promise was missed. It's a fixed list so that the reasons can be counted.
 pub table Reason | label: Str {

@@ -1,0 +1,69 @@
+import test_tabs { css }
+import server/scenarios
+import ./account { joined }
+import ./main { play }
+import ./scenes {
+  board_for, card_called, close_week, explaining, finish, lock_week, make_promise, ready_lead,
+}
+
+with scenarios
+
+test "someone explains each of their misses before they can promise again" with test_tabs {
+  play(() => {
+    (lead, ann) = (ready_lead(), joined("ann"))
+    for title in ["Report", "Slides", "Survey"] { make_promise(ann, title, 2) }
+    lock_week(lead)
+    finish(ann, "Slides")
+    close_week(lead)
+    make_promise(lead, "Budget", 1)
+
+    tab = ann.open_tab("/")
+    expect tab.texts(css(".owed .title")) == ["Report", "Survey"]
+    for title in ["Report", "Survey"] {
+      expect not tab.is_visible("Promise")
+      expect make_promise(ann, "More", 1) fails e and e.message.starts_with("Give a reason")
+      tab.click("Give a reason: {title}")
+      tab.type("Reason", "blocked")
+      tab.click("Save reason")
+    }
+
+    expect tab.count(css(".owed")) == 0 and tab.is_visible("Promise")
+    make_promise(ann, "More", 1)
+  })
+}
+
+test "an early warning shows the team its reason, and only the leads its note" with test_tabs {
+  play(() => {
+    (lead, ann, bo) = (ready_lead(), joined("ann"), joined("bo"))
+    make_promise(ann, "Report", 5)
+    lock_week(lead)
+    tab = ann.open_tab("/")
+    tab.click("I won't make it: Report")
+    tab.type("Reason", "away")
+    tab.type("Private note", "In hospital")
+    tab.click("Save reason")
+
+    for (person, notes) in [(copy ann, 1), (lead, 1), (bo, 0)] {
+      theirs = person.open_tab("/")
+      expect theirs.texts(css(".reason")) == ["I was away"]
+      expect theirs.count(css(".note", text: "In hospital")) == notes
+    }
+
+    tab.click("Report")
+    expect card_called(ann, "Report").progress is :finished and board_for(ann).notes.is_empty()
+  })
+}
+
+test "only its owner explains a promise, and only one that's locked and unfinished" {
+  play(() => {
+    (lead, ann) = (ready_lead(), joined("ann"))
+    make_promise(ann, "Report", 5)
+    card = card_called(ann, "Report")
+    expect ann.send(explaining(card, :away)) fails e and e.message.contains("hasn't been locked")
+    lock_week(lead)
+    expect lead.send(explaining(card, :away)) fails e and e.kind is :forbidden
+    expect ann.send(explaining(card, none)) fails e and e.message == "Choose a reason."
+    finish(ann, "Report")
+    expect ann.send(explaining(card, :away)) fails e and e.message.contains("needs no reason")
+  })
+}
