@@ -1,12 +1,15 @@
+import calls { Edit, Seen }
 import server/access_test { Customer }
-import server/scenarios { anonymous }
+import server/scenarios { TestClient, anonymous }
 import server/two_worlds
 import ./account { joined, signed_in }
+import ./backlog
 import ./main { play }
 import ./people { invited }
+import ./planning { Terms }
 import ./scenes {
-  card_called, close_week, explaining, finish, lock_week, make_promise, ready_lead,
-  set_starting_limit,
+  board_for, card_called, close_week, explaining, finish, lock_week, make_promise, ready_lead,
+  set_starting_limit, wait_a_week,
 }
 
 // This fails if a user can see or change what's another's, or use what's only for staff. It finds
@@ -72,6 +75,7 @@ fn set_up_users(name: Str) -> Customer {
   expect signed_out.post("/_calls/sign_out", "").status() == 204
   ((clerk, _), (leaver, leaver_id)) =
     (invited("clerk-{name}", :lead), invited("left-{name}", :lead))
+  play_a_week(admin, user, name)
   Customer {
     people: [user],
     staff: [copy admin, copy clerk],  // They may see every user's data.
@@ -79,4 +83,22 @@ fn set_up_users(name: Str) -> Customer {
     refused: [(signed_out, "/_calls/account/my_name"), (clerk, only_for_admins)],
     leavers: [(leaver, admin.new_call(Server.people.set_disabled(leaver_id, true)))],
   }
+}
+
+// Sends each call that only works at one stage of a week, and leaves the user owing a reason.
+fn play_a_week(lead: TestClient, user: TestClient, name: Str) {
+  user.send(Server.backlog.add("{name} report"))
+  waiting =
+    user.send(Server.backlog.list()).first_where(it => it.title == "{name} report") else never
+  user.send(Server.planning.promise_waiting(board_for(user).week.number, Seen.of(waiting), 1))
+  for kind in ["slides", "survey", "budget"] { make_promise(user, "{name} {kind}", 1) }
+  card = card_called(user, waiting.title)
+  growing = Edit.of(Terms { title: card.title, points: 1 }, Terms { title: card.title, points: 2 })
+  _ = user.send(Server.planning.revise(card.week, card.task_id, growing))
+  user.send(Server.planning.put_back(Seen.of(card_called(user, "{name} budget"))))
+  lock_week(lead)
+  finish(user, "{name} slides")
+  _ = user.send(explaining(card, :away, note: "{name} was ill"))
+  close_week(lead)
+  wait_a_week()
 }
