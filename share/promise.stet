@@ -1,4 +1,5 @@
 // A promise, and what a set of promises adds up to.
+import fields
 
 // A form shows the message that follows each `where`.
 pub type Title = Text
@@ -32,6 +33,8 @@ pub type Stage = planning | locked | closed
 
 pub data Tally { made: Int = 0, kept: Int = 0, promised: Int = 0, delivered: Int = 0 }
 
+pub Tally is fields.Fields
+
 // `made` and `kept` count promises, and `promised` and `delivered` count their points.
 pub fn Tally.of(promises: [Promise]) -> Tally {
   claim result.made == promises.size
@@ -51,6 +54,13 @@ pub fn Tally.of(promises: [Promise]) -> Tally {
     promised: promises.sum(promise => promise.points),
     delivered: finished.sum(promise => promise.points),
   }
+}
+
+// The share of promises that were kept. It's rounded down, so that 100 means all of them.
+pub fn Tally.percent_kept(self) -> Int {
+  claim if 0 <= @kept < @made { result < 100 }
+
+  if @made == 0 { 0 } else { @kept * 100 / @made }
 }
 
 test "only a finished task earns its points" {

@@ -14,6 +14,7 @@ h1 { font-size: 2rem; line-height: 1.15 }
 .one-line > div:first-child { flex: 1 }
 .one-line input { width: 100% }
 .buttons { display: flex; align-items: center; justify-content: end; gap: .25rem }
+.back { --gap: .35rem; text-decoration: none }
 .settings { max-width: 34rem }
 
 .lobby { padding-top: 10vh }
@@ -67,6 +68,7 @@ fieldset[name=code] { display: contents }
 .meter { display: flex; height: .625rem; overflow: hidden; border-radius: 1rem; background: var(--accent) }
 .meter span { background: var(--tone); transition: width .2s, background-color .2s }
 .meter span + span { border-inline-start: 2px solid var(--card) }
+.share { display: inline-grid; grid-template-columns: 7rem 2.75rem; align-items: center; text-align: end }
 .promises { margin: 0; padding: 0; list-style: none }
 .promises:not(:has(li)) { display: none }
 .promises > li { display: flex; align-items: center; gap: .6rem; margin: 0; padding-block: .55rem }

@@ -4,6 +4,7 @@ import server/scenarios { TestClient, anonymous }
 import server/two_worlds
 import ./account { joined, signed_in }
 import ./backlog
+import ./board
 import ./main { play }
 import ./people { invited }
 import ./planning { Terms }
@@ -22,6 +23,7 @@ test "each route keeps users apart" with scenarios {
     :shared("/_calls/reset/*"),
     :shared("/_calls/backlog/*"),
     :shared("/_calls/board/*"),
+    :shared("/_calls/history/*"),
   ])
 }
 
@@ -58,6 +60,9 @@ test "a teammate can't tell what a private note says, or that there is one" with
     expect finish(bo, "Report") fails _
     expect lock_week(bo) fails _
     expect close_week(bo) fails _
+    expect bo.send(Server.planning.put_back(Seen.of(card))) fails _
+    close_week(lead)
+    for person in [ann, bo] { _ = person.send(Server.board.closed(1)) }
   })
 }
 

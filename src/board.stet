@@ -1,4 +1,5 @@
 // A week as the whole team sees it: every promise, and where each person stands.
+import calls
 import time { Date }
 import server/backend { Now, User }
 import ../share/promise { Note, Points, Progress, Promise, Stage, Tally, Title }
@@ -38,6 +39,11 @@ export query current(request: backend.Request, user: User, now: Now) -> Board {
   active = database.members().list().items.filter(it => not it.disabled and not it.invited)
   active_ids = active.map(member => member.id)
   database.read(request, db => board_of(db, user, db.current_week, now, active_ids))
+}
+
+export query closed(user: User, db: State, now: Now, week: Int) -> Board {
+  if not (1 <= week < db.current_week) { fail calls.not_found("There's no such closed week.") }
+  board_of(db, user, week, now, [])
 }
 
 // It has everyone with a promise in that week, and also those in `always_shown`.

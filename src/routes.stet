@@ -5,6 +5,7 @@ import ./account
 import ./account_mail
 import ./backlog
 import ./board
+import ./history
 import ./outcomes
 import ./people
 import ./planning
@@ -25,6 +26,7 @@ pub fn add(edit router: backend.Router) {
   account.add_routes(edit router)
   backlog.add_routes(edit router)
   board.add_routes(edit router)
+  history.add_routes(edit router)
   outcomes.add_routes(edit router)
   people.add_routes(edit router)
   planning.add_routes(edit router)

@@ -1,8 +1,8 @@
 // The steps that many scenes share.
 import calls { Edit, ExportCall, Seen }
 import server/scenarios { TestClient, wait }
-import ../share/promise { Note, Points, Reason }
-import ./account { signed_in }
+import ../share/promise { Note, Points, Progress, Reason }
+import ./account { joined, signed_in }
 import ./board { Board, Card, Standing }
 import ./outcomes { Explanation }
 import ./planning
@@ -50,3 +50,42 @@ pub fn explaining(card: Card, reason: Reason?, note: Note = "") -> ExportCall<Ex
 pub fn lock_week(lead: TestClient) { lead.send(Server.weeks.lock(Seen.of(board_for(lead).week))) }
 pub fn close_week(lead: TestClient) { lead.send(Server.weeks.close(Seen.of(board_for(lead).week))) }
 pub fn wait_a_week() { wait(168h) }
+
+// Plays a week through to the next Monday. Each row is an owner, a task, its size and how it ends.
+pub fn play_week(lead: TestClient, rows: [(TestClient, Text, Points, Progress)]) {
+  for (owner, title, points, _) in rows { make_promise(owner, title, points) }
+  lock_week(lead)
+  for (owner, title, _, progress) in rows {
+    match progress {
+      :finished => finish(owner, title)
+      :explained(reason) => _ = owner.send(explaining(card_called(owner, title), reason))
+      :unfinished => {}
+    }
+  }
+
+  close_week(lead)
+  wait_a_week()
+}
+
+pub data Team { lead: TestClient, ann: TestClient, bo: TestClient }
+
+// Ann delivers 5, 0 and 6 points. Bo delivers 4, takes a week off, delivers 1, and owes a reason.
+pub fn three_weeks() -> Team {
+  (lead, ann, bo) = (ready_lead(), joined("ann"), joined("bo"))
+  play_week(lead, [
+    (ann, "Report", 5, :finished),
+    (ann, "Slides", 3, :explained(:blocked)),
+    (bo, "Survey", 4, :finished),
+    (bo, "Budget", 1, :explained(:away)),
+  ])
+  play_week(lead, [
+    (ann, "Audit", 6, :explained(:underestimated)),
+    (ann, "Memo", 1, :explained(:away)),
+  ])
+  play_week(lead, [
+    (ann, "Launch", 6, :finished),
+    (bo, "Review", 1, :finished),
+    (bo, "Demo", 2, :unfinished),
+  ])
+  Team { lead, ann, bo }
+}

@@ -6,6 +6,7 @@ import site
 import ./account_screen
 import ./backlog_screen
 import ./board_screen
+import ./history_screens
 import ./layout { Lobby }
 import ./people_screen
 import ./reset_screens

@@ -5,7 +5,7 @@ import ./planning_forms { PutBackButton }
 import ./promise_parts {
   Meter, MissedBefore, OutcomeMark, PointsChip, cards_of, delivered, note_on, outcome, summary,
 }
-import ./reasons { GivenReason }
+import ./reasons { ExplainButton, GivenReason }
 import ./words
 
 pub view TeamLanes(title: Str, shown: Board, standings: List<Standing>) {
@@ -65,7 +65,13 @@ view LaneRow(shown: Board, card: Card) {
     <div class="what">
       <span class="title">{card.title}</span>
       <GivenReason card={card} note={@note}/>
+      if @ending is :missed and card.progress is :unfinished {
+        <small class="reason">"No reason yet"</small>
+      }
       if @ending is not :kept { <MissedBefore times={card.times_missed}/> }
+      if @ending is :missed and card.owner_id == shown.viewer_id {
+        <ExplainButton card={card} note={@note} class="link small"/>
+      }
     </div>
     <PointsChip points={card.points}/>
     if @is_planning and shown.viewer_is_lead { <PutBackButton card={card}/> }

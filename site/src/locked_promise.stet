@@ -23,8 +23,7 @@ pub view LockedPromise(card: Card, note: Note) {
       <GivenReason card={card} note={note}/>
     </div>
     if not @is_finished {
-      label = if card.progress is :explained(_) { "Edit reason" } else { "I won't make it" }
-      <ExplainButton card={card} note={note} label={label} class="ghost small"/>
+      <ExplainButton card={card} note={note} prompt="I won't make it" class="ghost small"/>
     }
     <PointsChip points={card.points}/>
   </li>

@@ -81,3 +81,12 @@ pub view MissedBefore(times: Int) {
     </span>
   }
 }
+
+pub view ShareKept(percent_kept: Int) {
+  <span class="share">
+    <span class="meter" aria-hidden="true">
+      <span class="kept" style.width="{percent_kept}%"></span>
+    </span>
+    <span>"{percent_kept}%"</span>
+  </span>
+}

@@ -18,7 +18,7 @@ pub view OwedReasons(misses: List<Card>) {
         <li>
           <div class="what"><span class="title">{card.title}</span></div>
           <PointsChip points={card.points}/>
-          <ExplainButton card={card} note="" label="Give a reason" class="primary"/>
+          <ExplainButton card={card} note="" class="primary"/>
         </li>
       }
     </ul>
@@ -35,10 +35,12 @@ pub view GivenReason(card: Card, note: Note) {
   }
 }
 
-pub view ExplainButton(card: Card, note: Note, label: Str, ...button) {
+// `prompt` is what the button says until there's a reason.
+pub view ExplainButton(card: Card, note: Note, prompt: Str = "Give a reason", ...button) {
+  live label = if card.progress is :explained(_) { "Edit reason" } else { prompt }
   var is_open = false
 
-  <button aria-label="{label}: {card.title}" on.click={@is_open = true} ...>{label}</button>
+  <button aria-label="{@label}: {card.title}" on.click={@is_open = true} ...>{@label}</button>
   if @is_open {
     <ReasonDialog card={card} note={note} on.close={@is_open = false}/>
   }

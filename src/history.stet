@@ -1,0 +1,22 @@
+// The weeks that have been closed.
+import fields
+import time { Date }
+import server/backend { User }
+import ../share/promise { Tally }
+import ./state { State }
+
+pub data ClosedWeek { key number: Int, monday: Date, tally: Tally, percent_kept: Int }
+
+pub ClosedWeek is fields.Fields
+
+export query closed_weeks(_: User, db: State) -> List<ClosedWeek> {
+  db.locked_weeks.all().before(db.current_week).reversed().map(row => {
+    tally = Tally.of(db.promises_in(row.key()))
+    ClosedWeek {
+      number: row.key(),
+      monday: row.value().monday,
+      tally,
+      percent_kept: tally.percent_kept(),
+    }
+  })
+}
