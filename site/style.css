@@ -14,6 +14,7 @@ h1 { font-size: 2rem; line-height: 1.15 }
 .one-line > div:first-child { flex: 1 }
 .one-line input { width: 100% }
 .buttons { display: flex; align-items: center; justify-content: end; gap: .25rem }
+.person { flex-wrap: nowrap; --gap: .5rem }
 .back { --gap: .35rem; text-decoration: none }
 .settings { max-width: 34rem }
 

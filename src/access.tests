@@ -24,6 +24,7 @@ test "each route keeps users apart" with scenarios {
     :shared("/_calls/backlog/*"),
     :shared("/_calls/board/*"),
     :shared("/_calls/history/*"),
+    :shared("/_calls/insights/*"),
   ])
 }
 

@@ -6,6 +6,7 @@ import ./account_mail
 import ./backlog
 import ./board
 import ./history
+import ./insights
 import ./outcomes
 import ./people
 import ./planning
@@ -27,6 +28,7 @@ pub fn add(edit router: backend.Router) {
   backlog.add_routes(edit router)
   board.add_routes(edit router)
   history.add_routes(edit router)
+  insights.add_routes(edit router)
   outcomes.add_routes(edit router)
   people.add_routes(edit router)
   planning.add_routes(edit router)

@@ -7,6 +7,7 @@ import ./account_screen
 import ./backlog_screen
 import ./board_screen
 import ./history_screens
+import ./insights_screen
 import ./layout { Lobby }
 import ./people_screen
 import ./reset_screens

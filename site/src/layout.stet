@@ -70,6 +70,9 @@ view Navigation(is_lead: Bool) {
     <a href="/weeks" aria-current={if @section == "weeks" { "page" }}>
       <Icon name={icons.archive}/>"History"
     </a>
+    <a href="/insights" aria-current={if @section == "insights" { "page" }}>
+      <Icon name={icons.chart_column}/>"Insights"
+    </a>
     if is_lead {
       <a href="/people" aria-current={if @section == "people" { "page" }}>
         <Icon name={icons.users}/>"People"
