@@ -16,7 +16,7 @@ h1 { font-size: 2rem; line-height: 1.15 }
 .buttons { display: flex; align-items: center; justify-content: end; gap: .25rem }
 .person { flex-wrap: nowrap; --gap: .5rem }
 .back { --gap: .35rem; text-decoration: none }
-.settings { max-width: 34rem }
+.short-form { max-width: 34rem }
 
 .lobby { padding-top: 10vh }
 .pitch { display: grid; justify-items: center; gap: .5rem; text-align: center }

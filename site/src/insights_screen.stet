@@ -94,4 +94,5 @@ view PeopleTable(people: List<PersonResult>, weeks: Int) {
       }
     }
   </data_table.Table>
+  if @table.page_count > 1 { <data_table.Footer table={@table}/> }
 }

@@ -15,7 +15,7 @@ view SettingsScreen() at "/settings" in Shell {
   <title>"Settings"</title>
   <h1>"Settings"</h1>
   <form
-    class="card settings"
+    class="card short-form"
     edits={edit @draft}
     key={1}
     on.submit={
