@@ -50,11 +50,15 @@ fieldset[name=code] { display: contents }
   .desk { grid-template-columns: minmax(0, 1fr) calc((100% - 2rem) / 3) }
 }
 .desk .card { align-content: start }
-.limit-card { background: var(--selected); border-color: transparent; --gap: .75rem }
+.limit-card { display: flex; flex-direction: column; gap: .75rem; background: var(--selected); border-color: transparent }
+.limit-card > * { margin: 0 }
 .limit { font-size: 2.25rem; font-weight: 650; line-height: 1; color: var(--primary-text) }
-.workings { display: flex; gap: .5rem; margin: 0; padding: 0; list-style: none }
-.workings li { flex: 1; margin: 0; padding: .4rem; border-radius: var(--radius); background: var(--card); font-size: 1.125rem; text-align: center }
-.workings .middle { background: var(--primary); color: var(--primary-foreground); font-weight: 650 }
+.workings { display: flex; flex: 1; gap: .5rem; min-height: 4.5rem; max-height: 9rem; padding: 1.5rem 0 0; list-style: none }
+.workings li { position: relative; flex: 1; margin: 0 }
+.workings span { position: absolute; inset: auto 0 0; min-height: 2px; border-radius: 6px 6px 0 0; background: color-mix(in srgb, var(--chart-1) 25%, transparent) }
+.workings .middle span { background: var(--chart-1) }
+.workings b { position: absolute; inset: auto 0 100%; text-align: center }
+.forecast { font-weight: 600 }
 .promise-form { display: grid; grid-template-columns: minmax(0, 1fr) 5.5rem auto; align-items: start; gap: .5rem; width: 100%; max-width: none }
 .promise-form > :nth-child(n + 4) { grid-column: 1 / -1 }
 @media (max-width: 32rem) {

@@ -3,7 +3,7 @@ import server/scenarios { becomes_true, wait }
 import ./account { joined, signed_in }
 import ./main { play }
 import ./people { invited }
-import ./scenes { board_for, make_promise, ready_lead }
+import ./scenes { board_for, lock_week, make_promise, ready_lead, three_weeks }
 
 with scenarios
 
@@ -72,5 +72,23 @@ test "someone who has left, or hasn't yet joined, is on the board only if they h
     lead.send(Server.people.invite("cy", "cy@example.com", :teammate))
     for id in [ann_id, bo_id] { lead.send(Server.people.set_disabled(id, true)) }
     expect board_for(lead).standings.map(it => it.name) == ["Admin", "ann"]
+  })
+}
+
+test "the forecast drops the oldest week, and follows what's ticked" with test_tabs {
+  play(() => {
+    team = three_weeks()
+    make_promise(team.ann, "Big", 3)
+    make_promise(team.ann, "Small", 1)
+    lock_week(team.lead)
+
+    // Her last two weeks were 0 and 6.
+    tab = team.ann.open_tab("/")
+    tab.click("Small")
+    expect tab.texts(css(".forecast")) == [
+      "Keep every promise, and your next limit will be 5. If the week closed now, it would be 2.",
+    ]
+    tab.click("Big")
+    expect tab.is_visible("You've kept every promise. Your next limit will be 5.")
   })
 }

@@ -1,6 +1,6 @@
 // What each person has promised and delivered, and the limit that it earns them.
+import ../share/limit { limit_after, weeks_that_count }
 import ../share/promise { Promise, Tally }
-import ./limit { limit_after, weeks_that_count }
 import ./state { PromiseKey, State }
 
 pub fn promises_of(db: State, person_id: Str, week: Int) -> List<Promise> {

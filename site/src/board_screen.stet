@@ -27,7 +27,7 @@ view BoardScreen() at "/" in Shell {
         } else {
           <OwedReasons misses={@owed}/>
         }
-        <LimitCard standing={mine}/>
+        <LimitCard standing={mine} stage={@shown.week.stage}/>
       </div>
     }
     <TeamLanes title="Your teammates" shown={@shown} standings={@others}/>
