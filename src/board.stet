@@ -22,7 +22,14 @@ pub data Card {
 pub data Week { number: Int, monday: Date, stage: Stage, cards: List<Card> }
 
 // `recent` has the points delivered in the weeks that `limit` comes from, the latest first.
-pub data Standing { key person_id: Text, name: Text, tally: Tally, limit: Int, recent: List<Int> }
+pub data Standing {
+  key person_id: Text,
+  name: Text,
+  tally: Tally,
+  limit: Int,
+  recent: List<Int>,
+  reasons_owed: Int,
+}
 
 pub data Board {
   week: Week,
@@ -84,6 +91,7 @@ fn standings(db: State, week: Int) -> List<Standing> {
     tally: record.tally(db, row.key(), week),
     limit: record.limit_of(db, row.key(), week),
     recent: record.recent_deliveries(db, row.key(), week),
+    reasons_owed: record.unexplained_misses(db, row.key()).size,
   })
 }
 

@@ -92,3 +92,12 @@ test "the forecast drops the oldest week, and follows what's ticked" with test_t
     expect tab.is_visible("You've kept every promise. Your next limit will be 5.")
   })
 }
+
+test "the team sees who owes a reason, and can look back at the miss" with test_tabs {
+  play(() => {
+    tab = three_weeks().ann.open_tab("/")
+    expect tab.texts(css(".owing")) == ["Has 1 miss to explain before promising more."]
+    tab.click("See the last results")
+    expect tab.texts(css("li.missed .title")) == ["Demo"]
+  })
+}

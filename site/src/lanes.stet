@@ -46,7 +46,13 @@ view Lane(shown: Board, standing: Standing) {
       <span class="badge lane-limit">"Limit {standing.limit}"</span>
     </header>
     <Meter week={shown.week} standing={standing}/>
-    if @cards.is_empty() { <p class="muted">"No promises."</p> }
+    if standing.reasons_owed > 0 and shown.week.stage is not :closed {
+      <p class="owing">
+        "Has {standing.reasons_owed.with_noun("miss", "misses")} to explain before promising more."
+      </p>
+    } else if @cards.is_empty() {
+      <p class="muted">"No promises."</p>
+    }
     <ul class="promises">
       for card in @cards {
         <LaneRow shown={shown} card={card}/>

@@ -9,7 +9,12 @@ pub view WeekHeader(shown: Board) {
   <header>
     <hgroup>
       <h1>{words.week_title(shown.week.monday)}</h1>
-      <p>{advice(shown.week.stage)}</p>
+      <p>
+        "{advice(shown.week.stage)} "
+        if shown.week.stage is :planning and shown.week.number > 1 {
+          <a href="/weeks/{shown.week.number - 1}">"See the last results"</a>
+        }
+      </p>
     </hgroup>
     <div class="row week-controls">
       <Stages current={shown.week.stage}/>
