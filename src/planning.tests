@@ -128,7 +128,9 @@ test "nobody resizes someone else's promise, and only a lead puts it back" with 
 
     expect not bo.open_tab("/").is_visible("Put back Report")
     expect bo.send(Server.planning.put_back(Seen.of(card))) fails e and e.kind is :forbidden
-    lead.open_tab("/").click("Put back Report")
+    tab = lead.open_tab("/")
+    tab.click("Put back Report")
+    tab.click("Put it back")
     expect standing_of(ann).tally.promised == 0
   })
 }

@@ -80,6 +80,6 @@ view LaneRow(shown: Board, card: Card) {
       }
     </div>
     <PointsChip points={card.points}/>
-    if @is_planning and shown.viewer_is_lead { <PutBackButton card={card}/> }
+    if @is_planning and shown.viewer_is_lead { <PutBackButton card={card} is_own={false}/> }
   </li>
 }

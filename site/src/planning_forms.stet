@@ -2,6 +2,7 @@
 import calls
 import editing { Draft }
 import icons
+import widgets/dialog
 import ../../src/board { Card }
 import ../../src/planning { Terms }
 import ./layout { IconButton }
@@ -60,19 +61,25 @@ pub view PlannedPromise(card: Card) {
         icon={icons.pencil}
         on.click={@is_editing = true}
       />
-      <PutBackButton card={card}/>
+      <PutBackButton card={card} is_own={true}/>
     }
   </li>
 }
 
-pub view PutBackButton(card: Card) {
+// A lead can't make someone else's promise again, so is asked before putting it back.
+pub view PutBackButton(card: Card, is_own: Bool) {
   live decision = calls.deciding_on(card)
+  live question = "Put “{card.title}” back in the backlog?"
 
   <IconButton
     verb="Put back"
     subject={card.title}
     icon={icons.undo_2}
-    on.click={await Server.planning.put_back(@decision.seen)}
+    on.click={
+      if is_own or await dialog.confirm(@question, accept: "Put it back") {
+        await Server.planning.put_back(@decision.seen)
+      }
+    }
   />
 }
 
