@@ -7,18 +7,29 @@
 
 h1, .brand { font-family: "Iowan Old Style", Charter, Georgia, "Liberation Serif", serif }
 h1 { font-size: 2rem; line-height: 1.15 }
+
+/* The bar on top. A lead's links leave no room for the rest on a tablet. */
 .brand { font-size: 1.25rem }
+.account-link { flex-wrap: nowrap; color: inherit; text-decoration: none; --gap: .5rem }
+.account-name { max-width: 11rem; overflow: hidden; text-overflow: ellipsis; white-space: nowrap }
+@media (width < 68rem) { .account-name { display: none } }
+@media (48rem <= width < 56rem) { .shell > header nav svg { display: none } }
+
+/* Pieces that several screens use */
+.stack > header { margin-bottom: 0 }
+.stats { margin-bottom: 1.75rem }
 .columns { align-items: start }
-.account-link { color: inherit; text-decoration: none; --gap: .5rem }
 .one-line { align-items: start; width: 100%; max-width: none }
 .one-line > div:first-child { flex: 1 }
 .one-line input { width: 100% }
 .buttons { display: flex; align-items: center; justify-content: end; gap: .25rem }
 .person { flex-wrap: nowrap; --gap: .5rem }
+.waiting { flex-wrap: wrap; row-gap: .25rem }
 .back { --gap: .35rem; text-decoration: none }
 .short-form { max-width: 34rem }
 
-.lobby { padding-top: 10vh }
+/* Signing in */
+.lobby { max-width: 26rem; margin-inline: auto; padding: 10vh 1rem 2rem }
 .pitch { display: grid; justify-items: center; gap: .5rem; text-align: center }
 .pitch svg { width: 3rem; height: 3rem; color: var(--primary-text) }
 .sign-in { width: 100%; max-width: 24rem; margin-inline: auto }
@@ -31,15 +42,16 @@ fieldset[name=code] { display: contents }
 
 /* The color of each outcome, for whatever shows one. */
 .open { --tone: var(--chart-1) }
-.kept { --tone: var(--success-mark) }
+.kept { --tone: light-dark(#2a8c68, #4fc297) }
 .slipping { --tone: var(--warning-mark) }
 .missed { --tone: light-dark(#d4583f, #f08a73) }
 
 /* The week's header */
-.stages { display: flex; margin: 0; padding: 3px; list-style: none; border-radius: 2rem; background: var(--secondary) }
-.stages li { display: flex; align-items: center; gap: .35rem; margin: 0; padding: .3rem .75rem; border-radius: 2rem; color: var(--muted-foreground); font-size: .8125rem }
-.stages [aria-current] { background: var(--card); color: var(--primary-text); font-weight: 600; box-shadow: 0 1px 2px #0002 }
-.week-controls { align-items: start }
+.stages { display: flex; gap: .5rem; margin: 0; padding: .35rem 0; list-style: none }
+.stages li { display: flex; align-items: center; gap: .35rem; margin: 0; color: var(--muted-foreground); font-size: .8125rem }
+.stages li + li::before { content: ""; width: 1.25rem; margin-inline-end: .15rem; border-top: 1px solid var(--input) }
+.stages [aria-current] { color: var(--primary-text); font-weight: 700 }
+.week-controls { align-items: start; column-gap: 1.5rem }
 .lead-action { display: grid; gap: .25rem }
 .how-it-works { display: grid; grid-template-columns: repeat(auto-fit, minmax(15rem, 1fr)); gap: 1rem; padding: 0; list-style: none }
 .how-it-works li { display: grid; align-content: start; gap: .5rem; margin: 0 }
@@ -49,6 +61,7 @@ fieldset[name=code] { display: contents }
 @media (min-width: 56rem) {
   .desk { grid-template-columns: minmax(0, 1fr) calc((100% - 2rem) / 3) }
 }
+.desk > * { max-width: none }
 .desk .card { align-content: start }
 .limit-card { display: flex; flex-direction: column; gap: .75rem; background: var(--selected); border-color: transparent }
 .limit-card > * { margin: 0 }
@@ -60,11 +73,14 @@ fieldset[name=code] { display: contents }
 .workings b { position: absolute; inset: auto 0 100%; text-align: center }
 .forecast { font-weight: 600 }
 .promise-form { display: grid; grid-template-columns: minmax(0, 1fr) 5.5rem auto; align-items: start; gap: .5rem; width: 100%; max-width: none }
-.promise-form > :nth-child(n + 4) { grid-column: 1 / -1 }
+/* Stet puts a message after its field or at the form's end. Each gets a row of its own. */
+.promise-form > div:has(> input) { display: contents }
+.promise-form input + *, .promise-form > :nth-child(n + 4) { grid-column: 1 / -1; order: 1 }
 @media (max-width: 32rem) {
   .promise-form { grid-template-columns: minmax(0, 1fr) auto }
-  .promise-form > :first-child { grid-column: 1 / -1 }
+  .promise-form > :first-child input { grid-column: 1 / -1 }
 }
+.points-left { margin-top: -.5rem }
 .picker { padding-top: 1rem; border-top: 1px solid var(--border); font-size: .8125rem; --gap: .5rem }
 .picker button { max-width: min(17rem, 100%); border-radius: 2rem; font-weight: 400 }
 .picker button span { overflow: hidden; text-overflow: ellipsis; white-space: nowrap }
@@ -79,12 +95,13 @@ fieldset[name=code] { display: contents }
 .promises > li { display: flex; align-items: center; gap: .6rem; margin: 0; padding-block: .55rem }
 .promises > li + li { border-top: 1px solid var(--border) }
 .what { display: grid; flex: 1; justify-items: start; gap: .125rem; min-width: 0; overflow-wrap: anywhere }
+.mine .empty { padding-block: 1.25rem }
 .mine .title { font-size: 1rem }
 .what label { font-weight: 400; cursor: pointer }
 .what [type=checkbox] { width: 1.25rem; height: 1.25rem }
 .ticked .title { color: var(--muted-foreground); text-decoration: line-through }
 .mark { display: flex; color: var(--tone) }
-.reason { color: var(--warning); font-weight: 500 }
+.reason, .owing { color: var(--warning); font-weight: 500 }
 .missed .reason { color: var(--destructive) }
 .note { display: flex; gap: .3rem; color: var(--muted-foreground); white-space: pre-line }
 .note svg { flex: none; width: 1em; height: 1lh }
@@ -93,6 +110,7 @@ fieldset[name=code] { display: contents }
 .points { flex: none; color: var(--muted-foreground); font-size: .8125rem; font-weight: 600; font-variant-numeric: tabular-nums }
 
 .lanes { display: grid; grid-template-columns: repeat(auto-fill, minmax(min(19rem, 100%), 1fr)); gap: 1rem }
+.lane h3 { margin: 0 }
 .lane { align-content: start; --gap: .75rem }
 .lane > header { display: flex; flex-wrap: nowrap; align-items: center; gap: .6rem }
 .lane > header > div { flex: 1; min-width: 0; overflow-wrap: anywhere }

@@ -8,7 +8,7 @@ import ./backlog_screen
 import ./board_screen
 import ./history_screens
 import ./insights_screen
-import ./layout { Lobby }
+import ./layout { Layout }
 import ./people_screen
 import ./reset_screens
 import ./settings_screen
@@ -19,17 +19,19 @@ const config = site.Config {}
 
 // This takes a screen's place if there's no such address, or if a query that the screen awaits is
 // refused.
-view ErrorPage(error: CallError) at else in Lobby {
-  // If a session has just ended, the layout is already offering a sign-in.
-  if error.kind is :signed_out and not Server.session_ended {
-    <hgroup class="pitch">
-      <Icon name={icons.handshake}/>
-      <h1>"Promises for the Week"</h1>
-      <p>"Promise what you can finish. Earn room for more by finishing it."</p>
-    </hgroup>
-    <SignInForm/>
-  } else {
-    <h1>{error.message}</h1>
-    <a href="/">"Go to the board"</a>
-  }
+view ErrorPage(error: CallError) at else in Layout {
+  <div class="stack lobby">
+    // If a session has just ended, the layout is already offering a sign-in.
+    if error.kind is :signed_out and not Server.session_ended {
+      <hgroup class="pitch">
+        <Icon name={icons.handshake}/>
+        <h1>"Promises for the Week"</h1>
+        <p>"Promise what you can finish, and earn room for more."</p>
+      </hgroup>
+      <SignInForm/>
+    } else {
+      <h1>{error.message}</h1>
+      <a href="/">"Go to the board"</a>
+    }
+  </div>
 }

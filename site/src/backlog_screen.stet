@@ -2,7 +2,7 @@
 import calls
 import editing { Draft }
 import icons
-import extra/data_table { DataTable }
+import extra/data_table
 import widgets/dialog
 import ../../src/backlog { Task }
 import ../../src/board
@@ -26,8 +26,8 @@ view BacklogScreen() at "/backlog" in Shell {
     <h1>"Backlog"</h1>
     <p>"Tasks that anyone may promise. Those that are missed come back here."</p>
   </hgroup>
-  <NewTaskForm/>
-  <DataTable table={@table} label="Backlog" empty="Nothing is waiting. Add a task above.">
+  <div class="desk"><NewTaskForm/><data_table.Search table={@table}/></div>
+  <data_table.Table table={@table} label="Backlog" empty="Nothing is waiting. Add a task above.">
     view cell(waiting, field) {
       if field == "actions" {
         <TaskButtons
@@ -42,13 +42,14 @@ view BacklogScreen() at "/backlog" in Shell {
           on.close={if @editing_id == waiting.id { @editing_id = none }}
         />
       } else {
-        <span class="row">
+        <span class="row waiting">
           <span class="title">{waiting.title}</span>
           <MissedBefore times={waiting.times_missed}/>
         </span>
       }
     }
-  </DataTable>
+  </data_table.Table>
+  if @table.page_count > 1 { <data_table.Footer table={@table}/> }
   if @chosen is some(chosen) and own_standing(@shown) is some(mine) {
     <SizingDialog
       week={@shown.week.number}

@@ -23,7 +23,7 @@ pub view TeamLanes(title: Str, shown: Board, standings: List<Standing>) {
     </header>
     if standings.is_empty() {
       <p class="empty">
-        "Nobody else has joined yet."
+        "Nobody else has joined yet. "
         if shown.viewer_is_lead { <a href="/people">"Invite your team"</a> }
       </p>
     }

@@ -21,7 +21,7 @@ pub view Layout(children: view()) {
 }
 
 // Goes around the screens that need no account.
-pub view Lobby(children: view()) in Layout { <main class="flow narrow lobby">children()</main> }
+pub view Lobby(children: view()) in Layout { <main class="stack lobby">children()</main> }
 
 // Goes around the screens that need an account.
 pub view Shell(children: view()) in Layout {
@@ -38,7 +38,7 @@ pub view Shell(children: view()) in Layout {
       <div class="row">
         <a class="row account-link" href="/account" aria-label="Your account">
           <Avatar name={@name}/>
-          <span class="wide-only">{@name}</span>
+          <span class="account-name">{@name}</span>
         </a>
         <button
           class="ghost icon"

@@ -23,7 +23,7 @@ pub view LockedPromise(card: Card, note: Note) {
       <GivenReason card={card} note={note}/>
     </div>
     if not @is_finished {
-      <ExplainButton card={card} note={note} prompt="I won't make it" class="ghost small"/>
+      <ExplainButton card={card} note={note} prompt="I won't make it" class="small"/>
     }
     <PointsChip points={card.points}/>
   </li>

@@ -45,6 +45,7 @@ pub fn cards_of(week: Week, standing: Standing) -> List<Card> {
 pub fn points_left(standing: Standing) -> Int { standing.limit - standing.tally.promised }
 
 pub fn summary(standing: Standing, stage: Stage) -> Text {
+  if stage is not :planning and standing.tally.made == 0 { return "Sitting this week out" }
   if stage is not :planning { return delivered(standing.tally) }
   "{standing.tally.promised} of {words.points(standing.limit)} promised"
 }
