@@ -49,3 +49,22 @@ test "a reason is owed only for one's own unexplained misses in closed weeks" {
   ])
   expect unexplained_misses(db, "ann") == [(1, "0")]
 }
+
+type SomeWeek = Int where 1 <= it <= 7
+
+test "limits match a plain model" (history: List<(SomeWeek, Bool, Points, Progress)>) {
+  var rows = List<(Int, Str, Points, Progress)>(), delivered = Map<Int, Int>()
+  for (week, is_anns, points, progress) in history {
+    rows.push((week, if is_anns { "ann" } else { "bo" }, points, progress))
+    if is_anns {
+      delivered.get_or_insert(week, 0) += if progress is :finished { points } else { 0 }
+    }
+  }
+
+  db = team(8, rows)
+  for week in 1..=8 {
+    hers = delivered.keys().filter(it => it < week).sorted().map(it => delivered.get(it) else never)
+    expected = if hers.size < 3 { 8 } else { hers[hers.size - 3..].sorted()[1] + 1 }
+    expect limit_of(db, "ann", week) == expected
+  }
+}

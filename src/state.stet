@@ -57,6 +57,10 @@ pub type State {
 }
 
 pub fn State.stage_of(self, week: Int) -> Stage {
+  // The rules and the mutations both call this, so only these claims would notice a mistake in it.
+  claim (result is :planning) == (week >= @current_week and not @locked_weeks.has(week))
+  claim (result is :closed) == (week < @current_week)
+
   if week < @current_week { return :closed }
   if @locked_weeks.has(week) { :locked } else { :planning }
 }

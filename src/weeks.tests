@@ -137,6 +137,54 @@ test "a lock from a screen that's out of date is refused" {
   })
 }
 
+test "a promise that's made while the lead is being asked isn't locked unseen" with test_tabs {
+  play(() => {
+    (lead, ann) = (ready_lead(), joined("ann"))
+    make_promise(ann, "Report", 5)
+    tab = lead.open_tab("/")
+    tab.click("Lock the week")
+    make_promise(ann, "Slides", 1)
+    wait(1m)
+    tab.click("Lock it")
+    expect board_for(lead).week.stage is :planning
+    tab.click("Lock the week")
+    tab.click("Lock it")
+    expect board_for(lead).week.stage is :locked
+  })
+}
+
+test "a page that was left open over the weekend can lock on Monday" with test_tabs {
+  play(() => {
+    (lead, ann) = (ready_lead(), joined("ann"))
+    make_promise(lead, "Report", 5)
+    lock_week(lead)
+    close_week(lead)
+    make_promise(ann, "Slides", 1)
+    wait(158h + 50m)
+    tab = lead.open_tab("/")
+    expect tab.is_disabled("Lock the week")
+    wait(20m)
+    expect not tab.is_disabled("Lock the week")
+  })
+}
+
+test "a task that keeps being missed says how often" with test_tabs {
+  play(() => {
+    (lead, ann) = (ready_lead(), joined("ann"))
+    ann.send(Server.backlog.add("Report"))
+    for i, person in [copy ann, copy lead] {
+      waiting = Seen.of(person.send(Server.backlog.list())[0])
+      person.send(Server.planning.promise_waiting(i + 1, waiting, 3))
+      expect card_called(person, "Report").times_missed == i
+      lock_week(lead)
+      close_week(lead)
+      wait_a_week()
+    }
+
+    expect ann.open_tab("/backlog").is_visible("Missed 2 times before")
+  })
+}
+
 test "when a tick and the close race, exactly one of them succeeds" {
   play(() => {
     (lead, ann) = (ready_lead(), joined("ann"))
