@@ -2,6 +2,7 @@ import test_tabs { css }
 import server/scenarios
 import ./account { joined }
 import ./main { play }
+import ./scenes { play_week, ready_lead }
 
 with scenarios
 
@@ -29,5 +30,22 @@ test "a task isn't deleted if it has been reworded since it was seen" {
     seen = copy ann.send(Server.backlog.list())[0]
     _ = ann.send(Server.backlog.reword(seen.id, Edit.of(seen.title, "Vital fix")))
     expect ann.send(Server.backlog.delete(Seen.of(seen))) fails e and e.code == "changed_elsewhere"
+  })
+}
+
+test "every miss comes back, ahead of older tasks, and nothing that was finished" with test_tabs {
+  play(() => {
+    lead = ready_lead()
+    for title in ["Idea 1", "Idea 2", "Idea 3"] { lead.send(Server.backlog.add(title)) }
+    play_week(lead, [
+      (lead, "Report", 1, :finished),
+      (lead, "Slides", 1, :explained(:blocked)),
+      (lead, "Survey", 1, :unfinished),
+    ])
+
+    tab = joined("ann").open_tab("/")
+    expect tab.texts(css(".picker button span")) == ["Slides", "Survey", "Idea 1", "Idea 2"]
+    tab.click("See all 5")
+    expect tab.texts(css("td .title")) == ["Slides", "Survey", "Idea 1", "Idea 2", "Idea 3"]
   })
 }

@@ -3,7 +3,7 @@ import server/scenarios { becomes_true, wait }
 import ./account { joined, signed_in }
 import ./main { play }
 import ./people { invited }
-import ./scenes { board_for, lock_week, make_promise, ready_lead, three_weeks }
+import ./scenes { board_for, lock_week, make_promise, play_week, ready_lead, three_weeks }
 
 with scenarios
 
@@ -72,6 +72,23 @@ test "someone who has left, or hasn't yet joined, is on the board only if they h
     lead.send(Server.people.invite("cy", "cy@example.com", :teammate))
     for id in [ann_id, bo_id] { lead.send(Server.people.set_disabled(id, true)) }
     expect board_for(lead).standings.map(it => it.name) == ["Admin", "ann"]
+  })
+}
+
+test "a newcomer's forecast begins in their third week" with test_tabs {
+  play(() => {
+    lead = ready_lead()
+    play_week(lead, [(lead, "Report", 2, :finished)])
+    make_promise(lead, "Slides", 1)
+    second_week = lead.open_tab("/")
+    expect second_week.has_text(css(".limit-card"), "After 2 more weeks")
+    expect second_week.count(css(".forecast")) == 0
+    second_week.click("Put back Slides")
+    second_week.close()
+
+    play_week(lead, [(lead, "Survey", 6, :finished)])
+    make_promise(lead, "Budget", 3)
+    expect lead.open_tab("/").is_visible("Keep every promise, and your next limit will be 4.")
   })
 }
 

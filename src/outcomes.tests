@@ -43,6 +43,7 @@ test "an early warning shows the team its reason, and only the leads its note" w
     tab.type("Private note", "In hospital")
     tab.click("Save reason")
 
+    expect bo.open_tab("/").texts(css("li.slipping .title")) == ["Report"]
     for (person, notes) in [(copy ann, 1), (lead, 1), (bo, 0)] {
       theirs = person.open_tab("/")
       expect theirs.texts(css(".reason")) == ["I was away"]

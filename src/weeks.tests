@@ -40,6 +40,7 @@ test "a week is locked, worked through and closed, and its miss returns to the b
     expect lead.is_visible("Whole team: 2 of 7 points delivered")
     lead.click("Close the week")
     expect lead.has_text(css("dialog"), "1 unfinished promise will count as missed")
+    expect lead.has_text(css("dialog"), "ann has 1.")
     lead.click("Close it")
     expect lead.is_visible("Week of March 8, 2027")
     lead.click("Backlog")
@@ -236,6 +237,8 @@ test "after three weeks, the limit is the middle of what was delivered, plus one
     tab = ann.open_tab("/")
     expect tab.texts(css(".limit")) == ["5 points"]
     expect tab.texts(css(".workings li")) == ["4", "8", "1"] and tab.texts(css(".middle")) == ["4"]
+    expect tab.has_text(css(".limit-card"), "The middle value is 4,")
+    expect tab.attribute(css(".middle span"), "style") == "height: 50%;"
     expect tab.texts(css(".lane-limit")) == ["Limit 2"]
   })
 }
