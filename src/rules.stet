@@ -39,10 +39,26 @@ pub fn ticks_change_only_while_locked(before: State, after: State) -> Bool {
   })
 }
 
+// ## Reasons and notes
+
 pub fn reasons_come_first(before: State, after: State) -> Bool {
   after.promises.all_changes(before.promises, (_, old_row, new_row) => {
     (none, some(added)) = (old_row, new_row) else return true
     record.unexplained_misses(before, added.owner_id).is_empty()
+  })
+}
+
+pub fn reasons_wait_for_the_lock(before: State, after: State) -> Bool {
+  after.promises.all_changes(before.promises, ((week, _), old_row, new_row) => {
+    is_given = new_row?.progress is some(:explained(_)) and new_row?.progress != old_row?.progress
+    not (is_given and before.stage_of(week) is :planning)
+  })
+}
+
+// Finishing the task after all does remove its reason. The rule about ticks says until when.
+pub fn reasons_stay(before: State, after: State) -> Bool {
+  after.promises.all_changes(before.promises, (_, old_row, new_row) => {
+    (old_row?.progress, new_row?.progress) is not (some(:explained(_)), some(:unfinished))
   })
 }
 

@@ -131,6 +131,16 @@ pub State is saved_state.Stored {
     )
     proved require kept_reasons
 
+    kept_no_early_reasons = tx.keeps_rule(
+      "no reason is given before the week is locked",
+      rules.reasons_wait_for_the_lock(before, after),
+    )
+    proved require kept_no_early_reasons
+
+    kept_reasons_given =
+      tx.keeps_rule("a reason is never taken off a miss", rules.reasons_stay(before, after))
+    proved require kept_reasons_given
+
     kept_order = tx.keeps_rule(
       "a week is planned, then locked, then closed",
       rules.weeks_go_forward(before, after),

@@ -5,10 +5,10 @@ import ../share/promise { Progress }
 const report: PromiseKey = (1, "report")
 
 // In week 1, which is at the given stage, Ann has promised a report for 5 of her 8 points.
-fn sample(stage: Stage) -> State {
+fn sample(stage: Stage, progress: Progress = :unfinished) -> State {
   var db = State {}
   set_starting_limit(edit db, 8)
-  db.promises.insert(report, promise_by("ann", 5))
+  db.promises.insert(report, promise_by("ann", 5, progress))
   if stage is not :planning { lock(edit db, 1) }
   if stage is :closed { db.current_week = 2 }
   db
@@ -26,10 +26,13 @@ fn lock(edit db: State, week: Int, starting_limit: Points = 8) {
   db.locked_weeks.put(week, LockedWeek { monday: time.date(Moment.epoch()), starting_limit })
 }
 
-// Lee is the lead.
 fn is_allowed(user_id: Str, stage: Stage, make_edit: fn(edit State)) -> Bool {
+  is_allowed_in(sample(stage), user_id, make_edit)
+}
+
+// Lee is the lead.
+fn is_allowed_in(before: State, user_id: Str, make_edit: fn(edit State)) -> Bool {
   role = if user_id == "lee" { Role.lead } else { Role.teammate }
-  before = sample(stage)
   var after = copy before, tx = saved_state.fake_tx(user_id, Moment.epoch(), role.rank())
   make_edit(edit after)
   saved_state.run_rules(before, after, edit tx)
@@ -79,6 +82,22 @@ test "nobody makes a promise while they owe a reason" {
   expect not is_allowed("ann", :closed, db => db.promises.put((2, "more"), promise_by("ann", 1)))
   expect is_allowed("bo", :closed, db => db.promises.put((2, "more"), promise_by("bo", 1)))
   expect is_allowed("ann", :closed, db => db.promises.put(report, explained))
+}
+
+test "no reason is given before the week is locked" (stage: Stage) {
+  explained = promise_by("ann", 5, :explained(:blocked))
+  excused = promise_by("bo", 1, :explained(:away))
+  expect is_allowed("ann", stage, db => db.promises.put(report, explained)) == (stage != :planning)
+  expect not is_allowed("bo", stage, db => db.promises.put((db.current_week, "more"), excused))
+}
+
+test "a reason can be corrected, but only finishing the task in time takes it away" {
+  stage = each(Stage.locked, Stage.closed)
+  before = sample(stage, :explained(:blocked))
+  (corrected, finished) = (promise_by("ann", 5, :explained(:away)), promise_by("ann", 5, :finished))
+  expect is_allowed_in(before, "ann", db => db.promises.put(report, corrected))
+  expect not is_allowed_in(before, "ann", db => db.promises.put(report, promise_by("ann", 5)))
+  expect is_allowed_in(before, "ann", db => db.promises.put(report, finished)) == (stage is :locked)
 }
 
 test "a week is planned, then locked, then closed" {
