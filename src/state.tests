@@ -1,8 +1,10 @@
 // These tests break each rule in `State.rules` on purpose. The mutations never do, so nothing else
-// would notice if a rule were weakened or removed.
+// would notice if a rule were weakened or removed. Each names the rule that has to refuse, so that
+// another can't stand in for it.
 import ../share/promise { Progress }
 
 const report: PromiseKey = (1, "report")
+const more: PromiseKey = (1, "more")
 
 // In week 1, which is at the given stage, Ann has promised a report for 5 of her 8 points.
 fn sample(stage: Stage, progress: Progress = :unfinished) -> State {
@@ -26,104 +28,133 @@ fn lock(edit db: State, week: Int, starting_limit: Points = 8) {
   db.locked_weeks.put(week, LockedWeek { monday: time.date(Moment.epoch()), starting_limit })
 }
 
-fn is_allowed(user_id: Str, stage: Stage, make_edit: fn(edit State)) -> Bool {
-  is_allowed_in(sample(stage), user_id, make_edit)
-}
+const allowed = "allowed"
 
-// Lee is the lead.
-fn is_allowed_in(before: State, user_id: Str, make_edit: fn(edit State)) -> Bool {
+// The name of the first rule that the edit breaks, or else `allowed`. Lee is the lead.
+fn verdict(before: State, user_id: Str, make_edit: fn(edit State)) -> Text {
   role = if user_id == "lee" { Role.lead } else { Role.teammate }
   var after = copy before, tx = saved_state.fake_tx(user_id, Moment.epoch(), role.rank())
   make_edit(edit after)
   saved_state.run_rules(before, after, edit tx)
-  tx.broken_rule is none
+  tx.broken_rule.map(broken => "{broken.text()}") else allowed
+}
+
+fn putting(before: State, user_id: Str, key: PromiseKey, promise: Promise) -> Text {
+  verdict(before, user_id, db => db.promises.put(key, promise))
 }
 
 test "only a lead can set someone else's name" {
-  expect is_allowed(each("ann", "lee"), :planning, db => db.names.put("ann", "Ann"))
-  expect not is_allowed("bo", :planning, db => db.names.put("ann", "Ann"))
+  who = each("ann", "lee", "bo")
+  expect verdict(sample(:planning), who, db => db.names.put("ann", "Ann"))
+    == if who == "bo" { "only a lead can set someone else's name" } else { allowed }
 }
 
 test "a locked week's promises can't be added to, removed or altered, even by the lead" {
-  (who, stage) = (each("ann", "lee"), each(Stage.locked, Stage.closed))
+  refused = "a locked week's promises can't be added to, removed or altered"
+  (who, before) = (each("ann", "lee"), sample(each(:locked, :closed)))
   reworded = Promise { ..promise_by("ann", 5), title: "Half a report" }
-  expect not is_allowed(who, stage, db => db.promises.remove(report))
-  expect not is_allowed(who, stage, db => db.promises.put(report, promise_by("ann", each(4, 6))))
-  expect not is_allowed(who, stage, db => db.promises.put(report, reworded))
-  expect not is_allowed(who, stage, db => db.promises.put((1, "more"), promise_by(who, 1)))
+  expect verdict(before, who, db => db.promises.remove(report)) == refused
+  expect putting(before, who, report, promise_by("ann", each(4, 6))) == refused
+  expect putting(before, who, report, promise_by("bo", 5)) == refused
+  expect putting(before, who, report, reworded) == refused
+  expect putting(before, who, more, promise_by(who, 1)) == refused
 }
 
 test "nobody promises more than their limit, or for a week whose limit isn't known yet" {
-  expect is_allowed("ann", :planning, db => db.promises.put((1, "more"), promise_by("ann", 3)))
-  expect not is_allowed("ann", :planning, db => db.promises.put((1, "more"), promise_by("ann", 4)))
-  expect is_allowed("ann", :planning, db => db.promises.put(report, promise_by("ann", 8)))
-  expect not is_allowed("ann", :planning, db => db.promises.put(report, promise_by("ann", 9)))
-  expect not is_allowed("ann", :planning, db => db.promises.put((2, "more"), promise_by("ann", 1)))
+  (before, refused) = (sample(:planning), "nobody promises more than their limit")
+  expect putting(before, "ann", more, promise_by("ann", 3)) == allowed
+  expect putting(before, "ann", more, promise_by("ann", 4)) == refused
+  expect putting(before, "ann", report, promise_by("ann", 8)) == allowed
+  expect putting(before, "ann", report, promise_by("ann", 9)) == refused
+  expect putting(before, "ann", (2, "more"), promise_by("ann", 1)) == refused
 }
 
 test "only its owner makes or changes a promise, though a lead may remove it before the lock" {
-  who = each("bo", "lee")
-  finished = promise_by("ann", 5, :finished)
-  expect not is_allowed(who, :planning, db => db.promises.put((1, "more"), promise_by("ann", 1)))
-  expect not is_allowed(who, :planning, db => db.promises.put(report, promise_by("ann", 1)))
-  expect not is_allowed(who, :planning, db => db.promises.put(report, promise_by(who, 5)))
-  expect not is_allowed("ann", :planning, db => db.promises.put(report, promise_by(who, 5)))
-  expect not is_allowed(who, :locked, db => db.promises.put(report, finished))
-  expect is_allowed(who, :planning, db => db.promises.remove(report)) == (who == "lee")
+  refused = "only its owner makes or changes a promise"
+  (who, before) = (each("bo", "lee"), sample(:planning))
+  expect putting(before, who, more, promise_by("ann", 1)) == refused
+  expect putting(before, who, report, promise_by("ann", 1)) == refused
+  expect putting(before, who, report, promise_by(who, 5)) == refused
+  expect putting(before, "ann", report, promise_by(who, 5)) == refused
+  expect putting(sample(:locked), who, report, promise_by("ann", 5, :finished)) == refused
+  expect verdict(before, who, db => db.promises.remove(report))
+    == if who == "lee" { allowed } else { refused }
 }
 
-test "a task is ticked only while its week is locked" (stage: Stage) {
-  finished = promise_by("ann", 5, :finished)
-  expect is_allowed("ann", stage, db => db.promises.put(report, finished)) == (stage is :locked)
+test "a task is ticked or unticked only while its week is locked" {
+  refused = "a task is ticked or unticked only while its week is locked"
+  for stage in Stage.all {
+    expected = if stage is :locked { allowed } else { refused }
+    expect putting(sample(stage), "ann", report, promise_by("ann", 5, :finished)) == expected
+    expect putting(sample(stage, :finished), "ann", report, promise_by("ann", 5)) == expected
+  }
 }
 
 test "nobody makes a promise while they owe a reason" {
-  explained = promise_by("ann", 5, :explained(:blocked))
-  expect not is_allowed("ann", :closed, db => db.promises.put((2, "more"), promise_by("ann", 1)))
-  expect is_allowed("bo", :closed, db => db.promises.put((2, "more"), promise_by("bo", 1)))
-  expect is_allowed("ann", :closed, db => db.promises.put(report, explained))
+  (before, refused) = (sample(:closed), "nobody makes a promise while they owe a reason")
+  expect putting(before, "ann", (2, "more"), promise_by("ann", 1)) == refused
+  expect putting(before, "bo", (2, "more"), promise_by("bo", 1)) == allowed
+  expect putting(before, "ann", report, promise_by("ann", 5, :explained(:blocked))) == allowed
 }
 
-test "no reason is given before the week is locked" (stage: Stage) {
+test "no reason is given before the week is locked" {
+  refused = "no reason is given before the week is locked"
   explained = promise_by("ann", 5, :explained(:blocked))
-  excused = promise_by("bo", 1, :explained(:away))
-  expect is_allowed("ann", stage, db => db.promises.put(report, explained)) == (stage != :planning)
-  expect not is_allowed("bo", stage, db => db.promises.put((db.current_week, "more"), excused))
+  expect putting(sample(:planning), "ann", report, explained) == refused
+  expect putting(sample(:planning), "bo", more, promise_by("bo", 1, :explained(:away))) == refused
+  expect putting(sample(each(:locked, :closed)), "ann", report, explained) == allowed
 }
 
 test "a reason can be corrected, but only finishing the task in time takes it away" {
   stage = each(Stage.locked, Stage.closed)
   before = sample(stage, :explained(:blocked))
-  (corrected, finished) = (promise_by("ann", 5, :explained(:away)), promise_by("ann", 5, :finished))
-  expect is_allowed_in(before, "ann", db => db.promises.put(report, corrected))
-  expect not is_allowed_in(before, "ann", db => db.promises.put(report, promise_by("ann", 5)))
-  expect is_allowed_in(before, "ann", db => db.promises.put(report, finished)) == (stage is :locked)
+  too_late = "a task is ticked or unticked only while its week is locked"
+  expect putting(before, "ann", report, promise_by("ann", 5, :explained(:away))) == allowed
+  expect putting(before, "ann", report, promise_by("ann", 5))
+    == "a reason is never taken off a miss"
+  expect putting(before, "ann", report, promise_by("ann", 5, :finished))
+    == if stage is :locked { allowed } else { too_late }
 }
 
 test "a week is planned, then locked, then closed" {
-  expect not is_allowed("lee", :planning, db => { db.current_week = 2 })
-  expect not is_allowed("lee", :planning, db => lock(edit db, 2))
-  expect not is_allowed("lee", :locked, db => { db.current_week = 3 })
-  expect not is_allowed("lee", :locked, db => db.locked_weeks.remove(1))
-  expect not is_allowed("lee", :closed, db => { db.current_week = 1 })
-  expect not is_allowed("lee", each(:planning, :locked), db => lock(edit db, 1, starting_limit: 2))
+  refused = "a week is planned, then locked, then closed"
+  expect verdict(sample(:planning), "lee", db => { db.current_week = 2 }) == refused
+  expect verdict(sample(:planning), "lee", db => lock(edit db, 2)) == refused
+  expect verdict(sample(:locked), "lee", db => { db.current_week = 3 }) == refused
+  expect verdict(sample(:locked), "lee", db => db.locked_weeks.remove(1)) == refused
+  expect verdict(sample(:closed), "lee", db => { db.current_week = 1 }) == refused
+  expect verdict(sample(each(:planning, :locked)), "lee", db => lock(edit db, 1, starting_limit: 2))
+    == refused
 }
 
 test "only a lead locks a week, closes it or changes the settings" {
+  refused = "only a lead locks a week, closes it or changes the settings"
   who = each("ann", "lee")
-  expect is_allowed(who, :planning, db => lock(edit db, 1)) == (who == "lee")
-  expect is_allowed(who, :locked, db => { db.current_week = 2 }) == (who == "lee")
-  expect is_allowed(who, :planning, db => set_starting_limit(edit db, 9)) == (who == "lee")
+  expected = if who == "lee" { allowed } else { refused }
+  expect verdict(sample(:planning), who, db => lock(edit db, 1)) == expected
+  expect verdict(sample(:locked), who, db => { db.current_week = 2 }) == expected
+  expect verdict(sample(:planning), who, db => set_starting_limit(edit db, 9)) == expected
 }
 
 test "a new starting limit puts nobody over their limit" {
-  expect is_allowed("lee", :planning, db => set_starting_limit(edit db, 5))
-  expect not is_allowed("lee", :planning, db => set_starting_limit(edit db, 4))
-  expect is_allowed("lee", :locked, db => set_starting_limit(edit db, 4))
+  refused = "a new starting limit puts nobody over their limit"
+  expect verdict(sample(:planning), "lee", db => set_starting_limit(edit db, 5)) == allowed
+  expect verdict(sample(:planning), "lee", db => set_starting_limit(edit db, 4)) == refused
+  expect verdict(sample(:locked), "lee", db => set_starting_limit(edit db, 4)) == allowed
 }
 
 test "only its owner writes a note" {
   (writer, owner) = (each("ann", "lee"), each("ann", "lee"))
-  is_saved = is_allowed(writer, :closed, db => db.notes.put(report, Private<Note>(owner, "Ill")))
-  expect is_saved == (writer == "ann" and owner == "ann")
+  before = sample(:closed, :explained(:away))
+  expect verdict(before, writer, db => db.notes.put(report, Private<Note>(owner, "Ill")))
+    == if writer == "ann" and owner == "ann" { allowed } else { only_own_notes }
 }
+
+test "only its owner removes a note" {
+  var before = sample(:closed, :explained(:away))
+  before.notes.put(report, Private<Note>("ann", "Ill"))
+  expect verdict(before, "ann", db => db.notes.remove(report)) == allowed
+  expect verdict(before, each("bo", "lee"), db => db.notes.remove(report)) == only_own_notes
+}
+
+const only_own_notes = "only its owner writes or removes a note"
