@@ -39,6 +39,23 @@ pub fn ticks_change_only_while_locked(before: State, after: State) -> Bool {
   })
 }
 
+// ## The backlog
+
+pub fn withdrawn_tasks_return(before: State, after: State) -> Bool {
+  after.promises.all_changes(before.promises, ((_, task_id), old_row, new_row) => {
+    (some(withdrawn), none) = (old_row, new_row) else return true
+    after.backlog.get(task_id) == withdrawn.title
+  })
+}
+
+pub fn misses_return(before: State, after: State) -> Bool {
+  week = before.current_week
+  after.current_week == week
+    or after.promises.all().under(week).to_list().all((((_, task_id), promise)) => {
+      promise.progress is :finished or after.backlog.get(task_id) == promise.title
+    })
+}
+
 // ## Reasons and notes
 
 pub fn reasons_come_first(before: State, after: State) -> Bool {

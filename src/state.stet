@@ -153,6 +153,18 @@ pub State is saved_state.Stored {
     )
     proved require kept_leads
 
+    kept_withdrawn = tx.keeps_rule(
+      "a task that's put back returns to the backlog",
+      rules.withdrawn_tasks_return(before, after),
+    )
+    proved require kept_withdrawn
+
+    kept_misses = tx.keeps_rule(
+      "closing a week returns each miss to the backlog",
+      rules.misses_return(before, after),
+    )
+    proved require kept_misses
+
     kept_settings = tx.keeps_rule(
       "a new starting limit puts nobody over their limit",
       rules.settings_fit_promises(before, after),

@@ -12,7 +12,7 @@ fn sample(stage: Stage, progress: Progress = :unfinished) -> State {
   set_starting_limit(edit db, 8)
   db.promises.insert(report, promise_by("ann", 5, progress))
   if stage is not :planning { lock(edit db, 1) }
-  if stage is :closed { db.current_week = 2 }
+  if stage is :closed { close(edit db) }
   db
 }
 
@@ -26,6 +26,16 @@ fn set_starting_limit(edit db: State, starting_limit: Points) {
 
 fn lock(edit db: State, week: Int, starting_limit: Points = 8) {
   db.locked_weeks.put(week, LockedWeek { monday: time.date(Moment.epoch()), starting_limit })
+}
+
+fn close(edit db: State) {
+  if db.promises.get(report)?.progress != :finished { db.backlog.put("report", "Report") }
+  db.current_week += 1
+}
+
+fn put_back(edit db: State) {
+  db.promises.remove(report)
+  db.backlog.put("report", "Report")
 }
 
 const allowed = "allowed"
@@ -77,7 +87,7 @@ test "only its owner makes or changes a promise, though a lead may remove it bef
   expect putting(before, who, report, promise_by(who, 5)) == refused
   expect putting(before, "ann", report, promise_by(who, 5)) == refused
   expect putting(sample(:locked), who, report, promise_by("ann", 5, :finished)) == refused
-  expect verdict(before, who, db => db.promises.remove(report))
+  expect verdict(before, who, db => put_back(edit db))
     == if who == "lee" { allowed } else { refused }
 }
 
@@ -132,8 +142,32 @@ test "only a lead locks a week, closes it or changes the settings" {
   who = each("ann", "lee")
   expected = if who == "lee" { allowed } else { refused }
   expect verdict(sample(:planning), who, db => lock(edit db, 1)) == expected
-  expect verdict(sample(:locked), who, db => { db.current_week = 2 }) == expected
+  expect verdict(sample(:locked), who, db => close(edit db)) == expected
   expect verdict(sample(:planning), who, db => set_starting_limit(edit db, 9)) == expected
+}
+
+test "a task that's put back returns to the backlog, under its own title" {
+  (who, title) = (each("ann", "lee"), each(none, some("Half a report")))
+  given = verdict(sample(:planning), who, db => {
+    db.promises.remove(report)
+    if title is some(other) { db.backlog.put("report", other) }
+  })
+
+  expect given == "a task that's put back returns to the backlog"
+}
+
+test "closing a week returns each miss to the backlog, under its own title" {
+  refused = "closing a week returns each miss to the backlog"
+  var before = sample(:locked)
+  before.promises.put(more, promise_by("bo", 1, each(:unfinished, :explained(:away))))
+  title = each(none, some("Half a report"), some("Report"))
+  given = verdict(before, "lee", db => {
+    close(edit db)
+    if title is some(returned) { db.backlog.put("more", returned) }
+  })
+
+  expect given == if title == "Report" { allowed } else { refused }
+  expect verdict(sample(:locked, :finished), "lee", db => { db.current_week = 2 }) == allowed
 }
 
 test "a new starting limit puts nobody over their limit" {

@@ -23,10 +23,20 @@ export mutation lock(_: Staff, edit db: State, now: Now, seen: Seen<Week>) {
 // Each missed task goes back to the backlog, and the next week opens.
 export mutation close(_: Staff, edit db: State, now: Now, seen: Seen<Week>) {
   access.check_locked(db, seen.value.number)
-  week = week_of(db, seen.value.number, now)
-  seen.check_unchanged(week, message: changed)
-  for card in week.cards {
-    if card.progress is not :finished { db.backlog.put(card.task_id, card.title) }
+  week = db.current_week
+  seen.check_unchanged(week_of(db, week, now), message: changed)
+  for row in db.promises.all().under(week) {
+    invariant every id: Text {
+      is_done = not _rest.rows_left().has((week, id))
+      if is_done and db.promises.row((week, id)) is some(missed) and missed.progress != :finished {
+        db.backlog.row(id) == missed.title
+      } else {
+        db.backlog.row(id) == (old db).backlog.row(id)
+      }
+    }
+
+    ((_, task_id), promise) = (row.key(), row.value())
+    if promise.progress is not :finished { db.backlog.put(task_id, promise.title) }
   }
 
   db.current_week += 1
