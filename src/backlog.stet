@@ -15,6 +15,17 @@ pub fn task_of(db: State, id: Str, title: Title) -> Task {
   Task { id, title, times_missed: record.times_missed(db, id, db.current_week) }
 }
 
+// The store never repeats an id, but a proof doesn't know that unless it's tested here.
+pub fn new_task_id(db: State, edit tx: Tx) -> Text {
+  claim db.backlog.row(result) is none
+  claim every week: Int { db.promises.row((week, result)) is none }
+
+  id = tx.new_id()
+  was_promised = not record.weeks_promised(db, id).is_empty()
+  if was_promised or db.backlog.has(id) { panic("a new id has never been used") }
+  id
+}
+
 // Those that have been missed most come first, and then the oldest.
 export query list(_: User, db: State) -> List<Task> {
   tasks = db.backlog.all().map(row => task_of(db, row.key(), row.value()))
@@ -22,7 +33,7 @@ export query list(_: User, db: State) -> List<Task> {
 }
 
 export mutation add(_: User, edit db: State, edit tx: Tx, title: Title) {
-  db.backlog.insert(tx.new_id(), title)
+  db.backlog.insert(new_task_id(db, edit tx), title)
 }
 
 export mutation reword(_: User, edit db: State, id: Text, title: Edit<Title>) -> Title {

@@ -3,7 +3,7 @@ import calls { Edit, Seen }
 import server/backend { Tx }
 import ../share/promise { Points, Promise, Title }
 import ./access
-import ./backlog { Task, task_of }
+import ./backlog { new_task_id, Task, task_of }
 import ./board { Card, card_of }
 import ./record
 import ./state { PromiseKey, State }
@@ -13,7 +13,7 @@ pub data Terms { title: Title, points: Points }
 // Promises a task that isn't in the backlog.
 export mutation promise_new(edit db: State, edit tx: Tx, week: Int, title: Title, points: Points) {
   access.check_may_promise(db, tx.user_id, week)
-  key = (week, tx.new_id())
+  key = (week, new_task_id(db, edit tx))
   db.promises.insert(key, Promise { owner_id: tx.user_id, title, points })
   check_limit(db, tx.user_id, week)
 }

@@ -44,8 +44,16 @@ pub fn unexplained_misses(db: State, person_id: Str) -> List<PromiseKey> {
   unfinished.filter(((week, _)) => db.stage_of(week) is :closed)
 }
 
+pub fn weeks_promised(db: State, task_id: Str) -> List<Int> {
+  claim every week in result { db.promises.row((week, task_id)) is not none }
+  claim every week: Int {
+    if db.promises.row((week, task_id)) is not none { result.has(week) }
+  }
+
+  db.promises.all_with_key(it => it.task_id, task_id).keys().map(((week, _)) => week)
+}
+
 // A finished task is never promised again, so each earlier promise of a task was a miss.
 pub fn times_missed(db: State, task_id: Str, before_week: Int) -> Int {
-  promised_in = db.promises.all_with_key(it => it.task_id, task_id).keys()
-  promised_in.count(((week, _)) => week < before_week)
+  weeks_promised(db, task_id).count(week => week < before_week)
 }

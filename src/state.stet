@@ -6,6 +6,7 @@ import server/private_rows { Private }
 import server/saved_state
 import server/store
 import ../share/promise { Note, Points, Promise, Stage, Title }
+import ./invariants
 import ./roles { Role }
 import ./rules
 
@@ -176,5 +177,35 @@ pub State is saved_state.Stored {
       rules.notes_are_their_owners(before, after, tx.user_id),
     )
     proved require kept_notes
+
+    // No mutation breaks the invariants below, either.
+    if not tx.skips_proof {
+      proved require if invariants.is_valid(before) { invariants.is_valid(after) }
+    }
+  }
+
+  // This runs after every change too, and on all the rows when a new release starts.
+  fn invariants(before: State, after: State, edit checks: saved_state.Checks) {
+    checks.guard_rule(
+      "a promise is for a week that has opened",
+      invariants.promises_are_in_open_weeks(before, after),
+    )
+    checks.guard_rule(
+      "a task isn't in the backlog while it's promised",
+      invariants.promised_tasks_are_not_waiting(before, after),
+    )
+    checks.guard_rule(
+      "a finished task is never promised again, or returned to the backlog",
+      invariants.finished_tasks_stay_finished(before, after),
+    )
+
+    // A start has no rows before it.
+    checks.guard_rule(
+      "the saved rows agree with one another",
+      before.promises.size() > 0 or invariants.all_rows_agree(after),
+    )
+    proved require if invariants.is_valid(before) and checks.have_passed() {
+      invariants.is_valid(after)
+    }
   }
 }

@@ -1,6 +1,6 @@
-// These tests break each rule in `State.rules` on purpose. The mutations never do, so nothing else
-// would notice if a rule were weakened or removed. Each names the rule that has to refuse, so that
-// another can't stand in for it.
+// These tests break each rule in `State.rules` and `State.invariants` on purpose. The mutations
+// never do, so nothing else would notice if a rule were weakened or removed. Each names the rule
+// that has to refuse, so that another can't stand in for it.
 import ../share/promise { Progress }
 
 const report: PromiseKey = (1, "report")
@@ -192,3 +192,43 @@ test "only its owner removes a note" {
 }
 
 const only_own_notes = "only its owner writes or removes a note"
+
+// ## Invariants
+
+// Bo takes the report in week 2.
+fn promise_again(edit db: State) {
+  db.backlog.remove("report")
+  db.promises.put((2, "report"), promise_by("bo", 1))
+}
+
+test "a task isn't in the backlog while it's promised" {
+  refused = "a task isn't in the backlog while it's promised"
+  before = sample(each(:planning, :locked))
+  expect verdict(before, "bo", db => db.backlog.put("report", "Report")) == refused
+  expect putting(sample(:closed), "bo", (2, "report"), promise_by("bo", 1)) == refused
+  expect verdict(sample(:closed), "bo", db => promise_again(edit db)) == allowed
+}
+
+test "a finished task is never promised again, or returned to the backlog" {
+  refused = "a finished task is never promised again, or returned to the backlog"
+  before = sample(:closed, :finished)
+  expect verdict(before, "bo", db => promise_again(edit db)) == refused
+  expect verdict(before, "bo", db => db.backlog.put("report", "Report")) == refused
+
+  returning_everything = verdict(sample(:locked, :finished), "lee", db => {
+    close(edit db)
+    db.backlog.put("report", "Report")
+  })
+
+  expect returning_everything == refused
+}
+
+// The rules refuse to add such a promise, so here it's one that another release has saved.
+test "a promise is for a week that has opened" {
+  var before = sample(:closed)
+  key: PromiseKey = (each(0, 3), "more")
+  before.promises.put(key, promise_by("bo", 1, :explained(:away)))
+  lock(edit before, key.0)
+  expect putting(before, "bo", key, promise_by("bo", 1, :explained(:blocked)))
+    == "a promise is for a week that has opened"
+}
