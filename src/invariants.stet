@@ -1,12 +1,14 @@
 // The tests behind the rules that `State.invariants` names, which are about how rows agree with one
 // another. `is_valid` says the same of all the rows at once, for the proofs.
 import ./record
-import ./state { State }
+import ./state { PromiseKey, State }
 
 // ## What's proved of all the rows
 
 pub spec fn is_valid(db: State) -> Bool {
-  db.current_week >= 1 and every week: Int, task_id: Text { is_valid_promise(db, week, task_id) }
+  db.current_week >= 1 and every week: Int, task_id: Text {
+    is_valid_promise(db, week, task_id) and is_valid_note(db, (week, task_id))
+  }
 }
 
 spec fn is_valid_promise(db: State, week: Int, task_id: Text) -> Bool {
@@ -18,7 +20,14 @@ spec fn is_valid_promise(db: State, week: Int, task_id: Text) -> Bool {
 
   1 <= week <= db.current_week
     and (if week == db.current_week { not is_waiting })
+    and (if db.stage_of(week) is :planning { promise.progress is :unfinished })
     and (if promise.progress is :finished { is_last and not is_waiting })
+}
+
+spec fn is_valid_note(db: State, key: PromiseKey) -> Bool {
+  note = db.notes.row(key) else return true
+  promise = db.promises.row(key) else return false
+  promise.progress is :explained(_) and promise.owner_id == note.owner
 }
 
 pub proof fn new_state_is_valid() { claim is_valid(State {}) }
@@ -43,20 +52,34 @@ pub fn finished_tasks_stay_finished(before: State, after: State) -> Bool {
   all_changed_tasks(before, after, task_id => stays_finished(after, task_id))
 }
 
+pub fn notes_go_with_reasons(before: State, after: State) -> Bool {
+  after.notes.all_changes(before.notes, (key, _, _) => note_goes_with_reason(after, key))
+    and after.promises.all_changes(before.promises, (key, _, _) => note_goes_with_reason(after, key))
+}
+
 inline fn all_changed_tasks(before: State, after: State, rule: fn(Str) -> Bool) -> Bool {
   after.promises.all_changes(before.promises, ((_, task_id), _, _) => rule(task_id))
     and after.backlog.all_changes(before.backlog, (task_id, _, _) => rule(task_id))
 }
 
-// The same tests in a plain loop, which is what lets a proof rely on the rows that a release starts
-// with.
+// ## What's tested of the rows that a release starts with
+
+// A proof can't follow `stays_finished` through `all_changes`, but it can through a plain loop.
 pub fn all_rows_agree(db: State) -> Bool {
   claim if result { is_valid(db) }
 
-  db.current_week >= 1 and db.promises.all().keys().all(((week, task_id)) => {
-    has_opened(db, week) and is_in_one_place(db, task_id) and stays_finished(db, task_id)
+  promises_agree = db.promises.all().to_list().all((((week, task_id), promise)) => {
+    has_opened(db, week)
+      and is_in_one_place(db, task_id)
+      and stays_finished(db, task_id)
+      and (promise.progress is :unfinished or db.stage_of(week) is not :planning)
   })
+
+  notes_agree = db.notes.all().keys().all(key => note_goes_with_reason(db, key))
+  db.current_week >= 1 and promises_agree and notes_agree
 }
+
+// ## The tests of one row
 
 fn has_opened(db: State, week: Int) -> Bool { 1 <= week <= db.current_week }
 
@@ -79,4 +102,10 @@ fn stays_finished(db: State, task_id: Str) -> Bool {
     db.promises.get((week, task_id))?.progress != :finished
       or (week == last and not db.backlog.has(task_id))
   })
+}
+
+fn note_goes_with_reason(db: State, key: PromiseKey) -> Bool {
+  note = db.notes.get(key) else return true
+  promise = db.promises.get(key) else return false
+  promise.progress is :explained(_) and promise.owner_id == note.owner
 }

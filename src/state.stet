@@ -198,6 +198,10 @@ pub State is saved_state.Stored {
       "a finished task is never promised again, or returned to the backlog",
       invariants.finished_tasks_stay_finished(before, after),
     )
+    checks.guard_rule(
+      "a note goes with a reason, and has the same owner",
+      invariants.notes_go_with_reasons(before, after),
+    )
 
     // A start has no rows before it.
     checks.guard_rule(

@@ -232,3 +232,14 @@ test "a promise is for a week that has opened" {
   expect putting(before, "bo", key, promise_by("bo", 1, :explained(:blocked)))
     == "a promise is for a week that has opened"
 }
+
+test "a note goes with a reason, so finishing the task after all has to remove it" {
+  refused = "a note goes with a reason, and has the same owner"
+  note = Private<Note>("ann", "Ill")
+  unexplained = sample(:locked, each(:unfinished, :finished))
+  expect verdict(unexplained, "ann", db => db.notes.put(report, note)) == refused
+
+  var before = sample(:locked, :explained(:away))
+  before.notes.put(report, note)
+  expect putting(before, "ann", report, promise_by("ann", 5, :finished)) == refused
+}
