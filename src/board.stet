@@ -5,6 +5,7 @@ import server/backend { Now, User }
 import ../share/promise { Note, Points, Progress, Promise, Stage, Tally, Title }
 import ./access
 import ./mondays { monday_of }
+import ./plain
 import ./record
 import ./state { database, PromiseKey, State }
 
@@ -85,6 +86,13 @@ pub fn card_of(db: State, key: PromiseKey, promise: Promise) -> Card {
 }
 
 fn standings(db: State, week: Int) -> List<Standing> {
+  // The limit that's shown is the one that's enforced.
+  claim every it in result {
+    it.limit == plain.limit(db, it.person_id, week)
+      and it.tally.promised == plain.promised(db, it.person_id, week)
+      and it.tally.delivered == plain.delivered(db, it.person_id, week)
+  }
+
   db.names.all().map(row => Standing {
     person_id: row.key(),
     name: row.value(),

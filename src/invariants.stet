@@ -54,7 +54,10 @@ pub fn finished_tasks_stay_finished(before: State, after: State) -> Bool {
 
 pub fn notes_go_with_reasons(before: State, after: State) -> Bool {
   after.notes.all_changes(before.notes, (key, _, _) => note_goes_with_reason(after, key))
-    and after.promises.all_changes(before.promises, (key, _, _) => note_goes_with_reason(after, key))
+    and after.promises.all_changes(
+      before.promises,
+      (key, _, _) => note_goes_with_reason(after, key),
+    )
 }
 
 inline fn all_changed_tasks(before: State, after: State, rule: fn(Str) -> Bool) -> Bool {

@@ -1,23 +1,37 @@
 // What each person has promised and delivered, and the limit that it earns them.
 import ../share/limit { limit_after, weeks_that_count }
 import ../share/promise { Promise, Tally }
+import ./plain
 import ./state { PromiseKey, State }
 
 pub fn promises_of(db: State, person_id: Str, week: Int) -> List<Promise> {
-  db.promises.all_with_key(it => it.owner_and_week, (person_id, week)).values()
+  claim result == plain.promises_of(db, person_id, week)
+
+  rows = db.promises.all_with_key(it => it.owner_and_week, (person_id, week)).to_list()
+  proof plain.walk_is_filter(db, rows, row => row.0.0 == week and row.1.owner_id == person_id)
+  rows.map(row => row.1)
 }
 
 pub fn tally(db: State, person_id: Str, week: Int) -> Tally {
+  claim result.promised == plain.promised(db, person_id, week)
+  claim result.delivered == plain.delivered(db, person_id, week)
+
   Tally.of(promises_of(db, person_id, week))
 }
 
 // The points that they delivered in their last three weeks before this one, the latest first. A
 // week in which they promised nothing isn't one of theirs.
 pub fn recent_deliveries(db: State, person_id: Str, week: Int) -> List<Int> {
+  spec all = plain.deliveries(db, person_id, 1, week)
+  claim result == all[..min(all.size, 3)]
+
   var delivered = List<Int>()
   for earlier in reverse 1..week {
+    invariant delivered.size < 3 and delivered == plain.deliveries(db, person_id, earlier, week)
+
     theirs = tally(db, person_id, earlier)
     if theirs.made > 0 { delivered.push(theirs.delivered) }
+    proof plain.deliveries_split(db, person_id, 1, earlier, week)
     if delivered.size == weeks_that_count { break }
   }
 
@@ -25,21 +39,45 @@ pub fn recent_deliveries(db: State, person_id: Str, week: Int) -> List<Int> {
 }
 
 pub fn limit_of(db: State, person_id: Str, week: Int) -> Int {
+  claim result == plain.limit(db, person_id, week)
+
+  // Nobody is locked out, or given a limit of their own that they haven't come near twice.
+  claim if db.settings is not none { result >= 1 }
+  claim result == plain.starting_limit(db, week)
+    or plain.deliveries(db, person_id, 1, week).count(points => points + 1 >= result) >= 2
+
   limit_after(recent_deliveries(db, person_id, week), db.starting_limit_in(week))
 }
 
 // This is negative if they're over their limit.
 pub fn points_left(db: State, person_id: Str, week: Int) -> Int {
+  claim result == plain.limit(db, person_id, week) - plain.promised(db, person_id, week)
+
   limit_of(db, person_id, week) - tally(db, person_id, week).promised
 }
 
 // The id of someone who has promised more than their limit this week, if there is one.
 pub fn anyone_over_limit(db: State) -> Text? {
+  claim (result is none) == every task_id: Text {
+    if db.promises.row((db.current_week, task_id)) is some(promise) {
+      plain.promised(db, promise.owner_id, db.current_week)
+        <= plain.limit(db, promise.owner_id, db.current_week)
+    }
+  }
+
   week = db.current_week
   db.promises_in(week).first_where(promise => points_left(db, promise.owner_id, week) < 0)?.owner_id
 }
 
 pub fn unexplained_misses(db: State, person_id: Str) -> List<PromiseKey> {
+  claim every key: PromiseKey {
+    result.has(key)
+      == (key.0 < db.current_week
+        and db.promises.row(key) is some(promise)
+        and promise.owner_id == person_id
+        and promise.progress is :unfinished)
+  }
+
   unfinished = db.promises.all_with_key(it => it.unfinished_by, person_id).keys()
   unfinished.filter(((week, _)) => db.stage_of(week) is :closed)
 }

@@ -7,6 +7,7 @@ import server/saved_state
 import server/store
 import ../share/promise { Note, Points, Promise, Stage, Title }
 import ./invariants
+import ./plain
 import ./roles { Role }
 import ./rules
 
@@ -72,7 +73,13 @@ pub fn State.starting_limit_in(self, week: Int) -> Int {
   if @settings is some(settings) { settings.starting_limit } else { 0 }
 }
 
-pub fn State.promises_in(self, week: Int) -> List<Promise> { @promises.all().under(week).values() }
+pub fn State.promises_in(self, week: Int) -> List<Promise> {
+  claim result == plain.promises_in(self, week)
+
+  rows = @promises.all().under(week).to_list()
+  proof plain.walk_is_filter(self, rows, row => row.0.0 == week)
+  rows.map(row => row.1)
+}
 
 pub State is store.Tables
 

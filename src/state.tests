@@ -79,6 +79,21 @@ test "nobody promises more than their limit, or for a week whose limit isn't kno
   expect putting(before, "ann", (2, "more"), promise_by("ann", 1)) == refused
 }
 
+test "after three weeks, the limit that's enforced comes from what was delivered" {
+  var before = State { current_week: 4 }
+  set_starting_limit(edit before, 8)
+  for i, points in [2, 6, 3] {
+    lock(edit before, i + 1)
+    before.promises.put((i + 1, "kept {i}"), promise_by("ann", points, :finished))
+    before.promises.put((i + 1, "missed {i}"), promise_by("ann", 2, :explained(:away)))
+  }
+
+  refused = "nobody promises more than their limit"
+  expect putting(before, "ann", (4, "more"), promise_by("ann", 4)) == allowed
+  expect putting(before, "ann", (4, "more"), promise_by("ann", 5)) == refused
+  expect putting(before, "bo", (4, "more"), promise_by("bo", 8)) == allowed
+}
+
 test "only its owner makes or changes a promise, though a lead may remove it before the lock" {
   refused = "only its owner makes or changes a promise"
   (who, before) = (each("bo", "lee"), sample(:planning))

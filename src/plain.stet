@@ -1,0 +1,51 @@
+// What the brief's words mean, defined from the list of all the saved rows. None of this runs. The
+// claims in other files compare the real code with it, so don't have it call that code.
+part proofs/plain
+
+import ../share/promise { Promise }
+import ./state { PromiseKey, State }
+
+pub spec fn promises_in(db: State, week: Int) -> [Promise] {
+  db.promises.entries().filter(row => row.0.0 == week).map(row => row.1)
+}
+
+pub spec fn promises_of(db: State, person_id: Str, week: Int) -> [Promise] {
+  db.promises.entries()
+    .filter(row => row.0.0 == week and row.1.owner_id == person_id)
+    .map(row => row.1)
+}
+
+pub spec fn promised(db: State, person_id: Str, week: Int) -> Int {
+  promises_of(db, person_id, week).sum(it => it.points)
+}
+
+pub spec fn delivered(db: State, person_id: Str, week: Int) -> Int {
+  promises_of(db, person_id, week).sum(it => if it.progress is :finished { it.points } else { 0 })
+}
+
+// What they delivered in each week of `from..week` in which they promised something, latest first.
+pub spec fn deliveries(db: State, person_id: Str, from: Int, week: Int) -> [Int] {
+  decreases week - from
+
+  if from >= week { return [] }
+  later = deliveries(db, person_id, from + 1, week)
+  if promises_of(db, person_id, from).is_empty() {
+    later
+  } else {
+    later + [delivered(db, person_id, from)]
+  }
+}
+
+pub spec fn starting_limit(db: State, week: Int) -> Int {
+  match (db.locked_weeks.row(week), db.settings) {
+    (some(locked), _) => locked.starting_limit
+    (none, some(settings)) => settings.starting_limit
+    (none, none) => 0
+  }
+}
+
+pub spec fn limit(db: State, person_id: Str, week: Int) -> Int {
+  [a, b, c, ..] = deliveries(db, person_id, 1, week) else return starting_limit(db, week)
+  middle = a + b + c - min(a, min(b, c)) - max(a, max(b, c))
+  middle + 1
+}
