@@ -49,3 +49,23 @@ pub spec fn limit(db: State, person_id: Str, week: Int) -> Int {
   middle = a + b + c - min(a, min(b, c)) - max(a, max(b, c))
   middle + 1
 }
+
+pub spec fn has_room(db: State, person_id: Str, week: Int, more_points: Int) -> Bool {
+  promised(db, person_id, week) + more_points <= limit(db, person_id, week)
+}
+
+pub spec fn owes_reason_for(db: State, person_id: Str, key: PromiseKey) -> Bool {
+  promise = db.promises.row(key) else return false
+  key.0 < db.current_week and promise.owner_id == person_id and promise.progress is :unfinished
+}
+
+pub spec fn is_being_planned(db: State, week: Int) -> Bool {
+  week == db.current_week and db.locked_weeks.row(week) is none
+}
+
+pub spec fn may_promise(db: State, person_id: Str, week: Int, points: Int) -> Bool {
+  is_being_planned(db, week)
+    and db.settings is not none
+    and has_room(db, person_id, week, points)
+    and every key: PromiseKey { not owes_reason_for(db, person_id, key) }
+}

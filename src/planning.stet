@@ -5,6 +5,7 @@ import ../share/promise { Points, Promise, Title }
 import ./access
 import ./backlog { new_task_id, Task, task_of }
 import ./board { Card, card_of }
+import ./plain
 import ./record
 import ./state { PromiseKey, State }
 
@@ -12,9 +13,15 @@ pub data Terms { title: Title, points: Points }
 
 // Promises a task that isn't in the backlog.
 export mutation promise_new(edit db: State, edit tx: Tx, week: Int, title: Title, points: Points) {
+  claim succeeds == plain.may_promise(old db, tx.user_id, week, points)
+  claim if succeeds {
+    plain.promised(db, tx.user_id, week) == plain.promised(old db, tx.user_id, week) + points
+  }
+
   access.check_may_promise(db, tx.user_id, week)
   key = (week, new_task_id(db, edit tx))
   db.promises.insert(key, Promise { owner_id: tx.user_id, title, points })
+  proof plain.after_promising(old db, db, key, tx.user_id)
   check_limit(db, tx.user_id, week)
 }
 
@@ -25,12 +32,22 @@ export mutation promise_waiting(
   seen: Seen<Task>,
   points: Points,
 ) {
+  spec task = seen.value
+  spec is_as_seen = (old db).backlog.row(task.id) == task.title
+    and (old db).promises.row((week, task.id)) is none
+    and record.times_missed(old db, task.id, week) == task.times_missed
+  claim succeeds == (is_as_seen and plain.may_promise(old db, tx.user_id, week, points))
+  claim if succeeds {
+    db.promises.row((week, task.id)) == Promise { owner_id: tx.user_id, title: task.title, points }
+  }
+
   task_id = seen.value.id
   access.check_may_promise(db, tx.user_id, week)
   title = access.waiting_task(db, task_id)
   seen.check_unchanged(task_of(db, task_id, title))
   db.backlog.remove(task_id)
   db.promises.insert((week, task_id), Promise { owner_id: tx.user_id, title, points })
+  proof plain.after_promising(old db, db, (week, task_id), tx.user_id)
   check_limit(db, tx.user_id, week)
 }
 
@@ -41,10 +58,23 @@ export mutation revise(
   task_id: Text,
   change: Edit<Terms>,
 ) -> Terms {
+  spec own = (old db).promises.row((week, task_id))
+  claim if own is some(was)
+      and change.over(Terms { title: was.title, points: was.points }) returns asked {
+    succeeds
+        == (plain.is_being_planned(old db, week)
+          and was.owner_id == tx.user_id
+          and plain.has_room(old db, tx.user_id, week, asked.points - was.points))
+      and (fails
+        or db.promises.row((week, task_id))
+          == Promise { ..was, title: asked.title, points: asked.points })
+  }
+
   access.check_planning(db, week)
   saved = access.own_promise(db, tx.user_id, (week, task_id))
   terms = change.over(Terms { title: saved.title, points: saved.points })
   db.promises.put((week, task_id), Promise { ..saved, title: terms.title, points: terms.points })
+  proof plain.after_promising(old db, db, (week, task_id), tx.user_id)
   check_limit(db, tx.user_id, week)
   terms
 }

@@ -70,13 +70,7 @@ pub fn anyone_over_limit(db: State) -> Text? {
 }
 
 pub fn unexplained_misses(db: State, person_id: Str) -> List<PromiseKey> {
-  claim every key: PromiseKey {
-    result.has(key)
-      == (key.0 < db.current_week
-        and db.promises.row(key) is some(promise)
-        and promise.owner_id == person_id
-        and promise.progress is :unfinished)
-  }
+  claim every key: PromiseKey { result.has(key) == plain.owes_reason_for(db, person_id, key) }
 
   unfinished = db.promises.all_with_key(it => it.unfinished_by, person_id).keys()
   unfinished.filter(((week, _)) => db.stage_of(week) is :closed)
