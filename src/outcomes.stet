@@ -5,6 +5,7 @@ import server/private_rows { Private }
 import ../share/promise { Note, Promise, Reason }
 import ./access
 import ./board { Card, card_of }
+import ./plain
 import ./record
 import ./state { State }
 
@@ -18,6 +19,12 @@ export mutation set_finished(
   week: Int,
   is_finished: Bool,
 ) {
+  spec is_theirs = (old db).promises.row((week, task_id))?.owner_id == (old tx).user_id
+  claim succeeds == (is_theirs and plain.is_under_way(old db, week))
+  claim if succeeds {
+    (db.promises.row((week, task_id))?.progress == :finished) == is_finished
+  }
+
   access.check_locked(db, week)
   var promise = access.own_promise(db, tx.user_id, (week, task_id))
   if is_finished == (promise.progress is :finished) { return }
@@ -35,6 +42,12 @@ export mutation explain(
   week: Int,
   change: Edit<Explanation>,
 ) -> Explanation {
+  // An explanation that's accepted always settles what was owed.
+  claim if succeeds {
+    result.reason is some(chosen)
+      and db.promises.row((week, task_id))?.progress == :explained(chosen)
+  }
+
   key = (week, task_id)
   promise = access.own_promise(db, tx.user_id, key)
   if db.stage_of(week) is :planning { fail calls.invalid("That week hasn't been locked yet.") }

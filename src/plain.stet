@@ -63,6 +63,10 @@ pub spec fn is_being_planned(db: State, week: Int) -> Bool {
   week == db.current_week and db.locked_weeks.row(week) is none
 }
 
+pub spec fn is_under_way(db: State, week: Int) -> Bool {
+  week == db.current_week and db.locked_weeks.row(week) is not none
+}
+
 pub spec fn may_promise(db: State, person_id: Str, week: Int, points: Int) -> Bool {
   is_being_planned(db, week)
     and db.settings is not none

@@ -4,11 +4,24 @@ import calls { Seen }
 import server/backend { Now, Staff }
 import ./access
 import ./board { Week, week_of }
+import ./mondays { today }
+import ./plain
 import ./state { LockedWeek, State }
 
 const changed = "The promises have changed since you looked. Check them, and try again."
 
 export mutation lock(_: Staff, edit db: State, now: Now, seen: Seen<Week>) {
+  spec is_ready = plain.is_being_planned(old db, seen.value.number)
+    and (old db).settings is not none
+    and (old db).promises.count_in(:under(seen.value.number)) > 0
+  claim if week_of(old db, seen.value.number, now) returns shown {
+    succeeds == (is_ready and seen.value == shown and today(old db, now) >= shown.monday)
+  }
+
+  claim if succeeds {
+    db.locked_weeks.row(db.current_week)?.monday == seen.value.monday
+  }
+
   number = seen.value.number
   if access.lock_refusal(db, number, now) is some(reason) { fail calls.invalid(reason) }
   settings = db.settings else fail calls.invalid("Set the starting limit first.")
@@ -22,6 +35,10 @@ export mutation lock(_: Staff, edit db: State, now: Now, seen: Seen<Week>) {
 
 // Each missed task goes back to the backlog, and the next week opens.
 export mutation close(_: Staff, edit db: State, now: Now, seen: Seen<Week>) {
+  spec is_ready = plain.is_under_way(old db, seen.value.number)
+  claim succeeds == (is_ready and seen.value == week_of(old db, seen.value.number, now))
+  claim if succeeds { db.current_week == seen.value.number + 1 }
+
   access.check_locked(db, seen.value.number)
   week = db.current_week
   seen.check_unchanged(week_of(db, week, now), message: changed)
