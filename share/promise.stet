@@ -58,7 +58,9 @@ pub fn Tally.of(promises: [Promise]) -> Tally {
 
 // The share of promises that were kept. It's rounded down, so that 100 means all of them.
 pub fn Tally.percent_kept(self) -> Int {
+  claim if @kept >= 0 and @made > 0 { result * @made <= @kept * 100 < (result + 1) * @made }
   claim if 0 <= @kept < @made { result < 100 }
+  claim if @made == 0 { result == 0 }
 
   if @made == 0 { 0 } else { @kept * 100 / @made }
 }

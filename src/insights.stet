@@ -1,8 +1,11 @@
 // The figures behind the charts. They count closed weeks only.
+part proofs/insights
+
 import fields
 import time { Date }
 import server/backend { User }
 import ../share/promise { Promise, Reason, Tally }
+import ./plain
 import ./record
 import ./state { State, UserName }
 
@@ -27,9 +30,23 @@ pub PersonResult is fields.Fields
 
 // Covers one person, or the whole team if `person_id` is empty. The oldest week comes first.
 export query report(_: User, db: State, person_id: Text, week_count: WeekCount) -> Report {
+  claim succeeds and are_the_period(db, result.weeks.map(week => week.number), week_count)
+  claim succeeds and every week in result.weeks { is_true_week(week, db, person_id) }
+  claim succeeds and adds_up_its_weeks(result, db, person_id)
+
+  // No miss is hidden, or counted twice.
+  claim succeeds
+    and result.reasons.sum(it => it.misses) + result.unexplained
+      == result.total.made - result.total.kept
+
   is_team = person_id.is_empty()
   var weeks = List<WeekResult>(), all_promises = List<Promise>()
-  for (number, monday) in latest_weeks(db, week_count) {
+  period = latest_weeks(db, week_count)
+  for at, (number, monday) in period {
+    invariant weeks.map(week => week.number) == period[..at].map(week => week.0)
+    invariant every week in weeks { is_true_week(week, db, person_id) }
+    invariant all_promises == weeks.flat_map(week => charted(db, person_id, week.number))
+
     promises = if is_team {
       db.promises_in(number)
     } else {
@@ -67,16 +84,84 @@ export query people(_: User, db: State, week_count: WeekCount) -> List<PersonRes
 export query names(_: User, db: State) -> Map<Text, UserName> { db.names.all().to_map() }
 
 fn latest_weeks(db: State, count: WeekCount) -> List<(Int, Date)> {
+  claim are_the_period(db, result.map(week => week.0), count)
+  claim every (number, monday) in result { db.locked_weeks.row(number)?.monday == monday }
+
   closed = db.locked_weeks.all().from(db.current_week - count).before(db.current_week)
-  closed.map(row => (row.key(), row.value().monday))
+  closed.to_list().map(((number, locked)) => (number, locked.monday))
 }
 
 // The commonest comes first. Of two that tie, it's the one that cost more points.
 fn common_reasons(promises: [Promise]) -> List<ReasonCount> {
+  claim are_reasons_of(result, promises)
+  claim result.sum(it => it.misses) == promises.count(it => it.progress is :explained(_))
+
   counts = Reason.all.map(reason => {
     missed = Tally.of(promises.filter(promise => promise.progress == :explained(reason)))
     ReasonCount { reason, misses: missed.made, points: missed.promised }
   })
 
-  counts.filter(it => it.misses > 0).sorted_by(it => (-it.misses, -it.points))
+  ranked = counts.filter(it => it.misses > 0).sorted_by(it => (-it.misses, -it.points))
+  prove are_reasons_of(ranked, promises)
+  proof each_miss_has_one_reason(ranked, promises)
+  ranked
+}
+
+// ## What the figures mean, for the claims above
+
+// Each week of the period comes once, the oldest first.
+spec fn are_the_period(db: State, weeks: [Int], count: Int) -> Bool {
+  weeks.strictly_sorted((a, b) => a < b)
+    and every week: Int { weeks.has(week) == is_in_period(db, week, count) }
+}
+
+// Whether the week is among the latest `count` that have been closed.
+spec fn is_in_period(db: State, week: Int, count: Int) -> Bool {
+  db.current_week - count <= week < db.current_week and db.locked_weeks.row(week) is not none
+}
+
+// An empty id stands for the whole team.
+spec fn charted(db: State, person_id: Str, week: Int) -> [Promise] {
+  if person_id == "" { plain.promises_in(db, week) } else { plain.promises_of(db, person_id, week) }
+}
+
+// Each reason that was given is listed once, with its own misses, and the commonest comes first.
+spec fn are_reasons_of(counts: [ReasonCount], promises: [Promise]) -> Bool {
+  are_right = every counted in counts {
+    missed = promises.filter(it => it.progress == :explained(counted.reason))
+    counted.misses == missed.size
+      and missed.size > 0
+      and counted.points == missed.sum(it => it.points)
+  }
+
+  has_each = every promise in promises {
+    if promise.progress is :explained(reason) {
+      any counted in counts { counted.reason == reason }
+    }
+  }
+
+  are_ranked = every j in 0..counts.size {
+    every i in 0..j {
+      counts[i].reason != counts[j].reason and counts[i].misses >= counts[j].misses
+    }
+  }
+
+  are_right and has_each and are_ranked
+}
+
+spec fn is_true_week(week: WeekResult, db: State, person_id: Str) -> Bool {
+  plain.is_tally_of(week.tally, charted(db, person_id, week.number))
+    and db.locked_weeks.row(week.number)?.monday == week.monday
+    and if week.limit is some(limit) {
+      limit == plain.limit(db, person_id, week.number)
+    } else {
+      person_id == ""
+    }
+}
+
+spec fn adds_up_its_weeks(figures: Report, db: State, person_id: Str) -> Bool {
+  promises = figures.weeks.flat_map(week => charted(db, person_id, week.number))
+  plain.is_tally_of(figures.total, promises)
+    and are_reasons_of(figures.reasons, promises)
+    and figures.unexplained == promises.count(promise => promise.progress is :unfinished)
 }

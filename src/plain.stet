@@ -2,7 +2,7 @@
 // claims in other files compare the real code with it, so don't have it call that code.
 part proofs/plain
 
-import ../share/promise { Promise }
+import ../share/promise { Promise, Tally }
 import ./state { PromiseKey, State }
 
 pub spec fn promises_in(db: State, week: Int) -> [Promise] {
@@ -72,4 +72,11 @@ pub spec fn may_promise(db: State, person_id: Str, week: Int, points: Int) -> Bo
     and db.settings is not none
     and has_room(db, person_id, week, points)
     and every key: PromiseKey { not owes_reason_for(db, person_id, key) }
+}
+
+pub spec fn is_tally_of(tally: Tally, promises: [Promise]) -> Bool {
+  tally.made == promises.size
+    and tally.kept == promises.count(it => it.progress is :finished)
+    and tally.promised == promises.sum(it => it.points)
+    and tally.delivered == promises.sum(it => if it.progress is :finished { it.points } else { 0 })
 }
