@@ -3,6 +3,7 @@ import fields
 import time { Date }
 import server/backend { User }
 import ../share/promise { Tally }
+import ./plain
 import ./state { State }
 
 pub data ClosedWeek { key number: Int, monday: Date, tally: Tally, percent_kept: Int }
@@ -10,6 +11,11 @@ pub data ClosedWeek { key number: Int, monday: Date, tally: Tally, percent_kept:
 pub ClosedWeek is fields.Fields
 
 export query closed_weeks(_: User, db: State) -> List<ClosedWeek> {
+  claim succeeds and every week in result {
+    week.number < db.current_week
+      and plain.is_tally_of(week.tally, plain.promises_in(db, week.number))
+  }
+
   db.locked_weeks.all().before(db.current_week).reversed().map(row => {
     tally = Tally.of(db.promises_in(row.key()))
     ClosedWeek {

@@ -68,9 +68,26 @@ export query report(_: User, db: State, person_id: Text, week_count: WeekCount) 
 
 // Everyone who made a promise in those weeks.
 export query people(_: User, db: State, week_count: WeekCount) -> List<PersonResult> {
+  claim succeeds
+    and every person in result { is_true_person(person, db, latest_weeks(db, week_count)) }
+  claim succeeds and every id: Text {
+    is_active =
+      db.names.row(id) is not none and promises_over(db, id, latest_weeks(db, week_count)).size > 0
+    is_active == any person in result { person.id == id }
+  }
+
   weeks = latest_weeks(db, week_count)
   var results = List<PersonResult>()
-  for (id, name) in db.names.all().to_list() {
+  everyone = db.names.all().to_list()
+  for at, (id, name) in everyone {
+    invariant every person in results {
+      is_true_person(person, db, weeks) and person.tally.made > 0
+    }
+
+    invariant every (done, _) in everyone[..at] {
+      promises_over(db, done, weeks).is_empty() or any person in results { person.id == done }
+    }
+
     tally = Tally.of(weeks.flat_map(((number, _)) => record.promises_of(db, id, number)))
     if tally.made == 0 { continue }
     limit = record.limit_of(db, id, db.current_week)
@@ -164,4 +181,15 @@ spec fn adds_up_its_weeks(figures: Report, db: State, person_id: Str) -> Bool {
   plain.is_tally_of(figures.total, promises)
     and are_reasons_of(figures.reasons, promises)
     and figures.unexplained == promises.count(promise => promise.progress is :unfinished)
+}
+
+spec fn promises_over(db: State, person_id: Str, weeks: [(Int, Date)]) -> [Promise] {
+  weeks.flat_map(((number, _)) => plain.promises_of(db, person_id, number))
+}
+
+spec fn is_true_person(person: PersonResult, db: State, weeks: [(Int, Date)]) -> Bool {
+  db.names.row(person.id) == person.name
+    and plain.is_tally_of(person.tally, promises_over(db, person.id, weeks))
+    and person.percent_kept == person.tally.percent_kept()
+    and person.limit == plain.limit(db, person.id, db.current_week)
 }
