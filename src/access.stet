@@ -80,9 +80,9 @@ fn any_promise(db: State, key: PromiseKey) -> Promise {
 
 // The private note on a promise, if it has one that this user may read.
 pub fn note(db: State, user: User, key: PromiseKey) -> Note? {
-  claim if result is not none {
-    db.notes.row(key)?.owner == user.id or user.role >= Role.lead.rank()
-  }
+  claim (result is not none)
+    == (db.notes.row(key) is some(saved)
+      and (saved.owner == user.id or user.role >= Role.lead.rank()))
 
   stored = try db.notes.get(key)
   reader = if is_lead(user.role) { stored.owner } else { user.id }

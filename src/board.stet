@@ -55,7 +55,7 @@ export query closed(user: User, db: State, now: Now, week: Int) -> Board {
 }
 
 // It has everyone with a promise in that week, and also those in `always_shown`.
-fn board_of(db: State, user: User, week: Int, now: Moment, always_shown: [Text]) -> Board {
+pub fn board_of(db: State, user: User, week: Int, now: Moment, always_shown: [Text]) -> Board {
   Board {
     week: week_of(db, week, now),
     tally: Tally.of(db.promises_in(week)),
@@ -104,9 +104,15 @@ fn standings(db: State, week: Int) -> List<Standing> {
 }
 
 fn readable_notes(db: State, user: User, week: Int) -> Map<Text, Note> {
+  keys = db.promises.all().under(week).keys()
+  by_task(keys.map(key => (key.1, access.note(db, user, key))))
+}
+
+// This isn't given the State, which is how privacy.stet's proof knows that it adds nothing.
+fn by_task(found: [(Text, Note?)]) -> Map<Text, Note> {
   var notes = Map<Text, Note>()
-  for (_, task_id) in db.promises.all().under(week).keys() {
-    if access.note(db, user, (week, task_id)) is some(note) { notes[task_id] = note }
+  for (task_id, readable) in found {
+    if readable is some(note) { notes[task_id] = note }
   }
 
   notes
