@@ -16,14 +16,12 @@ pub fn task_of(db: State, id: Str, title: Title) -> Task {
 }
 
 // The store never repeats an id, but a proof doesn't know that unless it's tested here.
-pub fn new_task_id(db: State, edit tx: Tx) -> Text {
-  claim db.backlog.row(result) is none
-  claim every week: Int { db.promises.row((week, result)) is none }
+pub fn check_unused(db: State, id: Str) {
+  claim db.backlog.row(id) is none
+  claim every week: Int { db.promises.row((week, id)) is none }
 
-  id = tx.new_id()
   was_promised = not record.weeks_promised(db, id).is_empty()
   if was_promised or db.backlog.has(id) { panic("a new id has never been used") }
-  id
 }
 
 // Those that have been missed most come first, and then the oldest.
@@ -33,7 +31,9 @@ export query list(_: User, db: State) -> List<Task> {
 }
 
 export mutation add(_: User, edit db: State, edit tx: Tx, title: Title) {
-  db.backlog.insert(new_task_id(db, edit tx), title)
+  id = tx.new_id()
+  check_unused(db, id)
+  db.backlog.insert(id, title)
 }
 
 export mutation reword(_: User, edit db: State, id: Text, title: Edit<Title>) -> Title {

@@ -13,6 +13,8 @@ import server/http
 import server/private_rows
 import server/saved_state
 import ./access
+import ./board
+import ./outcomes
 import ./people
 import ./privacy  // so that its claims are proved
 import ./routes
@@ -20,6 +22,9 @@ import ./state { database }
 
 // Nothing else can look inside a private note.
 claim never uses private_rows.read_as except [access.note]
+
+// So a note goes only to a board or to the form that edits it, and can't be copied anywhere else.
+claim never uses access.note except [board.current, board.closed, outcomes.explain]
 
 fn main() {
   system.private_file_modes()  // so that this machine's other users can't read what it saves

@@ -48,6 +48,14 @@ export mutation explain(
       and db.promises.row((week, task_id))?.progress == :explained(chosen)
   }
 
+  // Of what the team can see, only that reason changes. So the note isn't copied there.
+  spec was = (old db).promises.row((week, task_id))
+  claim identical(db, State { ..old db, promises: db.promises, notes: db.notes })
+  claim db.promises.differs_only_at((old db).promises, (week, task_id))
+  claim if db.promises.row((week, task_id)) is some(now) {
+    was is some(promised) and now == Promise { ..promised, progress: now.progress }
+  }
+
   key = (week, task_id)
   promise = access.own_promise(db, tx.user_id, key)
   if db.stage_of(week) is :planning { fail calls.invalid("That week hasn't been locked yet.") }

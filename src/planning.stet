@@ -3,7 +3,7 @@ import calls { Edit, Seen }
 import server/backend { Tx }
 import ../share/promise { Points, Promise, Title }
 import ./access
-import ./backlog { new_task_id, Task, task_of }
+import ./backlog { Task, task_of }
 import ./board { Card, card_of }
 import ./plain
 import ./record
@@ -19,7 +19,8 @@ export mutation promise_new(edit db: State, edit tx: Tx, week: Int, title: Title
   }
 
   access.check_may_promise(db, tx.user_id, week)
-  key = (week, new_task_id(db, edit tx))
+  key = (week, tx.new_id())
+  backlog.check_unused(db, key.1)
   db.promises.insert(key, Promise { owner_id: tx.user_id, title, points })
   proof plain.after_promising(old db, db, key, tx.user_id)
   check_limit(db, tx.user_id, week)

@@ -1,21 +1,23 @@
 // Proves that a teammate learns nothing about someone else's private note, not even that there is
 // one. Nothing calls this code. Each function makes a call twice, on data that differs only in such
 // a note, and claims that the outcome is the same. Add one for each new export that takes `db`.
-import server/backend { Now, User }
+import calls { Edit, Seen }
+import server/backend { Now, Tx, User }
 import server/private_rows { Private }
-import ../share/promise { Note }
+import ../share/promise { Note, Points, Title }
 import ./access
 import ./account
-import ./backlog
-import ./board
+import ./backlog { Task }
+import ./board { Card }
 import ./history
 import ./insights { WeekCount }
-import ./outcomes
+import ./outcomes { Explanation }
+import ./planning { Terms }
 import ./roles { Role }
-import ./state { PromiseKey, State }
+import ./state { PromiseKey, State, UserName }
 
 // The second world is the first with the note at `key` written, rewritten or removed.
-pub data Worlds { first: State, key: PromiseKey, other_note: Private<Note>? }
+pub data Worlds { first: State, key: PromiseKey, other_note: Private<Note>?, tx: Tx }
 
 fn Worlds.second(self) -> State {
   var db = copy @first
@@ -38,17 +40,15 @@ proof fn same_notes_are_readable(worlds: Worlds, second: State, user: User) {
   }
 }
 
+pub type Alike = ProofOnly<Bool>
 type Outcome<T, E> = replied(T) | refused(E)
 
 inline fn outcome<T, E>(call: fn() -> T fails E) -> Outcome<T, E> {
   :replied(call() catch refusal { return :refused(refusal) })
 }
 
-inline fn Worlds.read_alike<T, E>(
-  self,
-  user: User,
-  query: fn(State) -> T fails E,
-) -> ProofOnly<Bool> fails nothing {
+inline fn Worlds.read_alike<T, E>(self, user: User, query: fn(State) -> T fails E) -> Alike
+    fails nothing {
   if @may_tell_apart(user) { return proof_only(true) }
   second = @second()
   proof same_notes_are_readable(self, second, user)
@@ -59,57 +59,157 @@ inline fn Worlds.read_alike<T, E>(
 
 // ## Queries
 
-pub fn my_name(worlds: Worlds, user: User) -> ProofOnly<Bool> {
+pub fn my_name(worlds: Worlds, user: User) -> Alike {
   claim result
 
   worlds.read_alike(user, db => account.my_name(user, db))
 }
 
-pub fn backlog_list(worlds: Worlds, user: User) -> ProofOnly<Bool> {
+pub fn backlog_list(worlds: Worlds, user: User) -> Alike {
   claim result
 
   worlds.read_alike(user, db => backlog.list(user, db))
 }
 
 // `board.current` reads the store itself, so this is about the call that makes its reply.
-pub fn current_board(worlds: Worlds, user: User, now: Now, members: [Text]) -> ProofOnly<Bool> {
+pub fn current_board(worlds: Worlds, user: User, now: Now, members: [Text]) -> Alike {
   claim result
 
   worlds.read_alike(user, db => board.board_of(db, user, db.current_week, now, members))
 }
 
-pub fn closed_board(worlds: Worlds, user: User, now: Now, week: Int) -> ProofOnly<Bool> {
+pub fn closed_board(worlds: Worlds, user: User, now: Now, week: Int) -> Alike {
   claim result
 
   worlds.read_alike(user, db => board.closed(user, db, now, week))
 }
 
-pub fn closed_weeks(worlds: Worlds, user: User) -> ProofOnly<Bool> {
+pub fn closed_weeks(worlds: Worlds, user: User) -> Alike {
   claim result
 
   worlds.read_alike(user, db => history.closed_weeks(user, db))
 }
 
-pub fn report(worlds: Worlds, user: User, person_id: Text, weeks: WeekCount) -> ProofOnly<Bool> {
+pub fn report(worlds: Worlds, user: User, person_id: Text, weeks: WeekCount) -> Alike {
   claim result
 
   worlds.read_alike(user, db => insights.report(user, db, person_id, weeks))
 }
 
-pub fn people(worlds: Worlds, user: User, weeks: WeekCount) -> ProofOnly<Bool> {
+pub fn people(worlds: Worlds, user: User, weeks: WeekCount) -> Alike {
   claim result
 
   worlds.read_alike(user, db => insights.people(user, db, weeks))
 }
 
-pub fn names(worlds: Worlds, user: User) -> ProofOnly<Bool> {
+pub fn names(worlds: Worlds, user: User) -> Alike {
   claim result
 
   worlds.read_alike(user, db => insights.names(user, db))
 }
 
-pub fn owed(worlds: Worlds, user: User) -> ProofOnly<Bool> {
+pub fn owed(worlds: Worlds, user: User) -> Alike {
   claim result
 
   worlds.read_alike(user, db => outcomes.owed(user, db))
+}
+
+// ## Mutations
+
+// Besides having the same outcome, the two worlds still differ only in that note afterward.
+inline fn Worlds.change_alike<T, E>(
+  self,
+  user: User,
+  mutation: fn(edit State, edit Tx) -> T fails E,
+) -> Alike fails nothing {
+  if @may_tell_apart(user) { return proof_only(true) }
+  second = @second()
+  proof same_notes_are_readable(self, second, user)
+  (one, first_after, _) = outcome_and_data(copy @first, copy @tx, mutation)
+  (other, second_after, _) = outcome_and_data(second, copy @tx, mutation)
+  proof_only(
+    identical(one, other)
+      and identical(State { ..first_after, notes: second_after.notes }, second_after)
+      and every key: PromiseKey {
+        key == @key or first_after.notes.row(key) == second_after.notes.row(key)
+      }
+  )
+}
+
+inline fn outcome_and_data<T, E>(
+  take db: State,
+  take tx: Tx,
+  mutation: fn(edit State, edit Tx) -> T fails E,
+) -> (Outcome<T, E>, State, Tx) {
+  given = outcome(() => mutation(edit db, edit tx))
+  (given, db, tx)
+}
+
+pub fn rename(worlds: Worlds, user: User, name: Edit<UserName>) -> Alike {
+  claim result
+
+  worlds.change_alike(user, (db, _) => account.rename(user, edit db, name))
+}
+
+pub fn add(worlds: Worlds, user: User, title: Title) -> Alike {
+  claim result
+
+  worlds.change_alike(user, (db, tx) => backlog.add(user, edit db, edit tx, title))
+}
+
+pub fn reword(worlds: Worlds, user: User, id: Text, title: Edit<Title>) -> Alike {
+  claim result
+
+  worlds.change_alike(user, (db, _) => backlog.reword(user, edit db, id, title))
+}
+
+pub fn delete(worlds: Worlds, user: User, seen: Seen<Task>) -> Alike {
+  claim result
+
+  worlds.change_alike(user, (db, _) => backlog.delete(user, edit db, seen))
+}
+
+pub fn promise_new(worlds: Worlds, user: User, week: Int, title: Title, size: Points) -> Alike {
+  claim result
+
+  worlds.change_alike(user, (db, tx) => planning.promise_new(edit db, edit tx, week, title, size))
+}
+
+pub fn promise_waiting(
+  worlds: Worlds,
+  user: User,
+  week: Int,
+  seen: Seen<Task>,
+  size: Points,
+) -> Alike {
+  claim result
+
+  worlds.change_alike(
+    user,
+    (db, tx) => planning.promise_waiting(edit db, edit tx, week, seen, size),
+  )
+}
+
+pub fn revise(worlds: Worlds, user: User, week: Int, id: Text, change: Edit<Terms>) -> Alike {
+  claim result
+
+  worlds.change_alike(user, (db, tx) => planning.revise(edit db, edit tx, week, id, change))
+}
+
+pub fn put_back(worlds: Worlds, user: User, seen: Seen<Card>) -> Alike {
+  claim result
+
+  worlds.change_alike(user, (db, tx) => planning.put_back(edit db, edit tx, seen))
+}
+
+pub fn set_finished(worlds: Worlds, user: User, id: Text, week: Int, is_done: Bool) -> Alike {
+  claim result
+
+  worlds.change_alike(user, (db, tx) => outcomes.set_finished(edit db, edit tx, id, week, is_done))
+}
+
+pub fn explain(worlds: Worlds, user: User, id: Text, week: Int, why: Edit<Explanation>) -> Alike {
+  claim result
+
+  worlds.change_alike(user, (db, tx) => outcomes.explain(user, edit db, edit tx, id, week, why))
 }
