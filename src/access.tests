@@ -1,6 +1,7 @@
 import calls { Edit, Seen }
+import test_tabs { css }
 import server/access_test { Customer }
-import server/scenarios { TestClient, anonymous }
+import server/scenarios { TestClient, anonymous, wait }
 import server/two_worlds
 import ./account { joined, signed_in }
 import ./backlog
@@ -14,31 +15,40 @@ import ./scenes {
 }
 
 // This fails if a user can see or change what's another's, or use what's only for leads. It finds
-// each export by itself, and those that the whole team shares are listed here.
+// each export by itself, and those that the whole team shares are listed below.
 test "each route keeps users apart" with scenarios {
   set_time_limit(5m)
-  access_test.run(play, set_up_users, [
-    :shared("/_calls/account/join"),
-    :shared("/_calls/reset/*"),
-    :shared("/_calls/backlog/*"),
-    :shared("/_calls/board/*"),
-    :shared("/_calls/history/*"),
-    :shared("/_calls/insights/*"),
-  ])
+  access_test.run(play, set_up_users, [:shared(shared_routes), :untested("/_calls/weeks/lock")])
 }
 
-// The test above lets a `:shared` route send anything. This one plays a scene twice, changing only
+// A lock only works once, so it can't be tried if the set-up goes on past it, as the one above has
+// to. This set-up stops short of it. Each test lists as `:untested` only what the other covers.
+test "only a lead's lock is accepted" with scenarios {
+  set_time_limit(5m)
+  tested_above = "/_calls/planning/* /_calls/outcomes/*"
+  access_test.run(play, set_up_a_week_to_lock, [:shared(shared_routes), :untested(tested_above)])
+}
+
+const shared_routes = """
+  /_calls/account/join /_calls/reset/* /_calls/backlog/* /_calls/board/* /_calls/history/*
+  /_calls/insights/*
+  """
+
+// The tests above let a `:shared` route send anything. This one plays a scene twice, changing only
 // a secret, and fails if any route then sends an outsider something different.
 test "only a lead can tell what a member's email address is" with scenarios {
   set_time_limit(5m)
   two_worlds.run(play, worlds => {
-    (admin, (bo, _)) = (signed_in("admin"), invited("bo"))
+    (admin, (bo, _)) = (ready_lead(), invited("bo"))
     _ = worlds.secretly_either(
       owner: admin,
       outsiders: [bo, anonymous()],
       () => admin.post_call(Server.people.invite("Ann", "ann@example.com", :teammate)),
       () => admin.post_call(Server.people.invite("Ann", "amy@example.com", :teammate)),
     )
+    play_a_week(admin, bo, "bo")
+    expect lock_week(bo) fails e and e.kind is :forbidden
+    expect close_week(bo) fails e and e.kind is :forbidden
   })
 }
 
@@ -62,6 +72,28 @@ test "a teammate can't tell what a private note says, or that there is one" with
     expect bo.send(Server.planning.put_back(Seen.of(card))) fails _
     close_week(lead)
     for person in [ann, bo] { _ = person.send(Server.board.closed(1)) }
+
+    // Bo then takes the very task that has the note through a week of his own.
+    wait_a_week()
+    play_a_week_with(lead, bo, "bo", waiting_title: "Report")
+  })
+}
+
+test "a lead who is disabled is sent nothing more, even on a page that they left open"
+    with scenarios, test_tabs {
+  play(() => {
+    (lead, ann, (leaver, leaver_id)) = (ready_lead(), joined("ann"), invited("lee", :lead))
+    make_promise(ann, "Report", 5)
+    make_promise(leaver, "Handover", 1)
+    lock_week(lead)
+    (staying, leaving) = (lead.open_tab("/"), leaver.open_tab("/"))
+    lead.send(Server.people.set_disabled(leaver_id, true))
+    _ = ann.send(explaining(card_called(ann, "Report"), :away, note: "In hospital"))
+    wait(90s)
+    expect staying.texts(css(".note")) == ["In hospital"]
+    expect not leaving.screen().contains("In hospital")
+    expect leaver.send(explaining(card_called(ann, "Handover"), :away)) fails e
+      and e.kind is :signed_out
   })
 }
 
@@ -71,29 +103,52 @@ const only_for_admins = """
   /_calls/people/set_disabled
   """
 
+const only_for_members = """
+  /_calls/* except /_calls/account/join /_calls/account/sign_in /_calls/reset/* /_calls/session
+  /_calls/sign_out
+  """
+
 // This is called for each of two users, on one server. If the test can't make an export work, it
 // prints a line to add here, and a release waits for that.
 fn set_up_users(name: Str) -> Customer {
+  customer = sign_everyone_up(name)
+  play_a_week(customer.staff[0], customer.people[0], name)
+  customer
+}
+
+fn set_up_a_week_to_lock(name: Str) -> Customer {
+  customer = sign_everyone_up(name)
+  make_promise(customer.people[0], "{name} report", 1)
+  customer
+}
+
+fn sign_everyone_up(name: Str) -> Customer {
   (user, signed_out, admin) = (joined(name), joined("old-{name}"), signed_in("admin"))
   set_starting_limit(admin, 100)
   expect signed_out.post("/_calls/sign_out", "").status() == 204
   ((clerk, _), (leaver, leaver_id)) =
     (invited("clerk-{name}", :lead), invited("left-{name}", :lead))
-  play_a_week(admin, user, name)
+  admin.send(Server.people.set_disabled(leaver_id, true))
   Customer {
     people: [user],
-    staff: [copy admin, copy clerk],  // They may see every user's data.
+    staff: [admin, copy clerk],  // They may see every user's data.
     staff_only: ["/_calls/people/*", "/_calls/team_settings/*", "/_calls/weeks/*"],
-    refused: [(signed_out, "/_calls/account/my_name"), (clerk, only_for_admins)],
-    leavers: [(leaver, admin.new_call(Server.people.set_disabled(leaver_id, true)))],
+    refused: [
+      (signed_out, "/_calls/account/my_name"),
+      (leaver, only_for_members),
+      (clerk, only_for_admins),
+    ],
   }
 }
 
 // Sends each call that only works at one stage of a week, and leaves the user owing a reason.
 fn play_a_week(lead: TestClient, user: TestClient, name: Str) {
   user.send(Server.backlog.add("{name} report"))
-  waiting =
-    user.send(Server.backlog.list()).first_where(it => it.title == "{name} report") else never
+  play_a_week_with(lead, user, name, waiting_title: "{name} report")
+}
+
+fn play_a_week_with(lead: TestClient, user: TestClient, name: Str, waiting_title: Str) {
+  waiting = user.send(Server.backlog.list()).first_where(it => it.title == waiting_title) else never
   user.send(Server.planning.promise_waiting(board_for(user).week.number, Seen.of(waiting), 1))
   for kind in ["slides", "survey", "budget"] { make_promise(user, "{name} {kind}", 1) }
   card = card_called(user, waiting.title)
