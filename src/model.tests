@@ -1,0 +1,201 @@
+// Plays generated weeks on the real server and on a plain list, and compares them after each step.
+// This covers what the proofs leave out: the routes, a call that panics, and an invariant's test
+// that refuses a good change.
+import calls { Edit, Seen }
+import server/scenarios { Reply, TestClient }
+import ../share/promise { Progress, Reason }
+import ./account { joined, signed_in }
+import ./backlog
+import ./board { Card }
+import ./insights
+import ./main { play }
+import ./outcomes { Explanation }
+import ./planning { Terms }
+import ./scenes {
+  board_for, close_week, finish, lock_week, make_promise, ready_lead, standing_of, wait_a_week,
+}
+
+type Who = ann | bo
+type Small = Int where 1 <= it <= 6
+
+// A step that takes a u8 picks one of the promises so far, or of the waiting tasks.
+type Step =
+  | promise(Who, Small)
+  | take_waiting(Who, u8, Small)
+  | resize(u8, Small)
+  | put_back(u8)
+  | tick(u8, Bool)
+  | explain(u8, Reason)
+
+type Steps = List<Step> where it.size <= 5
+
+// So that every run reaches a limit of her own, Ann begins each week with a promise that she keeps.
+data Plan { kept: Small, before_lock: Steps, after_lock: Steps }
+
+data Row { week: Int, title: Text, who: Who, points: Int, progress: Progress = :unfinished }
+
+data Model {
+  rows: List<Row> = [],
+  waiting: List<Text> = [],
+  week: Int = 1,
+  is_locked: Bool = false,
+  tasks: Int = 0,
+}
+
+fn Model.limit(self, who: Who) -> Int {
+  theirs = @rows.filter(it => it.who == who and it.week < @week)
+  var delivered = Map<Int, Int>()
+  for row in theirs {
+    delivered.get_or_insert(row.week, 0) += if row.progress is :finished { row.points } else { 0 }
+  }
+
+  if delivered.size < 3 { 8 } else { delivered.values()[delivered.size - 3..].sorted()[1] + 1 }
+}
+
+fn Model.has_room(self, who: Who, more: Int) -> Bool {
+  promised = @rows.filter(it => it.who == who and it.week == @week).sum(it => it.points)
+  not @is_locked and promised + more <= @limit(who)
+}
+
+fn Model.may_promise(self, who: Who, points: Int) -> Bool {
+  owes = @rows.any(it => it.who == who and it.week < @week and it.progress is :unfinished)
+  @has_room(who, points) and not owes
+}
+
+// A refusal has to be the call's own 400, and never the 500 of a broken rule or a panic.
+fn is_accepted(reply: Reply, should_be: Bool) -> Bool {
+  expect reply.status() == if should_be { 200 } else { 400 }
+  should_be
+}
+
+fn Model.card(self, person: TestClient, row: Row) -> Card {
+  shown = if row.week == @week {
+    board_for(person)
+  } else {
+    person.send(Server.board.closed(row.week))
+  }
+
+  shown.week.cards.first_where(it => it.title == row.title) else panic("not on the board")
+}
+
+fn Model.take_step(edit self, people: [TestClient], step: Step) {
+  match step {
+    :promise(who, points) => {
+      @tasks += 1
+      title = "Task {@tasks}"
+      reply = people[Int(who)].post_call(Server.planning.promise_new(@week, title, points))
+      if is_accepted(reply, @may_promise(who, points)) {
+        @rows.push(Row { week: @week, title, who, points })
+      }
+    }
+    :take_waiting(who, pick, points) => {
+      tasks = people[Int(who)].send(Server.backlog.list())
+      task = tasks.get(pick % max(tasks.size, 1)) else return
+      reply =
+        people[Int(who)].post_call(Server.planning.promise_waiting(@week, Seen.of(task), points))
+      if is_accepted(reply, @may_promise(who, points)) {
+        @rows.push(Row { week: @week, title: task.title, who, points })
+        @waiting.retain(title => title != task.title)
+      }
+    }
+    :resize(pick, _) | :put_back(pick) | :tick(pick, _) | :explain(pick, _) => {
+      if not @rows.is_empty() {
+        @change_row(people, @rows.size - 1 - pick % min(@rows.size, 4), step)
+      }
+    }
+  }
+}
+
+fn Model.change_row(edit self, people: [TestClient], at: Int, step: Step) {
+  row = copy @rows[at]
+  owner = people[Int(row.who)]
+  (card, is_current) = (@card(owner, row), row.week == @week)
+  match step {
+    :resize(_, points) => {
+      was = Terms { title: card.title, points: card.points }
+      call = Server.planning.revise(row.week, card.task_id, Edit.of(was, Terms { ..was, points }))
+      fits = is_current and @has_room(row.who, points - row.points)
+      if is_accepted(owner.post_call(call), fits) { @rows[at].points = points }
+    }
+    :put_back(_) => {
+      reply = owner.post_call(Server.planning.put_back(Seen.of(card)))
+      if is_accepted(reply, is_current and not @is_locked) {
+        @rows.remove(at)
+        @waiting.push(row.title)
+      }
+    }
+    :tick(_, is_done) => {
+      reply = owner.post_call(Server.outcomes.set_finished(card.task_id, row.week, is_done))
+      if is_accepted(reply, is_current and @is_locked) and is_done != (row.progress is :finished) {
+        @rows[at].progress = if is_done { :finished } else { :unfinished }
+      }
+    }
+    :explain(_, reason) => {
+      // Each reason's note is its name, so a note that was lost or left behind is noticed.
+      was = Explanation { reason: row.progress.reason(), note: row.progress.reason()?.name else "" }
+      change = Edit.of(was, Explanation { reason, note: reason.name })
+      reply = owner.post_call(Server.outcomes.explain(card.task_id, row.week, change))
+      if is_accepted(reply, row.progress is not :finished and (@is_locked or not is_current)) {
+        @rows[at].progress = :explained(reason)
+      }
+    }
+    else => never
+  }
+}
+
+fn Model.take_steps(edit self, people: [TestClient], steps: [Step]) {
+  for step in steps {
+    @take_step(people, step)
+    shown = board_for(people[0]).week.cards
+    expected = @rows.filter(row => row.week == @week)
+    expect shown.size == expected.size
+    for row in expected {
+      card = shown.first_where(it => it.title == row.title) else panic("not on the board")
+      expect card.points == row.points and card.progress == row.progress
+    }
+
+    expect people[0].send(Server.backlog.list()).map(it => Text(it.title)).sorted()
+      == @waiting.sorted()
+  }
+
+  for who in Who.all { expect standing_of(people[Int(who)]).limit == @limit(who) }
+}
+
+fn Model.play_week(edit self, plan: Plan) {
+  (lead, people) = (signed_in("admin"), [signed_in("ann"), signed_in("bo")])
+  for at, row in copy @rows {
+    if row.who is :ann and row.progress is :unfinished {
+      @change_row(people, at, :explain(0, :other))
+    }
+  }
+
+  kept = min(plan.kept, @limit(:ann))
+  @take_steps(people, [Step.promise(:ann, kept)] + plan.before_lock)
+  if @rows.last()?.week != @week { @take_step(people, :promise(:ann, 1)) }
+  lock_week(lead)
+  @is_locked = true
+  @change_row(people, @rows.find_where(it => it.week == @week) else never, :tick(0, true))
+  @take_steps(people, plan.after_lock)
+  close_week(lead)
+  for row in @rows {
+    if row.week == @week and row.progress is not :finished { @waiting.push(row.title) }
+  }
+
+  (@week, @is_locked) = (@week + 1, false)
+  wait_a_week()
+}
+
+test "over five weeks, the server agrees with a plain list" (plans: [Plan; 5]) with scenarios {
+  set_time_limit(5m)
+  play(() => {
+    (_, _, _) = (ready_lead(), joined("ann"), joined("bo"))
+    var model = Model {}
+    for plan in plans { model.play_week(plan) }
+
+    report = signed_in("bo").send(Server.insights.report("", 52))
+    finished = model.rows.filter(it => it.progress is :finished)
+    expect (report.total.made, report.total.kept) == (model.rows.size, finished.size)
+    expect report.total.delivered == finished.sum(it => it.points)
+    expect report.unexplained == model.rows.count(it => it.progress is :unfinished)
+  })
+}
