@@ -210,10 +210,10 @@ pub State is saved_state.Stored {
       invariants.notes_go_with_reasons(before, after),
     )
 
-    // A start has no rows before it.
+    // A start has no settings before it. Nor has a new team, which has no promises to go through.
     checks.guard_rule(
       "the saved rows agree with one another",
-      before.promises.size() > 0 or invariants.all_rows_agree(after),
+      before.settings is not none or invariants.all_rows_agree(after),
     )
     proved require if invariants.is_valid(before) and checks.have_passed() {
       invariants.is_valid(after)
