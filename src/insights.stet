@@ -80,10 +80,6 @@ export query people(_: User, db: State, week_count: WeekCount) -> List<PersonRes
   var results = List<PersonResult>()
   everyone = db.names.all().to_list()
   for at, (id, name) in everyone {
-    invariant every person in results {
-      is_true_person(person, db, weeks) and person.tally.made > 0
-    }
-
     invariant every (done, _) in everyone[..at] {
       promises_over(db, done, weeks).is_empty() or any person in results { person.id == done }
     }

@@ -5,6 +5,7 @@ proof fn each_miss_has_one_reason(counts: [ReasonCount], promises: [Promise]) {
   require are_reasons_of(counts, promises)
   claim counts.sum(it => it.misses) == promises.count(it => it.progress is :explained(_))
 
+  // In a table of reasons by promises, each explained miss has a single 1 in its column.
   prove every promise in promises {
     counts.sum(it => share_in(it, promise)) == if promise.progress is :explained(_) { 1 } else { 0 }
   } by {

@@ -28,7 +28,6 @@ pub proof fn walk_is_filter(db: State, found: [Row], keep: fn(Row) -> Bool) {
   kept = db.promises.entries().filter(keep)
   prove db.promises.entries().strictly_sorted((a, b) => a.0 < b.0)
   prove kept.strictly_sorted((a, b) => a.0 < b.0)
-  prove every row in found { kept.has(row) }
   prove every row in kept { found.has(row) } by {
     prove db.promises.row(row.0) == row.1
     prove found.map(it => it.0).has(row.0)
@@ -67,7 +66,6 @@ proof fn promised_beside(db: State, key: PromiseKey, person_id: Str) {
     == points_at(db, key, person_id) + beside.sum(row => row.1.points)
 
   rows = db.promises.entries()
-  prove rows.strictly_sorted((a, b) => a.0 < b.0)
   filter_sum(rows, row => is_beside(row, key, person_id), row => row.1.points)
   filter_sum(rows, row => row.0.0 == key.0 and row.1.owner_id == person_id, row => row.1.points)
   if rows.find_where(row => row.0 == key) is some(at) {
