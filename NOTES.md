@@ -14,7 +14,7 @@ Who may see and do what:
 - A visitor sees only the sign-in form. People join by invitation.
 - A teammate sees the backlog, everyone's promises, limits and reasons, and the charts.
 - Only its owner makes, resizes, finishes or explains a promise.
-- Only its owner and the leads can read the private note on a miss.
+- Only its owner and the leads can read the private note on a miss, or tell that there is one.
 - Only a lead changes the settings, locks a week or closes it. A lead makes promises too, under the same rules.
 - Before the lock, a lead may also put someone else's promise back in the backlog.
 - Only leads see email addresses, and invite or disable teammates. An admin is a lead who also gives out roles.
@@ -28,6 +28,9 @@ Promises:
 - A task is ticked or unticked only while its week is locked and not yet closed.
 - A week is planned, then locked, then closed, and never goes back. Only one is under way at a time.
 - Nobody makes a new promise while they owe a reason for a miss.
+- A reason is given only after the lock. It can be corrected later, but not taken away, except that finishing the task in time removes the reason and its note.
+- A task leaves the backlog when it's promised, and comes back if it's put back or missed.
+- A finished task is never promised again, so it earns its points once.
 
 ## Other rules that a user would notice
 - Nobody can promise anything until a lead has set the starting limit.
@@ -37,8 +40,7 @@ Promises:
 - A lead may close a locked week on any day. Until they do, tasks can be ticked off, even after Sunday.
 - Locking or closing is refused once if the promises have changed since the lead saw them.
 - A new starting limit applies to the week that's being planned, and never to a locked one. It's refused if it would put someone over their limit.
-- The backlog is shared: anyone may add, reword or delete a task in it. A task leaves it when it's promised, and comes back if it's put back or missed.
-- An owner may give a reason before the week closes, to warn the team. Finishing the task after all removes the reason and its note.
-- A reason can be corrected later, but not taken away.
+- The backlog is shared: anyone may add, reword or delete a task in it.
+- An owner may give a reason before the week closes, to warn the team.
 - The charts count closed weeks only. A share that's kept is rounded down, so 100% means that nothing was missed.
 - Someone who is disabled stays in the history and the charts.

@@ -18,25 +18,49 @@ Open http://127.0.0.1:8081, sign in with those, set the starting limit, and invi
     stet accept                        # records the stored types, after they change
 
 ## What's proved, and what's only tested
-These are checked on every change to the data, and it's proved that no call to the server breaks them:
+Each proof is about calls that return, so it says nothing of one that panics, which saves nothing. They all take Stet's store at its word, and trust that sign-in found the right person and role.
+
+### The saved data
+These are checked on every change, and it's proved that no call to the server breaks them, including one that's added later. No change may skip the proof.
 
 - Once a week is locked, nobody adds, removes, resizes, rewords or hands over one of its promises.
 - A week is planned, then locked, then closed, and never goes back. Only a lead moves it on, or changes the settings.
 - Only its owner makes or changes a promise or its note. A lead may only remove a promise, before the lock.
 - A task is ticked or unticked only while its week is locked, so a closed week's points are final.
-- No new promise, new size or new starting limit leaves someone over their limit, and nobody makes a promise while they owe a reason. Finding a person's promises, their last three weeks and their unexplained misses is only tested.
+- No new promise, new size or new starting limit leaves someone over their limit, and nobody makes a promise while they owe a reason.
+- No reason is given before the lock, and only finishing the task takes one away.
+- A task that's put back, or missed when its week closes, returns to the backlog under the same title.
+- A task isn't in the backlog while it's promised. A finished one is never promised again or returned there, so it earns its points once. Tasks are told apart by id, so someone can still type the same title again.
+- A note is kept only on a promise that has a reason, and has the same owner.
 
-These are proved of the functions that work them out. That they're given the right rows is only tested.
+A new release also tests the last two on the rows that it starts with, and won't start if they're false. Two things are only checked at run time: that a new task's id has never been used, and that only a lead sets someone else's name.
 
-- A limit is the middle of three weeks plus one, or the starting limit before that. It's never below one, and one freak week can't take it outside what the other two would give.
+### Limits, and what's accepted
+- The limit that's enforced, and the one that's sent to the board, is the middle of what that person delivered in their own last three weeks with promises, plus one. Before that it's the starting limit, as it was at the lock if the week is locked.
 - A finished task earns all of its points, and any other earns none.
-- The only function that can read a private note gives it only to its owner or a lead. That no other reply gives a note away is tested, by comparing what a teammate is sent with a note and without one.
+- Once the team is set up, a limit is never below one. One freak week can't take it outside what the other two would give.
+- A promise is accepted exactly when it fits the limit, its week is being planned, the team is set up and its owner owes no reason. One from the backlog also has to be as they saw it.
+- From a screen that's up to date, an owner's new size is accepted exactly when it fits and the week is being planned. So is their tick while the week is locked, a lead's lock of a week that has promises and has reached its Monday, and a lead's close of a locked week. Working out the dates is only tested.
 
-Everything else is only tested: that a promise which fits is accepted, the dates of weeks, the backlog, accounts, and all that the page shows, including the charts. The tests also try screens that are out of date, races, lost replies and crashes.
+### Private notes
+- Whether someone else has a note, and what it says, makes no difference to the reply or the refusal that a teammate gets from any of today's calls that read the team's data, or to anything else that they save. Leads may read notes. src/privacy.stet lists those calls by hand, so a new one isn't covered until it's added there. For this week's board, the proof is of the function that makes the reply, and not of the three lines that call it. It says nothing about timing.
+- Only the two boards and the call that gives a reason can look inside a note, and that call copies it nowhere else.
+
+### The charts
+- A report has each closed week of its period once, in order. Each week's figures and limit, and the totals, are those of the saved promises of the team or the chosen person.
+- Each miss is counted exactly once, under its reason or as unexplained, and the commonest reason comes first.
+- The table of people has everyone with a name who promised something in the period, with their true figures. The share that's kept is rounded down, so 100% means that nothing was missed.
+- Each week in the list of closed weeks has its true totals. That the list has them all is only tested.
+
+### Only tested
+Everything else: that a reason, a put-back, a new starting limit or an edit to the backlog is accepted; the order of reasons that tie; accounts, and that only leads see email addresses; and all that the page does with the server's figures, including drawing the charts and forecasting a limit.
+
+The tests play generated weeks against a plain model, try each route as the wrong person, and compare what a teammate is sent with a secret and without it. They also try screens that are out of date, races, lost replies and crashes. The access test is in two halves, since a lock only works once, and each reports as "listed as :untested" the routes that the other covers.
 
 ## Reading the code
 - share/ has what both sides use: a promise and its tally, and the arithmetic of a limit.
-- src/ is the server. Start at state.stet, which has the data and names the rules that rules.stet tests. record.stet finds each person's limit, and access.stet says who may do what. planning.stet, weeks.stet and outcomes.stet then follow a week in order.
+- src/ is the server. Start at state.stet, which has the data and names the rules that rules.stet and invariants.stet test. record.stet finds each person's limit, and access.stet says who may do what. planning.stet, weeks.stet and outcomes.stet then follow a week in order.
+- src/plain.stet defines the brief's words for the claims, and src/privacy.stet is the proof about notes. Neither runs. src/proofs/ has the lemmas, and proofs/found/ has what `stet prove` saves.
 - site/ is the page, which starts in site/src/app.stet.
 - The .tests files are beside what they test, and share the steps in src/scenes.tests.
 

@@ -1,6 +1,7 @@
 // Proves that a teammate learns nothing about someone else's private note, not even that there is
 // one. Nothing calls this code. Each function makes a call twice, on data that differs only in such
-// a note, and claims that the outcome is the same. Add one for each new export that takes `db`.
+// a note, and claims that the outcome is the same. Add one for each new export that takes `db`,
+// unless it's only for leads.
 import calls { Edit, Seen }
 import server/backend { Now, Tx, User }
 import server/private_rows { Private }
@@ -16,7 +17,8 @@ import ./planning { Terms }
 import ./roles { Role }
 import ./state { PromiseKey, State, UserName }
 
-// The second world is the first with the note at `key` written, rewritten or removed.
+// The second world is the first with the note at `key` written, rewritten or removed. A mutation
+// starts from the same `tx` in each.
 pub data Worlds { first: State, key: PromiseKey, other_note: Private<Note>?, tx: Tx }
 
 fn Worlds.second(self) -> State {
