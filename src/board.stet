@@ -56,6 +56,10 @@ export query closed(user: User, db: State, now: Now, week: Int) -> Board {
 
 // It has everyone with a promise in that week, and also those in `always_shown`.
 pub fn board_of(db: State, user: User, week: Int, now: Moment, always_shown: [Text]) -> Board {
+  claim every it in result.standings {
+    it.limit == plain.limit(db, it.person_id, result.week.number)
+  }
+
   Board {
     week: week_of(db, week, now),
     tally: Tally.of(db.promises_in(week)),
