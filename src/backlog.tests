@@ -49,3 +49,16 @@ test "every miss comes back, ahead of older tasks, and nothing that was finished
     expect tab.texts(css("td .title")) == ["Slides", "Survey", "Idea 1", "Idea 2", "Idea 3"]
   })
 }
+
+test "a title that's being reworded isn't lost if the list is sorted" with test_tabs {
+  play(() => {
+    ann = joined("ann")
+    ann.send(Server.backlog.add("Old idea"))
+    for i in 0..30 { ann.send(Server.backlog.add("Idea {i}")) }
+    tab = ann.open_tab("/backlog")
+    tab.click("Edit Old idea")
+    tab.type("Title", "Vital fix")
+    tab.fire_event(css("th button"), "click")
+    expect not tab.texts(css("td .title")).has("Old idea") and tab.screen().contains("Vital fix")
+  })
+}

@@ -68,3 +68,18 @@ test "only its owner explains a promise, and only one that's locked and unfinish
     expect ann.send(explaining(card, :away)) fails e and e.message.contains("needs no reason")
   })
 }
+
+test "a click beside the dialog doesn't throw away the note that's being written" with test_tabs {
+  play(() => {
+    lead = ready_lead()
+    make_promise(lead, "Report", 5)
+    lock_week(lead)
+    tab = lead.open_tab("/")
+    tab.click("I won't make it: Report")
+    tab.type("Private note", "In hospital")
+    tab.point_at(css("dialog"), -20.0, -20.0)
+    tab.pointer_down()
+    tab.pointer_up()
+    expect tab.screen().contains("In hospital")
+  })
+}
