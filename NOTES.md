@@ -42,5 +42,6 @@ Promises:
 - A new starting limit applies to the week that's being planned, and never to a locked one. It's refused if it would put someone over their limit.
 - The backlog is shared: anyone may add, reword or delete a task in it.
 - An owner may give a reason before the week closes, to warn the team.
+- Escape, a click outside or a reload asks before it discards a note or a backlog title that's being written. Cancel doesn't ask.
 - The charts count closed weeks only. A share that's kept is rounded down, so 100% means that nothing was missed.
 - Someone who is disabled stays in the history and the charts.

@@ -1,7 +1,8 @@
 import test_tabs { css }
-import server/scenarios
+import server/scenarios { wait }
 import ./account { joined }
 import ./main { play }
+import ./planning
 import ./scenes { play_week, ready_lead }
 
 with scenarios
@@ -50,15 +51,18 @@ test "every miss comes back, ahead of older tasks, and nothing that was finished
   })
 }
 
-test "a title that's being reworded isn't lost if the list is sorted" with test_tabs {
+test "someone who is rewording a task that gets promised is told, and keeps their words"
+    with test_tabs {
   play(() => {
-    ann = joined("ann")
-    ann.send(Server.backlog.add("Old idea"))
-    for i in 0..30 { ann.send(Server.backlog.add("Idea {i}")) }
-    tab = ann.open_tab("/backlog")
+    lead = ready_lead()
+    lead.send(Server.backlog.add("Old idea"))
+    tab = joined("ann").open_tab("/backlog")
     tab.click("Edit Old idea")
     tab.type("Title", "Vital fix")
-    tab.fire_event(css("th button"), "click")
-    expect not tab.texts(css("td .title")).has("Old idea") and tab.screen().contains("Vital fix")
+    lead.send(Server.planning.promise_waiting(1, Seen.of(lead.send(Server.backlog.list())[0]), 1))
+    wait(5s)
+    tab.click("Save")
+    expect tab.is_visible("Admin has just promised that task.")
+      and tab.value("Title") == "Vital fix"
   })
 }

@@ -81,5 +81,15 @@ test "a click beside the dialog doesn't throw away the note that's being written
     tab.pointer_down()
     tab.pointer_up()
     expect tab.screen().contains("In hospital")
+    tab.click("Keep writing")
+    expect tab.value("Private note") == "In hospital"
+    tab.press("escape")
+    tab.click("Discard")
+    expect tab.count(css("dialog")) == 0
+
+    // With nothing to lose, nothing is asked.
+    tab.click("I won't make it: Report")
+    tab.press("escape")
+    expect tab.count(css("dialog")) == 0
   })
 }

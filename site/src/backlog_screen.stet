@@ -7,8 +7,9 @@ import widgets/dialog
 import ../../src/backlog { Task }
 import ../../src/board
 import ./backlog_picker { SizingDialog }
-import ./layout { IconButton, Shell }
+import ./layout { Field, IconButton, Shell }
 import ./promise_parts { MissedBefore, own_standing, points_left }
+import ./typing_dialog { TypingDialog }
 
 view BacklogScreen() at "/backlog" in Shell {
   live tasks = await Server.backlog.list()
@@ -18,7 +19,7 @@ view BacklogScreen() at "/backlog" in Shell {
     data_table.actions_column("Actions", width: 190),
   ]
   live table = data_table.table(@tasks, it => it.id, @columns)
-  var editing_id: Text? = none
+  var edited: Task? = none
   var chosen: Task? = none
 
   <title>"Backlog"</title>
@@ -34,12 +35,7 @@ view BacklogScreen() at "/backlog" in Shell {
           waiting={waiting}
           may_promise={@shown.is_set_up and @shown.week.stage is :planning}
           on.promise={@chosen = waiting}
-          on.edit={@editing_id = waiting.id}
-        />
-      } else if @editing_id == waiting.id {
-        <TitleEditor
-          waiting={waiting}
-          on.close={if @editing_id == waiting.id { @editing_id = none }}
+          on.edit={@edited = waiting}
         />
       } else {
         <span class="row waiting">
@@ -50,6 +46,10 @@ view BacklogScreen() at "/backlog" in Shell {
     }
   </data_table.Table>
   if @table.page_count > 1 { <data_table.Footer table={@table}/> }
+  if @edited is some(edited) {
+    latest = @tasks.first_where(it => it.id == edited.id) else edited
+    <TitleDialog waiting={latest} on.close={@edited = none}/>
+  }
   if @chosen is some(chosen) and own_standing(@shown) is some(mine) {
     <SizingDialog
       week={@shown.week.number}
@@ -102,20 +102,25 @@ view TaskButtons(waiting: Task, may_promise: Bool, on.promise, on.edit) {
   </div>
 }
 
-view TitleEditor(waiting: Task, on.close) {
+// A form in the task's row would be lost if a sort or another page took that row off the screen.
+view TitleDialog(waiting: Task, on.close) {
   var draft = Draft.of(waiting.title)
 
-  <form
-    class="row one-line"
-    edits={edit @draft}
-    key={waiting.id}
-    on.submit={
-      await Server.backlog.reword(waiting.id, form)
-      on.close()
-    }
-  >
-    <div><input aria-label="Title" value={edit @draft} required autofocus/></div>
-    <button>"Save"</button>
-    <button type="button" class="ghost" on.click={on.close()}>"Cancel"</button>
-  </form>
+  <TypingDialog label="Reword this task" has_typing={@draft.text() != waiting.title} on.close={on.close()}>
+    <form
+      edits={edit @draft}
+      key={waiting.id}
+      on.submit={
+        await Server.backlog.reword(waiting.id, form)
+        on.close()
+      }
+    >
+      <h2>"Reword this task"</h2>
+      <Field label="Title" value={edit @draft} required autofocus/>
+      <footer>
+        <button type="button" on.click={on.close()}>"Cancel"</button>
+        <button class="primary">"Save"</button>
+      </footer>
+    </form>
+  </TypingDialog>
 }

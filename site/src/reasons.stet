@@ -1,11 +1,11 @@
 // Giving the reason for a miss, and showing it.
 import editing { Draft }
 import icons { Icon }
-import widgets/dialog { Dialog }
 import ../../share/promise { Note, Reason }
 import ../../src/board { Card }
 import ../../src/outcomes { Explanation }
 import ./promise_parts { PointsChip }
+import ./typing_dialog { TypingDialog }
 
 pub view OwedReasons(misses: List<Card>) {
   <section class="card stack owed">
@@ -49,7 +49,7 @@ pub view ExplainButton(card: Card, note: Note, prompt: Str = "Give a reason", ..
 view ReasonDialog(card: Card, note: Note, on.close) {
   var draft = Draft.of(Explanation { reason: card.progress.reason(), note })
 
-  <Dialog aria-label="What got in the way?" on.close={on.close()}>
+  <TypingDialog label="What got in the way?" has_typing={@draft.note.text() != note} on.close={on.close()}>
     <form
       edits={edit @draft}
       key={"{card.week}/{card.task_id}"}
@@ -80,5 +80,5 @@ view ReasonDialog(card: Card, note: Note, on.close) {
         <button class="primary">"Save reason"</button>
       </footer>
     </form>
-  </Dialog>
+  </TypingDialog>
 }
