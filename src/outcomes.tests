@@ -93,3 +93,15 @@ test "a click beside the dialog doesn't throw away the note that's being written
     expect tab.count(css("dialog")) == 0
   })
 }
+
+test "a tick by mistake doesn't erase the private note" with test_tabs {
+  play(() => {
+    lead = ready_lead()
+    make_promise(lead, "Report", 5)
+    lock_week(lead)
+    _ = lead.send(explaining(card_called(lead, "Report"), :away, note: "In hospital"))
+    tab = lead.open_tab("/")
+    tab.click("Report")
+    expect board_for(lead).notes.values() == ["In hospital"]
+  })
+}
