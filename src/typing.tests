@@ -1,9 +1,11 @@
-// Wherever someone types, a stray step mustn't lose their words without asking.
+// A stray step mustn't lose someone's words without asking, whether or not they've been saved yet.
 import test_tabs { BrowserTab, css }
-import server/scenarios
+import server/scenarios { TestClient }
 import ./backlog
 import ./main { play }
-import ./scenes { close_week, lock_week, make_promise, ready_lead }
+import ./scenes {
+  board_for, card_called, close_week, explaining, lock_week, make_promise, ready_lead,
+}
 
 // Each place where words are typed, and the button that opens it. Add a row for a new form.
 table Place     | address: Str | opener: Str?              | field: Str {
@@ -71,5 +73,35 @@ test "what's typed is kept through any stray step, unless its writer is asked"
     }
 
     expect has_words(tab) or tab.browser_messages().has("Leave site?")
+  })
+}
+
+// Everything that the team has written and saved, apart from names.
+fn saved_words(lead: TestClient) -> List<Text> {
+  shown = board_for(lead)
+  promised = shown.week.cards.map(it => Text(it.title))
+  waiting = lead.send(Server.backlog.list()).map(it => Text(it.title))
+  (promised + waiting + shown.notes.values().map(note => Text(note))).sorted()
+}
+
+test "no single press destroys words that have been saved" with scenarios, test_tabs {
+  (address, is_locked) = each(("/", false), ("/", true), ("/backlog", false))
+  controls_tried = 12
+  control = each(1..=controls_tried)
+  play(() => {
+    lead = ready_lead()
+    lead.send(Server.backlog.add("Old idea"))
+    make_promise(lead, "Report", 1)
+    if is_locked {
+      lock_week(lead)
+      _ = lead.send(explaining(card_called(lead, "Report"), :away, note: words))
+    }
+
+    (before, tab) = (saved_words(lead), lead.open_tab(address))
+    expect tab.count(css("main a, main button, main input")) <= controls_tried
+    tab.focus("Sign out")
+    for _ in 0..control { tab.press("tab") }
+    tab.press("space")
+    expect saved_words(lead) == before
   })
 }
