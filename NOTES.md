@@ -41,7 +41,7 @@ Promises:
 - Locking or closing is refused once if the promises have changed since the lead saw them.
 - A new starting limit applies to the week that's being planned, and never to a locked one. It's refused if it would put someone over their limit.
 - The backlog is shared: anyone may add, reword or delete a task in it.
-- An owner may give a reason before the week closes, to warn the team.
+- An owner may give a reason before the week closes, to warn the team. If it has a note, ticking the task off asks first, since that deletes the note.
 - Escape, a click outside or a reload asks before it discards a note or a backlog title that's being written. Cancel doesn't ask.
 - The charts count closed weeks only. A share that's kept is rounded down, so 100% means that nothing was missed.
 - Someone who is disabled stays in the history and the charts.

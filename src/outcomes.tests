@@ -51,6 +51,8 @@ test "an early warning shows the team its reason, and only the leads its note" w
     }
 
     tab.click("Report")
+    tab.click("Tick it off")
+    expect tab.is_checked("Report")
     expect card_called(ann, "Report").progress is :finished and board_for(ann).notes.is_empty()
   })
 }
@@ -102,6 +104,8 @@ test "a tick by mistake doesn't erase the private note" with test_tabs {
     _ = lead.send(explaining(card_called(lead, "Report"), :away, note: "In hospital"))
     tab = lead.open_tab("/")
     tab.click("Report")
+    tab.click("Cancel")
+    expect not tab.is_checked("Report")
     expect board_for(lead).notes.values() == ["In hospital"]
   })
 }

@@ -1,4 +1,5 @@
 // One of the viewer's promises in a locked week.
+import widgets/dialog
 import ../../share/promise { Note }
 import ../../src/board { Card }
 import ../../src/outcomes
@@ -16,7 +17,11 @@ pub view LockedPromise(card: Card, note: Note) {
         <input
           type="checkbox"
           checked={@is_finished}
-          on.change={Server.outcomes.set_finished(card.task_id, card.week, checked)}
+          on.change={
+            if note.is_empty() or await agrees_to_lose_note(card) {
+              Server.outcomes.set_finished(card.task_id, card.week, checked)
+            }
+          }
         />
         <span class="title">{card.title}</span>
       </label>
@@ -27,4 +32,12 @@ pub view LockedPromise(card: Card, note: Note) {
     }
     <PointsChip points={card.points}/>
   </li>
+}
+
+fn agrees_to_lose_note(card: Card) -> Bool {
+  await dialog.confirm(
+    "Is “{card.title}” finished after all?",
+    detail: "Ticking it off deletes your reason and your private note.",
+    accept: "Tick it off",
+  )
 }
