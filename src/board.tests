@@ -3,7 +3,9 @@ import server/scenarios { becomes_true, wait }
 import ./account { joined, signed_in }
 import ./main { play }
 import ./people { invited }
-import ./scenes { board_for, lock_week, make_promise, play_week, ready_lead, three_weeks }
+import ./scenes {
+  board_for, card_called, explaining, lock_week, make_promise, play_week, ready_lead, three_weeks,
+}
 
 with scenarios
 
@@ -116,5 +118,18 @@ test "the team sees who owes a reason, and can look back at the miss" with test_
     expect tab.texts(css(".owing")) == ["Has 1 miss to explain before promising more."]
     tab.click("See the last results")
     expect tab.texts(css("li.missed .title")) == ["Demo"]
+  })
+}
+
+test "the keyboard can find out what the mark beside a promise means" with test_tabs {
+  play(() => {
+    (lead, ann) = (ready_lead(), joined("ann"))
+    make_promise(ann, "Report", 5)
+    lock_week(lead)
+    _ = ann.send(explaining(card_called(ann, "Report"), :away))
+    tab = lead.open_tab("/")
+    tab.press_in("Close the week", "tab")
+    wait(1s)
+    expect tab.texts(css("[role=tooltip]")) == ["Won't be finished"]
   })
 }
