@@ -133,3 +133,24 @@ test "the keyboard can find out what the mark beside a promise means" with test_
     expect tab.texts(css("[role=tooltip]")) == ["Won't be finished"]
   })
 }
+
+// A meter is left out, since it only repeats the list below it.
+test "every tooltip is on something that the keyboard can reach" with test_tabs {
+  play(() => {
+    team = three_weeks()
+    make_promise(team.ann, "Plan", 1)
+    make_promise(team.lead, "Hire", 1)
+    if each(false, true) {
+      lock_week(team.lead)
+      _ = team.ann.send(explaining(card_called(team.ann, "Plan"), :away, note: "In hospital"))
+    }
+
+    tab = team.lead.open_tab("/")
+    for address in [
+      "/", "/backlog", "/weeks", "/weeks/1", "/insights", "/people", "/settings", "/account",
+    ] {
+      tab.visit(address)
+      expect tab.count(css("[data-tip]:not(a, button, [tabindex='0'], .meter > *)")) == 0
+    }
+  })
+}
