@@ -27,7 +27,7 @@ pub view OutcomeMark(ending: Outcome) {
     :missed => icons.circle_x
   }
 
-  <span class="mark" role="img" aria-label={ending.label} data-tip={ending.label}>
+  <span class="mark" role="img" tabindex="0" aria-label={ending.label} data-tip={ending.label}>
     <Icon name={@icon}/>
   </span>
 }

@@ -28,7 +28,7 @@ pub view OwedReasons(misses: List<Card>) {
 pub view GivenReason(card: Card, note: Note) {
   if card.progress.reason() is some(reason) { <small class="reason">{reason.label}</small> }
   if not note.is_empty() {
-    <small class="note" data-tip="Only its owner and the leads can read this.">
+    <small class="note" tabindex="0" data-tip="Only its owner and the leads can read this.">
       <Icon name={icons.eye_off}/>
       {note}
     </small>
