@@ -8,7 +8,7 @@ import ./main { play }
 import ./outcomes
 import ./planning { Terms }
 import ./scenes {
-  board_for, card_called, close_week, finish, lock_week, make_promise, ready_lead,
+  board_for, card_called, close_week, explaining, finish, lock_week, make_promise, ready_lead,
   set_starting_limit, standing_of, wait_a_week,
 }
 
@@ -240,5 +240,26 @@ test "after three weeks, the limit is the middle of what was delivered, plus one
     expect tab.has_text(css(".limit-card"), "The middle value is 4,")
     expect tab.attribute(css(".middle span"), "style") == "height: 50%;"
     expect tab.texts(css(".lane-limit")) == ["Limit 2"]
+  })
+}
+
+test "a very large week that was locked can also be closed" {
+  set_time_limit(5m)
+  play(() => {
+    people = List.filled_by(23, i => joined("person{i}"))
+    lead = ready_lead()
+    set_starting_limit(lead, 100)
+    longest_in_json = "\u{1}".repeat(120)
+    for i in 0..2250 {
+      people[i % 23].send(Server.planning.promise_new(1, longest_in_json, 1))
+    }
+
+    lock_week(lead)
+    for i, card in board_for(lead).week.cards[..500] {
+      _ = people[i % 23].send(explaining(card, :underestimated))
+    }
+
+    close_week(lead)
+    expect board_for(lead).week.number == 2
   })
 }
