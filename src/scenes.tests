@@ -47,8 +47,12 @@ pub fn explaining(card: Card, reason: Reason?, note: Note = "") -> ExportCall<Ex
   Server.outcomes.explain(card.task_id, card.week, change)
 }
 
-pub fn lock_week(lead: TestClient) { lead.send(Server.weeks.lock(Seen.of(board_for(lead).week))) }
-pub fn close_week(lead: TestClient) { lead.send(Server.weeks.close(Seen.of(board_for(lead).week))) }
+// The calls that lock and close the week as it is now.
+pub fn locking(lead: TestClient) -> ExportCall<()> { Server.weeks.lock(Seen.of(board_for(lead).week)) }
+pub fn closing(lead: TestClient) -> ExportCall<()> { Server.weeks.close(Seen.of(board_for(lead).week)) }
+
+pub fn lock_week(lead: TestClient) { lead.send(locking(lead)) }
+pub fn close_week(lead: TestClient) { lead.send(closing(lead)) }
 pub fn wait_a_week() { wait(168h) }
 
 // Plays a week through to the next Monday. Each row is an owner, a task, its size and how it ends.

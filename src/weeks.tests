@@ -2,14 +2,15 @@ import calls { Edit }
 import tasks
 import test_tabs { css }
 import server/scenarios { becomes_true, kill, start, wait }
+import ../share/promise { Title }
 import ./account { joined }
 import ./backlog
 import ./main { play }
 import ./outcomes
 import ./planning { Terms }
 import ./scenes {
-  board_for, card_called, close_week, explaining, finish, lock_week, make_promise, ready_lead,
-  set_starting_limit, standing_of, wait_a_week,
+  board_for, card_called, close_week, closing, explaining, finish, lock_week, locking, make_promise,
+  ready_lead, set_starting_limit, standing_of, wait_a_week,
 }
 
 with scenarios
@@ -132,9 +133,9 @@ test "a lock from a screen that's out of date is refused" {
   play(() => {
     lead = ready_lead()
     make_promise(lead, "Report", 5)
-    seen = Seen.of(board_for(lead).week)
+    as_seen = locking(lead)
     make_promise(joined("ann"), "Slides", 1)
-    expect lead.send(Server.weeks.lock(seen)) fails e and e.message == changed
+    expect lead.send(as_seen) fails e and e.message == changed
   })
 }
 
@@ -192,12 +193,12 @@ test "when a tick and the close race, exactly one of them succeeds" {
     make_promise(ann, "Report", 5)
     lock_week(lead)
     ticking = Server.outcomes.set_finished(card_called(ann, "Report").task_id, 1, true)
-    closing = Server.weeks.close(Seen.of(board_for(lead).week))
+    close_call = closing(lead)
     simulate(only: [], () => {
       replies = tasks.map_index(2, i => if i == 0 {
         ann.post_call(ticking)
       } else {
-        lead.post_call(closing)
+        lead.post_call(close_call)
       })
 
       expect replies.count(reply => reply.status() == 200) == 1
@@ -210,10 +211,10 @@ test "a week is closed once and completely, even if the server crashes or its di
     lead = ready_lead()
     make_promise(lead, "Report", 5)
     lock_week(lead)
-    closing = Server.weeks.close(Seen.of(board_for(lead).week))
+    close_call = closing(lead)
     same_call = lead.with_header("idempotency-key", "closing")
-    _ = simulate(() => same_call.post_call(closing))
-    same_call.send(closing)
+    _ = simulate(() => same_call.post_call(close_call))
+    same_call.send(close_call)
     expect board_for(lead).week.number == 2 and lead.send(Server.backlog.list()).size == 1
   })
 }
@@ -261,5 +262,13 @@ test "a very large week that was locked can also be closed" {
 
     close_week(lead)
     expect board_for(lead).week.number == 2
+  })
+}
+
+test "a lock and a close are small calls, whatever has been promised" (titles: List<Title>) {
+  play(() => {
+    lead = ready_lead()
+    for title in titles[..min(titles.size, 8)] { make_promise(lead, title, 1) }
+    for call in [locking(lead), closing(lead)] { expect call.body.size <= 200 }
   })
 }
