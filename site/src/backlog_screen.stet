@@ -106,7 +106,11 @@ view TaskButtons(waiting: Task, may_promise: Bool, on.promise, on.edit) {
 view TitleDialog(waiting: Task, on.close) {
   var draft = Draft.of(waiting.title)
 
-  <TypingDialog label="Reword this task" has_typing={@draft.text() != waiting.title} on.close={on.close()}>
+  <TypingDialog
+    label="Reword this task"
+    has_typing={@draft.text() != waiting.title}
+    on.close={on.close()}
+  >
     <form
       edits={edit @draft}
       key={waiting.id}

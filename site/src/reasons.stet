@@ -49,7 +49,11 @@ pub view ExplainButton(card: Card, note: Note, prompt: Str = "Give a reason", ..
 view ReasonDialog(card: Card, note: Note, on.close) {
   var draft = Draft.of(Explanation { reason: card.progress.reason(), note })
 
-  <TypingDialog label="What got in the way?" has_typing={@draft.note.text() != note} on.close={on.close()}>
+  <TypingDialog
+    label="What got in the way?"
+    has_typing={@draft.note.text() != note}
+    on.close={on.close()}
+  >
     <form
       edits={edit @draft}
       key={"{card.week}/{card.task_id}"}

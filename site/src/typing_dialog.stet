@@ -17,7 +17,12 @@ pub view TypingDialog(label: Str, has_typing: Bool, on.close, children: view()) 
     aria-label={label}
     on.close={
       if not has_typing
-        or await dialog.confirm(question, accept: "Discard", decline: "Keep writing", is_destructive: true) {
+          or await dialog.confirm(
+            question,
+            accept: "Discard",
+            decline: "Keep writing",
+            is_destructive: true,
+          ) {
         await on.close()
       }
     }
