@@ -1,5 +1,9 @@
 // A week as the whole team sees it: every promise, and where each person stands.
 import calls
+import codec
+import json
+import json { Json }
+import sha256
 import time { Date }
 import server/backend { Now, User }
 import ../share/promise { Note, Points, Progress, Promise, Stage, Tally, Title }
@@ -20,7 +24,17 @@ pub data Card {
   times_missed: Int,
 }
 
+pub Card is Json
+
 pub data Week { number: Int, monday: Date, stage: Stage, cards: List<Card> }
+
+// What a lead's call sends back in place of a whole Week, which could be too large for a request.
+pub data WeekStamp { number: Int, monday: Date, stage: Stage, cards_hash: Text }
+
+pub fn Week.stamp(self) -> WeekStamp {
+  cards_hash = codec.hex(sha256.sha256(json.encode(@cards)))
+  WeekStamp { number: @number, monday: @monday, stage: @stage, cards_hash }
+}
 
 // `recent` has the points delivered in the weeks that `limit` comes from, the latest first.
 pub data Standing {
@@ -34,6 +48,7 @@ pub data Standing {
 
 pub data Board {
   week: Week,
+  stamp: WeekStamp,
   tally: Tally,
   standings: List<Standing>,
   notes: Map<Text, Note>,  // Those that the viewer may read, by task id.
@@ -60,8 +75,10 @@ pub fn board_of(db: State, user: User, week: Int, now: Moment, always_shown: [Te
     it.limit == plain.limit(db, it.person_id, result.week.number)
   }
 
+  shown = week_of(db, week, now)
   Board {
-    week: week_of(db, week, now),
+    stamp: shown.stamp(),
+    week: shown,
     tally: Tally.of(db.promises_in(week)),
     standings: standings(db, week)
       .filter(it => it.tally.made > 0 or always_shown.has(it.person_id)),

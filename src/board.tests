@@ -154,3 +154,18 @@ test "every tooltip is on something that the keyboard can reach" with test_tabs 
     }
   })
 }
+
+test "a week's stamp changes with any part of any promise" (week: Week, card: Card, other: Card) {
+  stamp = Week { ..week, cards: week.cards + [card] }.stamp()
+  expect stamp != week.stamp()
+  edits = [
+    Card { ..card, task_id: other.task_id },
+    Card { ..card, owner_id: other.owner_id },
+    Card { ..card, title: other.title },
+    Card { ..card, points: other.points },
+    Card { ..card, progress: other.progress },
+  ]
+  for edited in edits {
+    expect (Week { ..week, cards: week.cards + [edited] }.stamp() == stamp) == (edited == card)
+  }
+}

@@ -48,8 +48,13 @@ pub fn explaining(card: Card, reason: Reason?, note: Note = "") -> ExportCall<Ex
 }
 
 // The calls that lock and close the week as it is now.
-pub fn locking(lead: TestClient) -> ExportCall<()> { Server.weeks.lock(Seen.of(board_for(lead).week)) }
-pub fn closing(lead: TestClient) -> ExportCall<()> { Server.weeks.close(Seen.of(board_for(lead).week)) }
+pub fn locking(lead: TestClient) -> ExportCall<()> {
+  Server.weeks.lock(Seen.of(board_for(lead).stamp))
+}
+
+pub fn closing(lead: TestClient) -> ExportCall<()> {
+  Server.weeks.close(Seen.of(board_for(lead).stamp))
+}
 
 pub fn lock_week(lead: TestClient) { lead.send(locking(lead)) }
 pub fn close_week(lead: TestClient) { lead.send(closing(lead)) }

@@ -3,19 +3,19 @@
 import calls { Seen }
 import server/backend { Now, Staff }
 import ./access
-import ./board { Week, week_of }
+import ./board { WeekStamp, week_of }
 import ./mondays { today }
 import ./plain
 import ./state { LockedWeek, State }
 
 const changed = "The promises have changed since you looked. Check them, and try again."
 
-export mutation lock(_: Staff, edit db: State, now: Now, seen: Seen<Week>) {
+export mutation lock(_: Staff, edit db: State, now: Now, seen: Seen<WeekStamp>) {
   spec is_ready = plain.is_being_planned(old db, seen.value.number)
     and (old db).settings is not none
     and (old db).promises.count_in(:under(seen.value.number)) > 0
   claim if week_of(old db, seen.value.number, now) returns shown {
-    succeeds == (is_ready and seen.value == shown and today(old db, now) >= shown.monday)
+    succeeds == (is_ready and seen.value == shown.stamp() and today(old db, now) >= shown.monday)
   }
 
   claim if succeeds {
@@ -26,7 +26,7 @@ export mutation lock(_: Staff, edit db: State, now: Now, seen: Seen<Week>) {
   if access.lock_refusal(db, number, now) is some(reason) { fail calls.invalid(reason) }
   settings = db.settings else fail calls.invalid("Set the starting limit first.")
   week = week_of(db, number, now)
-  seen.check_unchanged(week, message: changed)
+  seen.check_unchanged(week.stamp(), message: changed)
   db.locked_weeks.insert(number, LockedWeek {
     monday: week.monday,
     starting_limit: settings.starting_limit,
@@ -34,14 +34,14 @@ export mutation lock(_: Staff, edit db: State, now: Now, seen: Seen<Week>) {
 }
 
 // Each missed task goes back to the backlog, and the next week opens.
-export mutation close(_: Staff, edit db: State, now: Now, seen: Seen<Week>) {
+export mutation close(_: Staff, edit db: State, now: Now, seen: Seen<WeekStamp>) {
   spec is_ready = plain.is_under_way(old db, seen.value.number)
-  claim succeeds == (is_ready and seen.value == week_of(old db, seen.value.number, now))
+  claim succeeds == (is_ready and seen.value == week_of(old db, seen.value.number, now).stamp())
   claim if succeeds { db.current_week == seen.value.number + 1 }
 
   access.check_locked(db, seen.value.number)
   week = db.current_week
-  seen.check_unchanged(week_of(db, week, now), message: changed)
+  seen.check_unchanged(week_of(db, week, now).stamp(), message: changed)
   for row in db.promises.all().under(week) {
     invariant every id: Text {
       is_done = not _rest.rows_left().has((week, id))

@@ -9,7 +9,7 @@ import ../../src/weeks
 import ./words
 
 pub view LockButton(shown: Board) {
-  live decision = calls.deciding_on(shown.week)
+  live decision = calls.deciding_on(shown.stamp)
 
   <div class="lead-action">
     <button
@@ -37,7 +37,7 @@ fn lock_warning(shown: Board) -> Text {
 }
 
 pub view CloseButton(shown: Board) {
-  live decision = calls.deciding_on(shown.week)
+  live decision = calls.deciding_on(shown.stamp)
 
   <button
     on.click={
