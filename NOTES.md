@@ -26,7 +26,8 @@ Promises:
 - Once a week is locked, nobody can add, remove, resize, reword or hand over a promise, including the lead.
 - A task earns all of its points if it's finished, and none if it isn't.
 - A task is ticked or unticked only while its week is locked and not yet closed.
-- A week is planned, then locked, then closed, and never goes back. Only one is under way at a time.
+- A week is planned, then locked, then closed, and never goes back. Only one is under way at a time, and no two overlap.
+- Locking or closing a week changes none of its promises.
 - Nobody makes a new promise while they owe a reason for a miss.
 - A reason is given only after the lock. It can be corrected later, but not taken away, except that finishing the task in time removes the reason and its note.
 - A task leaves the backlog when it's promised, and comes back if it's put back or missed.

@@ -25,6 +25,7 @@ These are checked on every change, and it's proved that no call to the server br
 
 - Once a week is locked, nobody adds, removes, resizes, rewords or hands over one of its promises.
 - A week is planned, then locked, then closed, and never goes back. Only a lead moves it on, or changes the settings.
+- Locking or closing a week changes no promise, and each week falls in a later calendar week than the one before it.
 - Only its owner makes or changes a promise or its note. A lead may only remove a promise, before the lock.
 - A task is ticked or unticked only while its week is locked, so a closed week's points are final.
 - No new promise, new size or new starting limit leaves someone over their limit, and nobody makes a promise while they owe a reason.
@@ -40,7 +41,7 @@ A new release also tests the last two on the rows that it starts with, and won't
 - A finished task earns all of its points, and any other earns none.
 - Once the team is set up, a limit is never below one. One freak week can't take it outside what the other two would give.
 - A promise is accepted exactly when it fits the limit, its week is being planned, the team is set up and its owner owes no reason. One from the backlog also has to be as they saw it.
-- From a screen that's up to date, an owner's new size is accepted exactly when it fits and the week is being planned. So is their tick while the week is locked, a lead's lock of a week that has promises and has reached its Monday, and a lead's close of a locked week. Working out the dates is only tested.
+- From a screen that's up to date, an owner's new size is accepted exactly when it fits and the week is being planned. So is their tick while the week is locked, a lead's lock of a week that has promises and has reached its Monday, and a lead's close of a locked week. Finding today's date and this week's Monday is only tested. So is telling that a lead's screen is out of date, which goes by a hash of the week's promises.
 
 ### Private notes
 - Whether someone else has a note, and what it says, makes no difference to the reply or the refusal that a teammate gets from any of today's calls that read the team's data, or to anything else that they save. Leads may read notes. src/privacy.stet lists those calls by hand, so a new one isn't covered until it's added there. For this week's board, the proof is of the function that makes the reply, and not of the three lines that call it. It says nothing about timing.

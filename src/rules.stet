@@ -97,6 +97,20 @@ pub fn weeks_go_forward(before: State, after: State) -> Bool {
   only_locks_this_week and (after.current_week == week or closes_it)
 }
 
+// The rules about promises go by the stage before a change, so they'd let a lock drop one.
+pub fn promises_outlast_the_stage(before: State, after: State) -> Bool {
+  week = before.current_week
+  after.stage_of(week) == before.stage_of(week)
+    or after.promises.all_changes(before.promises, (_, _, _) => false)
+}
+
+pub fn weeks_never_overlap(before: State, after: State) -> Bool {
+  after.locked_weeks.all_changes(before.locked_weeks, (number, _, new_row) => {
+    (some(previous), some(locked)) = (after.locked_weeks.get(number - 1), new_row) else return true
+    previous.monday < locked.monday.monday()
+  })
+}
+
 pub fn weeks_and_settings_are_unchanged(before: State, after: State) -> Bool {
   after.settings == before.settings
     and after.current_week == before.current_week

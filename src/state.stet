@@ -155,6 +155,18 @@ pub State is saved_state.Stored {
     )
     proved require kept_order
 
+    kept_through_stages = tx.keeps_rule(
+      "locking or closing a week changes no promise",
+      rules.promises_outlast_the_stage(before, after),
+    )
+    proved require kept_through_stages
+
+    kept_apart = tx.keeps_rule(
+      "a week falls in a later calendar week than the one before it",
+      rules.weeks_never_overlap(before, after),
+    )
+    proved require kept_apart
+
     kept_leads = tx.keeps_rule(
       "only a lead locks a week, closes it or changes the settings",
       is_lead or rules.weeks_and_settings_are_unchanged(before, after),

@@ -152,6 +152,34 @@ test "a week is planned, then locked, then closed" {
     == refused
 }
 
+test "locking or closing a week changes no promise, not even the lead's own" {
+  refused = "locking or closing a week changes no promise"
+  dropping = verdict(sample(:planning), "lee", db => {
+    put_back(edit db)
+    lock(edit db, 1)
+  })
+
+  var before = sample(:locked)
+  before.promises.put(more, promise_by("lee", 1))
+  ticking = verdict(before, "lee", db => {
+    db.promises.put(more, promise_by("lee", 1, :finished))
+    close(edit db)
+  })
+
+  expect dropping == refused and ticking == refused
+}
+
+test "a week falls in a later calendar week than the one before it" {
+  refused = "a week falls in a later calendar week than the one before it"
+  first = LockedWeek { monday: time.Date.parse("2027-03-01") else never, starting_limit: 8 }
+  var before = sample(:closed)
+  before.locked_weeks.put(1, first)
+  days = each(-7, 0, 6, 7, 70)
+  second = LockedWeek { ..first, monday: first.monday.plus_days(days) else never }
+  expect verdict(before, "lee", db => db.locked_weeks.put(2, second))
+    == if days >= 7 { allowed } else { refused }
+}
+
 test "only a lead locks a week, closes it or changes the settings" {
   refused = "only a lead locks a week, closes it or changes the settings"
   who = each("ann", "lee")
