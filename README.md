@@ -42,6 +42,7 @@ A new release also tests the last two on the rows that it starts with, and won't
 - Once the team is set up, a limit is never below one. One freak week can't take it outside what the other two would give.
 - A promise is accepted exactly when it fits the limit, its week is being planned, the team is set up and its owner owes no reason. One from the backlog also has to be as they saw it.
 - From a screen that's up to date, an owner's new size is accepted exactly when it fits and the week is being planned. So is their tick while the week is locked, a lead's lock of a week that has promises and has reached its Monday, and a lead's close of a locked week. Finding today's date and this week's Monday is only tested. So is telling that a lead's screen is out of date, which goes by a hash of the week's promises.
+- From a screen that's up to date, an owner's reason is accepted exactly when the task is unfinished and its week has been locked. The reason and the note that are saved are the ones that they gave. Neither a reason nor a tick changes any other promise or note.
 
 ### Private notes
 - Whether someone else has a note, and what it says, makes no difference to the reply or the refusal that a teammate gets from any of today's calls that read the team's data, or to anything else that they save. Leads may read notes. src/privacy.stet lists those calls by hand, so a new one isn't covered until it's added there. For this week's board, the proof is of the function that makes the reply, and not of the three lines that call it. It says nothing about timing.
@@ -54,7 +55,7 @@ A new release also tests the last two on the rows that it starts with, and won't
 - Each week in the list of closed weeks has its true totals. That the list has them all is only tested.
 
 ### Only tested
-Everything else: that a reason, a put-back, a new starting limit or an edit to the backlog is accepted; the order of reasons that tie; accounts, and that only leads see email addresses; and all that the page does with the server's figures, including drawing the charts and forecasting a limit.
+Everything else: that a put-back, a new starting limit or an edit to the backlog is accepted; the order of reasons that tie; accounts, and that only leads see email addresses; and all that the page does with the server's figures, including drawing the charts and forecasting a limit.
 
 The tests play generated weeks against a plain model, try each route as the wrong person, and compare what a teammate is sent with a secret and without it. They also try screens that are out of date, races, lost replies and crashes. The access test is in two halves, since a lock only works once, and each reports as "listed as :untested" the routes that the other covers.
 

@@ -25,6 +25,10 @@ export mutation set_finished(
     (db.promises.row((week, task_id))?.progress == :finished) == is_finished
   }
 
+  // No other task gains or loses its points, or its note.
+  claim db.promises.differs_only_at((old db).promises, (week, task_id))
+  claim db.notes.differs_only_at((old db).notes, (week, task_id))
+
   access.check_locked(db, week)
   var promise = access.own_promise(db, tx.user_id, (week, task_id))
   if is_finished == (promise.progress is :finished) { return }
@@ -52,8 +56,29 @@ export mutation explain(
   spec was = (old db).promises.row((week, task_id))
   claim identical(db, State { ..old db, promises: db.promises, notes: db.notes })
   claim db.promises.differs_only_at((old db).promises, (week, task_id))
+  claim db.notes.differs_only_at((old db).notes, (week, task_id))
   claim if db.promises.row((week, task_id)) is some(now) {
     was is some(promised) and now == Promise { ..promised, progress: now.progress }
+  }
+
+  // Nobody is left owing a reason that they can't give, and what's saved is what they wrote.
+  spec old_note = access.note(old db, user, (week, task_id)) else ""
+  claim if was is some(missed)
+      and change.over(Explanation {
+        reason: missed.progress.reason(),
+        note: old_note,
+      }) returns asked {
+    is_locked_or_closed =
+      week < (old db).current_week or (old db).locked_weeks.row(week) is not none
+    is_due = missed.owner_id == tx.user_id and missed.progress != :finished and is_locked_or_closed
+    has_note = if asked.note.is_blank() {
+      db.notes.row((week, task_id)) is none
+    } else {
+      db.notes.row((week, task_id)) == Private(tx.user_id, asked.note)
+    }
+
+    succeeds == (is_due and asked.reason is not none)
+      and (fails or (result.reason == asked.reason and has_note))
   }
 
   key = (week, task_id)
