@@ -48,11 +48,12 @@ A new release also tests the last two on the rows that it starts with, and won't
 - Whether someone else has a note, and what it says, makes no difference to the reply or the refusal that a teammate gets from any of today's calls that read the team's data, or to anything else that they save. Leads may read notes. src/privacy.stet lists those calls by hand, so a new one isn't covered until it's added there. For this week's board, the proof is of the function that makes the reply, and not of the three lines that call it. It says nothing about timing.
 - Only the two boards and the call that gives a reason can look inside a note, and that call copies it nowhere else.
 
-### The charts
+### The boards and the charts
+- A board is sent every promise of its week as it was saved, and no other. It has a place for each owner who has a name, even if they've left, with the deliveries that their limit comes from. That everyone has a name is only tested.
 - A report has each closed week of its period once, in order. Each week's figures and limit, and the totals, are those of the saved promises of the team or the chosen person.
 - Each miss is counted exactly once, under its reason or as unexplained, and the commonest reason comes first.
 - The table of people has everyone with a name who promised something in the period, with their true figures. The share that's kept is rounded down, so 100% means that nothing was missed.
-- Each week in the list of closed weeks has its true totals. That the list has them all is only tested.
+- The list of closed weeks has them all, each with its true totals.
 
 ### Only tested
 Everything else: that a put-back, a new starting limit or an edit to the backlog is accepted; the order of reasons that tie; accounts, and that only leads see email addresses; and all that the page does with the server's figures, including drawing the charts and forecasting a limit.

@@ -75,6 +75,14 @@ pub fn board_of(db: State, user: User, week: Int, now: Moment, always_shown: [Te
     it.limit == plain.limit(db, it.person_id, result.week.number)
   }
 
+  // No promise is hidden or misquoted, even if its owner has left.
+  claim result.week.number == week and are_cards_of(result.week.cards, db, week)
+  claim every id: Text {
+    if db.names.row(id) is not none and plain.promises_of(db, id, week).size > 0 {
+      any it in result.standings { it.person_id == id }
+    }
+  }
+
   shown = week_of(db, week, now)
   Board {
     stamp: shown.stamp(),
@@ -90,13 +98,36 @@ pub fn board_of(db: State, user: User, week: Int, now: Moment, always_shown: [Te
   }
 }
 
+spec fn are_cards_of(cards: [Card], db: State, week: Int) -> Bool {
+  are_true = every it in cards {
+    db.promises.row((week, it.task_id)) == Promise {
+      owner_id: it.owner_id,
+      title: it.title,
+      points: it.points,
+      progress: it.progress,
+    }
+  }
+
+  are_true and every id: Text {
+    if db.promises.row((week, id)) is not none {
+      any it in cards { it.task_id == id }
+    }
+  }
+}
+
 pub fn week_of(db: State, number: Int, now: Moment) -> Week {
   Week {
     number,
     monday: monday_of(db, number, now),
     stage: db.stage_of(number),
-    cards: db.promises.all().under(number).map(row => card_of(db, row.key(), row.value())),
+    cards: cards_in(db, number),
   }
+}
+
+fn cards_in(db: State, week: Int) -> List<Card> {
+  claim are_cards_of(result, db, week)
+
+  db.promises.all().under(week).to_list().map(((key, promise)) => card_of(db, key, promise))
 }
 
 pub fn card_of(db: State, key: PromiseKey, promise: Promise) -> Card {
@@ -110,17 +141,30 @@ fn standings(db: State, week: Int) -> List<Standing> {
   // The limit that's shown is the one that's enforced.
   claim every it in result {
     it.limit == plain.limit(db, it.person_id, week)
+      and it.tally.made == plain.promises_of(db, it.person_id, week).size
       and it.tally.promised == plain.promised(db, it.person_id, week)
       and it.tally.delivered == plain.delivered(db, it.person_id, week)
   }
 
-  db.names.all().map(row => Standing {
-    person_id: row.key(),
-    name: row.value(),
-    tally: record.tally(db, row.key(), week),
-    limit: record.limit_of(db, row.key(), week),
-    recent: record.recent_deliveries(db, row.key(), week),
-    reasons_owed: record.unexplained_misses(db, row.key()).size,
+  // The weeks that are shown as its workings are the ones that it comes from.
+  claim every it in result {
+    all = plain.deliveries(db, it.person_id, 1, week)
+    it.recent == all[..min(all.size, 3)]
+  }
+
+  claim every id: Text {
+    if db.names.row(id) is not none {
+      any it in result { it.person_id == id }
+    }
+  }
+
+  db.names.all().to_list().map(((id, name)) => Standing {
+    person_id: id,
+    name,
+    tally: record.tally(db, id, week),
+    limit: record.limit_of(db, id, week),
+    recent: record.recent_deliveries(db, id, week),
+    reasons_owed: record.unexplained_misses(db, id).size,
   })
 }
 

@@ -16,13 +16,15 @@ export query closed_weeks(_: User, db: State) -> List<ClosedWeek> {
       and plain.is_tally_of(week.tally, plain.promises_in(db, week.number))
   }
 
-  db.locked_weeks.all().before(db.current_week).reversed().map(row => {
-    tally = Tally.of(db.promises_in(row.key()))
-    ClosedWeek {
-      number: row.key(),
-      monday: row.value().monday,
-      tally,
-      percent_kept: tally.percent_kept(),
+  claim succeeds and every number: Int {
+    if number < db.current_week and db.locked_weeks.row(number) is not none {
+      any week in result { week.number == number }
     }
+  }
+
+  closed = db.locked_weeks.all().before(db.current_week).reversed().to_list()
+  closed.map(((number, locked)) => {
+    tally = Tally.of(db.promises_in(number))
+    ClosedWeek { number, monday: locked.monday, tally, percent_kept: tally.percent_kept() }
   })
 }
