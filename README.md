@@ -59,7 +59,7 @@ A new release also tests the last two on the rows that it starts with, and won't
 ### Only tested
 Everything else: that a put-back, a new starting limit or an edit to the backlog is accepted; the order of reasons that tie; accounts, and that only leads see email addresses; and all that the page does with the server's figures, including drawing the charts and forecasting a limit.
 
-The tests play generated weeks against a plain model, try each route as the wrong person, and compare what a teammate is sent with a secret and without it. They also try screens that are out of date, races, lost replies and crashes. The access test is in two halves, since a lock only works once, and each reports as "listed as :untested" the routes that the other covers.
+The tests play generated weeks against a plain model, try each route as the wrong person, and compare what a teammate is sent with a secret and without it. They also try screens that are out of date, races, lost replies, crashes, a week of 2,250 promises, and stray presses that could lose what someone wrote. The access test is in two halves, since a lock only works once, and each reports as "listed as :untested" the routes that the other covers.
 
 ## Reading the code
 - share/ has what both sides use: a promise and its tally, and the arithmetic of a limit.
