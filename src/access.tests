@@ -10,8 +10,8 @@ import ./main { play }
 import ./people { invited }
 import ./planning { Terms }
 import ./scenes {
-  board_for, card_called, close_week, explaining, finish, lock_week, make_promise, ready_lead,
-  set_starting_limit, wait_a_week,
+  board_for, card_called, close_on_friday, close_week, explaining, finish, lock_week, make_promise,
+  ready_lead, set_starting_limit, wait_for_monday,
 }
 
 // This fails if a user can see or change what's another's, or use what's only for leads. It finds
@@ -70,11 +70,11 @@ test "a teammate can't tell what a private note says, or that there is one" with
     expect lock_week(bo) fails _
     expect close_week(bo) fails _
     expect bo.send(Server.planning.put_back(Seen.of(card))) fails _
-    close_week(lead)
+    close_on_friday(lead)
     for person in [ann, bo] { _ = person.send(Server.board.closed(1)) }
 
     // Bo then takes the very task that has the note through a week of his own.
-    wait_a_week()
+    wait_for_monday()
     play_a_week_with(lead, bo, "bo", waiting_title: "Report")
   })
 }
@@ -158,6 +158,6 @@ fn play_a_week_with(lead: TestClient, user: TestClient, name: Str, waiting_title
   lock_week(lead)
   finish(user, "{name} slides")
   _ = user.send(explaining(card, :away, note: "{name} was ill"))
-  close_week(lead)
-  wait_a_week()
+  close_on_friday(lead)
+  wait_for_monday()
 }

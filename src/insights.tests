@@ -62,9 +62,9 @@ test "one person's charts have only their promises, against their limit" {
 
 test "a shorter period drops the oldest weeks, and each week shows the limit that it had" {
   play(() => {
-    team = three_weeks()
+    _ = three_weeks()
     for points in [2, 3] {
-      play_week(team.lead, [(team.ann, "Extra", points, :finished)])
+      play_week(signed_in("admin"), [(signed_in("ann"), "Extra", points, :finished)])
     }
 
     tab = signed_in("bo").open_tab("/insights")  // By now, his first session has expired.

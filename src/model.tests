@@ -12,7 +12,8 @@ import ./main { play }
 import ./outcomes { Explanation }
 import ./planning { Terms }
 import ./scenes {
-  board_for, close_week, finish, lock_week, make_promise, ready_lead, standing_of, wait_a_week,
+  board_for, close_on_friday, finish, lock_week, make_promise, ready_lead, standing_of,
+  wait_for_monday,
 }
 
 type Who = ann | bo
@@ -176,13 +177,13 @@ fn Model.play_week(edit self, plan: Plan) {
   @is_locked = true
   @change_row(people, @rows.find_where(it => it.week == @week) else never, :tick(0, true))
   @take_steps(people, plan.after_lock)
-  close_week(lead)
+  close_on_friday(lead)
   for row in @rows {
     if row.week == @week and row.progress is not :finished { @waiting.push(row.title) }
   }
 
   (@week, @is_locked) = (@week + 1, false)
-  wait_a_week()
+  wait_for_monday()
 }
 
 test "over five weeks, the server agrees with a plain list" (plans: [Plan; 5]) with scenarios {

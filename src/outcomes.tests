@@ -3,7 +3,7 @@ import server/scenarios
 import ./account { joined }
 import ./main { play }
 import ./scenes {
-  board_for, card_called, close_week, explaining, finish, lock_week, make_promise, ready_lead,
+  board_for, card_called, close_on_friday, explaining, finish, lock_week, make_promise, ready_lead,
 }
 
 with scenarios
@@ -14,7 +14,7 @@ test "someone explains each of their misses before they can promise again" with 
     for title in ["Report", "Slides", "Survey"] { make_promise(ann, title, 2) }
     lock_week(lead)
     finish(ann, "Slides")
-    close_week(lead)
+    close_on_friday(lead)
     make_promise(lead, "Budget", 1)
 
     tab = ann.open_tab("/")

@@ -1,6 +1,7 @@
 // The steps that many scenes share.
 import calls { Edit, ExportCall, Seen }
-import server/scenarios { TestClient, wait }
+import time
+import server/scenarios { TestClient, checkpoint, wait }
 import ../share/promise { Note, Points, Progress, Reason }
 import ./account { joined, signed_in }
 import ./board { Board, Card, Standing }
@@ -58,7 +59,20 @@ pub fn closing(lead: TestClient) -> ExportCall<()> {
 
 pub fn lock_week(lead: TestClient) { lead.send(locking(lead)) }
 pub fn close_week(lead: TestClient) { lead.send(closing(lead)) }
-pub fn wait_a_week() { wait(168h) }
+
+pub fn close_on_friday(lead: TestClient) {
+  wait_for_friday()
+  close_week(lead)
+}
+
+// Each waits for the next such day in UTC, and keeps the time of day.
+pub fn wait_for_monday() { wait_for_weekday(1) }
+pub fn wait_for_friday() { wait_for_weekday(5) }
+
+fn wait_for_weekday(weekday: Int) {
+  today = time.date(Moment.checked_from_ms(checkpoint().at) else never).weekday()
+  wait(24h * (7 - (today - weekday).floor_mod(7)))
+}
 
 // Plays a week through to the next Monday. Each row is an owner, a task, its size and how it ends.
 pub fn play_week(lead: TestClient, rows: [(TestClient, Text, Points, Progress)]) {
@@ -72,8 +86,8 @@ pub fn play_week(lead: TestClient, rows: [(TestClient, Text, Points, Progress)])
     }
   }
 
-  close_week(lead)
-  wait_a_week()
+  close_on_friday(lead)
+  wait_for_monday()
 }
 
 pub data Team { lead: TestClient, ann: TestClient, bo: TestClient }

@@ -4,7 +4,7 @@ import server/scenarios { TestClient }
 import ./backlog
 import ./main { play }
 import ./scenes {
-  board_for, card_called, close_week, explaining, lock_week, make_promise, ready_lead,
+  board_for, card_called, close_on_friday, explaining, lock_week, make_promise, ready_lead,
 }
 
 // Each place where words are typed, and the button that opens it. Add a row for a new form.
@@ -28,7 +28,7 @@ fn typing_in(place: Place) -> BrowserTab {
   for title in ["Old idea", "New idea"] { lead.send(Server.backlog.add(title)) }
   for title in ["Report", "Slides"] { make_promise(lead, title, 1) }
   if place is :warning | :owed_reason | :past_reason { lock_week(lead) }
-  if place is :owed_reason | :past_reason { close_week(lead) }
+  if place is :owed_reason | :past_reason { close_on_friday(lead) }
   tab = lead.open_tab(place.address)
   if place.opener is some(opener) { tab.click(opener) }
   tab.type(place.field, words)

@@ -9,8 +9,9 @@ import ./main { play }
 import ./outcomes
 import ./planning { Terms }
 import ./scenes {
-  board_for, card_called, close_week, closing, explaining, finish, lock_week, locking, make_promise,
-  ready_lead, set_starting_limit, standing_of, wait_a_week,
+  board_for, card_called, close_on_friday, close_week, closing, explaining, finish, lock_week,
+  locking, make_promise, ready_lead, set_starting_limit, standing_of, wait_for_friday,
+  wait_for_monday,
 }
 
 with scenarios
@@ -36,6 +37,7 @@ test "a week is locked, worked through and closed, and its miss returns to the b
     for title in ["Slides", "Report", "Report"] { tab.click(title) }
     expect tab.texts(css(".mine .summary")) == ["2 of 7 points delivered"]
 
+    wait_for_friday()
     lead.reload()
     expect lead.texts(css(".lane li.kept .title")) == ["Slides"]
     expect lead.is_visible("Whole team: 2 of 7 points delivered")
@@ -108,7 +110,7 @@ test "a task is ticked only by its owner, between the lock and the close" {
     expect ann.send(ticking) fails e and e.message == "That week hasn't been locked yet."
     lock_week(lead)
     expect lead.send(ticking) fails e and e.message == "That's someone else's promise."
-    close_week(lead)
+    close_on_friday(lead)
     expect ann.send(ticking) fails e
       and e.message == "That week is closed, so its results are final."
   })
@@ -160,9 +162,9 @@ test "a page that was left open over the weekend can lock on Monday" with test_t
     (lead, ann) = (ready_lead(), joined("ann"))
     make_promise(lead, "Report", 5)
     lock_week(lead)
-    close_week(lead)
+    close_on_friday(lead)
     make_promise(ann, "Slides", 1)
-    wait(158h + 50m)
+    wait(62h + 50m)
     tab = lead.open_tab("/")
     expect tab.is_disabled("Lock the week")
     wait(20m)
@@ -179,8 +181,8 @@ test "a task that keeps being missed says how often" with test_tabs {
       person.send(Server.planning.promise_waiting(i + 1, waiting, 3))
       expect card_called(person, "Report").times_missed == i
       lock_week(lead)
-      close_week(lead)
-      wait_a_week()
+      close_on_friday(lead)
+      wait_for_monday()
     }
 
     expect ann.open_tab("/backlog").is_visible("Missed 2 times before")
@@ -192,6 +194,7 @@ test "when a tick and the close race, exactly one of them succeeds" {
     (lead, ann) = (ready_lead(), joined("ann"))
     make_promise(ann, "Report", 5)
     lock_week(lead)
+    wait_for_friday()
     ticking = Server.outcomes.set_finished(card_called(ann, "Report").task_id, 1, true)
     close_call = closing(lead)
     simulate(only: [], () => {
@@ -211,6 +214,7 @@ test "a week is closed once and completely, even if the server crashes or its di
     lead = ready_lead()
     make_promise(lead, "Report", 5)
     lock_week(lead)
+    wait_for_friday()
     close_call = closing(lead)
     same_call = lead.with_header("idempotency-key", "closing")
     _ = simulate(() => same_call.post_call(close_call))
@@ -228,7 +232,7 @@ test "after three weeks, the limit is the middle of what was delivered, plus one
       lock_week(lead)
       finish(ann, "Report")
       close_week(lead)
-      wait_a_week()
+      wait_for_monday()
     }
 
     expect make_promise(ann, "Slides", 6) fails e
@@ -260,7 +264,7 @@ test "a very large week that was locked can also be closed" {
       _ = people[i % 23].send(explaining(card, :underestimated))
     }
 
-    close_week(lead)
+    close_on_friday(lead)
     expect board_for(lead).week.number == 2
   })
 }
