@@ -2,7 +2,7 @@
 
 A weekly commitment board for one team, where what you may promise depends on what you've really finished.
 
-On Monday, teammates choose tasks and size them in points. Each person's limit is the middle value of what they delivered in their last three weeks, plus one. The lead locks the week, people tick off what they finish, and the lead closes it. Each miss gets a reason and goes back to the backlog. Charts show the promises kept and the commonest reasons, for the team or for one person.
+On Monday, teammates choose tasks and size them in points. Each person's limit is the middle value of what they delivered in their last three weeks, plus one. The lead locks the week, people tick off what they finish, and the lead closes it on Friday or later, or sooner if everything is finished. Each miss gets a reason and goes back to the backlog. Charts show the promises kept and the commonest reasons, for the team or for one person.
 
 SPEC.md is the brief. NOTES.md has the rules, and what was decided where the brief is silent.
 
@@ -26,6 +26,7 @@ These are checked on every change, and it's proved that no call to the server br
 - Once a week is locked, nobody adds, removes, resizes, rewords or hands over one of its promises.
 - A week is planned, then locked, then closed, and never goes back. Only a lead moves it on, or changes the settings.
 - Locking or closing a week changes no promise, and each week falls in a later calendar week than the one before it.
+- No promise becomes a miss until four days after its week's Monday. Finding today's date in the team's time zone is only tested.
 - Only its owner makes or changes a promise or its note. A lead may only remove a promise, before the lock.
 - A task is ticked or unticked only while its week is locked, so a closed week's points are final.
 - No new promise, new size or new starting limit leaves someone over their limit, and nobody makes a promise while they owe a reason.
@@ -41,7 +42,7 @@ A new release also tests the last two on the rows that it starts with, and won't
 - A finished task earns all of its points, and any other earns none.
 - Once the team is set up, a limit is never below one. One freak week can't take it outside what the other two would give.
 - A promise is accepted exactly when it fits the limit, its week is being planned, the team is set up and its owner owes no reason. One from the backlog also has to be as they saw it.
-- From a screen that's up to date, an owner's new size is accepted exactly when it fits and the week is being planned. So is their tick while the week is locked, a lead's lock of a week that has promises and has reached its Monday, and a lead's close of a locked week. Finding today's date and this week's Monday is only tested. So is telling that a lead's screen is out of date, which goes by a hash of the week's promises.
+- From a screen that's up to date, an owner's new size is accepted exactly when it fits and the week is being planned. So is their tick while the week is locked, a lead's lock of a week that has promises and has reached its Monday, and a lead's close of a locked week that has reached its Friday or has every promise finished. Finding today's date and this week's Monday is only tested. So is telling that a lead's screen is out of date, which goes by a hash of the week's promises.
 - From a screen that's up to date, an owner's reason is accepted exactly when the task is unfinished and its week has been locked. The reason and the note that are saved are the ones that they gave. Neither a reason nor a tick changes any other promise or note.
 
 ### Private notes

@@ -4,7 +4,7 @@ import server/backend { User }
 import server/private_rows
 import ../share/promise { Note, Promise, Title }
 import ./account
-import ./mondays { monday_of, today }
+import ./mondays { has_reached_friday, monday_of, today }
 import ./record
 import ./roles { Role }
 import ./state { PromiseKey, State }
@@ -42,6 +42,13 @@ pub fn lock_refusal(db: State, week: Int, now: Moment) -> Text? {
   if today(db, now) < monday_of(db, week, now) { return "It can't be locked before its Monday." }
   if db.promises.count_under(week) == 0 { return "There are no promises to lock yet." }
   none
+}
+
+// Why a locked week can't be closed yet. A promise that has a reason may still be finished.
+pub fn close_refusal(db: State, week: Int, now: Moment) -> Text? {
+  if has_reached_friday(db, week, now) { return none }
+  if db.promises_in(week).all(promise => promise.progress is :finished) { return none }
+  "It can't be closed before its Friday while promises are unfinished."
 }
 
 pub fn check_may_promise(db: State, person_id: Str, week: Int) {

@@ -54,6 +54,7 @@ pub data Board {
   notes: Map<Text, Note>,  // Those that the viewer may read, by task id.
   is_set_up: Bool,
   lock_refusal: Text?,
+  close_refusal: Text?,
   viewer_id: Text,
   viewer_is_lead: Bool,
 }
@@ -93,6 +94,7 @@ pub fn board_of(db: State, user: User, week: Int, now: Moment, always_shown: [Te
     notes: readable_notes(db, user, week),
     is_set_up: db.settings is not none,
     lock_refusal: access.lock_refusal(db, week, now),
+    close_refusal: access.close_refusal(db, week, now),
     viewer_id: user.id,
     viewer_is_lead: access.is_lead(user.role),
   }

@@ -5,6 +5,7 @@ import ./main { play }
 import ./people { invited }
 import ./scenes {
   board_for, card_called, explaining, lock_week, make_promise, play_week, ready_lead, three_weeks,
+  wait_for_friday,
 }
 
 with scenarios
@@ -127,6 +128,7 @@ test "the keyboard can find out what the mark beside a promise means" with test_
     make_promise(ann, "Report", 5)
     lock_week(lead)
     _ = ann.send(explaining(card_called(ann, "Report"), :away))
+    wait_for_friday()
     tab = lead.open_tab("/")
     tab.press_in("Close the week", "tab")
     wait(1s)

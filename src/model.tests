@@ -2,7 +2,7 @@
 // This covers what the proofs leave out: the routes, a call that panics, and an invariant's test
 // that refuses a good change.
 import calls { Edit, Seen }
-import server/scenarios { Reply, TestClient }
+import server/scenarios { Reply, TestClient, wait }
 import ../share/promise { Progress, Reason }
 import ./account { joined, signed_in }
 import ./backlog
@@ -12,11 +12,12 @@ import ./main { play }
 import ./outcomes { Explanation }
 import ./planning { Terms }
 import ./scenes {
-  board_for, close_on_friday, finish, lock_week, make_promise, ready_lead, standing_of,
+  board_for, close_on_friday, closing, finish, lock_week, make_promise, ready_lead, standing_of,
   wait_for_monday,
 }
 
 type Who = ann | bo
+type DaysAfterMonday = Int where 0 <= it <= 6
 type Small = Int where 1 <= it <= 6
 
 // A step that takes a u8 picks one of the promises so far, or of the waiting tasks.
@@ -31,7 +32,7 @@ type Step =
 type Steps = List<Step> where it.size <= 5
 
 // So that every run reaches a limit of her own, Ann begins each week with a promise that she keeps.
-data Plan { kept: Small, before_lock: Steps, after_lock: Steps }
+data Plan { kept: Small, before_lock: Steps, after_lock: Steps, closing_day: DaysAfterMonday }
 
 data Row { week: Int, title: Text, who: Who, points: Int, progress: Progress = :unfinished }
 
@@ -177,7 +178,12 @@ fn Model.play_week(edit self, plan: Plan) {
   @is_locked = true
   @change_row(people, @rows.find_where(it => it.week == @week) else never, :tick(0, true))
   @take_steps(people, plan.after_lock)
-  close_on_friday(lead)
+  wait(24h * plan.closing_day)
+  is_all_finished = @rows.all(it => it.week != @week or it.progress is :finished)
+  if not is_accepted(lead.post_call(closing(lead)), plan.closing_day >= 4 or is_all_finished) {
+    close_on_friday(lead)
+  }
+
   for row in @rows {
     if row.week == @week and row.progress is not :finished { @waiting.push(row.title) }
   }

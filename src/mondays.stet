@@ -18,3 +18,7 @@ pub fn monday_of(db: State, week: Int, now: Moment) -> Date {
   if previous.monday < this_monday { return this_monday }
   previous.monday.plus_days(7) else panic("the calendar has run out")
 }
+
+pub fn has_reached_friday(db: State, week: Int, now: Moment) -> Bool {
+  today(db, now).day_number() - monday_of(db, week, now).day_number() >= 4
+}

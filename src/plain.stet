@@ -2,6 +2,7 @@
 // claims in other files compare the real code with it, so don't have it call that code.
 part proofs/plain
 
+import time { Date }
 import ../share/promise { Promise, Tally }
 import ./state { PromiseKey, State }
 
@@ -65,6 +66,16 @@ pub spec fn is_being_planned(db: State, week: Int) -> Bool {
 
 pub spec fn is_under_way(db: State, week: Int) -> Bool {
   week == db.current_week and db.locked_weeks.row(week) is not none
+}
+
+pub spec fn is_all_finished(db: State, week: Int) -> Bool {
+  every task_id: Text {
+    if db.promises.row((week, task_id)) is some(promise) { promise.progress is :finished }
+  }
+}
+
+pub spec fn is_friday_or_later(db: State, week: Int, day: Date) -> Bool {
+  db.locked_weeks.row(week) is some(locked) and day.day_number() >= locked.monday.day_number() + 4
 }
 
 pub spec fn may_promise(db: State, person_id: Str, week: Int, points: Int) -> Bool {

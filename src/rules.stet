@@ -1,6 +1,7 @@
 // The tests behind the rules that `State.rules` names. Each compares the data as it was before a
 // change with the data after it.
 import ../share/promise { Promise }
+import ./mondays { today }
 import ./record
 import ./state { State }
 
@@ -102,6 +103,15 @@ pub fn promises_outlast_the_stage(before: State, after: State) -> Bool {
   week = before.current_week
   after.stage_of(week) == before.stage_of(week)
     or after.promises.all_changes(before.promises, (_, _, _) => false)
+}
+
+// Only a close makes a miss, since a closed week's ticks are final.
+pub fn misses_wait_for_friday(before: State, after: State, now: Moment) -> Bool {
+  week = before.current_week
+  if after.current_week == week { return true }
+  locked = before.locked_weeks.get(week) else return false
+  today(before, now).day_number() >= locked.monday.day_number() + 4
+    or after.promises_in(week).all(promise => promise.progress is :finished)
 }
 
 pub fn weeks_never_overlap(before: State, after: State) -> Bool {

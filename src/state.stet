@@ -15,7 +15,7 @@ import ./rules
 pub type UserName = Text
   where not it.is_blank() and it.char_count() <= 100, "Enter a name of up to 100 characters."
 
-// The time zone says when Monday begins.
+// The time zone says when Monday and Friday begin.
 pub data Settings { starting_limit: Points, time_zone: Text }
 
 // What's fixed about a week when it's locked.
@@ -160,6 +160,12 @@ pub State is saved_state.Stored {
       rules.promises_outlast_the_stage(before, after),
     )
     proved require kept_through_stages
+
+    kept_until_friday = tx.keeps_rule(
+      "no promise becomes a miss before its week's Friday",
+      rules.misses_wait_for_friday(before, after, tx.now),
+    )
+    proved require kept_until_friday
 
     kept_apart = tx.keeps_rule(
       "a week falls in a later calendar week than the one before it",

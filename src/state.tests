@@ -24,8 +24,11 @@ fn set_starting_limit(edit db: State, starting_limit: Points) {
   db.settings = Settings { starting_limit, time_zone: "UTC" }
 }
 
+const monday = time.parse("2027-03-01T00:00:00Z") else never
+const friday = monday + 96h
+
 fn lock(edit db: State, week: Int, starting_limit: Points = 8) {
-  db.locked_weeks.put(week, LockedWeek { monday: time.date(Moment.epoch()), starting_limit })
+  db.locked_weeks.put(week, LockedWeek { monday: time.date(monday), starting_limit })
 }
 
 fn close(edit db: State) {
@@ -41,9 +44,9 @@ fn put_back(edit db: State) {
 const allowed = "allowed"
 
 // The name of the first rule that the edit breaks, or else `allowed`. Lee is the lead.
-fn verdict(before: State, user_id: Str, make_edit: fn(edit State)) -> Text {
+fn verdict(before: State, user_id: Str, now: Moment = friday, make_edit: fn(edit State)) -> Text {
   role = if user_id == "lee" { Role.lead } else { Role.teammate }
-  var after = copy before, tx = saved_state.fake_tx(user_id, Moment.epoch(), role.rank())
+  var after = copy before, tx = saved_state.fake_tx(user_id, now, role.rank())
   make_edit(edit after)
   saved_state.run_rules(before, after, edit tx)
   tx.broken_rule.map(broken => "{broken.text()}") else allowed
@@ -167,6 +170,15 @@ test "locking or closing a week changes no promise, not even the lead's own" {
   })
 
   expect dropping == refused and ticking == refused
+}
+
+test "no promise becomes a miss before its week's Friday" {
+  refused = "no promise becomes a miss before its week's Friday"
+  early = each(monday - 168h, monday, friday - 1ms)
+  before = sample(:locked, each(:unfinished, :explained(:away)))
+  expect verdict(before, "lee", now: early, db => close(edit db)) == refused
+  expect verdict(before, "lee", now: each(friday, monday + 192h), db => close(edit db)) == allowed
+  expect verdict(sample(:locked, :finished), "lee", now: early, db => close(edit db)) == allowed
 }
 
 test "a week falls in a later calendar week than the one before it" {

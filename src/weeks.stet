@@ -36,11 +36,18 @@ export mutation lock(_: Staff, edit db: State, now: Now, seen: Seen<WeekStamp>) 
 // Each missed task goes back to the backlog, and the next week opens.
 export mutation close(_: Staff, edit db: State, now: Now, seen: Seen<WeekStamp>) {
   spec is_ready = plain.is_under_way(old db, seen.value.number)
-  claim succeeds == (is_ready and seen.value == week_of(old db, seen.value.number, now).stamp())
+  claim if today(old db, now) returns day {
+    is_due = plain.is_friday_or_later(old db, seen.value.number, day)
+      or plain.is_all_finished(old db, seen.value.number)
+    succeeds
+      == (is_ready and is_due and seen.value == week_of(old db, seen.value.number, now).stamp())
+  }
+
   claim if succeeds { db.current_week == seen.value.number + 1 }
 
   access.check_locked(db, seen.value.number)
   week = db.current_week
+  if access.close_refusal(db, week, now) is some(reason) { fail calls.invalid(reason) }
   seen.check_unchanged(week_of(db, week, now).stamp(), message: changed)
   for row in db.promises.all().under(week) {
     invariant every id: Text {

@@ -1,7 +1,8 @@
 import calls { Edit }
 import tasks
 import test_tabs { css }
-import server/scenarios { becomes_true, kill, start, wait }
+import time
+import server/scenarios { TestClient, becomes_true, checkpoint, kill, start, wait }
 import ../share/promise { Title }
 import ./account { joined }
 import ./backlog
@@ -13,6 +14,7 @@ import ./scenes {
   locking, make_promise, ready_lead, set_starting_limit, standing_of, wait_for_friday,
   wait_for_monday,
 }
+import ./team_settings { Choices }
 
 with scenarios
 
@@ -169,6 +171,134 @@ test "a page that was left open over the weekend can lock on Monday" with test_t
     expect tab.is_disabled("Lock the week")
     wait(20m)
     expect not tab.is_disabled("Lock the week")
+  })
+}
+
+const too_early = "It can't be closed before its Friday while promises are unfinished."
+
+// Returns the lead and Ann, who has finished Report but not Slides. It's still Monday.
+fn half_done() -> (TestClient, TestClient) {
+  (lead, ann) = (ready_lead(), joined("ann"))
+  make_promise(ann, "Report", 5)
+  make_promise(ann, "Slides", 3)
+  lock_week(lead)
+  finish(ann, "Report")
+  (lead, ann)
+}
+
+test "a week isn't closed before Friday while a promise is unfinished, even one with a reason"
+    with test_tabs {
+  play(() => {
+    (lead, ann) = half_done()
+    if each(false, true) {
+      _ = ann.send(explaining(card_called(ann, "Slides"), :blocked))
+    }
+
+    before = board_for(lead)
+    expect close_week(lead) fails e and e.message == too_early
+    expect board_for(lead) == before and before.week.stage is :locked
+    expect lead.send(Server.backlog.list()).is_empty()
+    tab = lead.open_tab("/")
+    expect tab.is_disabled("Close the week") and tab.texts(css(".lead-action small")) == [too_early]
+  })
+}
+
+test "the last tick turns the lead's button on, and the next week still waits for its Monday"
+    with test_tabs {
+  play(() => {
+    (lead, ann) = half_done()
+    tab = lead.open_tab("/")
+    wait(48h)
+    expect tab.is_disabled("Close the week")
+    finish(ann, "Slides")
+    expect becomes_true(15s, () => not tab.is_disabled("Close the week"))
+    expect not tab.is_visible(too_early)
+    tab.click("Close the week")
+    tab.click("Close it")
+    expect tab.is_visible("Week of March 8, 2027") and standing_of(ann).recent == [8]
+    make_promise(ann, "Survey", 1)
+    expect lock_week(lead) fails e and e.message == "It can't be locked before its Monday."
+  })
+}
+
+fn wait_until(moment: Str) {
+  wait(Duration.from_ms((time.parse(moment) else never).ms() - checkpoint().at))
+}
+
+test "a week with a miss can be closed from midnight on Thursday, in the team's time zone"
+    with test_tabs {
+  play(() => {
+    (lead, ann) = (ready_lead(), joined("ann"))
+    _ = lead.send(
+      Server.team_settings.save(Edit.of(Choices {}, Choices { time_zone: "Europe/Berlin" }))
+    )
+    make_promise(ann, "Report", 5)
+    lock_week(lead)
+    wait_until("2027-03-04T22:59:00Z")
+    tab = lead.open_tab("/")
+    expect close_week(lead) fails e and e.message == too_early
+    expect tab.is_disabled("Close the week")
+    wait_until("2027-03-04T23:00:00Z")
+    expect board_for(lead).close_refusal is none
+    expect becomes_true(15s, () => not tab.is_disabled("Close the week"))
+    close_week(lead)
+    expect lead.send(Server.backlog.list()).map(it => Text(it.title)) == ["Report"]
+    expect ann.send(Server.outcomes.owed()).map(it => Text(it.title)) == ["Report"]
+  })
+}
+
+test "after its Friday a week closes with the usual warning, however late it was locked"
+    with test_tabs {
+  (locked_on, closed_on) = each(("03-06", "03-06"), ("03-01", "03-09"))
+  play(() => {
+    (lead, ann) = (ready_lead(), joined("ann"))
+    make_promise(ann, "Report", 5)
+    wait_until("2027-{locked_on}T10:00:00Z")
+    lock_week(lead)
+    wait_until("2027-{closed_on}T10:01:00Z")
+    tab = lead.open_tab("/")
+    tab.click("Close the week")
+    expect tab.has_text(css("dialog"), "1 unfinished promise will count as missed")
+    tab.click("Close it")
+    expect board_for(lead).week.number == 2 and standing_of(ann).reasons_owed == 1
+  })
+}
+
+test "a task that's unticked while the lead is being asked doesn't become a miss unseen"
+    with test_tabs {
+  play(() => {
+    (lead, ann) = half_done()
+    finish(ann, "Slides")
+    asked_at = each("03-03T12:00:00", "03-04T23:59:30", "03-05T12:00:00")
+    wait_until("2027-{asked_at}Z")
+    tab = lead.open_tab("/")
+    tab.click("Close the week")
+    expect tab.has_text(css("dialog"), "Every promise was kept.")
+    ann.send(Server.outcomes.set_finished(card_called(ann, "Slides").task_id, 1, false))
+    wait(1m)
+    if asked_at.starts_with("03-05") {
+      tab.click("Close it")
+    } else {
+      expect tab.has_text(css("body"), "This page changed before you could answer")
+    }
+
+    expect tab.count(css("dialog")) == 0
+    expect board_for(lead).week.stage is :locked
+  })
+}
+
+test "when an untick and an early close race, exactly one of them succeeds" {
+  play(() => {
+    (lead, ann) = half_done()
+    finish(ann, "Slides")
+    unticking = Server.outcomes.set_finished(card_called(ann, "Slides").task_id, 1, false)
+    calls = [(copy ann, unticking), (copy lead, closing(lead))]
+    simulate(only: [], () => {
+      statuses = tasks.map_index(2, i => calls[i].0.post_call(calls[i].1).status())
+      expect statuses.sorted() == [200, 400]
+    })
+
+    expect standing_of(ann).reasons_owed == 0
   })
 }
 

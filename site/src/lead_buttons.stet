@@ -39,16 +39,24 @@ fn lock_warning(shown: Board) -> Text {
 pub view CloseButton(shown: Board) {
   live decision = calls.deciding_on(shown.stamp)
 
-  <button
-    on.click={
-      if await dialog.confirm("Close the week?", detail: close_warning(shown), accept: "Close it") {
-        await Server.weeks.close(@decision.seen)
-        toasts.show("The week is closed, and the next is open for promises.", kind: :success)
+  <div class="lead-action">
+    <button
+      disabled={shown.close_refusal is not none}
+      on.click={
+        if await dialog.confirm(
+          "Close the week?",
+          detail: close_warning(shown),
+          accept: "Close it",
+        ) {
+          await Server.weeks.close(@decision.seen)
+          toasts.show("The week is closed, and the next is open for promises.", kind: :success)
+        }
       }
-    }
-  >
-    <Icon name={icons.flag}/>"Close the week"
-  </button>
+    >
+      <Icon name={icons.flag}/>"Close the week"
+    </button>
+    if shown.close_refusal is some(reason) { <small class="muted">{reason}</small> }
+  </div>
 }
 
 fn close_warning(shown: Board) -> Text {

@@ -56,7 +56,7 @@ view TimeZoneField(chosen: Str, on.choose: Text) {
       </Combobox>
     </label>
     <small class="muted">
-      "It says when Monday begins. "
+      "It says when Monday and Friday begin. "
       if locale.zone_name() is some(here) and here != chosen {
         <button type="button" class="link" on.click={on.choose(here)}>"Use {here}"</button>
       }

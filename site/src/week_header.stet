@@ -19,7 +19,11 @@ pub view WeekHeader(shown: Board) {
     <div class="row week-controls">
       <Stages current={shown.week.stage}/>
       if shown.viewer_is_lead and shown.week.stage is :planning { <LockButton shown={shown}/> }
-      if shown.viewer_is_lead and shown.week.stage is :locked { <CloseButton shown={shown}/> }
+      if shown.viewer_is_lead and shown.week.stage is :locked {
+        // The button starts over when it comes on, or the tick that turned it on would count as a
+        // change that the lead hadn't seen, and stop their first press.
+        <CloseButton shown={shown} key={shown.close_refusal is none}/>
+      }
     </div>
   </header>
 }
