@@ -23,6 +23,7 @@ Each proof is about calls that return, so it says nothing of one that panics, wh
 ### The saved data
 These are checked on every change, and it's proved that no call to the server breaks them, including one that's added later. No change may skip the proof.
 
+- Nobody is given a name that someone else has.
 - Once a week is locked, nobody adds, removes, resizes, rewords or hands over one of its promises.
 - A week is planned, then locked, then closed, and never goes back. Only a lead moves it on, or changes the settings.
 - Locking or closing a week changes no promise, and each week falls in a later calendar week than the one before it.
@@ -45,6 +46,11 @@ A new release also tests the last two on the rows that it starts with, and won't
 - From a screen that's up to date, an owner's new size is accepted exactly when it fits and the week is being planned. So is their tick while the week is locked, a lead's lock of a week that has promises and has reached its Monday, and a lead's close of a locked week that has reached its Friday or has every promise finished. Finding today's date and this week's Monday is only tested. So is telling that a lead's screen is out of date, which goes by a hash of the week's promises.
 - From a screen that's up to date, an owner's reason is accepted exactly when the task is unfinished and its week has been locked. The reason and the note that are saved are the ones that they gave. Neither a reason nor a tick changes any other promise or note.
 
+### Names
+- The function that gives someone a name accepts it exactly when nobody has it, or they have it already, and changes nobody else's. That renaming and inviting add no refusal of their own, and that a refused invitation isn't mailed, are only tested.
+- The name that's chosen for an admin at start-up is free. That it's the first free one is only tested.
+- Which names count as the same is only tested. Capitals, spaces at either end and repeated spaces are ignored, and so is whether an accent was typed separately. Letters that merely look alike aren't caught, so "Ann" with a Cyrillic А, or with an invisible character, is another name. Capitals follow Unicode's default rules, which don't pair the Turkish ı with I.
+
 ### Private notes
 - Whether someone else has a note, and what it says, makes no difference to the reply or the refusal that a teammate gets from any of today's calls that read the team's data, or to anything else that they save. Leads may read notes. src/privacy.stet lists those calls by hand, so a new one isn't covered until it's added there. For this week's board, the proof is of the function that makes the reply, and not of the three lines that call it. It says nothing about timing.
 - Only the two boards and the call that gives a reason can look inside a note, and that call copies it nowhere else in the team's data. No export in another file may call those three. One that's added to src/board.stet or src/outcomes.stet could copy a note, and no claim would notice.
@@ -64,7 +70,7 @@ The tests play generated weeks against a plain model, try each route as the wron
 
 ## Reading the code
 - share/ has what both sides use: a promise and its tally, and the arithmetic of a limit.
-- src/ is the server. Start at state.stet, which has the data and names the rules that rules.stet and invariants.stet test. record.stet finds each person's limit, and access.stet says who may do what. planning.stet, weeks.stet and outcomes.stet then follow a week in order.
+- src/ is the server. Start at state.stet, which has the data and names the rules that rules.stet and invariants.stet test. record.stet finds each person's limit, names.stet keeps their names apart, and access.stet says who may do what. planning.stet, weeks.stet and outcomes.stet then follow a week in order.
 - src/plain.stet defines the brief's words for the claims, and src/privacy.stet is the proof about notes. Neither runs. src/proofs/ has the lemmas, and proofs/found/ has what `stet prove` saves.
 - site/ is the page, which starts in site/src/app.stet.
 - The .tests files are beside what they test, and share the steps in src/scenes.tests.
@@ -78,5 +84,5 @@ For a hosting service, run `stet release --verify --target x86_64-linux-gnu` and
 - HOST=0.0.0.0 serves other machines, and PORT is 8080 by default. HOSTS lists the names that people call it by, separated by commas, such as notes.example.com or a router's nas.lan or nas.fritz.box. The server refuses any other, apart from an address or a local name such as localhost.
 - STET_BEHIND_PROXY=https says that a proxy in front of it handles TLS. With no proxy, as on a local network, set it to `none`. Passwords and cookies then travel unencrypted.
 - DATA is the folder that it saves in, which has to be on a disk that lasts. After the first start, set DATA_THERE=1, so that it won't start empty if that disk is missing. Back it up with `out/backup --from FOLDER --to NEW_FOLDER`, and never with cp.
-- ADMIN_EMAIL and ADMIN_PASSWORD add an admin. Use an address that's yours, since its mail can reset the password. If no admin can sign in, a new address adds another.
+- ADMIN_EMAIL and ADMIN_PASSWORD add an admin. Use an address that's yours, since its mail can reset the password. If no admin can sign in, a new address adds another. They're called "Admin", or "Admin 2" and so on if that's taken.
 - SMTP is the mail relay's HOST:PORT, and SMTP_LOGIN is user:password@HOST if it needs a login. MAIL_FROM is the sender's address, and SITE_URL is where a mail's links lead.

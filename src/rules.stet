@@ -2,8 +2,29 @@
 // change with the data after it.
 import ../share/promise { Promise }
 import ./mondays { today }
+import ./names { normalized }
 import ./record
 import ./state { State }
+
+// ## Names
+
+// This isn't an invariant or a unique index, since older data may have two people of one name.
+pub fn new_names_are_free(before: State, after: State) -> Bool {
+  after.names.all_changes(before.names, (id, old_row, new_row) => {
+    given = new_row else return true
+    is_kept = old_row is some(was) and normalized(was) == normalized(given)
+    is_kept or is_only_theirs(after, id, given)
+  })
+}
+
+fn is_only_theirs(db: State, person_id: Str, name: Str) -> Bool {
+  claim result == every id: Text {
+    if db.names.row(id) is some(other) { id == person_id or normalized(other) != normalized(name) }
+  }
+
+  wanted = normalized(name)
+  db.names.all().to_list().all(((id, other)) => id == person_id or normalized(other) != wanted)
+}
 
 // ## Promises
 

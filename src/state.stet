@@ -109,6 +109,12 @@ pub State is saved_state.Stored {
     only_own_name = after.names.all_changes(before.names, (id, _, _) => id == tx.user_id)
     tx.guard_rule("only a lead can set someone else's name", only_own_name or is_lead)
 
+    kept_names = tx.keeps_rule(
+      "nobody is given a name that someone else has",
+      rules.new_names_are_free(before, after),
+    )
+    proved require kept_names
+
     kept_locked = tx.keeps_rule(
       "a locked week's promises can't be added to, removed or altered",
       rules.locked_promises_stand(before, after),

@@ -62,6 +62,25 @@ test "only a lead can set someone else's name" {
     == if who == "bo" { "only a lead can set someone else's name" } else { allowed }
 }
 
+test "nobody is given a name that someone else has, though two who share one may keep it" {
+  refused = "nobody is given a name that someone else has"
+  var before = sample(:planning)
+  for (id, name) in [("ann", "Ann Lee"), ("twin", "Ann Lee"), ("bo", "Bo")] {
+    before.names.put(id, name)
+  }
+
+  expect verdict(before, "lee", db => db.names.put(each("bo", "new"), " ann  LEE ")) == refused
+  expect verdict(before, "ann", db => db.names.put("ann", "bo")) == refused
+  expect verdict(before, "ann", db => db.names.put("ann", each("ANN LEE", "Ann Park"))) == allowed
+
+  both_at_once = verdict(before, "lee", db => {
+    db.names.put("ann", "Cy")
+    db.names.put("bo", "Cy")
+  })
+
+  expect both_at_once == refused
+}
+
 test "a locked week's promises can't be added to, removed or altered, even by the lead" {
   refused = "a locked week's promises can't be added to, removed or altered"
   (who, before) = (each("ann", "lee"), sample(each(:locked, :closed)))

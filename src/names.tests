@@ -1,0 +1,139 @@
+import calls { Edit, ExportCall }
+import tasks
+import test_tabs { css }
+import server/scenarios { TestClient, anonymous, checkpoint, start, wait }
+import ./account { joined, mailed_code, signed_in }
+import ./main { play }
+import ./people { id_of }
+import ./reset
+
+with scenarios
+
+const refusal = "Someone on the team already has that name."
+
+fn name_of(person: TestClient) -> UserName { person.send(Server.account.my_name()) }
+
+fn renaming(person: TestClient, name: UserName) -> ExportCall<UserName> {
+  Server.account.rename(Edit.of(name_of(person), name))
+}
+
+fn rename(person: TestClient, name: UserName) { _ = person.send(renaming(person, name)) }
+
+// `mailbox` is the start of their address.
+fn inviting(name: UserName, mailbox: Str) -> ExportCall<()> {
+  Server.people.invite(name, "{mailbox}@example.com", :teammate)
+}
+
+fn all_names(lead: TestClient) -> List<Text> {
+  lead.send(Server.people.list()).map(it => it.name).sorted()
+}
+
+test "nobody takes another's name, whatever its capitals and spaces, until it's given up" {
+  play(() => {
+    (ann, bo) = (joined("ann"), joined("bo"))
+    rename(ann, "Ann Lee")
+    rename(bo, "Bo")
+    for name in ["Ann Lee", " ann  LEE ", "admin"] {
+      expect rename(bo, name) fails e and e.message == refusal
+      expect name_of(bo) == "Bo"
+    }
+
+    rename(bo, "BO")
+    expect name_of(bo) == "BO"
+    rename(ann, "Ann Park")
+    rename(bo, "Ann Lee")
+    expect all_names(signed_in("admin")) == ["Admin", "Ann Lee", "Ann Park"]
+  })
+}
+
+test "when two people ask for a name at once, exactly one gets it" {
+  play(() => {
+    (lead, ann, bo) = (signed_in("admin"), joined("ann"), joined("bo"))
+    (anns_call, bos_call) = (renaming(ann, "Cy"), renaming(bo, "Cy"))
+    is_against_invitation = each(false, true)
+    simulate(only: [], () => {
+      replies = tasks.map_index(2, i => match (i, is_against_invitation) {
+        (0, _) => ann.post_call(anns_call)
+        (_, false) => bo.post_call(bos_call)
+        (_, true) => lead.post_call(inviting("Cy", "cy"))
+      })
+
+      expect replies.count(reply => reply.status() == 200) == 1
+      expect replies.count(reply => reply.contains(refusal)) == 1
+    })
+
+    expect all_names(lead).count(name => name == "Cy") == 1
+  })
+}
+
+test "someone who is invited or disabled keeps their name, unless the invitation is withdrawn" {
+  play(() => {
+    (lead, since) = (signed_in("admin"), checkpoint())
+    lead.send(inviting("Alex", "a1"))
+    expect lead.send(inviting("alex", "a2")) fails e and e.message == refusal
+    expect rename(lead, "ALEX") fails e and e.message == refusal
+    wait(10m)
+    expect all_names(lead) == ["Admin", "Alex"]
+    expect since.outgoing_calls("MAIL a2@example.com").is_empty()
+
+    lead.send(inviting("Alex", "a1"))
+    wait(10m)
+    expect since.outgoing_calls("MAIL a1@example.com").size == 2
+    lead.send(Server.people.withdraw(id_of(lead, "a1")))
+    lead.send(inviting("alex", "a2"))
+    anonymous().send(Server.reset.set_password(mailed_code("a2", since), "a-password"))
+    lead.send(Server.people.set_disabled(id_of(lead, "a2"), true))
+    expect lead.send(inviting("Alex", "a3")) fails e and e.message == refusal
+    expect all_names(lead) == ["Admin", "alex"]
+  })
+}
+
+test "an invitation that's sent again under another's name is refused, and the first still works" {
+  play(() => {
+    (lead, since) = (signed_in("admin"), checkpoint())
+    lead.send(inviting("Alex", "a1"))
+    code = mailed_code("a1", since)
+    expect lead.send(inviting("Admin", "a1")) fails e and e.message == refusal
+    wait(10m)
+    expect since.outgoing_calls("MAIL a1@example.com").size == 1
+    anonymous().send(Server.reset.set_password(code, "a-password"))
+    expect name_of(signed_in("a1")) == "Alex"
+  })
+}
+
+test "both forms say that a name is taken, and keep what was typed" with test_tabs {
+  play(() => {
+    (tab, _) = (signed_in("admin").open_tab("/account"), joined("ann"))
+    tab.type("Your name", "ANN")
+    tab.click("Save name")
+    expect tab.is_visible(refusal) and tab.value("Your name") == "ANN"
+    expect tab.texts(css(".account-name")) == ["Admin"]
+    tab.type("Your name", "Maya")
+    tab.click("Save name")
+    expect not tab.is_visible(refusal) and tab.texts(css(".account-name")) == ["Maya"]
+
+    tab.click("People")
+    tab.type("Their name", "Ann")
+    tab.type("Their email", "other@example.com")
+    tab.click("Invite")
+    expect tab.is_visible(refusal) and tab.count(css("tbody tr")) == 2
+    expect tab.value("Their name") == "Ann" and tab.value("Their email") == "other@example.com"
+  })
+}
+
+// Restarts the server with a new admin's address, and returns the name that they're given.
+fn new_admins_name(mailbox: Str) -> UserName {
+  start(["ADMIN_EMAIL={mailbox}@example.com"])
+  name_of(signed_in(mailbox))
+}
+
+test "an admin who's added at start-up gets the first name that's free" {
+  play(() => {
+    rename(joined("bo"), " ADMIN  3")
+    expect new_admins_name("second") == "Admin 2"
+    expect new_admins_name("third") == "Admin 4"
+    rename(signed_in("admin"), "Maya")
+    expect new_admins_name("fourth") == "Admin"
+    expect new_admins_name("second") == "Admin 2"
+  })
+}
