@@ -3,9 +3,10 @@ import tasks
 import test_tabs { css }
 import server/scenarios { TestClient, anonymous, checkpoint, start, wait }
 import ./account { joined, mailed_code, signed_in }
-import ./main { play }
+import ./main { play, play_on_data }
 import ./people { id_of }
 import ./reset
+import ./scenes { board_for, finish, lock_week, make_promise, set_starting_limit }
 
 with scenarios
 
@@ -135,5 +136,39 @@ test "an admin who's added at start-up gets the first name that's free" {
     rename(signed_in("admin"), "Maya")
     expect new_admins_name("fourth") == "Admin"
     expect new_admins_name("second") == "Admin 2"
+  })
+}
+
+// The last release that allowed it saved these, with "Admin", "Bo" and two people called "ann".
+const two_anns = embed "../test/two_anns/"
+
+// A scene can't check a password that a real server saved, so they choose theirs again.
+fn returning(mailbox: Str) -> TestClient {
+  since = checkpoint()
+  anonymous().send(Server.reset.send_link("{mailbox}@example.com"))
+  anonymous().send(Server.reset.set_password(mailed_code(mailbox, since), "a-password"))
+  signed_in(mailbox)
+}
+
+test "saved data with two people of one name opens, and both keep it until one chooses another" {
+  play_on_data(two_anns, () => {
+    (lead, bo) = (returning("admin"), returning("bo"))
+    (ann, other_ann) = (returning("ann"), returning("other-ann"))
+    expect all_names(lead) == ["Admin", "Bo", "ann", "ann"]
+    set_starting_limit(lead, 8)
+    make_promise(ann, "Report", 5)
+    make_promise(other_ann, "Slides", 3)
+    lock_week(lead)
+    finish(ann, "Report")
+    finish(other_ann, "Slides")
+    anns = board_for(bo).standings.filter(it => it.name == "ann")
+    expect anns.map(it => it.tally.delivered) == [5, 3]
+
+    expect rename(bo, "Ann") fails e and e.message == refusal
+    expect new_admins_name("second") == "Admin 2"
+    rename(ann, "Ann")
+    rename(other_ann, "Ann Park")
+    expect rename(other_ann, "ann") fails e and e.message == refusal
+    expect all_names(lead) == ["Admin", "Admin 2", "Ann", "Ann Park", "Bo"]
   })
 }
