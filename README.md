@@ -54,7 +54,8 @@ A new release also tests the last two on the rows that it starts with, and won't
 ### Private notes
 - Whether someone else has a note, and what it says, makes no difference to the reply or the refusal that a teammate gets from any of today's calls that read the team's data, or to anything else that they save. Leads may read notes. src/privacy.stet lists those calls by hand, so a new one isn't covered until it's added there. For this week's board, the proof is of the function that makes the reply, and not of the three lines that call it. It says nothing about timing.
 - Only the two boards and the call that gives a reason can look inside a note, and that call copies it nowhere else in the team's data. No export in another file may call those three.
-- An export that's added beside them, in src/board.stet or src/outcomes.stet, doesn't compile if it puts, inserts or updates a row, or uses the network, whether or not it's listed anywhere. So it can't save a note in the backlog, a promise or a name. The compiler doesn't see a row that's edited by `get_to_edit`, but the proofs of the rules can't follow that, and failed when it was tried. None of this covers the server's log, or a page that sends a note back as something else.
+- An export that's added beside them, in src/board.stet or src/outcomes.stet, doesn't compile if it puts, inserts or updates a row, or uses the network, whether or not it's listed anywhere. So it can't save a note in the backlog, a promise or a name. The compiler doesn't see a row that's edited by `get_to_edit`, but the proofs of the rules can't follow that, and failed when it was tried. No claim covers the server's log, or a page that sends a note back as something else.
+- It's also tested that no call by a note's owner or a lead gets it to a teammate, the log or a mail. src/privacy.tests finds the calls by itself, tries one at a time with sample arguments, and fails if a call fits none of them.
 - The store keeps each reply for a while, so a note that's deleted isn't erased from the disk at once.
 
 ### The boards and the charts
