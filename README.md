@@ -23,7 +23,7 @@ Each proof is about calls that return, so it says nothing of one that panics, wh
 ### The saved data
 These are checked on every change, and it's proved that no call to the server breaks them, including one that's added later. No change may skip the proof.
 
-- Nobody is given a name that someone else has.
+- Nobody is given a name that someone else has, though two people who already share one may keep it. "Names" below says which count as the same.
 - Once a week is locked, nobody adds, removes, resizes, rewords or hands over one of its promises.
 - A week is planned, then locked, then closed, and never goes back. Only a lead moves it on, or changes the settings.
 - Locking or closing a week changes no promise, and each week falls in a later calendar week than the one before it.
@@ -47,14 +47,15 @@ A new release also tests the last two on the rows that it starts with, and won't
 - From a screen that's up to date, an owner's reason is accepted exactly when the task is unfinished and its week has been locked. The reason and the note that are saved are the ones that they gave. Neither a reason nor a tick changes any other promise or note.
 
 ### Names
-- The function that gives someone a name accepts it exactly when nobody has it, or they have it already, and changes nobody else's. That renaming and inviting add no refusal of their own, and that a refused invitation isn't mailed, are only tested.
+- The function that gives someone a name accepts it exactly when nobody has it, or they have it already, and changes nobody else's. That a rename or an invitation with a free name goes through, and that a refused invitation isn't mailed, are only tested.
 - The name that's chosen for an admin at start-up is free. That it's the first free one is only tested.
 - Which names count as the same is only tested. Capitals, spaces at either end and repeated spaces are ignored, and so is whether an accent was typed separately. Letters that merely look alike aren't caught, so "Ann" with a Cyrillic А, or with an invisible character, is another name. Capitals follow Unicode's default rules, which don't pair the Turkish ı with I.
 
 ### Private notes
 - Whether someone else has a note, and what it says, makes no difference to the reply or the refusal that a teammate gets from any of today's calls that read the team's data, or to anything else that they save. Leads may read notes. src/privacy.stet lists those calls by hand, so a new one isn't covered until it's added there. For this week's board, the proof is of the function that makes the reply, and not of the three lines that call it. It says nothing about timing.
 - Only the two boards and the call that gives a reason can look inside a note, and that call copies it nowhere else in the team's data. No export in another file may call those three.
-- An export that's added beside them, in src/board.stet or src/outcomes.stet, doesn't compile if it puts, inserts or updates a row, or uses the network, whether or not it's listed anywhere. So it can't save a note in the backlog, a promise or a name. The compiler doesn't see a row that's edited by `get_to_edit`, but the proofs of the rules can't follow that, and failed when it was tried. No claim covers the server's log, or a page that sends a note back as something else.
+- An export that's added beside them needn't be listed anywhere to be caught. In src/board.stet it doesn't compile if it saves anything, and in either that or src/outcomes.stet if it uses the network.
+- A change that writes or removes a note is proved to save nothing else in the team's data but a reason or a tick, so an export that calls `explain` can't also copy the note. That leaves out one that takes two changes, or that insists on the note being unchanged, though either has only the words that its caller sent. No claim covers the server's log, a queued mail, or a page that sends a note back as something else.
 - It's also tested that no call by a note's owner or a lead gets it to a teammate, the log or a mail. src/privacy.tests finds the calls by itself, tries one at a time with sample arguments, and fails if a call fits none of them.
 - The store keeps each reply for a while, so a note that's deleted isn't erased from the disk at once.
 

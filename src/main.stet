@@ -27,12 +27,12 @@ claim never uses private_rows.read_as except [access.note]
 claim never uses access.note except [board.current, board.closed, outcomes.explain]
 
 // Those three return notes, so no export in another file may call them. One in their own files may,
-// so those are only served by way of a function whose claims stop them from copying a note.
+// so those are only served by way of routes.stet's two functions, which say why it can't copy one.
 claim never uses board.current except [board.add_routes]
 claim never uses board.closed except [board.add_routes]
 claim never uses outcomes.explain except [outcomes.add_routes]
-claim never uses board.add_routes except [routes.add_note_readers]
-claim never uses outcomes.add_routes except [routes.add_note_readers]
+claim never uses board.add_routes except [routes.add_boards]
+claim never uses outcomes.add_routes except [routes.add_outcomes]
 
 fn main() {
   system.private_file_modes()  // so that this machine's other users can't read what it saves

@@ -29,9 +29,6 @@ export mutation set_finished(
   claim db.promises.differs_only_at((old db).promises, (week, task_id))
   claim db.notes.differs_only_at((old db).notes, (week, task_id))
 
-  // It can't copy a note, since it never sees one.
-  claim never uses access.note
-
   access.check_locked(db, week)
   var promise = access.own_promise(db, tx.user_id, (week, task_id))
   if is_finished == (promise.progress is :finished) { return }

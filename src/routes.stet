@@ -1,9 +1,7 @@
 // The server's routes.
 import server/backend
 import server/http
-import server/page_calls_store
 import server/saved_state
-import server/store
 import ./account
 import ./account_mail
 import ./backlog
@@ -36,27 +34,27 @@ pub fn add(edit router: backend.Router) {
   reset.add_routes(edit router)
   team_settings.add_routes(edit router)
   weeks.add_routes(edit router)
-  add_note_readers(edit router)
+  add_boards(edit router)
+  add_outcomes(edit router)
   backend.add_sign_out(edit router, database)
   router.background(() => account_mail.send_codes(database))
   router.background(() => account_mail.send_links(database))
 }
 
-// Only these two files can get hold of a note (see main.stet), so none of their exports may put
-// anything in a table or send mail, even one that's added later. `explain` and `set_finished` are
-// let off, since their own claims show that they copy no note, and so is the store's bookkeeping.
-pub fn add_note_readers(edit router: backend.Router) {
-  claim never uses store.Table.put except [
-    outcomes.explain,
-    outcomes.set_finished,
-    saved_state.Store,
-    page_calls_store.change,
-  ]
-  claim never uses store.Table.insert
-  claim never uses store.Table.update
+// The boards can get hold of a note, so no export in their file may save anything or send mail,
+// even one that's added later. Every change to the store goes through `take_step`.
+pub fn add_boards(edit router: backend.Router) {
+  claim never uses saved_state.Store.take_step
   claim never uses network
 
   board.add_routes(edit router)
+}
+
+// `explain` returns the note that it saves, and `rules.notes_change_alone` stops whatever calls it
+// from saving that anywhere else.
+pub fn add_outcomes(edit router: backend.Router) {
+  claim never uses network
+
   outcomes.add_routes(edit router)
 }
 

@@ -107,6 +107,20 @@ pub fn notes_are_their_owners(before: State, after: State, user_id: Str) -> Bool
   })
 }
 
+// So a mutation that calls `explain` can't also save the note that it gets back.
+pub fn notes_change_alone(before: State, after: State) -> Bool {
+  if after.notes.all_changes(before.notes, (_, _, _) => false) { return true }
+  only_progress = after.promises.all_changes(before.promises, (_, old_row, new_row) => {
+    (some(was), some(now)) = (old_row, new_row) else return false
+    now == Promise { ..was, progress: now.progress }
+  })
+
+  only_progress
+    and after.backlog.all_changes(before.backlog, (_, _, _) => false)
+    and after.names.all_changes(before.names, (_, _, _) => false)
+    and weeks_and_settings_are_unchanged(before, after)
+}
+
 // ## Weeks and settings
 
 pub fn weeks_go_forward(before: State, after: State) -> Bool {

@@ -209,6 +209,12 @@ pub State is saved_state.Stored {
     )
     proved require kept_notes
 
+    kept_notes_alone = tx.keeps_rule(
+      "a change to a note saves nothing else but a reason or a tick",
+      rules.notes_change_alone(before, after),
+    )
+    proved require kept_notes_alone
+
     // No mutation breaks the invariants below, either.
     if not tx.skips_proof {
       proved require if invariants.is_valid(before) { invariants.is_valid(after) }

@@ -265,6 +265,23 @@ test "only its owner removes a note" {
   expect verdict(before, each("bo", "lee"), db => db.notes.remove(report)) == only_own_notes
 }
 
+test "a change to a note saves nothing else but a reason or a tick" {
+  place = each("nowhere", "backlog", "name", "promise")
+  given = verdict(sample(:closed, :explained(:away)), "ann", db => {
+    db.promises.put(report, promise_by("ann", 5, :explained(:other)))
+    db.notes.put(report, Private<Note>("ann", "Ill"))
+    match place {
+      "backlog" => db.backlog.put(each("report", "more"), "Ill")
+      "name" => db.names.put("ann", "Ill")
+      "promise" => db.promises.put((2, "more"), Promise { ..promise_by("ann", 1), title: "Ill" })
+      else => {}
+    }
+  })
+
+  refused = "a change to a note saves nothing else but a reason or a tick"
+  expect given == if place == "nowhere" { allowed } else { refused }
+}
+
 const only_own_notes = "only its owner writes or removes a note"
 
 // ## Invariants
