@@ -2,7 +2,7 @@ import calls { Edit }
 import tasks
 import test_tabs { css }
 import time
-import server/scenarios { TestClient, becomes_true, checkpoint, kill, start, wait }
+import server/scenarios { TestClient, becomes_true, checkpoint, kill, move_clock, start, wait }
 import ../share/promise { Title }
 import ./account { joined }
 import ./backlog
@@ -324,7 +324,7 @@ test "when a tick and the close race, exactly one of them succeeds" {
     (lead, ann) = (ready_lead(), joined("ann"))
     make_promise(ann, "Report", 5)
     lock_week(lead)
-    wait_for_friday()
+    move_clock(96h)  // This reaches Friday more cheaply than waiting, so more orders are tried.
     ticking = Server.outcomes.set_finished(card_called(ann, "Report").task_id, 1, true)
     close_call = closing(lead)
     simulate(only: [], () => {
