@@ -1,6 +1,7 @@
 // The arithmetic of a person's limit.
 
 pub const weeks_that_count = 3
+pub const working_days = 5
 
 pub fn middle(a: Int, b: Int, c: Int) -> Int {
   claim [a, b, c].has(result)
@@ -9,7 +10,7 @@ pub fn middle(a: Int, b: Int, c: Int) -> Int {
   max(min(a, b), min(max(a, b), c))
 }
 
-// `delivered` has the points that someone delivered in each of their weeks, the latest first.
+// The full limit. `delivered` has what each of someone's weeks counts as, the latest first.
 pub fn limit_after(delivered: [Int], starting_limit: Int) -> Int {
   claim if delivered.size < 3 { result == starting_limit }
   claim if delivered.size >= 3 {
@@ -30,6 +31,42 @@ pub proof fn one_week_cannot_swing_it(freak: Int, low: Int, high: Int, starting_
   claim low < limit_after([high, freak, low], starting_limit) <= high + 1
   claim low < limit_after([low, high, freak], starting_limit) <= high + 1
 }
+
+// The part of a full limit that goes with the days worked. It's rounded up.
+pub fn limit_for_days(full_limit: Int, days_worked: Int) -> Int {
+  claim (result - 1) * 5 < full_limit * days_worked <= result * 5
+
+  // Time away never raises a limit, and only a whole week of it leaves nothing to promise.
+  claim if full_limit >= 1 and 0 <= days_worked <= 5 {
+    0 <= result <= full_limit and (result == 0) == (days_worked == 0)
+  }
+
+  (full_limit * days_worked).ceil_div(working_days)
+}
+
+// What someone delivered in one week.
+pub data Delivery { points: Int, days_worked: Int }
+
+// What it counts as towards later limits. It's rounded down. A week with no days worked has a limit
+// of 0, so it can't be locked with a promise in it, and is never counted.
+pub fn Delivery.counts_as(self) -> Int {
+  require @days_worked > 0
+  claim result * @days_worked <= @points * 5 < (result + 1) * @days_worked
+
+  (@points * working_days).floor_div(@days_worked)
+}
+
+// Someone who delivers all that a short week allows loses nothing by having been away.
+pub proof fn time_away_costs_nothing(full_limit: Int, days_worked: Int) {
+  require 1 <= days_worked <= 5
+  claim Delivery { points: limit_for_days(full_limit, days_worked), days_worked }.counts_as()
+    >= full_limit
+}
+
+expect [0, 1, 2, 3, 4, 5].map(days => limit_for_days(8, days)) == [0, 2, 4, 5, 7, 8]
+expect limit_for_days(1, 1) == 1 and limit_for_days(10, 3) == 6
+expect [4, 2, 5].map(points => Delivery { points, days_worked: 3 }.counts_as()) == [6, 3, 8]
+expect Delivery { points: 7, days_worked: 5 }.counts_as() == 7
 
 expect limit_after([], 8) == 8
 expect limit_after([20, 20], 8) == 8
