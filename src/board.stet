@@ -6,6 +6,7 @@ import json { Json }
 import sha256
 import time { Date }
 import server/backend { Now, User }
+import ../share/limit { Delivery, limit_for_days, working_days }
 import ../share/promise { Note, Points, Progress, Promise, Stage, Tally, Title }
 import ./access
 import ./mondays { monday_of }
@@ -36,13 +37,15 @@ pub fn Week.stamp(self) -> WeekStamp {
   WeekStamp { number: @number, monday: @monday, stage: @stage, cards_hash }
 }
 
-// `recent` has the points delivered in the weeks that `limit` comes from, the latest first.
+// `recent` has the weeks that `full_limit` comes from, the latest first.
 pub data Standing {
   key person_id: Text,
   name: Text,
   tally: Tally,
   limit: Int,
-  recent: List<Int>,
+  full_limit: Int,
+  days_away: List<Date>,
+  recent: List<Delivery>,
   reasons_owed: Int,
 }
 
@@ -73,7 +76,7 @@ export query closed(user: User, db: State, now: Now, week: Int) -> Board {
 // It has everyone with a promise in that week, and also those in `always_shown`.
 pub fn board_of(db: State, user: User, week: Int, now: Moment, always_shown: [Text]) -> Board {
   claim every it in result.standings {
-    it.limit == plain.limit(db, it.person_id, result.week.number)
+    it.limit == plain.limit(db, it.person_id, result.week.number, result.week.monday)
   }
 
   // No promise is hidden or misquoted, even if its owner has left.
@@ -85,11 +88,12 @@ pub fn board_of(db: State, user: User, week: Int, now: Moment, always_shown: [Te
   }
 
   shown = week_of(db, week, now)
+  monday = shown.monday
   Board {
     stamp: shown.stamp(),
     week: shown,
     tally: Tally.of(db.promises_in(week)),
-    standings: standings(db, week)
+    standings: standings(db, week, monday)
       .filter(it => it.tally.made > 0 or always_shown.has(it.person_id)),
     notes: readable_notes(db, user, week),
     is_set_up: db.settings is not none,
@@ -139,10 +143,11 @@ pub fn card_of(db: State, key: PromiseKey, promise: Promise) -> Card {
   Card { week, task_id, owner_id, title, points, progress, times_missed }
 }
 
-fn standings(db: State, week: Int) -> List<Standing> {
+fn standings(db: State, week: Int, monday: Date) -> List<Standing> {
   // The limit that's shown is the one that's enforced.
   claim every it in result {
-    it.limit == plain.limit(db, it.person_id, week)
+    it.limit == plain.limit(db, it.person_id, week, monday)
+      and it.full_limit == plain.full_limit(db, it.person_id, week)
       and it.tally.made == plain.promises_of(db, it.person_id, week).size
       and it.tally.promised == plain.promised(db, it.person_id, week)
       and it.tally.delivered == plain.delivered(db, it.person_id, week)
@@ -151,7 +156,15 @@ fn standings(db: State, week: Int) -> List<Standing> {
   // The weeks that are shown as its workings are the ones that it comes from.
   claim every it in result {
     all = plain.deliveries(db, it.person_id, 1, week)
-    it.recent == all[..min(all.size, 3)]
+    it.recent.map(past => (past.points, past.days_worked)) == all[..min(all.size, 3)]
+  }
+
+  claim every it in result {
+    every day: Date {
+      it.days_away.has(day)
+        == (0 <= day.day_number() - monday.day_number() < 5
+          and plain.is_away(db, it.person_id, day))
+    }
   }
 
   claim every id: Text {
@@ -160,13 +173,18 @@ fn standings(db: State, week: Int) -> List<Standing> {
     }
   }
 
-  db.names.all().to_list().map(((id, name)) => Standing {
-    person_id: id,
-    name,
-    tally: record.tally(db, id, week),
-    limit: record.limit_of(db, id, week),
-    recent: record.recent_deliveries(db, id, week),
-    reasons_owed: record.unexplained_misses(db, id).size,
+  db.names.all().to_list().map(((id, name)) => {
+    (full_limit, days_away) = (record.full_limit_of(db, id, week), record.days_away(db, id, monday))
+    Standing {
+      person_id: id,
+      name,
+      tally: record.tally(db, id, week),
+      limit: limit_for_days(full_limit, working_days - days_away.size),
+      full_limit,
+      days_away,
+      recent: record.recent_deliveries(db, id, week),
+      reasons_owed: record.unexplained_misses(db, id).size,
+    }
   })
 }
 

@@ -3,8 +3,9 @@ part proofs/insights
 
 import fields
 import time { Date }
-import server/backend { User }
+import server/backend { Now, User }
 import ../share/promise { Promise, Reason, Tally }
+import ./mondays { monday_of }
 import ./plain
 import ./record
 import ./state { State, UserName }
@@ -53,7 +54,7 @@ export query report(_: User, db: State, person_id: Text, week_count: WeekCount) 
       record.promises_of(db, person_id, number)
     }
 
-    limit = if is_team { none } else { some(record.limit_of(db, person_id, number)) }
+    limit = if is_team { none } else { some(record.limit_of(db, person_id, number, monday)) }
     weeks.push(WeekResult { number, monday, tally: Tally.of(promises), limit })
     all_promises.append(promises)
   }
@@ -67,16 +68,19 @@ export query report(_: User, db: State, person_id: Text, week_count: WeekCount) 
 }
 
 // Everyone who made a promise in those weeks.
-export query people(_: User, db: State, week_count: WeekCount) -> List<PersonResult> {
-  claim succeeds
-    and every person in result { is_true_person(person, db, latest_weeks(db, week_count)) }
+export query people(_: User, db: State, now: Now, week_count: WeekCount) -> List<PersonResult> {
+  spec its_monday = monday_of(db, db.current_week, now)
+  claim succeeds and every person in result {
+    is_true_person(person, db, latest_weeks(db, week_count), its_monday)
+  }
+
   claim succeeds and every id: Text {
     is_active =
       db.names.row(id) is not none and promises_over(db, id, latest_weeks(db, week_count)).size > 0
     is_active == any person in result { person.id == id }
   }
 
-  weeks = latest_weeks(db, week_count)
+  (weeks, monday) = (latest_weeks(db, week_count), monday_of(db, db.current_week, now))
   var results = List<PersonResult>()
   everyone = db.names.all().to_list()
   for at, (id, name) in everyone {
@@ -86,7 +90,7 @@ export query people(_: User, db: State, week_count: WeekCount) -> List<PersonRes
 
     tally = Tally.of(weeks.flat_map(((number, _)) => record.promises_of(db, id, number)))
     if tally.made == 0 { continue }
-    limit = record.limit_of(db, id, db.current_week)
+    limit = record.limit_of(db, id, db.current_week, monday)
     results.push(PersonResult { id, name, tally, percent_kept: tally.percent_kept(), limit })
   }
 
@@ -166,7 +170,7 @@ spec fn is_true_week(week: WeekResult, db: State, person_id: Str) -> Bool {
   plain.is_tally_of(week.tally, charted(db, person_id, week.number))
     and db.locked_weeks.row(week.number)?.monday == week.monday
     and if week.limit is some(limit) {
-      limit == plain.limit(db, person_id, week.number)
+      limit == plain.limit(db, person_id, week.number, week.monday)
     } else {
       person_id == ""
     }
@@ -183,9 +187,14 @@ spec fn promises_over(db: State, person_id: Str, weeks: [(Int, Date)]) -> [Promi
   weeks.flat_map(((number, _)) => plain.promises_of(db, person_id, number))
 }
 
-spec fn is_true_person(person: PersonResult, db: State, weeks: [(Int, Date)]) -> Bool {
+spec fn is_true_person(
+  person: PersonResult,
+  db: State,
+  weeks: [(Int, Date)],
+  monday: Date,
+) -> Bool {
   db.names.row(person.id) == person.name
     and plain.is_tally_of(person.tally, promises_over(db, person.id, weeks))
     and person.percent_kept == person.tally.percent_kept()
-    and person.limit == plain.limit(db, person.id, db.current_week)
+    and person.limit == plain.limit(db, person.id, db.current_week, monday)
 }

@@ -24,17 +24,34 @@ pub spec fn delivered(db: State, person_id: Str, week: Int) -> Int {
   promises_of(db, person_id, week).sum(it => if it.progress is :finished { it.points } else { 0 })
 }
 
-// What they delivered in each week of `from..week` in which they promised something, latest first.
-pub spec fn deliveries(db: State, person_id: Str, from: Int, week: Int) -> [Int] {
+pub spec fn is_away(db: State, person_id: Str, day: Date) -> Bool {
+  db.holidays.row(day) is not none or db.bookings.row((person_id, day)) is not none
+}
+
+pub spec fn days_worked(db: State, person_id: Str, monday: Date) -> Int {
+  claim 0 <= result <= 5
+
+  5 - [0, 1, 2, 3, 4].count(n => monday.plus_days(n) is some(day) and is_away(db, person_id, day))
+}
+
+// The points delivered and the days worked in each week of `from..week` in which they promised
+// something, the latest first.
+pub spec fn deliveries(db: State, person_id: Str, from: Int, week: Int) -> [(Int, Int)] {
   decreases week - from
 
   if from >= week { return [] }
   later = deliveries(db, person_id, from + 1, week)
+  locked = db.locked_weeks.row(from) else return later
   if promises_of(db, person_id, from).is_empty() {
     later
   } else {
-    later + [delivered(db, person_id, from)]
+    later + [(delivered(db, person_id, from), days_worked(db, person_id, locked.monday))]
   }
+}
+
+pub spec fn counts_as(delivery: (Int, Int)) -> Int {
+  (points, days) = delivery
+  if days > 0 { points * 5 / days } else { 0 }
 }
 
 pub spec fn starting_limit(db: State, week: Int) -> Int {
@@ -45,14 +62,20 @@ pub spec fn starting_limit(db: State, week: Int) -> Int {
   }
 }
 
-pub spec fn limit(db: State, person_id: Str, week: Int) -> Int {
-  [a, b, c, ..] = deliveries(db, person_id, 1, week) else return starting_limit(db, week)
+pub spec fn full_limit(db: State, person_id: Str, week: Int) -> Int {
+  [x, y, z, ..] = deliveries(db, person_id, 1, week) else return starting_limit(db, week)
+  (a, b, c) = (counts_as(x), counts_as(y), counts_as(z))
   middle = a + b + c - min(a, min(b, c)) - max(a, max(b, c))
   middle + 1
 }
 
-pub spec fn has_room(db: State, person_id: Str, week: Int, more_points: Int) -> Bool {
-  promised(db, person_id, week) + more_points <= limit(db, person_id, week)
+// The limit in a week that begins on that Monday.
+pub spec fn limit(db: State, person_id: Str, week: Int, monday: Date) -> Int {
+  (full_limit(db, person_id, week) * days_worked(db, person_id, monday) + 4) / 5
+}
+
+pub spec fn has_room(db: State, person_id: Str, week: Int, monday: Date, more_points: Int) -> Bool {
+  promised(db, person_id, week) + more_points <= limit(db, person_id, week, monday)
 }
 
 pub spec fn owes_reason_for(db: State, person_id: Str, key: PromiseKey) -> Bool {
@@ -78,10 +101,10 @@ pub spec fn is_friday_or_later(db: State, week: Int, day: Date) -> Bool {
   db.locked_weeks.row(week) is some(locked) and day.day_number() >= locked.monday.day_number() + 4
 }
 
-pub spec fn may_promise(db: State, person_id: Str, week: Int, points: Int) -> Bool {
+pub spec fn may_promise(db: State, person_id: Str, week: Int, monday: Date, points: Int) -> Bool {
   is_being_planned(db, week)
     and db.settings is not none
-    and has_room(db, person_id, week, points)
+    and has_room(db, person_id, week, monday, points)
     and every key: PromiseKey { not owes_reason_for(db, person_id, key) }
 }
 

@@ -1,10 +1,12 @@
 // Making promises and changing them, before the week is locked.
 import calls { Edit, Seen }
+import time { Date }
 import server/backend { Tx }
 import ../share/promise { Points, Promise, Title }
 import ./access
 import ./backlog { Task, task_of }
 import ./board { Card, card_of }
+import ./mondays { monday_of }
 import ./plain
 import ./record
 import ./state { PromiseKey, State }
@@ -13,7 +15,10 @@ pub data Terms { title: Title, points: Points }
 
 // Promises a task that isn't in the backlog.
 export mutation promise_new(edit db: State, edit tx: Tx, week: Int, title: Title, points: Points) {
-  claim succeeds == plain.may_promise(old db, tx.user_id, week, points)
+  claim if monday_of(old db, week, tx.now) returns monday {
+    succeeds == plain.may_promise(old db, tx.user_id, week, monday, points)
+  }
+
   claim if succeeds {
     plain.promised(db, tx.user_id, week) == plain.promised(old db, tx.user_id, week) + points
   }
@@ -23,7 +28,7 @@ export mutation promise_new(edit db: State, edit tx: Tx, week: Int, title: Title
   backlog.check_unused(db, key.1)
   db.promises.insert(key, Promise { owner_id: tx.user_id, title, points })
   proof plain.after_promising(old db, db, key, tx.user_id)
-  check_limit(db, tx.user_id, week)
+  check_limit(db, tx.user_id, week, monday_of(db, week, tx.now))
 }
 
 export mutation promise_waiting(
@@ -37,7 +42,10 @@ export mutation promise_waiting(
   spec is_as_seen = (old db).backlog.row(task.id) == task.title
     and (old db).promises.row((week, task.id)) is none
     and record.times_missed(old db, task.id, week) == task.times_missed
-  claim succeeds == (is_as_seen and plain.may_promise(old db, tx.user_id, week, points))
+  claim if monday_of(old db, week, tx.now) returns monday {
+    succeeds == (is_as_seen and plain.may_promise(old db, tx.user_id, week, monday, points))
+  }
+
   claim if succeeds {
     db.promises.row((week, task.id)) == Promise { owner_id: tx.user_id, title: task.title, points }
   }
@@ -49,7 +57,7 @@ export mutation promise_waiting(
   db.backlog.remove(task_id)
   db.promises.insert((week, task_id), Promise { owner_id: tx.user_id, title, points })
   proof plain.after_promising(old db, db, (week, task_id), tx.user_id)
-  check_limit(db, tx.user_id, week)
+  check_limit(db, tx.user_id, week, monday_of(db, week, tx.now))
 }
 
 export mutation revise(
@@ -61,11 +69,12 @@ export mutation revise(
 ) -> Terms {
   spec own = (old db).promises.row((week, task_id))
   claim if own is some(was)
+      and monday_of(old db, week, tx.now) returns monday
       and change.over(Terms { title: was.title, points: was.points }) returns asked {
     succeeds
         == (plain.is_being_planned(old db, week)
           and was.owner_id == tx.user_id
-          and plain.has_room(old db, tx.user_id, week, asked.points - was.points))
+          and plain.has_room(old db, tx.user_id, week, monday, asked.points - was.points))
       and (fails
         or db.promises.row((week, task_id))
           == Promise { ..was, title: asked.title, points: asked.points })
@@ -76,7 +85,7 @@ export mutation revise(
   terms = change.over(Terms { title: saved.title, points: saved.points })
   db.promises.put((week, task_id), Promise { ..saved, title: terms.title, points: terms.points })
   proof plain.after_promising(old db, db, (week, task_id), tx.user_id)
-  check_limit(db, tx.user_id, week)
+  check_limit(db, tx.user_id, week, monday_of(db, week, tx.now))
   terms
 }
 
@@ -92,12 +101,11 @@ export mutation put_back(edit db: State, edit tx: Tx, seen: Seen<Card>) {
 }
 
 // This follows the edit that it judges, since a refusal undoes the whole change.
-fn check_limit(db: State, person_id: Str, week: Int) {
-  claim succeeds
-    == (record.tally(db, person_id, week).promised <= record.limit_of(db, person_id, week))
+fn check_limit(db: State, person_id: Str, week: Int, monday: Date) {
+  claim succeeds == plain.has_room(db, person_id, week, monday, 0)
 
-  if record.points_left(db, person_id, week) >= 0 { return }
+  if record.points_left(db, person_id, week, monday) >= 0 { return }
   promised = record.tally(db, person_id, week).promised
-  limit = record.limit_of(db, person_id, week)
+  limit = record.limit_of(db, person_id, week, monday)
   fail calls.invalid("That would make {promised} points, and your limit this week is {limit}.")
 }

@@ -98,10 +98,10 @@ pub fn report(worlds: Worlds, user: User, person_id: Text, weeks: WeekCount) -> 
   worlds.read_alike(user, db => insights.report(user, db, person_id, weeks))
 }
 
-pub fn people(worlds: Worlds, user: User, weeks: WeekCount) -> Alike {
+pub fn people(worlds: Worlds, user: User, now: Now, weeks: WeekCount) -> Alike {
   claim result
 
-  worlds.read_alike(user, db => insights.people(user, db, weeks))
+  worlds.read_alike(user, db => insights.people(user, db, now, weeks))
 }
 
 pub fn names(worlds: Worlds, user: User) -> Alike {

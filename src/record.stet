@@ -1,5 +1,6 @@
 // What each person has promised and delivered, and the limit that it earns them.
-import ../share/limit { limit_after, weeks_that_count }
+import time { Date }
+import ../share/limit { Delivery, limit_after, limit_for_days, weeks_that_count, working_days }
 import ../share/promise { Promise, Tally }
 import ./plain
 import ./state { PromiseKey, State }
@@ -19,54 +20,93 @@ pub fn tally(db: State, person_id: Str, week: Int) -> Tally {
   Tally.of(promises_of(db, person_id, week))
 }
 
-// The points that they delivered in their last three weeks before this one, the latest first. A
-// week in which they promised nothing isn't one of theirs.
-pub fn recent_deliveries(db: State, person_id: Str, week: Int) -> List<Int> {
-  spec all = plain.deliveries(db, person_id, 1, week)
-  claim result == all[..min(all.size, 3)]
-
-  var delivered = List<Int>()
-  for earlier in reverse 1..week {
-    invariant delivered.size < 3 and delivered == plain.deliveries(db, person_id, earlier, week)
-
-    theirs = tally(db, person_id, earlier)
-    if theirs.made > 0 { delivered.push(theirs.delivered) }
-    proof plain.deliveries_split(db, person_id, 1, earlier, week)
-    if delivered.size == weeks_that_count { break }
+// The days from that Monday to its Friday that they've booked, or that are holidays.
+pub fn days_away(db: State, person_id: Str, monday: Date) -> List<Date> {
+  claim result.size == 5 - plain.days_worked(db, person_id, monday)
+  claim every day: Date {
+    result.has(day)
+      == (0 <= day.day_number() - monday.day_number() < 5 and plain.is_away(db, person_id, day))
   }
 
-  delivered
+  friday = monday.plus_days(4) else panic("the calendar has run out")
+  monday.through(friday).filter(day => db.holidays.has(day) or db.bookings.has((person_id, day)))
 }
 
-pub fn limit_of(db: State, person_id: Str, week: Int) -> Int {
-  claim result == plain.limit(db, person_id, week)
+pub fn days_worked(db: State, person_id: Str, monday: Date) -> Int {
+  claim result == plain.days_worked(db, person_id, monday)
+
+  working_days - days_away(db, person_id, monday).size
+}
+
+// What they delivered in their last three weeks before this one, the latest first. A week in which
+// they promised nothing isn't one of theirs.
+pub fn recent_deliveries(db: State, person_id: Str, week: Int) -> List<Delivery> {
+  spec all = plain.deliveries(db, person_id, 1, week)
+  claim result.map(it => (it.points, it.days_worked)) == all[..min(all.size, 3)]
+
+  var recent = List<Delivery>()
+  for earlier in reverse 1..week {
+    invariant recent.size < 3
+    invariant recent.map(it => (it.points, it.days_worked))
+      == plain.deliveries(db, person_id, earlier, week)
+
+    theirs = tally(db, person_id, earlier)
+    if theirs.made > 0 {
+      locked = db.locked_weeks.get(earlier) else panic("a week is locked before it's closed")
+      days = days_worked(db, person_id, locked.monday)
+      recent.push(Delivery { points: theirs.delivered, days_worked: days })
+    }
+
+    proof plain.deliveries_split(db, person_id, 1, earlier, week)
+    if recent.size == weeks_that_count { break }
+  }
+
+  recent
+}
+
+pub fn full_limit_of(db: State, person_id: Str, week: Int) -> Int {
+  claim result == plain.full_limit(db, person_id, week)
 
   // Nobody is locked out, or given a limit of their own that they haven't come near twice.
   claim if db.settings is not none { result >= 1 }
   claim result == plain.starting_limit(db, week)
-    or plain.deliveries(db, person_id, 1, week).count(points => points + 1 >= result) >= 2
+    or plain.deliveries(db, person_id, 1, week).count(it => plain.counts_as(it) + 1 >= result) >= 2
 
-  limit_after(recent_deliveries(db, person_id, week), db.starting_limit_in(week))
+  counted = recent_deliveries(db, person_id, week).map(it => it.counts_as())
+  limit_after(counted, db.starting_limit_in(week))
+}
+
+// `monday` is the week's own, which follows the calendar until the lock (mondays.stet).
+pub fn limit_of(db: State, person_id: Str, week: Int, monday: Date) -> Int {
+  claim result == plain.limit(db, person_id, week, monday)
+
+  // Only someone who's away all week can promise nothing.
+  claim if db.settings is not none {
+    (result >= 1) == (plain.days_worked(db, person_id, monday) > 0)
+  }
+
+  limit_for_days(full_limit_of(db, person_id, week), days_worked(db, person_id, monday))
 }
 
 // This is negative if they're over their limit.
-pub fn points_left(db: State, person_id: Str, week: Int) -> Int {
-  claim result == plain.limit(db, person_id, week) - plain.promised(db, person_id, week)
+pub fn points_left(db: State, person_id: Str, week: Int, monday: Date) -> Int {
+  claim result == plain.limit(db, person_id, week, monday) - plain.promised(db, person_id, week)
 
-  limit_of(db, person_id, week) - tally(db, person_id, week).promised
+  limit_of(db, person_id, week, monday) - tally(db, person_id, week).promised
 }
 
 // The id of someone who has promised more than their limit this week, if there is one.
-pub fn anyone_over_limit(db: State) -> Text? {
+pub fn anyone_over_limit(db: State, monday: Date) -> Text? {
   claim (result is none) == every task_id: Text {
     if db.promises.row((db.current_week, task_id)) is some(promise) {
       plain.promised(db, promise.owner_id, db.current_week)
-        <= plain.limit(db, promise.owner_id, db.current_week)
+        <= plain.limit(db, promise.owner_id, db.current_week, monday)
     }
   }
 
   week = db.current_week
-  db.promises_in(week).first_where(promise => points_left(db, promise.owner_id, week) < 0)?.owner_id
+  db.promises_in(week)
+    .first_where(promise => points_left(db, promise.owner_id, week, monday) < 0)?.owner_id
 }
 
 pub fn unexplained_misses(db: State, person_id: Str) -> List<PromiseKey> {

@@ -1,7 +1,7 @@
 // The tests behind the rules that `State.rules` names. Each compares the data as it was before a
 // change with the data after it.
 import ../share/promise { Promise }
-import ./mondays { today }
+import ./mondays { monday_of, today }
 import ./names { normalized }
 import ./record
 import ./state { State }
@@ -36,12 +36,12 @@ pub fn locked_promises_stand(before: State, after: State) -> Bool {
   })
 }
 
-pub fn promises_fit_limits(before: State, after: State) -> Bool {
+pub fn promises_fit_limits(before: State, after: State, now: Moment) -> Bool {
   after.promises.all_changes(before.promises, ((week, _), old_row, new_row) => {
-    now = new_row else return true
-    is_same_load = old_row?.points == now.points and old_row?.owner_id == now.owner_id
-    is_same_load
-      or (week == after.current_week and record.points_left(after, now.owner_id, week) >= 0)
+    made = new_row else return true
+    if old_row?.points == made.points and old_row?.owner_id == made.owner_id { return true }
+    week == after.current_week
+      and record.points_left(after, made.owner_id, week, monday_of(after, week, now)) >= 0
   })
 }
 
@@ -162,6 +162,7 @@ pub fn weeks_and_settings_are_unchanged(before: State, after: State) -> Bool {
     and after.locked_weeks.all_changes(before.locked_weeks, (_, _, _) => false)
 }
 
-pub fn settings_fit_promises(before: State, after: State) -> Bool {
-  after.settings == before.settings or record.anyone_over_limit(after) is none
+pub fn settings_fit_promises(before: State, after: State, now: Moment) -> Bool {
+  after.settings == before.settings
+    or record.anyone_over_limit(after, monday_of(after, after.current_week, now)) is none
 }

@@ -56,6 +56,10 @@ pub type State {
 
   // What an owner wrote about a miss. It may be personal, so only access.note can read it.
   pub notes: store.Table<PromiseKey, Private<Note>> = store.Table(),
+
+  // The days that each person has booked, by their id, and those that the whole team has off.
+  pub bookings: store.Table<(Text, time.Date), ()> = store.Table(),
+  pub holidays: store.Table<time.Date, ()> = store.Table(),
 }
 
 pub fn State.stage_of(self, week: Int) -> Stage {
@@ -123,7 +127,7 @@ pub State is saved_state.Stored {
 
     kept_limits = tx.keeps_rule(
       "nobody promises more than their limit",
-      rules.promises_fit_limits(before, after),
+      rules.promises_fit_limits(before, after, tx.now),
     )
     proved require kept_limits
 
@@ -199,7 +203,7 @@ pub State is saved_state.Stored {
 
     kept_settings = tx.keeps_rule(
       "a new starting limit puts nobody over their limit",
-      rules.settings_fit_promises(before, after),
+      rules.settings_fit_promises(before, after, tx.now),
     )
     proved require kept_settings
 

@@ -3,6 +3,7 @@ import tasks
 import test_tabs { css }
 import time
 import server/scenarios { TestClient, becomes_true, checkpoint, kill, move_clock, start, wait }
+import ../share/limit { Delivery }
 import ../share/promise { Title }
 import ./account { joined }
 import ./backlog
@@ -215,7 +216,8 @@ test "the last tick turns the lead's button on, and the next week still waits fo
     expect not tab.is_visible(too_early)
     tab.click("Close the week")
     tab.click("Close it")
-    expect tab.is_visible("Week of March 8, 2027") and standing_of(ann).recent == [8]
+    expect tab.is_visible("Week of March 8, 2027")
+      and standing_of(ann).recent == [Delivery { points: 8, days_worked: 5 }]
     make_promise(ann, "Survey", 1)
     expect lock_week(lead) fails e and e.message == "It can't be locked before its Monday."
   })

@@ -16,9 +16,12 @@ pub view LimitCard(standing: Standing, stage: Stage) {
         "This is the team's starting limit. After {@weeks_to_go.with_noun("more week", "more weeks")} with promises, it becomes the middle value of what you delivered in your last three, plus one."
       </p>
     } else {
-      <Workings delivered={standing.recent.reversed()} middle={standing.limit - 1}/>
+      <Workings
+        delivered={standing.recent.reversed().map(it => it.counts_as())}
+        middle={standing.full_limit - 1}
+      />
       <p class="muted">
-        "That's what you delivered in your last three weeks. The middle value is {standing.limit - 1}, and you get one more."
+        "That's what you delivered in your last three weeks. The middle value is {standing.full_limit - 1}, and you get one more."
       </p>
     }
     if @weeks_to_go <= 1 and standing.tally.made > 0 {
@@ -56,5 +59,8 @@ view Forecast(standing: Standing, stage: Stage) {
 }
 
 fn next_limit(standing: Standing, delivered_this_week: Int) -> Int {
-  limit_after([delivered_this_week] + standing.recent, standing.limit)
+  limit_after(
+    [delivered_this_week] + standing.recent.map(it => it.counts_as()),
+    standing.full_limit,
+  )
 }

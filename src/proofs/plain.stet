@@ -39,8 +39,8 @@ pub proof fn walk_is_filter(db: State, found: [Row], keep: fn(Row) -> Bool) {
 // Making or resizing a promise moves its owner's total by the difference, and not their limit.
 pub proof fn after_promising(before: State, after: State, key: PromiseKey, person_id: Str) {
   require after.promises.differs_only_at(before.promises, key)
-  require starting_limit(after, key.0) == starting_limit(before, key.0)
-  claim limit(after, person_id, key.0) == limit(before, person_id, key.0)
+  require identical(after, State { ..before, promises: after.promises, backlog: after.backlog })
+  claim full_limit(after, person_id, key.0) == full_limit(before, person_id, key.0)
   claim promised(after, person_id, key.0) - points_at(after, key, person_id)
     == promised(before, person_id, key.0) - points_at(before, key, person_id)
 
@@ -86,6 +86,7 @@ proof fn promised_beside(db: State, key: PromiseKey, person_id: Str) {
 
 proof fn earlier_weeks_stand(before: State, after: State, key: PromiseKey, id: Str, from: Int) {
   require after.promises.differs_only_at(before.promises, key)
+  require identical(after, State { ..before, promises: after.promises, backlog: after.backlog })
   decreases key.0 - from
   claim deliveries(after, id, from, key.0) == deliveries(before, id, from, key.0)
 
