@@ -41,7 +41,9 @@ pub fn lock_refusal(db: State, week: Int, now: Moment) -> Text? {
   if week != db.current_week { return "That week isn't open yet." }
   if today(db, now) < monday_of(db, week, now) { return "It can't be locked before its Monday." }
   if db.promises.count_under(week) == 0 { return "There are no promises to lock yet." }
-  none
+  over = record.over_limit(db, monday_of(db, week, now)).map(id => account.name_of(db, id))
+  if over.is_empty() { return none }
+  "It can't be locked while anyone is over their limit: {over.join(", ")}."
 }
 
 // Why a locked week can't be closed yet. A promise that has a reason may still be finished.
@@ -60,6 +62,21 @@ pub fn check_may_promise(db: State, person_id: Str, week: Int) {
   if not record.unexplained_misses(db, person_id).is_empty() {
     fail calls.invalid("Give a reason for each of your misses before you promise more.")
   }
+}
+
+const over_advice = "That would put them over their limit, so put some back first."
+
+// This follows the edit that it judges, since a refusal undoes the whole change.
+pub fn check_nobody_is_squeezed(before: State, after: State, now: Moment, advice: Str = over_advice) {
+  week = after.current_week
+  squeezed = record.squeezed(before, after, monday_of(after, week, now))
+  if squeezed.is_empty() { return }
+  sentences = squeezed.map(id => {
+    promised = record.tally(after, id, week).promised.with_noun("point", "points")
+    "{account.name_of(after, id)} has already promised {promised} this week."
+  })
+
+  fail calls.invalid("{sentences.join(" ")} {advice}")
 }
 
 // The title of a task that's in the backlog, where anyone on the team may change it.

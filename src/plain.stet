@@ -78,6 +78,16 @@ pub spec fn has_room(db: State, person_id: Str, week: Int, monday: Date, more_po
   promised(db, person_id, week) + more_points <= limit(db, person_id, week, monday)
 }
 
+pub spec fn is_over(db: State, person_id: Str, monday: Date) -> Bool {
+  promised(db, person_id, db.current_week) > limit(db, person_id, db.current_week, monday)
+}
+
+pub spec fn is_squeezed(before: State, after: State, person_id: Str, monday: Date) -> Bool {
+  week = after.current_week
+  is_over(after, person_id, monday)
+    and limit(after, person_id, week, monday) < limit(before, person_id, week, monday)
+}
+
 pub spec fn owes_reason_for(db: State, person_id: Str, key: PromiseKey) -> Bool {
   promise = db.promises.row(key) else return false
   key.0 < db.current_week and promise.owner_id == person_id and promise.progress is :unfinished

@@ -74,7 +74,8 @@ export mutation revise(
     succeeds
         == (plain.is_being_planned(old db, week)
           and was.owner_id == tx.user_id
-          and plain.has_room(old db, tx.user_id, week, monday, asked.points - was.points))
+          and (asked.points <= was.points
+            or plain.has_room(old db, tx.user_id, week, monday, asked.points - was.points)))
       and (fails
         or db.promises.row((week, task_id))
           == Promise { ..was, title: asked.title, points: asked.points })
@@ -85,7 +86,12 @@ export mutation revise(
   terms = change.over(Terms { title: saved.title, points: saved.points })
   db.promises.put((week, task_id), Promise { ..saved, title: terms.title, points: terms.points })
   proof plain.after_promising(old db, db, (week, task_id), tx.user_id)
-  check_limit(db, tx.user_id, week, monday_of(db, week, tx.now))
+
+  // Someone whose week has moved on to shorter dates may be over their limit already.
+  if terms.points > saved.points {
+    check_limit(db, tx.user_id, week, monday_of(db, week, tx.now))
+  }
+
   terms
 }
 

@@ -95,18 +95,24 @@ pub fn points_left(db: State, person_id: Str, week: Int, monday: Date) -> Int {
   limit_of(db, person_id, week, monday) - tally(db, person_id, week).promised
 }
 
-// The id of someone who has promised more than their limit this week, if there is one.
-pub fn anyone_over_limit(db: State, monday: Date) -> Text? {
-  claim (result is none) == every task_id: Text {
-    if db.promises.row((db.current_week, task_id)) is some(promise) {
-      plain.promised(db, promise.owner_id, db.current_week)
-        <= plain.limit(db, promise.owner_id, db.current_week, monday)
-    }
-  }
+// The ids of those who have promised more than their limit this week.
+pub fn over_limit(db: State, monday: Date) -> List<Text> {
+  claim every id: Text { result.has(id) == plain.is_over(db, id, monday) }
 
   week = db.current_week
-  db.promises_in(week)
-    .first_where(promise => points_left(db, promise.owner_id, week, monday) < 0)?.owner_id
+  owners = Set.of(db.promises_in(week).map(promise => promise.owner_id))
+  owners.keys().filter(id => points_left(db, id, week, monday) < 0)
+}
+
+// The ids of those whose limit this week a change has lowered, to below what they've promised.
+pub fn squeezed(before: State, after: State, monday: Date) -> List<Text> {
+  claim every id: Text {
+    result.has(id) == plain.is_squeezed(before, after, id, monday)
+  }
+
+  week = after.current_week
+  over_limit(after, monday)
+    .filter(id => limit_of(after, id, week, monday) < limit_of(before, id, week, monday))
 }
 
 pub fn unexplained_misses(db: State, person_id: Str) -> List<PromiseKey> {

@@ -69,15 +69,11 @@ test "a short week counts as a whole one at the same pace" {
   expect full_limit_of(db, "ann", 4) == 7 and limit_in(db, "ann", 4) == 5
 }
 
-test "someone at their limit isn't over it" {
-  expect anyone_over_limit(
-    team(1, [(1, "ann", 8, :unfinished), (1, "bo", 8, :unfinished)]),
-    day_of(1),
-  ) is none
-  expect anyone_over_limit(
-    team(1, [(1, "bo", 8, :unfinished), (1, "bo", 1, :unfinished)]),
-    day_of(1),
-  ) == "bo"
+test "someone at their limit isn't over it, and each who is over is listed once" {
+  at_limit = team(1, [(1, "ann", 8, :unfinished), (1, "bo", 8, :unfinished)])
+  expect over_limit(at_limit, day_of(1)).is_empty()
+  over = team(1, [(1, "bo", 8, :unfinished), (1, "ann", 9, :unfinished), (1, "bo", 1, :unfinished)])
+  expect over_limit(over, day_of(1)) == ["bo", "ann"]
 }
 
 test "a reason is owed only for one's own unexplained misses in closed weeks" {

@@ -39,7 +39,7 @@ pub fn locked_promises_stand(before: State, after: State) -> Bool {
 pub fn promises_fit_limits(before: State, after: State, now: Moment) -> Bool {
   after.promises.all_changes(before.promises, ((week, _), old_row, new_row) => {
     made = new_row else return true
-    if old_row?.points == made.points and old_row?.owner_id == made.owner_id { return true }
+    if old_row is some(was) and was.owner_id == made.owner_id and was.points >= made.points { return true }
     week == after.current_week
       and record.points_left(after, made.owner_id, week, monday_of(after, week, now)) >= 0
   })
@@ -162,7 +162,23 @@ pub fn weeks_and_settings_are_unchanged(before: State, after: State) -> Bool {
     and after.locked_weeks.all_changes(before.locked_weeks, (_, _, _) => false)
 }
 
-pub fn settings_fit_promises(before: State, after: State, now: Moment) -> Bool {
-  after.settings == before.settings
-    or record.anyone_over_limit(after, monday_of(after, after.current_week, now)) is none
+// ## Limits
+
+pub fn locks_wait_until_all_fit(before: State, after: State) -> Bool {
+  after.locked_weeks.all_changes(before.locked_weeks, (_, _, new_row) => {
+    locked = new_row else return true
+    record.over_limit(after, locked.monday).is_empty()
+  })
+}
+
+// Both limits are for the week's dates as they are afterwards, so a week that a new time zone moves
+// is like any other that moves on.
+pub fn nobody_is_squeezed(before: State, after: State, now: Moment) -> Bool {
+  if after.settings == before.settings and time_off_is_unchanged(before, after) { return true }
+  record.squeezed(before, after, monday_of(after, after.current_week, now)).is_empty()
+}
+
+fn time_off_is_unchanged(before: State, after: State) -> Bool {
+  after.bookings.all_changes(before.bookings, (_, _, _) => false)
+    and after.holidays.all_changes(before.holidays, (_, _, _) => false)
 }

@@ -126,7 +126,7 @@ pub State is saved_state.Stored {
     proved require kept_locked
 
     kept_limits = tx.keeps_rule(
-      "nobody promises more than their limit",
+      "nobody adds or enlarges a promise beyond their limit",
       rules.promises_fit_limits(before, after, tx.now),
     )
     proved require kept_limits
@@ -201,11 +201,17 @@ pub State is saved_state.Stored {
     )
     proved require kept_misses
 
-    kept_settings = tx.keeps_rule(
-      "a new starting limit puts nobody over their limit",
-      rules.settings_fit_promises(before, after, tx.now),
+    kept_fitting_locks = tx.keeps_rule(
+      "no week is locked with anyone over their limit",
+      rules.locks_wait_until_all_fit(before, after),
     )
-    proved require kept_settings
+    proved require kept_fitting_locks
+
+    kept_room = tx.keeps_rule(
+      "nobody's limit is lowered to below what they've promised",
+      rules.nobody_is_squeezed(before, after, tx.now),
+    )
+    proved require kept_room
 
     kept_notes = tx.keeps_rule(
       "only its owner writes or removes a note",

@@ -93,7 +93,7 @@ test "a locked week's promises can't be added to, removed or altered, even by th
 }
 
 test "nobody promises more than their limit, or for a week whose limit isn't known yet" {
-  (before, refused) = (sample(:planning), "nobody promises more than their limit")
+  (before, refused) = (sample(:planning), "nobody adds or enlarges a promise beyond their limit")
   expect putting(before, "ann", more, promise_by("ann", 3)) == allowed
   expect putting(before, "ann", more, promise_by("ann", 4)) == refused
   expect putting(before, "ann", report, promise_by("ann", 8)) == allowed
@@ -110,7 +110,7 @@ test "after three weeks, the limit that's enforced comes from what was delivered
     before.promises.put((i + 1, "missed {i}"), promise_by("ann", 2, :explained(:away)))
   }
 
-  refused = "nobody promises more than their limit"
+  refused = "nobody adds or enlarges a promise beyond their limit"
   expect putting(before, "ann", (4, "more"), promise_by("ann", 4)) == allowed
   expect putting(before, "ann", (4, "more"), promise_by("ann", 5)) == refused
   expect putting(before, "bo", (4, "more"), promise_by("bo", 8)) == allowed
@@ -244,11 +244,54 @@ test "closing a week returns each miss to the backlog, under its own title" {
   expect verdict(sample(:locked, :finished), "lee", db => { db.current_week = 2 }) == allowed
 }
 
+const squeezing = "nobody's limit is lowered to below what they've promised"
+
 test "a new starting limit puts nobody over their limit" {
-  refused = "a new starting limit puts nobody over their limit"
   expect verdict(sample(:planning), "lee", db => set_starting_limit(edit db, 5)) == allowed
-  expect verdict(sample(:planning), "lee", db => set_starting_limit(edit db, 4)) == refused
+  expect verdict(sample(:planning), "lee", db => set_starting_limit(edit db, 4)) == squeezing
   expect verdict(sample(:locked), "lee", db => set_starting_limit(edit db, 4)) == allowed
+}
+
+fn march(day: time.Day) -> time.Date { time.Date { year: 2027, month: 3, day } }
+
+fn book(edit db: State, person_id: Str, days: [time.Date]) {
+  for day in days { db.bookings.put((person_id, day), ()) }
+}
+
+test "a booking or a holiday puts nobody over their limit" {
+  before = sample(:planning)
+  expect verdict(before, "ann", db => book(edit db, "ann", march(4).through(march(5)))) == allowed
+  expect verdict(before, "ann", db => book(edit db, "ann", march(3).through(march(5)))) == squeezing
+
+  var short = copy before
+  book(edit short, "ann", [march(4), march(5)])
+  expect verdict(short, "lee", db => db.holidays.put(march(5), ())) == allowed
+  expect verdict(short, "lee", db => db.holidays.put(march(3), ())) == squeezing
+}
+
+// Ann has promised 5, and her week has moved on to dates that give her a limit of 2.
+fn ann_is_over() -> State {
+  var db = sample(:planning)
+  book(edit db, "ann", march(2).through(march(5)))
+  db
+}
+
+test "someone who is over their limit may shrink a promise, but not add or enlarge one" {
+  (before, refused) = (ann_is_over(), "nobody adds or enlarges a promise beyond their limit")
+  expect putting(before, "ann", report, promise_by("ann", 4)) == allowed
+  expect putting(before, "ann", report, promise_by("ann", 6)) == refused
+  expect putting(before, "ann", more, promise_by("ann", 1)) == refused
+}
+
+test "someone who is over their limit holds up only the lock, and what would lower it further" {
+  before = ann_is_over()
+  expect verdict(before, "lee", db => lock(edit db, 1))
+    == "no week is locked with anyone over their limit"
+  expect verdict(before, "ann", db => book(edit db, "ann", [march(1)])) == squeezing
+  expect verdict(before, "lee", db => set_starting_limit(edit db, 5)) == squeezing
+  expect verdict(before, "lee", db => set_starting_limit(edit db, each(6, 9))) == allowed
+  expect verdict(before, "ann", db => db.bookings.remove(("ann", march(2)))) == allowed
+  expect verdict(before, "bo", db => book(edit db, "bo", [march(1)])) == allowed
 }
 
 test "only its owner writes a note" {

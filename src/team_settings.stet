@@ -3,9 +3,7 @@ import calls { Edit }
 import tzdata
 import server/backend { Now, Staff }
 import ../share/promise { Points }
-import ./account
-import ./mondays { monday_of }
-import ./record
+import ./access
 import ./state { Settings, State }
 
 // The defaults are what the form offers until a lead has saved it.
@@ -26,14 +24,9 @@ export mutation save(_: Staff, edit db: State, now: Now, change: Edit<Choices>) 
     fail calls.invalid("Choose a time zone from the list, such as Europe/Berlin.")
   }
 
+  before = copy db
   db.settings = Settings { starting_limit: chosen.starting_limit, time_zone: chosen.time_zone }
-  if record.anyone_over_limit(db, monday_of(db, db.current_week, now)) is some(person_id) {
-    name = account.name_of(db, person_id)
-    promised = record.tally(db, person_id, db.current_week).promised
-    fail calls.invalid(
-      "{name} has already promised {promised} points this week. Put some back first, or wait until the week is locked."
-    )
-  }
-
+  advice = "Put some back first, or wait until the week is locked."
+  access.check_nobody_is_squeezed(before, db, now, advice: advice)
   chosen
 }

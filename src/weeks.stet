@@ -15,7 +15,9 @@ export mutation lock(_: Staff, edit db: State, now: Now, seen: Seen<WeekStamp>) 
     and (old db).settings is not none
     and (old db).promises.count_in(:under(seen.value.number)) > 0
   claim if week_of(old db, seen.value.number, now) returns shown {
-    succeeds == (is_ready and seen.value == shown.stamp() and today(old db, now) >= shown.monday)
+    is_due = today(old db, now) >= shown.monday
+    all_fit = every id: Text { not plain.is_over(old db, id, shown.monday) }
+    succeeds == (is_ready and seen.value == shown.stamp() and is_due and all_fit)
   }
 
   claim if succeeds {
