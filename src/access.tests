@@ -132,7 +132,9 @@ fn sign_everyone_up(name: Str) -> Customer {
   Customer {
     people: [user],
     staff: [admin, copy clerk],  // They may see every user's data.
-    staff_only: ["/_calls/people/*", "/_calls/team_settings/*", "/_calls/weeks/*"],
+    staff_only: [
+      "/_calls/people/*", "/_calls/team_settings/*", "/_calls/weeks/*", "/_calls/away/set_holiday",
+    ],
     refused: [
       (signed_out, "/_calls/account/my_name"),
       (leaver, only_for_members),

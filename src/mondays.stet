@@ -1,6 +1,7 @@
 // Which dates a week covers.
 import time { Date }
 import tzdata
+import ./plain
 import ./state { State }
 
 pub fn today(db: State, now: Moment) -> Date {
@@ -21,4 +22,11 @@ pub fn monday_of(db: State, week: Int, now: Moment) -> Date {
 
 pub fn has_reached_friday(db: State, week: Int, now: Moment) -> Bool {
   today(db, now).day_number() - monday_of(db, week, now).day_number() >= 4
+}
+
+// A closed week was locked too.
+pub fn is_in_locked_week(db: State, day: Date) -> Bool {
+  claim result == plain.is_in_locked_week(db, day)
+
+  db.locked_weeks.all().values().any(it => 0 <= day.day_number() - it.monday.day_number() < 7)
 }

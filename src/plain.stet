@@ -88,6 +88,31 @@ pub spec fn is_squeezed(before: State, after: State, person_id: Str, monday: Dat
     and limit(after, person_id, week, monday) < limit(before, person_id, week, monday)
 }
 
+pub spec fn squeezes_nobody(before: State, after: State, monday: Date) -> Bool {
+  every id: Text { not is_squeezed(before, after, id, monday) }
+}
+
+pub spec fn is_in_locked_week(db: State, day: Date) -> Bool {
+  any week: Int {
+    db.locked_weeks.row(week) is some(locked)
+      and locked.monday.day_number() <= day.day_number() <= locked.monday.day_number() + 6
+  }
+}
+
+pub spec fn is_weekday_of(first: Date, last: Date, day: Date) -> Bool {
+  first.day_number() <= day.day_number() <= last.day_number() and day.weekday() <= 5
+}
+
+pub spec fn may_change(db: State, day: Date, today: Date) -> Bool {
+  days_ahead = day.day_number() - today.monday().day_number()
+  0 <= days_ahead < 7 + 52 * 7 and not is_in_locked_week(db, day)
+}
+
+pub spec fn may_change_range(db: State, first: Date, last: Date, today: Date) -> Bool {
+  (any day: Date { is_weekday_of(first, last, day) })
+    and every day: Date { if is_weekday_of(first, last, day) { may_change(db, day, today) } }
+}
+
 pub spec fn owes_reason_for(db: State, person_id: Str, key: PromiseKey) -> Bool {
   promise = db.promises.row(key) else return false
   key.0 < db.current_week and promise.owner_id == person_id and promise.progress is :unfinished

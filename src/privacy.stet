@@ -3,11 +3,13 @@
 // a note, and claims that the outcome is the same. Add one for each new export that takes `db`,
 // unless it's only for leads.
 import calls { Edit, Seen }
+import time { Date }
 import server/backend { Now, Tx, User }
 import server/private_rows { Private }
 import ../share/promise { Note, Points, Title }
 import ./access
 import ./account
+import ./away
 import ./backlog { Task }
 import ./board { Card }
 import ./history
@@ -214,4 +216,20 @@ pub fn explain(worlds: Worlds, user: User, id: Text, week: Int, why: Edit<Explan
   claim result
 
   worlds.change_alike(user, (db, tx) => outcomes.explain(user, edit db, edit tx, id, week, why))
+}
+
+pub fn set_booked(
+  worlds: Worlds,
+  user: User,
+  id: Text,
+  first: Date,
+  last: Date,
+  is_booked: Bool,
+) -> Alike {
+  claim result
+
+  worlds.change_alike(
+    user,
+    (db, tx) => away.set_booked(edit db, edit tx, id, first, last, is_booked),
+  )
 }

@@ -17,7 +17,9 @@ fn sample_arguments(card: Card) -> List<Text> {
     "2",
     "true",
     "\"{card.task_id}\"",
+    "\"{card.owner_id}\"",
     `"teammate"`,
+    `"2027-03-10"`,
     json.encode(card),
     "\{\"id\":\"{card.task_id}\",\"title\":\"Report\",\"times_missed\":1}",
     `{"number":2,"monday":"2027-03-08","stage":"planning","cards_hash":""}`,

@@ -4,6 +4,7 @@ import server/http
 import server/saved_state
 import ./account
 import ./account_mail
+import ./away
 import ./backlog
 import ./board
 import ./history
@@ -26,6 +27,7 @@ pub fn config() -> http.Config {
 // A file's add_routes serves its queries and mutations.
 pub fn add(edit router: backend.Router) {
   account.add_routes(edit router)
+  away.add_routes(edit router)
   backlog.add_routes(edit router)
   history.add_routes(edit router)
   insights.add_routes(edit router)

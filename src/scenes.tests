@@ -1,9 +1,10 @@
 // The steps that many scenes share.
 import calls { Edit, ExportCall, Seen }
-import time
+import time { Date }
 import server/scenarios { TestClient, checkpoint, wait }
 import ../share/promise { Note, Points, Progress, Reason }
 import ./account { joined, signed_in }
+import ./away
 import ./board { Board, Card, Standing }
 import ./outcomes { Explanation }
 import ./planning
@@ -29,6 +30,9 @@ pub fn standing_of(person: TestClient) -> Standing {
   shown.standings.first_where(it => it.person_id == shown.viewer_id) else panic("not on the board")
 }
 
+pub fn limit_of(person: TestClient) -> Int { standing_of(person).limit }
+pub fn id_of(person: TestClient) -> Text { board_for(person).viewer_id }
+
 pub fn card_called(person: TestClient, title: Str) -> Card {
   board_for(person).week.cards.first_where(it => it.title == title) else panic("not promised")
 }
@@ -46,6 +50,22 @@ pub fn finish(person: TestClient, title: Str) {
 pub fn explaining(card: Card, reason: Reason?, note: Note = "") -> ExportCall<Explanation> {
   change = Edit.of(Explanation { reason: none, note: "" }, Explanation { reason, note })
   Server.outcomes.explain(card.task_id, card.week, change)
+}
+
+// A scene starts on March 1.
+pub fn march(day: time.Day) -> Date { Date { year: 2027, month: 3, day } }
+
+// The calls that book that person's days, and that mark a holiday.
+pub fn booking(person: TestClient, first: Date, last: Date) -> ExportCall<()> {
+  Server.away.set_booked(id_of(person), first, last, true)
+}
+
+pub fn holiday(day: Date) -> ExportCall<()> { Server.away.set_holiday(day, day, true) }
+
+pub fn book(person: TestClient, first: Date, last: Date) { person.send(booking(person, first, last)) }
+
+pub fn cancel(person: TestClient, first: Date, last: Date) {
+  person.send(Server.away.set_booked(id_of(person), first, last, false))
 }
 
 // The calls that lock and close the week as it is now.
