@@ -1,7 +1,7 @@
 // The tests behind the rules that `State.rules` names. Each compares the data as it was before a
 // change with the data after it.
 import ../share/promise { Promise }
-import ./mondays { monday_of, today }
+import ./mondays { is_in_locked_week, monday_of, today }
 import ./names { normalized }
 import ./record
 import ./state { State }
@@ -119,6 +119,7 @@ pub fn notes_change_alone(before: State, after: State) -> Bool {
     and after.backlog.all_changes(before.backlog, (_, _, _) => false)
     and after.names.all_changes(before.names, (_, _, _) => false)
     and weeks_and_settings_are_unchanged(before, after)
+    and time_off_is_unchanged(before, after)
 }
 
 // ## Weeks and settings
@@ -176,6 +177,25 @@ pub fn locks_wait_until_all_fit(before: State, after: State) -> Bool {
 pub fn nobody_is_squeezed(before: State, after: State, now: Moment) -> Bool {
   if after.settings == before.settings and time_off_is_unchanged(before, after) { return true }
   record.squeezed(before, after, monday_of(after, after.current_week, now)).is_empty()
+}
+
+// ## Time off
+
+pub fn days_away_are_their_owners(before: State, after: State, user_id: Str) -> Bool {
+  after.bookings.all_changes(before.bookings, ((person_id, _), _, _) => person_id == user_id)
+    and after.holidays.all_changes(before.holidays, (_, _, _) => false)
+}
+
+pub fn locked_days_stand(before: State, after: State) -> Bool {
+  after.bookings.all_changes(before.bookings, ((_, day), _, _) => not is_in_locked_week(after, day))
+    and after.holidays.all_changes(before.holidays, (day, _, _) => not is_in_locked_week(after, day))
+}
+
+pub fn time_off_changes_alone(before: State, after: State) -> Bool {
+  if time_off_is_unchanged(before, after) { return true }
+  after.promises.all_changes(before.promises, (_, _, _) => false)
+    and after.backlog.all_changes(before.backlog, (_, _, _) => false)
+    and weeks_and_settings_are_unchanged(before, after)
 }
 
 fn time_off_is_unchanged(before: State, after: State) -> Bool {

@@ -213,6 +213,24 @@ pub State is saved_state.Stored {
     )
     proved require kept_room
 
+    kept_own_days = tx.keeps_rule(
+      "only a lead changes someone else's days away, or a holiday",
+      is_lead or rules.days_away_are_their_owners(before, after, tx.user_id),
+    )
+    proved require kept_own_days
+
+    kept_locked_days = tx.keeps_rule(
+      "a locked week's days away never change",
+      rules.locked_days_stand(before, after),
+    )
+    proved require kept_locked_days
+
+    kept_time_off_alone = tx.keeps_rule(
+      "booking or excusing changes no promise, reason or tick",
+      rules.time_off_changes_alone(before, after),
+    )
+    proved require kept_time_off_alone
+
     kept_notes = tx.keeps_rule(
       "only its owner writes or removes a note",
       rules.notes_are_their_owners(before, after, tx.user_id),

@@ -294,6 +294,49 @@ test "someone who is over their limit holds up only the lock, and what would low
   expect verdict(before, "bo", db => book(edit db, "bo", [march(1)])) == allowed
 }
 
+test "only a lead changes someone else's days away, or a holiday" {
+  refused = "only a lead changes someone else's days away, or a holiday"
+  var before = sample(:planning)
+  book(edit before, "ann", [march(8)])
+  before.holidays.put(march(8), ())
+  who = each("ann", "bo", "lee")
+  for_ann = if who == "bo" { refused } else { allowed }
+  expect verdict(before, who, db => book(edit db, "ann", [march(9)])) == for_ann
+  expect verdict(before, who, db => db.bookings.remove(("ann", march(8)))) == for_ann
+  for_all = if who == "lee" { allowed } else { refused }
+  expect verdict(before, who, db => db.holidays.put(march(9), ())) == for_all
+  expect verdict(before, who, db => db.holidays.remove(march(8))) == for_all
+}
+
+test "a locked week's days away never change" {
+  refused = "a locked week's days away never change"
+  var before = sample(each(:locked, :closed))
+  book(edit before, "bo", [march(2)])
+  before.holidays.put(march(2), ())
+  day = each(march(1), march(5), march(8))
+  expected = if day == march(8) { allowed } else { refused }
+  expect verdict(before, "lee", db => book(edit db, "bo", [day])) == expected
+  expect verdict(before, "lee", db => db.holidays.put(day, ())) == expected
+  expect verdict(before, "lee", db => db.bookings.remove(("bo", march(2)))) == refused
+  expect verdict(before, "lee", db => db.holidays.remove(march(2))) == refused
+}
+
+const not_alone = "booking or excusing changes no promise, reason or tick"
+
+test "a booking changes no promise, reason or tick" {
+  (stage, changed) = each(
+    (Stage.planning, promise_by("ann", 4)),
+    (Stage.locked, promise_by("ann", 5, :finished)),
+    (Stage.closed, promise_by("ann", 5, :explained(:away))),
+  )
+  given = verdict(sample(stage), "ann", db => {
+    book(edit db, "ann", [march(9)])
+    db.promises.put(report, changed)
+  })
+
+  expect given == not_alone
+}
+
 test "only its owner writes a note" {
   (writer, owner) = (each("ann", "lee"), each("ann", "lee"))
   before = sample(:closed, :explained(:away))
@@ -323,6 +366,15 @@ test "a change to a note saves nothing else but a reason or a tick" {
 
   refused = "a change to a note saves nothing else but a reason or a tick"
   expect given == if place == "nowhere" { allowed } else { refused }
+}
+
+test "a change to a note books nothing" {
+  given = verdict(sample(:closed, :explained(:away)), "ann", db => {
+    db.notes.put(report, Private<Note>("ann", "Ill"))
+    book(edit db, "ann", [march(9)])
+  })
+
+  expect given == "a change to a note saves nothing else but a reason or a tick"
 }
 
 const only_own_notes = "only its owner writes or removes a note"
