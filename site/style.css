@@ -28,6 +28,12 @@ h1 { font-size: 2rem; line-height: 1.15 }
 .back { --gap: .35rem; text-decoration: none }
 .short-form { max-width: 34rem }
 
+/* Booking days away */
+.booking-form { display: flex; flex-flow: row wrap; align-items: end; gap: .75rem; max-width: none }
+.booking-form > * { flex: 1 1 10rem; min-width: 0; margin: 0 }
+.booking-form > .buttons { flex: none; gap: .5rem }
+.booking-form > :not(label, .buttons, :has(input)) { flex-basis: 100% }
+
 /* Signing in */
 .lobby { max-width: 26rem; margin-inline: auto; padding: 10vh 1rem 2rem }
 .pitch { display: grid; justify-items: center; gap: .5rem; text-align: center }

@@ -31,7 +31,7 @@ test "only a lead's lock is accepted" with scenarios {
 
 const shared_routes = """
   /_calls/account/join /_calls/reset/* /_calls/backlog/* /_calls/board/* /_calls/history/*
-  /_calls/insights/*
+  /_calls/insights/* /_calls/away/list
   """
 
 // The tests above let a `:shared` route send anything. This one plays a scene twice, changing only

@@ -1,11 +1,74 @@
 // Booking days away, and marking the whole team's holidays.
+import fields
 import time { Date }
-import server/backend { Now, Staff, Tx }
+import server/backend { Now, Staff, Tx, User }
 import ./access
 import ./mondays { monday_of, today }
 import ./plain
 import ./roles { Role }
 import ./state { State }
+
+// A run of weekdays that someone has booked. A holiday has no `person_id`. A run is cut in two at
+// the edge of a locked week, so that the rest of it can still be cancelled.
+pub data Absence {
+  person_id: Text?,
+  name: Text,
+  first: Date,
+  last: Date,
+  days: Int,
+  is_locked: Bool,
+  is_viewers_to_change: Bool,
+}
+
+pub Absence is fields.Fields
+
+pub data Calendar { absences: List<Absence>, viewer_id: Text, viewer_is_lead: Bool }
+
+// Everyone's days away from this week's Monday on, the earliest first.
+export query list(user: User, db: State, now: Now) -> Calendar {
+  (monday, is_lead) = (today(db, now).monday(), access.is_lead(user.role))
+  locked = db.locked_weeks.all().values().map(it => it.monday).filter(it => it >= monday)
+  holidays = runs(db.holidays.all().from(monday).keys(), locked, none, "Whole team", is_lead)
+  booked = db.names.all().to_list().flat_map(((id, name)) => {
+    days = db.bookings.all().under(id).from((id, monday)).keys().map(((_, day)) => day)
+    runs(days, locked, id, name, access.may_book(user.id, user.role, id))
+  })
+
+  absences = (holidays + booked).sorted_by(it => it.first)
+  Calendar { absences, viewer_id: user.id, viewer_is_lead: is_lead }
+}
+
+// `days` are in order.
+fn runs(
+  days: [Date],
+  locked_mondays: [Date],
+  person_id: Text?,
+  name: Str,
+  is_viewers_to_change: Bool,
+) -> List<Absence> {
+  var found = List<Absence>()
+  for day in days {
+    is_locked = locked_mondays.has(day.monday())
+    step = if day.weekday() == 1 { 3 } else { 1 }
+    if edit found.last() is some(run)
+        and run.is_locked == is_locked
+        and time.days_between(run.last, day) == step {
+      (run.last, run.days) = (day, run.days + 1)
+    } else {
+      found.push(Absence {
+        person_id,
+        name,
+        first: day,
+        last: day,
+        days: 1,
+        is_locked,
+        is_viewers_to_change,
+      })
+    }
+  }
+
+  found
+}
 
 // Books or cancels each weekday from `first` to `last`.
 export mutation set_booked(

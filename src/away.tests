@@ -1,4 +1,5 @@
 import tasks
+import test_tabs { BrowserTab, css }
 import server/scenarios { kill, start }
 import ./account { joined }
 import ./main { play }
@@ -137,5 +138,85 @@ test "when a booking and the lock race, the limit is for good what the reply sai
     expect statuses == [200, 200] or statuses == [400, 200]
     expect cancel(ann, march(5), march(5)) fails e and e.message == locked
     expect limit_of(ann) == if statuses[0] == 200 { 7 } else { 8 }
+  })
+}
+
+// ## The screen
+
+fn rows(tab: BrowserTab) -> List<Text> {
+  tab.texts(css(".who, .when, .days")).chunks(3).map(cells => cells.join(" | "))
+}
+
+fn choose_days(tab: BrowserTab, first: Str, last: Str = "") {
+  tab.type("First day", first)
+  tab.type("Last day (optional)", last)
+}
+
+test "someone books a range and a single day, and cancels a part or the whole" with test_tabs {
+  play(() => {
+    (_, ann) = (ready_lead(), joined("ann"))
+    tab = ann.open_tab("/")
+    tab.click("Away")
+    expect tab.is_visible("Nobody is away from this week on.")
+      and tab.count(css("form select")) == 0
+    choose_days(tab, "2027-03-04", last: "2027-03-09")
+    tab.click("Book")
+    choose_days(tab, "2027-03-02")
+    tab.click("Book")
+    expect rows(tab) == ["ann | Mar 2, 2027 | 1", "ann | Mar 4, 2027 to Mar 9, 2027 | 4"]
+
+    choose_days(tab, "2027-03-05")
+    tab.click("Cancel these days")
+    tab.click("Cancel Mar 8, 2027 to Mar 9, 2027 for ann")
+    expect rows(tab) == ["ann | Mar 2, 2027 | 1", "ann | Mar 4, 2027 | 1"] and limit_of(ann) == 5
+  })
+}
+
+test "a refusal is shown, and the dates stay" with test_tabs {
+  play(() => {
+    tab = ready_lead().open_tab("/away")
+    choose_days(tab, "2027-02-26", last: "2027-03-02")
+    tab.click(each("Book", "Cancel these days"))
+    expect tab.has_text(css("body"), out_of_reach) and tab.value("First day") == "2027-02-26"
+    expect rows(tab).is_empty()
+  })
+}
+
+test "a lead books for anyone and marks holidays, which a teammate can only see" with test_tabs {
+  play(() => {
+    (lead, ann, bo) = (ready_lead().open_tab("/away"), joined("ann"), joined("bo"))
+    lead.reload()
+    lead.type("For", id_of(ann))
+    choose_days(lead, "2027-03-03")
+    lead.click("Book")
+    lead.type("For", "")
+    choose_days(lead, "2027-03-02", last: "2027-03-03")
+    lead.click("Mark holiday")
+    tab = bo.open_tab("/away")
+    expect rows(tab) == ["Whole team | Mar 2, 2027 to Mar 3, 2027 | 2", "ann | Mar 3, 2027 | 1"]
+    expect tab.count(css("tbody button")) == 0 and limit_of(bo) == 5
+
+    choose_days(lead, "2027-03-02")
+    lead.click("Unmark holiday")
+    expect limit_of(bo) == 7
+    lead.click("Unmark Mar 3, 2027 for Whole team")
+    lead.click("Cancel Mar 3, 2027 for ann")
+    expect rows(lead).is_empty() and limit_of(ann) == 8
+  })
+}
+
+test "a locked week's days are listed apart, until that week is past" with test_tabs {
+  play(() => {
+    lead = ready_lead()
+    book(lead, march(4), march(9))
+    make_promise(lead, "Report", 1)
+    lock_week(lead)
+    tab = lead.open_tab("/away")
+    next_week = "Admin | Mar 8, 2027 to Mar 9, 2027 | 2"
+    expect rows(tab) == ["Admin | Mar 4, 2027 to Mar 5, 2027 | 2", next_week]
+    expect tab.texts(css("tbody .buttons")) == ["Locked", "Cancel"]
+    tab.close()
+    wait_for_monday()
+    expect rows(lead.open_tab("/away")) == [next_week]
   })
 }

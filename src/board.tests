@@ -149,7 +149,8 @@ test "every tooltip is on something that the keyboard can reach" with test_tabs 
 
     tab = team.lead.open_tab("/")
     for address in [
-      "/", "/backlog", "/weeks", "/weeks/1", "/insights", "/people", "/settings", "/account",
+      "/", "/backlog", "/away", "/weeks", "/weeks/1", "/insights", "/people", "/settings",
+      "/account",
     ] {
       tab.visit(address)
       expect tab.count(css("[data-tip]:not(a, button, [tabindex='0'], .meter > *)")) == 0

@@ -109,8 +109,9 @@ pub spec fn may_change(db: State, day: Date, today: Date) -> Bool {
 }
 
 pub spec fn may_change_range(db: State, first: Date, last: Date, today: Date) -> Bool {
-  (any day: Date { is_weekday_of(first, last, day) })
-    and every day: Date { if is_weekday_of(first, last, day) { may_change(db, day, today) } }
+  (any day: Date { is_weekday_of(first, last, day) }) and every day: Date {
+    if is_weekday_of(first, last, day) { may_change(db, day, today) }
+  }
 }
 
 pub spec fn owes_reason_for(db: State, person_id: Str, key: PromiseKey) -> Bool {

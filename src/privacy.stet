@@ -69,6 +69,12 @@ pub fn my_name(worlds: Worlds, user: User) -> Alike {
   worlds.read_alike(user, db => account.my_name(user, db))
 }
 
+pub fn away_list(worlds: Worlds, user: User, now: Now) -> Alike {
+  claim result
+
+  worlds.read_alike(user, db => away.list(user, db, now))
+}
+
 pub fn backlog_list(worlds: Worlds, user: User) -> Alike {
   claim result
 

@@ -39,7 +39,10 @@ pub fn locked_promises_stand(before: State, after: State) -> Bool {
 pub fn promises_fit_limits(before: State, after: State, now: Moment) -> Bool {
   after.promises.all_changes(before.promises, ((week, _), old_row, new_row) => {
     made = new_row else return true
-    if old_row is some(was) and was.owner_id == made.owner_id and was.points >= made.points { return true }
+    if old_row is some(was) and was.owner_id == made.owner_id and was.points >= made.points {
+      return true
+    }
+
     week == after.current_week
       and record.points_left(after, made.owner_id, week, monday_of(after, week, now)) >= 0
   })
@@ -188,7 +191,10 @@ pub fn days_away_are_their_owners(before: State, after: State, user_id: Str) -> 
 
 pub fn locked_days_stand(before: State, after: State) -> Bool {
   after.bookings.all_changes(before.bookings, ((_, day), _, _) => not is_in_locked_week(after, day))
-    and after.holidays.all_changes(before.holidays, (day, _, _) => not is_in_locked_week(after, day))
+    and after.holidays.all_changes(
+      before.holidays,
+      (day, _, _) => not is_in_locked_week(after, day),
+    )
 }
 
 pub fn time_off_changes_alone(before: State, after: State) -> Bool {

@@ -62,7 +62,9 @@ pub fn booking(person: TestClient, first: Date, last: Date) -> ExportCall<()> {
 
 pub fn holiday(day: Date) -> ExportCall<()> { Server.away.set_holiday(day, day, true) }
 
-pub fn book(person: TestClient, first: Date, last: Date) { person.send(booking(person, first, last)) }
+pub fn book(person: TestClient, first: Date, last: Date) {
+  person.send(booking(person, first, last))
+}
 
 pub fn cancel(person: TestClient, first: Date, last: Date) {
   person.send(Server.away.set_booked(id_of(person), first, last, false))

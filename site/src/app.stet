@@ -4,6 +4,7 @@ import calls { CallError }
 import icons { Icon }
 import site
 import ./account_screen
+import ./away_screen
 import ./backlog_screen
 import ./board_screen
 import ./history_screens

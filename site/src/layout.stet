@@ -67,6 +67,9 @@ view Navigation(is_lead: Bool) {
     <a href="/backlog" aria-current={if @section == "backlog" { "page" }}>
       <Icon name={icons.inbox}/>"Backlog"
     </a>
+    <a href="/away" aria-current={if @section == "away" { "page" }}>
+      <Icon name={icons.calendar_off}/>"Away"
+    </a>
     <a href="/weeks" aria-current={if @section == "weeks" { "page" }}>
       <Icon name={icons.archive}/>"History"
     </a>
