@@ -56,7 +56,7 @@ Promises:
 - The forecast is of the full limit. There's none while someone is over their limit, or for a week that's excused.
 - Before its Friday, a week can be closed only if every promise in it is finished, and one that has a reason isn't. Until then the lead's button is off, and says why. From Friday on it can be closed, however late it was locked.
 - Closing doesn't wait for reasons, and the misses of someone who has left stay unexplained.
-- Locking or closing is refused once if the promises have changed since the lead saw them. The tick that turns the close button on doesn't count, and an untick that turns it off withdraws any question that the lead is being asked.
+- Locking or closing is refused once if the promises have changed since the lead saw them. The change that brings everyone within their limit doesn't count, and nor does the tick that turns the close button on. An untick that turns it off withdraws any question that the lead is being asked.
 - A new starting limit applies to the week that's being planned, and never to a locked one.
 - An owner may give a reason before the week closes, to warn the team. If it has a note, ticking the task off asks first, since that deletes the note.
 - Every teammate is trusted with the backlog. Anyone may add tasks without limit, and reword or delete any that's waiting, with no undo.

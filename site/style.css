@@ -112,6 +112,8 @@ fieldset[name=code] { display: contents }
 .note { display: flex; gap: .3rem; color: var(--muted-foreground); white-space: pre-line }
 .note svg { flex: none; width: 1em; height: 1lh }
 .what > label ~ small { margin-inline-start: 1.75rem }
+.circumstance { display: flex; align-items: center; gap: .4rem; margin: 0; color: var(--muted-foreground); font-size: .8125rem }
+.over { margin: 0 }
 .owed { background: var(--warning-soft); border-color: transparent }
 .points { flex: none; color: var(--muted-foreground); font-size: .8125rem; font-weight: 600; font-variant-numeric: tabular-nums }
 

@@ -1,13 +1,16 @@
+import calls { Edit }
 import tasks
 import test_tabs { BrowserTab, css }
-import server/scenarios { kill, start }
+import server/scenarios { becomes_true, kill, start, wait }
 import ./account { joined }
 import ./main { play }
+import ./team_settings { Choices }
 import ./scenes {
   board_for, book, booking, cancel, close_on_friday, holiday, id_of, limit_of, lock_week, locking,
-  make_promise, march, ready_lead, standing_of, wait_for_monday,
+  make_promise, march, ready_lead, resize, set_starting_limit, standing_of, wait_for_monday,
 }
 import ./planning
+import ./backlog
 
 with scenarios
 
@@ -218,5 +221,103 @@ test "a locked week's days are listed apart, until that week is past" with test_
     tab.close()
     wait_for_monday()
     expect rows(lead.open_tab("/away")) == [next_week]
+  })
+}
+
+// ## The board
+
+test "each card shows its owner's days away, and why they have no promises" with test_tabs {
+  play(() => {
+    (lead, ann, bo) = (ready_lead(), joined("ann"), joined("bo"))
+    book(bo, march(1), march(5))
+    book(ann, march(4), march(9))
+    lead.send(holiday(march(2)))
+    make_promise(ann, "Report", 4)
+    tab = ann.open_tab("/")
+    expect tab.texts(css(".mine .days-away")) == ["Away Tue, Thu, Fri"]
+    expect tab.texts(css(".lane .days-away")) == ["Away Tue", "Away Mon, Tue, Wed, Thu, Fri"]
+    expect tab.texts(css(".lane .summary")) == ["0 of 7 points promised", "Away this week"]
+    expect tab.texts(css(".lane-limit")) == ["Limit 7", "Limit 0"]
+    own = bo.open_tab("/")
+    expect own.texts(css(".mine .summary")) == ["Away this week"]
+    expect own.is_visible("You're away all week, so there's nothing to promise.")
+
+    lock_week(lead)
+    tab.reload()
+    expect tab.texts(css(".lane .summary")) == ["No promises this week", "Away this week"]
+    close_on_friday(lead)
+    tab.visit("/weeks/1")
+    expect tab.texts(css(".days-away")) == ["Away Tue, Thu, Fri"]
+    expect tab.texts(css(".lane-limit")) == ["Limit 4"]
+  })
+}
+
+const ann_is_over = "It can't be locked while anyone is over their limit: ann."
+
+test "a week that moves on can leave someone over, which holds up only the lock" with test_tabs {
+  play(() => {
+    (lead, ann, bo) = (ready_lead(), joined("ann"), joined("bo"))
+    book(ann, march(10), march(12))
+    make_promise(ann, "Report", 5)
+    make_promise(ann, "Slides", 3)
+    wait_for_monday()
+    expect limit_of(ann) == 4 and standing_of(ann).tally.promised == 8
+    expect lock_week(lead) fails e and e.message == ann_is_over
+    tab = lead.open_tab("/")
+    expect tab.is_disabled("Lock the week") and tab.is_visible(ann_is_over)
+    expect tab.has_text(css(".lane .over"), "4 points over the limit.")
+
+    make_promise(bo, "Survey", 2)
+    book(bo, march(9), march(9))
+    set_starting_limit(lead, 8)
+    lead.send(holiday(march(12)))
+    expect make_promise(ann, "Memo", 1) fails e and e.message.ends_with("this week is 4.")
+    expect resize(ann, "Report", 6) fails e and e.message.ends_with("this week is 4.")
+    resize(ann, "Report", 4)
+    expect lock_week(lead) fails e and e.message == ann_is_over
+
+    expect becomes_true(15s, () => tab.has_text(css(".over"), "3 points over the limit."))
+    tab.click("Put back Slides")
+    tab.click("Put it back")
+    expect tab.count(css(".over")) == 0
+    tab.click("Lock the week")
+    tab.click("Lock it")
+    expect board_for(lead).week.stage is :locked
+  })
+}
+
+test "someone whose week moves on to one that they're away for can still reword" with test_tabs {
+  play(() => {
+    (_, ann) = (ready_lead(), joined("ann"))
+    book(ann, march(8), march(12))
+    make_promise(ann, "Report", 5)
+    ann.send(Server.backlog.add("Survey"))
+    wait_for_monday()
+    tab = ann.open_tab("/")
+    expect tab.texts(css(".mine .summary")) == ["5 of 0 points promised"]
+    expect tab.has_text(css(".mine .over"), "5 points over the limit.")
+    expect tab.is_visible("You're over your limit, so you can't add or enlarge a promise.")
+    tab.click("Edit Report")
+    tab.type("New title", "Short report")
+    tab.click("Save")
+    expect tab.texts(css(".mine .title")) == ["Short report"]
+    tab.click("Promise Survey")
+    expect tab.is_visible("You're 5 points over your limit.")
+  })
+}
+
+test "a new time zone moves the week like a Sunday night, and a new starting limit is judged there" {
+  play(() => {
+    (lead, ann) = (ready_lead(), joined("ann"))
+    book(ann, march(10), march(12))
+    make_promise(ann, "Report", 6)
+    wait(6 * 24h + 4h)  // It's Monday in Auckland.
+    east = Choices { time_zone: "Pacific/Auckland" }
+    lower = Server.team_settings.save(Edit.of(Choices {}, Choices { ..east, starting_limit: 7 }))
+    expect lead.send(lower) fails e and e.message.starts_with("ann has already promised 6 points")
+    expect limit_of(ann) == 8
+    _ = lead.send(Server.team_settings.save(Edit.of(Choices {}, east)))
+    expect limit_of(ann) == 4
+    expect book(ann, march(5), march(5)) fails e and e.message == out_of_reach
   })
 }

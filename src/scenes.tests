@@ -7,7 +7,7 @@ import ./account { joined, signed_in }
 import ./away
 import ./board { Board, Card, Standing }
 import ./outcomes { Explanation }
-import ./planning
+import ./planning { Terms }
 import ./team_settings { Choices }
 import ./weeks
 
@@ -39,6 +39,15 @@ pub fn card_called(person: TestClient, title: Str) -> Card {
 
 pub fn make_promise(person: TestClient, title: Str, points: Points) {
   person.send(Server.planning.promise_new(board_for(person).week.number, title, points))
+}
+
+pub fn resize(person: TestClient, title: Str, points: Points) {
+  card = card_called(person, title)
+  was = Terms { title: card.title, points: card.points }
+  _ = person.send(Server.planning.revise(card.week, card.task_id, Edit.of(was, Terms {
+    ..was,
+    points,
+  })))
 }
 
 pub fn finish(person: TestClient, title: Str) {

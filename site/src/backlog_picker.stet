@@ -48,7 +48,11 @@ pub view SizingDialog(week: Int, waiting: Task, points_left: Int, on.close) {
     >
       <hgroup>
         <h2>{@latest.title}</h2>
-        <p>"You have {words.points(points_left)} left to promise."</p>
+        if points_left < 0 {
+          <p>"You're {words.points(-points_left)} over your limit."</p>
+        } else {
+          <p>"You have {words.points(points_left)} left to promise."</p>
+        }
       </hgroup>
       <Field label="Size in points" name="points" inputmode="numeric" required autofocus/>
       <footer>

@@ -3,7 +3,8 @@ import avatar { Avatar }
 import ../../src/board { Board, Card, Standing }
 import ./planning_forms { PutBackButton }
 import ./promise_parts {
-  Meter, MissedBefore, OutcomeMark, PointsChip, cards_of, delivered, note_on, outcome, summary,
+  Circumstances, Meter, MissedBefore, OutcomeMark, PointsChip, cards_of, days_worked, delivered,
+  note_on, outcome, summary,
 }
 import ./reasons { ExplainButton, GivenReason }
 import ./words
@@ -46,11 +47,12 @@ view Lane(shown: Board, standing: Standing) {
       <span class="badge lane-limit">"Limit {standing.limit}"</span>
     </header>
     <Meter week={shown.week} standing={standing}/>
+    <Circumstances standing={standing}/>
     if standing.reasons_owed > 0 and shown.week.stage is not :closed {
       <p class="owing">
         "Has {standing.reasons_owed.with_noun("miss", "misses")} to explain before promising more."
       </p>
-    } else if @cards.is_empty() {
+    } else if @cards.is_empty() and shown.week.stage is :planning and days_worked(standing) > 0 {
       <p class="muted">"No promises."</p>
     }
     <ul class="promises">

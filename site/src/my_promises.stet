@@ -3,7 +3,9 @@ import ../../src/board { Board, Standing }
 import ./backlog_picker { BacklogPicker }
 import ./locked_promise { LockedPromise }
 import ./planning_forms { NewPromiseForm, PlannedPromise }
-import ./promise_parts { Meter, cards_of, note_on, points_left, summary }
+import ./promise_parts {
+  Circumstances, Meter, cards_of, days_worked, note_on, points_left, summary,
+}
 
 pub view MyPromises(shown: Board, standing: Standing) {
   live week = shown.week
@@ -15,6 +17,7 @@ pub view MyPromises(shown: Board, standing: Standing) {
       <p class="end muted summary">{summary(standing, @week.stage)}</p>
     </header>
     <Meter week={@week} standing={standing}/>
+    <Circumstances standing={standing}/>
     if @cards.is_empty() {
       <p class="empty">"You haven't promised anything this week."</p>
     }
@@ -28,7 +31,11 @@ pub view MyPromises(shown: Board, standing: Standing) {
       }
     </ul>
     if @week.stage is :planning {
-      <NewPromiseForm week={@week.number} points_left={points_left(standing)}/>
+      <NewPromiseForm
+        week={@week.number}
+        points_left={points_left(standing)}
+        is_away={days_worked(standing) == 0}
+      />
       <BacklogPicker week={@week.number} points_left={points_left(standing)}/>
     }
   </section>

@@ -10,7 +10,7 @@ import ./promise_parts { MissedBefore, PointsChip }
 import ./words
 
 // The form is offered even when nothing is left, since the server's refusal says why.
-pub view NewPromiseForm(week: Int, points_left: Int) {
+pub view NewPromiseForm(week: Int, points_left: Int, is_away: Bool) {
   <form
     class="promise-form"
     on.submit={
@@ -37,6 +37,10 @@ pub view NewPromiseForm(week: Int, points_left: Int) {
   <small class="muted points-left">
     if points_left > 0 {
       "You have {words.points(points_left)} left to promise."
+    } else if points_left < 0 {
+      "You're over your limit, so you can't add or enlarge a promise."
+    } else if is_away {
+      "You're away all week, so there's nothing to promise."
     } else {
       "You're at your limit. To take on something else, put a task back first."
     }

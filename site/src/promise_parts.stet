@@ -1,5 +1,7 @@
 // The pieces that a list of promises is drawn with.
 import icons { Icon }
+import locale
+import ../../share/limit { working_days }
 import ../../share/promise { Note, Progress, Stage, Tally }
 import ../../src/board { Board, Card, Standing, Week }
 import ./words
@@ -44,8 +46,13 @@ pub fn cards_of(week: Week, standing: Standing) -> List<Card> {
 
 pub fn points_left(standing: Standing) -> Int { standing.limit - standing.tally.promised }
 
+pub fn is_over(standing: Standing) -> Bool { points_left(standing) < 0 }
+
+pub fn days_worked(standing: Standing) -> Int { working_days - standing.days_away.size }
+
 pub fn summary(standing: Standing, stage: Stage) -> Text {
-  if stage is not :planning and standing.tally.made == 0 { return "Sitting this week out" }
+  if standing.tally.made == 0 and days_worked(standing) == 0 { return "Away this week" }
+  if standing.tally.made == 0 and stage is not :planning { return "No promises this week" }
   if stage is not :planning { return delivered(standing.tally) }
   "{standing.tally.promised} of {words.points(standing.limit)} promised"
 }
@@ -54,13 +61,28 @@ pub fn delivered(tally: Tally) -> Text {
   "{tally.delivered} of {words.points(tally.promised)} delivered"
 }
 
-// A bar as long as someone's limit, with a piece for each promise.
+// What a person's card says about their week, besides its promises.
+pub view Circumstances(standing: Standing) {
+  if not standing.days_away.is_empty() {
+    <p class="circumstance days-away">
+      <Icon name={icons.calendar_off}/>
+      "Away {standing.days_away.map(day => locale.weekday_name(day.weekday(), short: true)).join(", ")}"
+    </p>
+  }
+  if is_over(standing) {
+    <p class="alert warning over">
+      "{words.points(-points_left(standing))} over the limit. The week can't be locked until promises are shrunk or put back."
+    </p>
+  }
+}
+
+// A bar as long as someone's limit, or their promises if they're over it, with a piece for each.
 pub view Meter(week: Week, standing: Standing) {
   <div class="meter" aria-hidden="true">
     for card in cards_of(week, standing) {
       <span
         class={outcome(card.progress, week.stage).name}
-        style.width="{percent(card.points, standing.limit)}%"
+        style.width="{percent(card.points, max(standing.limit, standing.tally.promised))}%"
         data-tip={card.title}
       ></span>
     }

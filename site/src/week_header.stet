@@ -3,6 +3,7 @@ import icons { Icon }
 import ../../share/promise { Stage }
 import ../../src/board { Board }
 import ./lead_buttons { CloseButton, LockButton }
+import ./promise_parts { is_over }
 import ./words
 
 pub view WeekHeader(shown: Board) {
@@ -18,10 +19,13 @@ pub view WeekHeader(shown: Board) {
     </hgroup>
     <div class="row week-controls">
       <Stages current={shown.week.stage}/>
-      if shown.viewer_is_lead and shown.week.stage is :planning { <LockButton shown={shown}/> }
+
+      // Each button starts over when it comes on, or the put-back or the tick that turned it on
+      // would count as a change that the lead hadn't seen, and stop their first press.
+      if shown.viewer_is_lead and shown.week.stage is :planning {
+        <LockButton shown={shown} key={shown.standings.any(is_over)}/>
+      }
       if shown.viewer_is_lead and shown.week.stage is :locked {
-        // The button starts over when it comes on, or the tick that turned it on would count as a
-        // change that the lead hadn't seen, and stop their first press.
         <CloseButton shown={shown} key={shown.close_refusal is none}/>
       }
     </div>
