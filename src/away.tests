@@ -2,12 +2,13 @@ import calls { Edit }
 import tasks
 import test_tabs { BrowserTab, css }
 import server/scenarios { becomes_true, kill, start, wait }
-import ./account { joined }
+import ./account { joined, signed_in }
 import ./main { play }
 import ./team_settings { Choices }
 import ./scenes {
   board_for, book, booking, cancel, close_on_friday, holiday, id_of, limit_of, lock_week, locking,
-  make_promise, march, ready_lead, resize, set_starting_limit, standing_of, wait_for_monday,
+  make_promise, march, play_week, ready_lead, resize, set_starting_limit, standing_of,
+  wait_for_monday,
 }
 import ./planning
 import ./backlog
@@ -319,5 +320,78 @@ test "a new time zone moves the week like a Sunday night, and a new starting lim
     _ = lead.send(Server.team_settings.save(Edit.of(Choices {}, east)))
     expect limit_of(ann) == 4
     expect book(ann, march(5), march(5)) fails e and e.message == out_of_reach
+  })
+}
+
+// ## Later limits
+
+test "short weeks count as whole ones, and the chart shows them as they were" with test_tabs {
+  play(() => {
+    (lead, ann) = (ready_lead(), joined("ann"))
+    book(ann, march(24), march(26))
+    book(ann, march(31), date("2027-04-02"))
+    for _ in 0..3 { play_week(lead, [(ann, "Report", 8, :finished)]) }
+    for _ in 0..2 {
+      expect limit_of(signed_in("ann")) == 4
+      play_week(signed_in("admin"), [(signed_in("ann"), "Memo", 3, :finished)])
+    }
+
+    tab = signed_in("ann").open_tab("/")
+    expect tab.is_visible("Week of April 5, 2027") and tab.texts(css(".limit")) == ["8 points"]
+    expect tab.texts(css(".workings li")) == ["8", "7", "7"]
+    tab.click("Insights")
+    tab.click(css("tbody a", text: "ann"))
+    expect tab.texts(css("#points-chart b")) == ["8/8", "8/8", "8/8", "3/3", "3/3"]
+    expect tab.texts(css(".ceiling")) == ["8", "8", "8", "4", "4"]
+  })
+}
+
+test "someone who works three days a week is shown both steps of their limit" with test_tabs {
+  play(() => {
+    (lead, bo) = (ready_lead(), joined("bo"))
+    for (thursday, friday) in [(4, 5), (11, 12), (18, 19), (25, 26)] {
+      book(bo, march(thursday), march(friday))
+    }
+
+    for points in [4, 2, 5] {
+      expect limit_of(bo) == 5
+      play_week(lead, [(bo, "Survey", points, :finished)])
+    }
+
+    expect standing_of(bo).full_limit == 7
+    make_promise(bo, "Budget", 4)
+    tab = bo.open_tab("/")
+    expect tab.texts(css(".limit")) == ["5 points"]
+    expect tab.texts(css(".workings li")) == ["6", "3", "8"] and tab.texts(css(".middle")) == ["6"]
+    expect tab.has_text(css(".limit-card"), "so your full limit is 7.")
+    expect tab.has_text(
+      css(".short-weeks"),
+      "4 points in 3 days as 6, 2 points in 3 days as 3, and 5 points in 3 days as 8.",
+    )
+    expect tab.texts(css(".days-step"))
+      == ["You work 3 of 5 days this week, so your limit is 7 × 3 ÷ 5, rounded up."]
+
+    // Four points in three days would count as 6, beside his 3 and 8.
+    expect tab.is_visible("Keep every promise, and your next full limit will be 7.")
+    tab.click("Insights")
+    expect tab.texts(css("tbody td:nth-child(4)")) == ["5"]
+
+    cancel(bo, march(25), march(26))
+    expect limit_of(bo) == 7
+    make_promise(bo, "Demo", 3)
+    expect book(bo, march(26), march(26)) fails e
+      and e.message.starts_with("bo has already promised 7 points")
+  })
+}
+
+test "there's no forecast for promises that are over the limit" with test_tabs {
+  play(() => {
+    lead = ready_lead()
+    for _ in 0..2 { play_week(lead, [(lead, "Report", 5, :finished)]) }
+    book(lead, march(each(22, 23)), march(26))
+    make_promise(lead, "Slides", 5)
+    wait_for_monday()
+    tab = lead.open_tab("/")
+    expect tab.count(css(".forecast")) == 0 and tab.count(css(".days-step")) == 1
   })
 }

@@ -91,7 +91,7 @@ test "a newcomer's forecast begins in their third week" with test_tabs {
 
     play_week(lead, [(lead, "Survey", 6, :finished)])
     make_promise(lead, "Budget", 3)
-    expect lead.open_tab("/").is_visible("Keep every promise, and your next limit will be 4.")
+    expect lead.open_tab("/").is_visible("Keep every promise, and your next full limit will be 4.")
   })
 }
 
@@ -106,10 +106,10 @@ test "the forecast drops the oldest week, and follows what's ticked" with test_t
     tab = team.ann.open_tab("/")
     tab.click("Small")
     expect tab.texts(css(".forecast")) == [
-      "Keep every promise, and your next limit will be 5. If the week closed now, it would be 2.",
+      "Keep every promise, and your next full limit will be 5. If the week closed now, it would be 2.",
     ]
     tab.click("Big")
-    expect tab.is_visible("You've kept every promise. Your next limit will be 5.")
+    expect tab.is_visible("You've kept every promise. Your next full limit will be 5.")
   })
 }
 

@@ -1,41 +1,62 @@
 // Shows someone how their limit was worked out, and where it's heading.
-import ../../share/limit { limit_after, weeks_that_count }
+import locale
+import ../../share/limit { Delivery, limit_after, weeks_that_count, working_days }
 import ../../share/promise { Stage }
 import ../../src/board { Standing }
-import ./promise_parts { percent }
+import ./promise_parts { days_worked, is_over, percent }
 import ./words
 
 pub view LimitCard(standing: Standing, stage: Stage) {
   live weeks_to_go = weeks_that_count - standing.recent.size
+  live days = days_worked(standing)
 
   <section class="card limit-card">
     <h2>"Your limit"</h2>
     <p class="limit">{words.points(standing.limit)}</p>
     if @weeks_to_go > 0 {
       <p class="muted">
-        "This is the team's starting limit. After {@weeks_to_go.with_noun("more week", "more weeks")} with promises, it becomes the middle value of what you delivered in your last three, plus one."
+        "Your full limit is the team's starting limit, {standing.full_limit}. After {@weeks_to_go.with_noun("more week", "more weeks")} with promises, it becomes the middle value of what your last three count as, plus one."
       </p>
     } else {
-      <Workings
-        delivered={standing.recent.reversed().map(it => it.counts_as())}
-        middle={standing.full_limit - 1}
-      />
-      <p class="muted">
-        "That's what you delivered in your last three weeks. The middle value is {standing.full_limit - 1}, and you get one more."
-      </p>
+      <FullLimit weeks={standing.recent.reversed()} full_limit={standing.full_limit}/>
     }
-    if @weeks_to_go <= 1 and standing.tally.made > 0 {
+    <p class="muted days-step">
+      if @days == working_days {
+        "You work all five days this week, so you get your full limit."
+      } else {
+        "You work {@days} of 5 days this week, so your limit is {standing.full_limit} × {@days} ÷ 5, rounded up."
+      }
+    </p>
+
+    // Promises that are over the limit can't be locked as they are, and may have no days to count.
+    if @weeks_to_go <= 1 and standing.tally.made > 0 and not is_over(standing) {
       <Forecast standing={standing} stage={stage}/>
     }
   </section>
 }
 
-view Workings(delivered: List<Int>, middle: Int) {
-  live most = delivered.max() else 0
+view FullLimit(weeks: List<Delivery>, full_limit: Int) {
+  live short_weeks = weeks.filter(it => it.days_worked < working_days).map(it => {
+    "{words.points(it.points)} in {it.days_worked.with_noun("day", "days")} as {it.counts_as()}"
+  })
 
-  <ol class="workings" aria-label="Points delivered in your last three weeks, oldest first">
-    for i, points in delivered key i {
-      <li class.middle={delivered.find(middle) == i}>
+  <Workings counted={weeks.map(it => it.counts_as())} middle={full_limit - 1}/>
+  <p class="muted">
+    "That's what your last three weeks count as. The middle value is {full_limit - 1}, and you get one more, so your full limit is {full_limit}."
+  </p>
+  if not @short_weeks.is_empty() {
+    <p class="muted short-weeks">
+      "A short week is counted as if it had five days, rounded down: {locale.list(@short_weeks)}."
+    </p>
+  }
+}
+
+view Workings(counted: List<Int>, middle: Int) {
+  live most = counted.max() else 0
+
+  <ol class="workings" aria-label="What your last three weeks count as, oldest first">
+    for i, points in counted key i {
+      <li class.middle={counted.find(middle) == i}>
         <span style.height="{percent(points, @most)}%"><b>{points}</b></span>
       </li>
     }
@@ -43,14 +64,14 @@ view Workings(delivered: List<Int>, middle: Int) {
 }
 
 view Forecast(standing: Standing, stage: Stage) {
-  live at_best = next_limit(standing, standing.tally.promised)
-  live so_far = next_limit(standing, standing.tally.delivered)
+  live at_best = next_full_limit(standing, standing.tally.promised)
+  live so_far = next_full_limit(standing, standing.tally.delivered)
 
   <p class="forecast">
     if standing.tally.kept == standing.tally.made {
-      "You've kept every promise. Your next limit will be {@at_best}."
+      "You've kept every promise. Your next full limit will be {@at_best}."
     } else {
-      "Keep every promise, and your next limit will be {@at_best}."
+      "Keep every promise, and your next full limit will be {@at_best}."
       if stage is :locked and @so_far < @at_best {
         " If the week closed now, it would be {@so_far}."
       }
@@ -58,9 +79,7 @@ view Forecast(standing: Standing, stage: Stage) {
   </p>
 }
 
-fn next_limit(standing: Standing, delivered_this_week: Int) -> Int {
-  limit_after(
-    [delivered_this_week] + standing.recent.map(it => it.counts_as()),
-    standing.full_limit,
-  )
+fn next_full_limit(standing: Standing, points_this_week: Int) -> Int {
+  this_week = Delivery { points: points_this_week, days_worked: days_worked(standing) }
+  limit_after(([this_week] + standing.recent).map(it => it.counts_as()), standing.full_limit)
 }

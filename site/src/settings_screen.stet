@@ -30,7 +30,7 @@ view SettingsScreen() at "/settings" in Shell {
         <input type="number" min="1" value={edit @draft.starting_limit} required/>
       </label>
       <small class="muted">
-        "The points that someone may promise each week until they have three weeks behind them. After that, their own record sets their limit."
+        "The points that someone may promise in a five-day week until they have three weeks behind them. After that, their own record sets their limit."
       </small>
     </div>
     <TimeZoneField chosen={@draft.time_zone.text()} on.choose={@draft.time_zone.set(value)}/>
