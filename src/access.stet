@@ -116,6 +116,28 @@ pub fn days_to_change(db: State, first: Date, last: Date, now: Moment) -> List<D
   days
 }
 
+// Why that lead can't excuse the person's week, or take an excuse back.
+pub fn excuse_refusal(db: State, lead_id: Str, week: Int, person_id: Str) -> Text? {
+  is_open = match db.stage_of(db.current_week) {
+    :planning => week == db.current_week - 1
+    else => week == db.current_week
+  }
+
+  if not is_open {
+    return "A week can only be excused from its lock until the next week's lock."
+  }
+
+  if person_id == lead_id {
+    return "Only another lead can excuse your week, or take that back."
+  }
+
+  if record.promises_of(db, person_id, week).is_empty() {
+    return "They have no promises in that week."
+  }
+
+  none
+}
+
 const over_advice = "That would put them over their limit, so put some back first."
 
 // This follows the edit that it judges, since a refusal undoes the whole change.

@@ -10,23 +10,36 @@ import ./main { play }
 import ./people { invited }
 import ./planning { Terms }
 import ./scenes {
-  board_for, card_called, close_on_friday, close_week, explaining, finish, lock_week, make_promise,
-  ready_lead, set_starting_limit, wait_for_monday,
+  board_for, card_called, close_on_friday, close_week, excusing, explaining, finish, lock_week,
+  make_promise, ready_lead, set_starting_limit, wait_for_monday,
 }
 
 // This fails if a user can see or change what's another's, or use what's only for leads. It finds
 // each export by itself, and those that the whole team shares are listed below.
 test "each route keeps users apart" with scenarios {
   set_time_limit(5m)
-  access_test.run(play, set_up_users, [:shared(shared_routes), :untested("/_calls/weeks/lock")])
+  access_test.run(play, set_up_users, [
+    :shared(shared_routes),
+    :untested("/_calls/weeks/lock /_calls/excuses/*"),
+  ])
 }
 
 // A lock only works once, so it can't be tried if the set-up goes on past it, as the one above has
-// to. This set-up stops short of it. Each test lists as `:untested` only what the other covers.
+// to. This set-up stops short of it. Each test lists as `:untested` only what another covers.
 test "only a lead's lock is accepted" with scenarios {
   set_time_limit(5m)
-  tested_above = "/_calls/planning/* /_calls/outcomes/*"
-  access_test.run(play, set_up_a_week_to_lock, [:shared(shared_routes), :untested(tested_above)])
+  tested_elsewhere = "/_calls/planning/* /_calls/outcomes/* /_calls/excuses/*"
+  access_test.run(play, set_up_a_week_to_lock, [
+    :shared(shared_routes),
+    :untested(tested_elsewhere),
+  ])
+}
+
+// The next lock ends the time for an excuse, so this set-up ends with one.
+test "only a lead's excuse is accepted" with scenarios {
+  set_time_limit(5m)
+  tested_above = "/_calls/planning/* /_calls/outcomes/* /_calls/weeks/*"
+  access_test.run(play, set_up_an_excuse, [:shared(shared_routes), :untested(tested_above)])
 }
 
 const shared_routes = """
@@ -49,6 +62,7 @@ test "only a lead can tell what a member's email address is" with scenarios {
     play_a_week(admin, bo, "bo")
     expect lock_week(bo) fails e and e.kind is :forbidden
     expect close_week(bo) fails e and e.kind is :forbidden
+    expect bo.send(excusing(bo, 1)) fails e and e.kind is :forbidden
   })
 }
 
@@ -122,6 +136,13 @@ fn set_up_a_week_to_lock(name: Str) -> Customer {
   customer
 }
 
+fn set_up_an_excuse(name: Str) -> Customer {
+  customer = set_up_users(name)
+  (lead, user) = (customer.staff[0], customer.people[0])
+  lead.send(excusing(user, board_for(user).week.number - 1))
+  customer
+}
+
 fn sign_everyone_up(name: Str) -> Customer {
   (user, signed_out, admin) = (joined(name), joined("old-{name}"), signed_in("admin"))
   set_starting_limit(admin, 100)
@@ -134,6 +155,7 @@ fn sign_everyone_up(name: Str) -> Customer {
     staff: [admin, copy clerk],  // They may see every user's data.
     staff_only: [
       "/_calls/people/*", "/_calls/team_settings/*", "/_calls/weeks/*", "/_calls/away/set_holiday",
+      "/_calls/excuses/*",
     ],
     refused: [
       (signed_out, "/_calls/account/my_name"),

@@ -9,6 +9,7 @@ import server/backend { Now, User }
 import ../share/limit { Delivery, limit_for_days, working_days }
 import ../share/promise { Note, Points, Progress, Promise, Stage, Tally, Title }
 import ./access
+import ./account
 import ./mondays { monday_of }
 import ./plain
 import ./record
@@ -37,7 +38,8 @@ pub fn Week.stamp(self) -> WeekStamp {
   WeekStamp { number: @number, monday: @monday, stage: @stage, cards_hash }
 }
 
-// `recent` has the weeks that `full_limit` comes from, the latest first.
+// `recent` has the weeks that `full_limit` comes from, the latest first. `excused_by` is a lead's
+// name.
 pub data Standing {
   key person_id: Text,
   name: Text,
@@ -47,6 +49,7 @@ pub data Standing {
   days_away: List<Date>,
   recent: List<Delivery>,
   reasons_owed: Int,
+  excused_by: Text?,
 }
 
 pub data Board {
@@ -167,6 +170,10 @@ fn standings(db: State, week: Int, monday: Date) -> List<Standing> {
     }
   }
 
+  claim every it in result {
+    it.excused_by == db.excuses.row((week, it.person_id)).map(id => account.name_of(db, id))
+  }
+
   claim every id: Text {
     if db.names.row(id) is not none {
       any it in result { it.person_id == id }
@@ -184,6 +191,7 @@ fn standings(db: State, week: Int, monday: Date) -> List<Standing> {
       days_away,
       recent: record.recent_deliveries(db, id, week),
       reasons_owed: record.unexplained_misses(db, id).size,
+      excused_by: db.excuses.get((week, id)).map(lead_id => account.name_of(db, lead_id)),
     }
   })
 }

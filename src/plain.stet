@@ -35,14 +35,14 @@ pub spec fn days_worked(db: State, person_id: Str, monday: Date) -> Int {
 }
 
 // The points delivered and the days worked in each week of `from..week` in which they promised
-// something, the latest first.
+// something and weren't excused, the latest first.
 pub spec fn deliveries(db: State, person_id: Str, from: Int, week: Int) -> [(Int, Int)] {
   decreases week - from
 
   if from >= week { return [] }
   later = deliveries(db, person_id, from + 1, week)
   locked = db.locked_weeks.row(from) else return later
-  if promises_of(db, person_id, from).is_empty() {
+  if promises_of(db, person_id, from).is_empty() or db.excuses.row((from, person_id)) is not none {
     later
   } else {
     later + [(delivered(db, person_id, from), days_worked(db, person_id, locked.monday))]
@@ -125,6 +125,11 @@ pub spec fn is_being_planned(db: State, week: Int) -> Bool {
 
 pub spec fn is_under_way(db: State, week: Int) -> Bool {
   week == db.current_week and db.locked_weeks.row(week) is not none
+}
+
+// The week has been locked, and the next one hasn't.
+pub spec fn is_latest_locked(db: State, week: Int) -> Bool {
+  is_under_way(db, week) or is_being_planned(db, week + 1)
 }
 
 pub spec fn is_all_finished(db: State, week: Int) -> Bool {

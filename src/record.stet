@@ -39,7 +39,7 @@ pub fn days_worked(db: State, person_id: Str, monday: Date) -> Int {
 }
 
 // What they delivered in their last three weeks before this one, the latest first. A week in which
-// they promised nothing isn't one of theirs.
+// they promised nothing isn't one of theirs, and nor is one that's excused.
 pub fn recent_deliveries(db: State, person_id: Str, week: Int) -> List<Delivery> {
   spec all = plain.deliveries(db, person_id, 1, week)
   claim result.map(it => (it.points, it.days_worked)) == all[..min(all.size, 3)]
@@ -51,7 +51,7 @@ pub fn recent_deliveries(db: State, person_id: Str, week: Int) -> List<Delivery>
       == plain.deliveries(db, person_id, earlier, week)
 
     theirs = tally(db, person_id, earlier)
-    if theirs.made > 0 {
+    if theirs.made > 0 and not db.excuses.has((earlier, person_id)) {
       locked = db.locked_weeks.get(earlier) else panic("a week is locked before it's closed")
       days = days_worked(db, person_id, locked.monday)
       recent.push(Delivery { points: theirs.delivered, days_worked: days })

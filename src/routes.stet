@@ -7,6 +7,7 @@ import ./account_mail
 import ./away
 import ./backlog
 import ./board
+import ./excuses
 import ./history
 import ./insights
 import ./outcomes
@@ -29,6 +30,7 @@ pub fn add(edit router: backend.Router) {
   account.add_routes(edit router)
   away.add_routes(edit router)
   backlog.add_routes(edit router)
+  excuses.add_routes(edit router)
   history.add_routes(edit router)
   insights.add_routes(edit router)
   people.add_routes(edit router)

@@ -197,6 +197,20 @@ pub fn locked_days_stand(before: State, after: State) -> Bool {
     )
 }
 
+pub fn excuses_are_another_leads(before: State, after: State, user_id: Str, is_lead: Bool) -> Bool {
+  after.excuses.all_changes(before.excuses, ((_, person_id), _, new_row) => {
+    is_lead and person_id != user_id and (new_row is none or new_row == user_id)
+  })
+}
+
+pub fn excuses_are_timely(before: State, after: State) -> Bool {
+  current = before.current_week
+  after.excuses.all_changes(before.excuses, ((week, person_id), _, _) => {
+    latest_locked = if before.locked_weeks.has(current) { current } else { current - 1 }
+    week == latest_locked and not record.promises_of(before, person_id, week).is_empty()
+  })
+}
+
 pub fn time_off_changes_alone(before: State, after: State) -> Bool {
   if time_off_is_unchanged(before, after) { return true }
   after.promises.all_changes(before.promises, (_, _, _) => false)
@@ -207,4 +221,5 @@ pub fn time_off_changes_alone(before: State, after: State) -> Bool {
 fn time_off_is_unchanged(before: State, after: State) -> Bool {
   after.bookings.all_changes(before.bookings, (_, _, _) => false)
     and after.holidays.all_changes(before.holidays, (_, _, _) => false)
+    and after.excuses.all_changes(before.excuses, (_, _, _) => false)
 }

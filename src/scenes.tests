@@ -6,6 +6,7 @@ import ../share/promise { Note, Points, Progress, Reason }
 import ./account { joined, signed_in }
 import ./away
 import ./board { Board, Card, Standing }
+import ./excuses
 import ./outcomes { Explanation }
 import ./planning { Terms }
 import ./team_settings { Choices }
@@ -77,6 +78,11 @@ pub fn book(person: TestClient, first: Date, last: Date) {
 
 pub fn cancel(person: TestClient, first: Date, last: Date) {
   person.send(Server.away.set_booked(id_of(person), first, last, false))
+}
+
+// The call that excuses that person's week, or takes that back.
+pub fn excusing(person: TestClient, week: Int, is_excused: Bool = true) -> ExportCall<()> {
+  Server.excuses.set_excused(week, id_of(person), is_excused)
 }
 
 // The calls that lock and close the week as it is now.

@@ -60,6 +60,9 @@ pub type State {
   // The days that each person has booked, by their id, and those that the whole team has off.
   pub bookings: store.Table<(Text, time.Date), ()> = store.Table(),
   pub holidays: store.Table<time.Date, ()> = store.Table(),
+
+  // The id of the lead who excused a week, by its number and the id of the person whose it is.
+  pub excuses: store.Table<(Int, Text), Text> = store.Table(),
 }
 
 pub fn State.stage_of(self, week: Int) -> Stage {
@@ -224,6 +227,18 @@ pub State is saved_state.Stored {
       rules.locked_days_stand(before, after),
     )
     proved require kept_locked_days
+
+    kept_excusers = tx.keeps_rule(
+      "only another lead excuses someone's week or takes that back, in their own name",
+      rules.excuses_are_another_leads(before, after, tx.user_id, is_lead),
+    )
+    proved require kept_excusers
+
+    kept_timely_excuses = tx.keeps_rule(
+      "an excuse is for promises in the latest week to be locked",
+      rules.excuses_are_timely(before, after),
+    )
+    proved require kept_timely_excuses
 
     kept_time_off_alone = tx.keeps_rule(
       "booking or excusing changes no promise, reason or tick",

@@ -321,7 +321,60 @@ test "a locked week's days away never change" {
   expect verdict(before, "lee", db => db.holidays.remove(march(2))) == refused
 }
 
+test "only another lead excuses someone's week or takes that back, in their own name" {
+  refused = "only another lead excuses someone's week or takes that back, in their own name"
+  var before = sample(:locked)
+  before.promises.put(more, promise_by("lee", 1))
+  (who, whose) = (each("ann", "bo", "lee"), each("ann", "lee"))
+  expected = if who == "lee" and whose == "ann" { allowed } else { refused }
+  expect verdict(before, who, db => db.excuses.put((1, whose), who)) == expected
+  expect verdict(before, who, db => db.excuses.put((1, whose), "max")) == refused
+  before.excuses.put((1, whose), "max")
+  expect verdict(before, who, db => db.excuses.remove((1, whose))) == expected
+}
+
+test "an excuse is for promises in the latest week to be locked" {
+  refused = "an excuse is for promises in the latest week to be locked"
+  for stage in Stage.all {
+    expect verdict(sample(stage), "lee", db => db.excuses.put((1, "ann"), "lee"))
+      == if stage is :planning { refused } else { allowed }
+    expect verdict(sample(stage), "lee", db => db.excuses.put((1, "bo"), "lee")) == refused
+  }
+
+  var before = sample(:closed)
+  before.locked_weeks.put(2, LockedWeek { monday: march(8), starting_limit: 8 })
+  expect verdict(before, "lee", db => db.excuses.put((1, "ann"), "lee")) == refused
+  before.excuses.put((1, "ann"), "lee")
+  expect verdict(before, "lee", db => db.excuses.remove((1, "ann"))) == refused
+}
+
+test "taking an excuse back puts nobody over their limit" {
+  var before = State { current_week: 4 }
+  set_starting_limit(edit before, 8)
+  for week in 1..=3 {
+    lock(edit before, week)
+    before.promises.put((week, "kept {week}"), promise_by("ann", 2, :finished))
+  }
+
+  before.excuses.put((3, "ann"), "lee")
+  points: Points = each(3, 4)
+  before.promises.put((4, "more"), promise_by("ann", points))
+  expect verdict(before, "lee", db => db.excuses.remove((3, "ann")))
+    == if points == 3 { allowed } else { squeezing }
+}
+
 const not_alone = "booking or excusing changes no promise, reason or tick"
+
+test "an excuse changes no promise, not even the lead's own" {
+  var before = sample(:locked)
+  before.promises.put(more, promise_by("lee", 1))
+  given = verdict(before, "lee", db => {
+    db.excuses.put((1, "ann"), "lee")
+    db.promises.put(more, promise_by("lee", 1, :finished))
+  })
+
+  expect given == not_alone
+}
 
 test "a booking changes no promise, reason or tick" {
   (stage, changed) = each(
