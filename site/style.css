@@ -114,6 +114,7 @@ fieldset[name=code] { display: contents }
 .what > label ~ small { margin-inline-start: 1.75rem }
 .circumstance { display: flex; align-items: center; gap: .4rem; margin: 0; color: var(--muted-foreground); font-size: .8125rem }
 .over { margin: 0 }
+.excuse { justify-self: start; align-self: start }
 .owed { background: var(--warning-soft); border-color: transparent }
 .points { flex: none; color: var(--muted-foreground); font-size: .8125rem; font-weight: 600; font-variant-numeric: tabular-nums }
 

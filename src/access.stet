@@ -138,6 +138,11 @@ pub fn excuse_refusal(db: State, lead_id: Str, week: Int, person_id: Str) -> Tex
   none
 }
 
+pub fn excusable(db: State, user: User, week: Int) -> List<Text> {
+  if not is_lead(user.role) { return [] }
+  db.names.all().keys().filter(id => excuse_refusal(db, user.id, week, id) is none)
+}
+
 const over_advice = "That would put them over their limit, so put some back first."
 
 // This follows the edit that it judges, since a refusal undoes the whole change.

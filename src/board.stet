@@ -61,6 +61,7 @@ pub data Board {
   is_set_up: Bool,
   lock_refusal: Text?,
   close_refusal: Text?,
+  excusable: List<Text>,  // The ids of those whose week the viewer may excuse.
   viewer_id: Text,
   viewer_is_lead: Bool,
 }
@@ -102,6 +103,7 @@ pub fn board_of(db: State, user: User, week: Int, now: Moment, always_shown: [Te
     is_set_up: db.settings is not none,
     lock_refusal: access.lock_refusal(db, week, now),
     close_refusal: access.close_refusal(db, week, now),
+    excusable: access.excusable(db, user, week),
     viewer_id: user.id,
     viewer_is_lead: access.is_lead(user.role),
   }

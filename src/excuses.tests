@@ -1,4 +1,5 @@
 import tasks
+import test_tabs { css }
 import server/scenarios
 import ../share/promise { Progress }
 import ./board
@@ -114,5 +115,50 @@ test "when an excuse and the next week's lock race, that week's limit is what th
       expect statuses == [200, 200] or statuses == [400, 200]
       expect limit_of(ann) == if statuses[0] == 200 { 8 } else { 6 }
     })
+  })
+}
+
+// ## The page
+
+test "a lead excuses the week from its board, and everyone sees who did" with test_tabs {
+  play(() => {
+    Team { lead, ann, bo } = three_weeks()
+    for person in [copy ann, copy lead] { make_promise(person, "Plan", 3) }
+    expect lead.open_tab("/").count(css(".excuse")) == 0
+    lock_week(lead)
+    tab = lead.open_tab("/")
+    expect tab.count(css(".excuse")) == 1
+    tab.click("Excuse this week: ann")
+    (hers, his) = (ann.open_tab("/"), bo.open_tab("/"))
+    expect his.texts(css(".excused-by")) == ["Excused by Admin"] and his.count(css(".excuse")) == 0
+    expect hers.texts(css(".mine .excused-by")) == ["Excused by Admin"]
+    expect hers.texts(css(".forecast")) == ["This week is excused, so later limits will skip it."]
+    tab.click("Take the excuse back: ann")
+    expect standing_of(ann).excused_by is none
+  })
+}
+
+test "a closed week is excused from its own board, and only that person's charts mark it"
+    with test_tabs {
+  play(() => {
+    Team { lead, ann, bo } = three_weeks()
+    tab = lead.open_tab("/weeks/2")
+    expect tab.count(css(".excuse")) == 0
+    tab.visit("/weeks/3")
+    tab.click("Excuse this week: ann")
+    make_promise(ann, "Plan", 8)
+    tab.click("Take the excuse back: ann")
+    expect tab.has_text(css("body"), "ann has already promised 8 points this week.")
+
+    his = bo.open_tab("/weeks/3")
+    expect his.texts(css(".excused-by")) == ["Excused by Admin"]
+    for address in ["/insights", "/insights?person={id_of(bo)}"] {
+      his.visit(address)
+      expect his.count(css(".excused")) == 0
+    }
+
+    his.visit("/insights?person={id_of(ann)}")
+    expect his.count(css("li:nth-child(3) .excused")) == 2 and his.count(css(".excused")) == 2
+    expect his.is_visible("Mar 15: delivered 6 of 6 points, with a limit of 8, excused")
   })
 }

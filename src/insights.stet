@@ -12,8 +12,8 @@ import ./state { State, UserName }
 
 pub type WeekCount = Int where 1 <= it <= 52, "Choose from 1 to 52 weeks."
 
-// `limit` is none in a report on the whole team.
-pub data WeekResult { key number: Int, monday: Date, tally: Tally, limit: Int? }
+// In a report on the whole team, `limit` is none and no week is excused.
+pub data WeekResult { key number: Int, monday: Date, tally: Tally, limit: Int?, is_excused: Bool }
 
 pub data ReasonCount { key reason: Reason, misses: Int, points: Int }
 
@@ -55,7 +55,8 @@ export query report(_: User, db: State, person_id: Text, week_count: WeekCount) 
     }
 
     limit = if is_team { none } else { some(record.limit_of(db, person_id, number, monday)) }
-    weeks.push(WeekResult { number, monday, tally: Tally.of(promises), limit })
+    is_excused = db.excuses.has((number, person_id))
+    weeks.push(WeekResult { number, monday, tally: Tally.of(promises), limit, is_excused })
     all_promises.append(promises)
   }
 
@@ -169,6 +170,7 @@ spec fn are_reasons_of(counts: [ReasonCount], promises: [Promise]) -> Bool {
 spec fn is_true_week(week: WeekResult, db: State, person_id: Str) -> Bool {
   plain.is_tally_of(week.tally, charted(db, person_id, week.number))
     and db.locked_weeks.row(week.number)?.monday == week.monday
+    and week.is_excused == (db.excuses.row((week.number, person_id)) is not none)
     and if week.limit is some(limit) {
       limit == plain.limit(db, person_id, week.number, week.monday)
     } else {

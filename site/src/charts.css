@@ -18,6 +18,7 @@
 .column-chart a:hover { background: var(--muted) }
 .column-chart b { margin-top: .4rem; font-size: .8125rem }
 .column-chart small { color: var(--muted-foreground); font-size: .75rem }
+.excused { color: var(--primary-text); font-size: .6875rem; font-weight: 600 }
 .plot { position: relative; display: flex; flex-direction: column; align-items: center; justify-content: end; height: 14rem; border-bottom: 1px solid var(--input) }
 .plot .bar { flex: none; width: min(62%, 3.5rem) }
 .ceiling { position: absolute; width: min(86%, 4.5rem); border-bottom: 2px solid; color: var(--primary-text); font-size: .75rem; font-weight: 600 }

@@ -55,7 +55,8 @@ view ColumnChart(title: Str, columns: List<Column>, children: view(), ...section
 
 view Bar(column: Column, tallest: Int) {
   live date = locale.date(column.week.monday, :month_and_day)
-  live label = "{@date}: {column.description}"
+  live label =
+    "{@date}: {column.description}{if column.week.is_excused { ", excused" } else { "" }}"
 
   <li>
     <a href="/weeks/{column.week.number}" aria-label={@label} data-tip={@label}>
@@ -73,6 +74,7 @@ view Bar(column: Column, tallest: Int) {
         if column.total == 0 { "–" } else { "{column.kept}/{column.total}" }
       </b>
       <small>{@date}</small>
+      if column.week.is_excused { <span class="excused">"Excused"</span> }
     </a>
   </li>
 }

@@ -1,6 +1,7 @@
 // A card for each person, with their promises for a week.
 import avatar { Avatar }
 import ../../src/board { Board, Card, Standing }
+import ./lead_buttons { ExcuseButton }
 import ./planning_forms { PutBackButton }
 import ./promise_parts {
   Circumstances, Meter, MissedBefore, OutcomeMark, PointsChip, cards_of, days_worked, delivered,
@@ -60,6 +61,9 @@ view Lane(shown: Board, standing: Standing) {
         <LaneRow shown={shown} card={card}/>
       }
     </ul>
+    if shown.excusable.has(standing.person_id) {
+      <ExcuseButton week={shown.week.number} standing={standing}/>
+    }
   </article>
 }
 

@@ -1,10 +1,12 @@
-// The lead's buttons for locking and closing a week. Each asks first, and says what will happen.
+// The lead's buttons. Locking and closing a week can't be undone, so each asks first, and says what
+// will happen.
 import calls
 import icons { Icon }
 import locale
 import widgets/dialog
 import widgets/toasts
-import ../../src/board { Board }
+import ../../src/board { Board, Standing }
+import ../../src/excuses
 import ../../src/weeks
 import ./words
 
@@ -68,4 +70,17 @@ fn close_warning(shown: Board) -> Text {
   behind = shown.standings.filter(it => it.tally.kept < it.tally.made)
   counts = behind.map(it => "{it.name} has {it.tally.made - it.tally.kept}")
   "{unfinished.with_noun("unfinished promise", "unfinished promises")} will count as missed, and earn no points: {locale.list(counts)}. This can't be undone."
+}
+
+pub view ExcuseButton(week: Int, standing: Standing) {
+  live is_excused = standing.excused_by is not none
+  live label = if @is_excused { "Take the excuse back" } else { "Excuse this week" }
+
+  <button
+    class="link small excuse"
+    aria-label="{@label}: {standing.name}"
+    on.click={await Server.excuses.set_excused(week, standing.person_id, not @is_excused)}
+  >
+    {@label}
+  </button>
 }

@@ -29,7 +29,9 @@ pub view LimitCard(standing: Standing, stage: Stage) {
     </p>
 
     // Promises that are over the limit can't be locked as they are, and may have no days to count.
-    if @weeks_to_go <= 1 and standing.tally.made > 0 and not is_over(standing) {
+    if standing.excused_by is not none {
+      <p class="forecast">"This week is excused, so later limits will skip it."</p>
+    } else if @weeks_to_go <= 1 and standing.tally.made > 0 and not is_over(standing) {
       <Forecast standing={standing} stage={stage}/>
     }
   </section>

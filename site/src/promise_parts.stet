@@ -69,6 +69,9 @@ pub view Circumstances(standing: Standing) {
       "Away {standing.days_away.map(day => locale.weekday_name(day.weekday(), short: true)).join(", ")}"
     </p>
   }
+  if standing.excused_by is some(lead) {
+    <p class="circumstance excused-by"><Icon name={icons.heart_handshake}/>"Excused by {lead}"</p>
+  }
   if is_over(standing) {
     <p class="alert warning over">
       "{words.points(-points_left(standing))} over the limit. The week can't be locked until promises are shrunk or put back."
