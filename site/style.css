@@ -12,8 +12,8 @@ h1 { font-size: 2rem; line-height: 1.15 }
 .brand { font-size: 1.25rem }
 .account-link { flex-wrap: nowrap; color: inherit; text-decoration: none; --gap: .5rem }
 .account-name { max-width: 11rem; overflow: hidden; text-overflow: ellipsis; white-space: nowrap }
-@media (width < 68rem) { .account-name { display: none } }
-@media (48rem <= width < 56rem) { .shell > header nav svg { display: none } }
+@media (width < 74rem) { .account-name { display: none } }
+@media (48rem <= width < 62rem) { .shell > header nav svg { display: none } }
 
 /* Pieces that several screens use */
 .stack > header { margin-bottom: 0 }
@@ -77,6 +77,7 @@ fieldset[name=code] { display: contents }
 .workings span { position: absolute; inset: auto 0 0; min-height: 2px; border-radius: 6px 6px 0 0; background: color-mix(in srgb, var(--chart-1) 25%, transparent) }
 .workings .middle span { background: var(--chart-1) }
 .workings b { position: absolute; inset: auto 0 100%; text-align: center }
+.days-step span { white-space: nowrap }
 .forecast { font-weight: 600 }
 .promise-form { display: grid; grid-template-columns: minmax(0, 1fr) 5.5rem auto; align-items: start; gap: .5rem; width: 100%; max-width: none }
 /* Stet puts a message after its field or at the form's end. Each gets a row of its own. */
@@ -95,6 +96,16 @@ fieldset[name=code] { display: contents }
 .meter { display: flex; height: .625rem; overflow: hidden; border-radius: 1rem; background: var(--accent) }
 .meter span { background: var(--tone); transition: width .2s, background-color .2s }
 .meter span + span { border-inline-start: 2px solid var(--card) }
+/* After the lock, only what's delivered is solid. The rest is an outline, or striped if it won't be done. */
+.results :is(.open, .slipping, .missed) { background: var(--card); box-shadow: inset 0 0 0 1px var(--tone) }
+.results .open { --tone: var(--muted-foreground) }
+.results :is(.slipping, .missed) { background-image: repeating-linear-gradient(135deg, var(--tone) 0 1.5px, transparent 1.5px 5px) }
+.meter.results span:first-child { border-start-start-radius: 1rem; border-end-start-radius: 1rem }
+.meter.results span:last-child { border-start-end-radius: 1rem; border-end-end-radius: 1rem }
+.meter-key { display: flex; flex-wrap: wrap; gap: .125rem .75rem; margin: -.25rem 0 0; color: var(--muted-foreground); font-size: .75rem }
+.meter-key span { display: flex; align-items: center; gap: .3rem }
+.meter-key i { width: .75rem; height: .625rem; border-radius: 3px }
+:where(.meter-key i) { background: var(--tone, var(--accent)) }
 .share { display: inline-grid; grid-template-columns: 7rem 2.75rem; align-items: center; text-align: end }
 .promises { margin: 0; padding: 0; list-style: none }
 .promises:not(:has(li)) { display: none }

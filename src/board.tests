@@ -4,8 +4,8 @@ import ./account { joined, signed_in }
 import ./main { play }
 import ./people { invited }
 import ./scenes {
-  board_for, card_called, explaining, lock_week, make_promise, play_week, ready_lead, three_weeks,
-  wait_for_friday,
+  board_for, card_called, close_on_friday, explaining, finish, lock_week, make_promise, play_week,
+  ready_lead, three_weeks, wait_for_friday,
 }
 
 with scenarios
@@ -37,6 +37,30 @@ test "the board adds up each person's promises, and the team's" with test_tabs {
     expect tab.texts(css(".lane .title")) == ["Survey"]
     expect tab.texts(css(".lane .summary")) == ["0 of 8 points promised", "3 of 8 points promised"]
     expect tab.is_visible("Whole team: 9 points promised")
+  })
+}
+
+test "after the lock, a bar has a key that tells delivered points from the rest" with test_tabs {
+  play(() => {
+    (lead, ann) = (ready_lead(), joined("ann"))
+    make_promise(ann, "Report", 5)
+    make_promise(lead, "Survey", 6)
+    make_promise(lead, "Budget", 2)
+    tab = ann.open_tab("/")
+    expect tab.count(css(".results")) == 0
+    lock_week(lead)
+    finish(lead, "Survey")
+    _ = lead.send(explaining(card_called(lead, "Budget"), :blocked))
+    tab.reload()
+    expect tab.texts(css(".mine .summary")) == ["0 of 5 points delivered"]
+    expect tab.attribute(css(".mine .meter.results .open"), "style") == "width: 62.5%;"
+    expect tab.texts(css(".mine .meter-key span"))
+      == ["Delivered", "Not finished yet", "Not promised"]
+    expect tab.texts(css(".lane .meter-key span")) == ["Delivered", "Won't be finished"]
+    close_on_friday(lead)
+    tab.visit("/weeks/1")
+    expect tab.texts(css(".meter-key span"))
+      == ["Delivered", "Missed", "Delivered", "Missed", "Not promised"]
   })
 }
 

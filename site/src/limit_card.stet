@@ -24,7 +24,9 @@ pub view LimitCard(standing: Standing, stage: Stage) {
       if @days == working_days {
         "You work all five days this week, so you get your full limit."
       } else {
-        "You work {@days} of 5 days this week, so your limit is {standing.full_limit} × {@days} ÷ 5, rounded up."
+        "You work {@days} of 5 days this week, so your limit is "
+        <span>"{standing.full_limit} × {@days} ÷ 5"</span>
+        ", rounded up."
       }
     </p>
 

@@ -81,8 +81,11 @@ pub view Circumstances(standing: Standing) {
 
 // A bar as long as someone's limit, or their promises if they're over it, with a piece for each.
 pub view Meter(week: Week, standing: Standing) {
-  <div class="meter" aria-hidden="true">
-    for card in cards_of(week, standing) {
+  live cards = cards_of(week, standing)
+  live is_planning = week.stage is :planning
+
+  <div class="meter" class.results={not @is_planning} aria-hidden="true">
+    for card in @cards {
       <span
         class={outcome(card.progress, week.stage).name}
         style.width="{percent(card.points, max(standing.limit, standing.tally.promised))}%"
@@ -90,6 +93,23 @@ pub view Meter(week: Week, standing: Standing) {
       ></span>
     }
   </div>
+  if not @is_planning and not @cards.is_empty() {
+    <MeterKey
+      endings={@cards.map(card => outcome(card.progress, week.stage))}
+      has_room={points_left(standing) > 0}
+    />
+  }
+}
+
+// It always has "Delivered", so that a bar with none of that isn't taken for progress.
+view MeterKey(endings: List<Outcome>, has_room: Bool) {
+  <p class="meter-key results" aria-hidden="true">
+    <span><i class="kept"></i>"Delivered"</span>
+    for ending in Outcome.all.filter(it => it is not :kept and endings.has(it)) key ending {
+      <span><i class={ending.name}></i>{ending.label}</span>
+    }
+    if has_room { <span><i></i>"Not promised"</span> }
+  </p>
 }
 
 pub fn percent(part: Int, whole: Int) -> F64 {
