@@ -5,6 +5,7 @@ import calls { Edit, Seen }
 import server/scenarios { Reply, TestClient, wait }
 import ../share/promise { Progress, Reason }
 import ./account { joined, signed_in }
+import ./away
 import ./backlog
 import ./board { Card }
 import ./insights
@@ -12,13 +13,17 @@ import ./main { play }
 import ./outcomes { Explanation }
 import ./planning { Terms }
 import ./scenes {
-  board_for, close_on_friday, closing, finish, lock_week, make_promise, ready_lead, standing_of,
+  board_for, close_on_friday, closing, excusing, id_of, locking, march, ready_lead, standing_of,
   wait_for_monday,
 }
 
 type Who = ann | bo
 type DaysAfterMonday = Int where 0 <= it <= 6
 type Small = Int where 1 <= it <= 6
+
+// Days from this week's Monday, and weeks before this one.
+type Offset = Int where -3 <= it <= 12
+type WeeksBack = Int where 0 <= it <= 2
 
 // A step that takes a u8 picks one of the promises so far, or of the waiting tasks.
 type Step =
@@ -28,11 +33,20 @@ type Step =
   | put_back(u8)
   | tick(u8, Bool)
   | explain(u8, Reason)
+  | book(Who?, Offset, Small, Bool)  // With nobody, it's a holiday.
+  | excuse(Who, WeeksBack, Bool)
 
-type Steps = List<Step> where it.size <= 5
+type Steps = List<Step> where it.size <= 8
 
 // So that every run reaches a limit of her own, Ann begins each week with a promise that she keeps.
-data Plan { kept: Small, before_lock: Steps, after_lock: Steps, closing_day: DaysAfterMonday }
+// If there's an `after_slipping`, nobody locks the week until the next Monday.
+data Plan {
+  kept: Small,
+  before_lock: Steps,
+  after_slipping: Steps?,
+  after_lock: Steps,
+  closing_day: DaysAfterMonday,
+}
 
 data Row { week: Int, title: Text, who: Who, points: Int, progress: Progress = :unfinished }
 
@@ -42,21 +56,43 @@ data Model {
   week: Int = 1,
   is_locked: Bool = false,
   tasks: Int = 0,
+  monday: Int = 0,  // A date is a count of days from March 1.
+  locked_mondays: List<Int> = [],
+  days_off: List<(Who?, Int)> = [],
+  excused: List<(Who, Int)> = [],
+  anns_locked_limits: List<Int> = [],
+}
+
+fn Model.days_worked(self, who: Who, monday: Int) -> Int {
+  [0, 1, 2, 3, 4].count(
+    n => not @days_off.has((some(who), monday + n)) and not @days_off.has((none, monday + n))
+  )
 }
 
 fn Model.limit(self, who: Who) -> Int {
-  theirs = @rows.filter(it => it.who == who and it.week < @week)
+  theirs =
+    @rows.filter(it => it.who == who and it.week < @week and not @excused.has((who, it.week)))
   var delivered = Map<Int, Int>()
   for row in theirs {
     delivered.get_or_insert(row.week, 0) += if row.progress is :finished { row.points } else { 0 }
   }
 
-  if delivered.size < 3 { 8 } else { delivered.values()[delivered.size - 3..].sorted()[1] + 1 }
+  counted =
+    delivered.map((week, points) => points * 5 / @days_worked(who, @locked_mondays[week - 1]))
+  full = if counted.size < 3 { 8 } else { counted[counted.size - 3..].sorted()[1] + 1 }
+  (full * @days_worked(who, @monday) + 4) / 5
+}
+
+fn Model.promised(self, who: Who) -> Int {
+  @rows.filter(it => it.who == who and it.week == @week).sum(it => it.points)
 }
 
 fn Model.has_room(self, who: Who, more: Int) -> Bool {
-  promised = @rows.filter(it => it.who == who and it.week == @week).sum(it => it.points)
-  not @is_locked and promised + more <= @limit(who)
+  not @is_locked and (more <= 0 or @promised(who) + more <= @limit(who))
+}
+
+fn Model.squeezes_anyone(self, after: Model) -> Bool {
+  Who.all.any(who => after.limit(who) < @limit(who) and after.limit(who) < @promised(who))
 }
 
 fn Model.may_promise(self, who: Who, points: Int) -> Bool {
@@ -80,6 +116,40 @@ fn Model.card(self, person: TestClient, row: Row) -> Card {
   shown.week.cards.first_where(it => it.title == row.title) else panic("not on the board")
 }
 
+fn Model.book(edit self, people: [TestClient], who: Who?, first: Int, last: Int, is_off: Bool) {
+  (first_date, last_date) =
+    (march(1).plus_days(first) else never, march(1).plus_days(last) else never)
+  reply = if who is some(person) {
+    client = people[Int(person)]
+    client.post_call(Server.away.set_booked(id_of(client), first_date, last_date, is_off))
+  } else {
+    people[lead_at].post_call(Server.away.set_holiday(first_date, last_date, is_off))
+  }
+
+  var after = copy self, weekdays = 0, are_open = true
+  for day in first..=last {
+    if day.floor_mod(7) >= 5 { continue }
+    weekdays += 1
+    if day < @monday or @locked_mondays.has(day - day.floor_mod(7)) { are_open = false }
+    after.days_off.retain(it => it != (who, day))
+    if is_off { after.days_off.push((who, day)) }
+  }
+
+  if is_accepted(reply, weekdays > 0 and are_open and not @squeezes_anyone(after)) { self = after }
+}
+
+fn Model.excuse(edit self, people: [TestClient], who: Who, week: Int, is_excused: Bool) {
+  reply = people[lead_at].post_call(excusing(people[Int(who)], week, is_excused: is_excused))
+  var after = copy self
+  after.excused.retain(it => it != (who, week))
+  if is_excused { after.excused.push((who, week)) }
+  is_due = week == @locked_mondays.size and @rows.any(it => it.who == who and it.week == week)
+  if is_accepted(reply, is_due and not @squeezes_anyone(after)) { self = after }
+}
+
+// `people` has Ann, Bo and then the lead.
+const lead_at = 2
+
 fn Model.take_step(edit self, people: [TestClient], step: Step) {
   match step {
     :promise(who, points) => {
@@ -100,6 +170,9 @@ fn Model.take_step(edit self, people: [TestClient], step: Step) {
         @waiting.retain(title => title != task.title)
       }
     }
+    :book(who, offset, days, is_off) =>
+      @book(people, who, @monday + offset, @monday + offset + days - 1, is_off)
+    :excuse(who, weeks_back, is_excused) => @excuse(people, who, @week - weeks_back, is_excused)
     :resize(pick, _) | :put_back(pick) | :tick(pick, _) | :explain(pick, _) => {
       if not @rows.is_empty() {
         @change_row(people, @rows.size - 1 - pick % min(@rows.size, 4), step)
@@ -163,19 +236,49 @@ fn Model.take_steps(edit self, people: [TestClient], steps: [Step]) {
   for who in Who.all { expect standing_of(people[Int(who)]).limit == @limit(who) }
 }
 
+// Puts promises back until everyone fits, and sees that there's one to lock.
+fn Model.lock(edit self, people: [TestClient]) {
+  lead = people[lead_at]
+  for who in Who.all {
+    while @promised(who) > @limit(who) {
+      _ = is_accepted(lead.post_call(locking(lead)), false)
+      @change_row(people, @rows.find_last_where(it => it.who == who) else never, :put_back(0))
+    }
+  }
+
+  if @rows.last()?.week != @week {
+    for who in [some(Who.ann), none] { @book(people, who, @monday, @monday, false) }
+    @take_step(people, :promise(:ann, 1))
+  }
+
+  lead.send(locking(lead))
+  @is_locked = true
+  @locked_mondays.push(@monday)
+}
+
+fn Model.wait_for_next_week(edit self) {
+  wait_for_monday()
+  @monday += 7
+}
+
 fn Model.play_week(edit self, plan: Plan) {
-  (lead, people) = (signed_in("admin"), [signed_in("ann"), signed_in("bo")])
+  people = [signed_in("ann"), signed_in("bo"), signed_in("admin")]
+  lead = people[lead_at]
   for at, row in copy @rows {
     if row.who is :ann and row.progress is :unfinished {
       @change_row(people, at, :explain(0, :other))
     }
   }
 
-  kept = min(plan.kept, @limit(:ann))
+  kept = min(plan.kept, max(@limit(:ann), 1))
   @take_steps(people, [Step.promise(:ann, kept)] + plan.before_lock)
-  if @rows.last()?.week != @week { @take_step(people, :promise(:ann, 1)) }
-  lock_week(lead)
-  @is_locked = true
+  if plan.after_slipping is some(steps) {
+    @wait_for_next_week()
+    @take_steps(people, steps)
+  }
+
+  @lock(people)
+  @anns_locked_limits.push(@limit(:ann))
   @change_row(people, @rows.find_where(it => it.week == @week) else never, :tick(0, true))
   @take_steps(people, plan.after_lock)
   wait(24h * plan.closing_day)
@@ -189,7 +292,7 @@ fn Model.play_week(edit self, plan: Plan) {
   }
 
   (@week, @is_locked) = (@week + 1, false)
-  wait_for_monday()
+  @wait_for_next_week()
 }
 
 test "over five weeks, the server agrees with a plain list" (plans: [Plan; 5]) with scenarios {
@@ -200,6 +303,9 @@ test "over five weeks, the server agrees with a plain list" (plans: [Plan; 5]) w
     for plan in plans { model.play_week(plan) }
 
     report = signed_in("bo").send(Server.insights.report("", 52))
+    ann = signed_in("ann")
+    hers = ann.send(Server.insights.report(id_of(ann), 52))
+    expect hers.weeks.filter_map(it => it.limit) == model.anns_locked_limits
     finished = model.rows.filter(it => it.progress is :finished)
     expect (report.total.made, report.total.kept) == (model.rows.size, finished.size)
     expect report.total.delivered == finished.sum(it => it.points)
