@@ -249,6 +249,17 @@ test "a week with a miss can be closed from midnight on Thursday, in the team's 
   })
 }
 
+test "Friday goes by the time zone that's set at the close" {
+  play(() => {
+    (lead, _) = half_done()
+    wait_until("2027-03-04T12:00:00Z")
+    expect close_week(lead) fails e and e.message == too_early
+    moving = Edit.of(Choices {}, Choices { time_zone: "Pacific/Auckland" })
+    _ = lead.send(Server.team_settings.save(moving))
+    close_week(lead)
+  })
+}
+
 test "after its Friday a week closes with the usual warning, however late it was locked"
     with test_tabs {
   (locked_on, closed_on) = each(("03-06", "03-06"), ("03-01", "03-09"))
