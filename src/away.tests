@@ -1,15 +1,16 @@
 import calls { Edit }
 import tasks
 import test_tabs { BrowserTab, css }
-import server/scenarios { becomes_true, kill, start, wait }
+import server/scenarios { becomes_true, kill, move_clock, start, wait }
 import ./account { joined, signed_in }
-import ./main { play }
+import ./main { play, play_on_data }
 import ./team_settings { Choices }
 import ./scenes {
   board_for, book, booking, cancel, close_on_friday, holiday, id_of, limit_of, lock_week, locking,
   make_promise, march, play_week, ready_lead, resize, set_starting_limit, standing_of,
   wait_for_monday,
 }
+import ./insights
 import ./planning
 import ./backlog
 
@@ -393,5 +394,23 @@ test "there's no forecast for promises that are over the limit" with test_tabs {
     wait_for_monday()
     tab = lead.open_tab("/")
     expect tab.count(css(".forecast")) == 0 and tab.count(css(".days-step")) == 1
+  })
+}
+
+// The last release without days away saved `three_weeks`, and then locked a fourth, in which Ann
+// has finished her 6 points.
+const four_weeks = embed "../test/four_weeks/"
+
+test "data from before days away opens, with every limit as it was" {
+  play_on_data(four_weeks, () => {
+    move_clock(22 * 24h)
+    (lead, ann) = (signed_in("admin"), signed_in("ann"))
+    expect board_for(lead).standings.map(it => it.limit) == [8, 6, 8]
+    expect book(ann, march(26), march(26)) fails e and e.message.contains("has been locked")
+    close_on_friday(lead)
+    report = ann.send(Server.insights.report(id_of(ann), 12))
+    expect report.weeks.filter_map(it => it.limit) == [8, 8, 8, 6] and limit_of(ann) == 7
+    book(ann, march(29), march(30))
+    expect limit_of(ann) == 5
   })
 }
