@@ -34,7 +34,7 @@ pub proof fn one_week_cannot_swing_it(freak: Int, low: Int, high: Int, starting_
 
 // The part of a full limit that goes with the days worked. It's rounded up.
 pub fn limit_for_days(full_limit: Int, days_worked: Int) -> Int {
-  claim (result - 1) * 5 < full_limit * days_worked <= result * 5
+  claim result == (full_limit * days_worked + 4).floor_div(5)
 
   // Time away never raises a limit, and only a whole week of it leaves nothing to promise.
   claim if full_limit >= 1 and 0 <= days_worked <= 5 {

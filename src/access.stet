@@ -97,6 +97,12 @@ pub fn days_to_change(db: State, first: Date, last: Date, now: Moment) -> List<D
   // This stops at the first refusal, so a range of centuries costs no more than one of a year.
   var days = List<Date>()
   for number in first.day_number()..=last.day_number() {
+    invariant every done: Date {
+      days.has(done) == (plain.is_weekday_of(first, last, done) and done.day_number() < number)
+    }
+
+    invariant every done in days { plain.may_change(db, done, today(db, now)) }
+
     day = Date.from_day_number(number)
     if day.weekday() > working_days { continue }
     if not (0 <= number - this_monday.day_number() < 7 * (weeks_ahead + 1)) {

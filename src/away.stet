@@ -2,6 +2,7 @@
 import fields
 import time { Date }
 import server/backend { Now, Staff, Tx, User }
+import server/store
 import ./access
 import ./mondays { monday_of, today }
 import ./plain
@@ -99,14 +100,8 @@ export mutation set_booked(
 
   access.check_may_book(db, tx.user_id, tx.role, person_id)
   before = copy db
-  for day in access.days_to_change(before, first, last, tx.now) {
-    if is_booked {
-      db.bookings.put((person_id, day), ())
-    } else {
-      db.bookings.remove((person_id, day))
-    }
-  }
-
+  days = access.days_to_change(before, first, last, tx.now)
+  set_all(edit db.bookings, days.map(day => (person_id, day)), is_booked)
   access.check_nobody_is_squeezed(before, db, tx.now)
 }
 
@@ -138,9 +133,18 @@ export mutation set_holiday(
   }
 
   before = copy db
-  for day in access.days_to_change(before, first, last, now) {
-    if is_holiday { db.holidays.put(day, ()) } else { db.holidays.remove(day) }
+  set_all(edit db.holidays, access.days_to_change(before, first, last, now), is_holiday)
+  access.check_nobody_is_squeezed(before, db, now)
+}
+
+// This isn't given the State, which is how privacy.stet's proof knows that no note affects it.
+fn set_all<K: store.SavedKey>(edit table: store.Table<K, ()>, keys: [K], is_set: Bool) {
+  claim every key: K {
+    (table.row(key) is not none)
+      == if keys.has(key) { is_set } else { (old table).row(key) is not none }
   }
 
-  access.check_nobody_is_squeezed(before, db, now)
+  for key in keys {
+    if is_set { table.put(key, ()) } else { table.remove(key) }
+  }
 }

@@ -38,6 +38,7 @@ pub spec fn days_worked(db: State, person_id: Str, monday: Date) -> Int {
 // something and weren't excused, the latest first.
 pub spec fn deliveries(db: State, person_id: Str, from: Int, week: Int) -> [(Int, Int)] {
   decreases week - from
+  claim every (points, _) in result { points >= 0 }
 
   if from >= week { return [] }
   later = deliveries(db, person_id, from + 1, week)
@@ -63,6 +64,8 @@ pub spec fn starting_limit(db: State, week: Int) -> Int {
 }
 
 pub spec fn full_limit(db: State, person_id: Str, week: Int) -> Int {
+  claim result >= 0
+
   [x, y, z, ..] = deliveries(db, person_id, 1, week) else return starting_limit(db, week)
   (a, b, c) = (counts_as(x), counts_as(y), counts_as(z))
   middle = a + b + c - min(a, min(b, c)) - max(a, max(b, c))
@@ -71,7 +74,9 @@ pub spec fn full_limit(db: State, person_id: Str, week: Int) -> Int {
 
 // The limit in a week that begins on that Monday.
 pub spec fn limit(db: State, person_id: Str, week: Int, monday: Date) -> Int {
-  (full_limit(db, person_id, week) * days_worked(db, person_id, monday) + 4) / 5
+  claim result >= 0
+
+  (full_limit(db, person_id, week) * days_worked(db, person_id, monday) + 4).floor_div(5)
 }
 
 pub spec fn has_room(db: State, person_id: Str, week: Int, monday: Date, more_points: Int) -> Bool {

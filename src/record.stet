@@ -29,7 +29,17 @@ pub fn days_away(db: State, person_id: Str, monday: Date) -> List<Date> {
   }
 
   friday = monday.plus_days(4) else panic("the calendar has run out")
-  monday.through(friday).filter(day => db.holidays.has(day) or db.bookings.has((person_id, day)))
+  days = monday.through(friday)
+  prove every n in 0..5 { monday.plus_days(n) == days[n] }
+  prove days == [days[0], days[1], days[2], days[3], days[4]]
+  prove days.count(day => plain.is_away(db, person_id, day))
+    == [0, 1, 2, 3, 4].count(n => plain.is_away(db, person_id, days[n]))
+  proof count_same(
+    [0, 1, 2, 3, 4],
+    n => plain.is_away(db, person_id, days[n]),
+    n => monday.plus_days(n) is some(day) and plain.is_away(db, person_id, day),
+  )
+  days.filter(day => db.holidays.has(day) or db.bookings.has((person_id, day)))
 }
 
 pub fn days_worked(db: State, person_id: Str, monday: Date) -> Int {
@@ -101,6 +111,7 @@ pub fn over_limit(db: State, monday: Date) -> List<Text> {
 
   week = db.current_week
   owners = Set.of(db.promises_in(week).map(promise => promise.owner_id))
+  prove every id: Text { owners.has(id) or plain.promises_of(db, id, week).is_empty() }
   owners.keys().filter(id => points_left(db, id, week, monday) < 0)
 }
 

@@ -33,6 +33,10 @@ export mutation lock(_: Staff, edit db: State, now: Now, seen: Seen<WeekStamp>) 
     monday: week.monday,
     starting_limit: settings.starting_limit,
   })
+
+  prove every id: Text { not plain.is_over(db, id, week.monday) } by {
+    plain.after_locking(old db, db, id, 1)
+  }
 }
 
 // Each missed task goes back to the backlog, and the next week opens.

@@ -50,6 +50,17 @@ pub proof fn after_promising(before: State, after: State, key: PromiseKey, perso
   promised_beside(after, key, person_id)
 }
 
+// Locking a week changes none of the weeks that its limits come from.
+pub proof fn after_locking(before: State, after: State, id: Str, from: Int) {
+  require identical(after, State { ..before, locked_weeks: after.locked_weeks })
+  require after.locked_weeks.differs_only_at(before.locked_weeks, before.current_week)
+  decreases before.current_week - from
+  claim deliveries(after, id, from, before.current_week)
+    == deliveries(before, id, from, before.current_week)
+
+  if from < before.current_week { after_locking(before, after, id, from + 1) }
+}
+
 pub spec fn points_at(db: State, key: PromiseKey, person_id: Str) -> Int {
   promise = db.promises.row(key) else return 0
   if promise.owner_id == person_id { promise.points } else { 0 }
