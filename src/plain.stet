@@ -1,5 +1,6 @@
 // What the brief's words mean, defined from the list of all the saved rows. None of this runs. The
 // claims in other files compare the real code with it, so don't have it call that code.
+part proofs/locks
 part proofs/plain
 
 import time { Date }

@@ -262,6 +262,11 @@ pub State is saved_state.Stored {
     if not tx.skips_proof {
       proved require if invariants.is_valid(before) { invariants.is_valid(after) }
     }
+
+    // Nor does any touch what a locked week's limits come from (proofs/locks.stet).
+    if not tx.skips_proof {
+      proved require plain.keeps_the_past(before, after)
+    }
   }
 
   // This runs after every change too, and on all the rows when a new release starts.
