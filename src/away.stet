@@ -80,17 +80,15 @@ export mutation set_booked(
   last: Date,
   is_booked: Bool,
 ) {
-  spec is_theirs = person_id == (old tx).user_id or (old tx).role >= Role.lead.rank()
-  claim if today(old db, tx.now) returns day
-      and monday_of(old db, db.current_week, tx.now) returns monday {
-    succeeds
-      == (is_theirs
-        and db.names.row(person_id) is not none
-        and plain.may_change_range(old db, first, last, day)
-        and plain.squeezes_nobody(old db, db, monday))
-  }
+  spec is_allowed = (person_id == (old tx).user_id or (old tx).role >= Role.lead.rank())
+    and (old db).names.row(person_id) is not none
+    and plain.may_change_range(old db, first, last, today(old db, (old tx).now))
+  spec monday = monday_of(old db, (old db).current_week, (old tx).now)
+  claim succeeds == (is_allowed and plain.squeezes_nobody(old db, db, monday))
 
-  claim if succeeds {
+  // What's judged is just what was asked for. The store undoes it if it's refused.
+  claim identical(db, State { ..old db, bookings: db.bookings })
+  claim if is_allowed {
     every id: Text, day: Date {
       is_chosen = id == person_id and plain.is_weekday_of(first, last, day)
       (db.bookings.row((id, day)) is not none)
@@ -114,14 +112,11 @@ export mutation set_holiday(
   last: Date,
   is_holiday: Bool,
 ) {
-  claim if today(old db, now) returns day
-      and monday_of(old db, db.current_week, now) returns monday {
-    succeeds
-      == (plain.may_change_range(old db, first, last, day)
-        and plain.squeezes_nobody(old db, db, monday))
-  }
-
-  claim if succeeds {
+  spec is_allowed = plain.may_change_range(old db, first, last, today(old db, now))
+  spec monday = monday_of(old db, (old db).current_week, now)
+  claim succeeds == (is_allowed and plain.squeezes_nobody(old db, db, monday))
+  claim identical(db, State { ..old db, holidays: db.holidays })
+  claim if is_allowed {
     every day: Date {
       (db.holidays.row(day) is not none)
         == if plain.is_weekday_of(first, last, day) {

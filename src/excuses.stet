@@ -14,18 +14,19 @@ export mutation set_excused(
   person_id: Text,
   is_excused: Bool,
 ) {
+  spec is_allowed = person_id != (old tx).user_id
+    and plain.promises_of(old db, person_id, week).size > 0
+    and plain.is_latest_locked(old db, week)
   claim if monday_of(old db, db.current_week, tx.now) returns monday {
-    succeeds
-      == (person_id != tx.user_id
-        and plain.promises_of(old db, person_id, week).size > 0
-        and plain.is_latest_locked(old db, week)
-        and plain.squeezes_nobody(old db, db, monday))
+    succeeds == (is_allowed and plain.squeezes_nobody(old db, db, monday))
   }
 
-  claim if succeeds {
+  // What's judged is just what was asked for. The store undoes it if it's refused.
+  claim if is_allowed {
     (db.excuses.row((week, person_id)) is not none) == is_excused
   }
 
+  claim identical(db, State { ..old db, excuses: db.excuses })
   claim db.excuses.differs_only_at((old db).excuses, (week, person_id))
 
   if access.excuse_refusal(db, tx.user_id, week, person_id) is some(reason) {
