@@ -2,7 +2,7 @@
 
 A weekly commitment board for one team, where what you may promise depends on what you've really finished.
 
-On Monday, teammates choose tasks and size them in points. Each person's limit is the middle value of what they delivered in their last three weeks, plus one. The lead locks the week, people tick off what they finish, and the lead closes it on Friday or later, or sooner if everything is finished. Each miss gets a reason and goes back to the backlog. Charts show the promises kept and the commonest reasons, for the team or for one person.
+On Monday, teammates choose tasks and size them in points. Each person's full limit is the middle value of what they delivered in their last three weeks, plus one. Days away and holidays shrink a week's limit, and a short week counts as a whole one at the same pace. The lead locks the week, people tick off what they finish, and the lead closes it on Friday or later, or sooner if everything is finished. Each miss gets a reason and goes back to the backlog, and a lead can excuse someone's week so that later limits skip it. Charts show the promises kept and the commonest reasons, for the team or for one person.
 
 SPEC.md is the brief. NOTES.md has the rules, and what was decided where the brief is silent.
 
@@ -30,7 +30,12 @@ These are checked on every change, and it's proved that no call to the server br
 - No promise becomes a miss until four days after its week's Monday. Finding today's date in the team's time zone is only tested.
 - Only its owner makes or changes a promise or its note. A lead may only remove a promise, before the lock.
 - A task is ticked or unticked only while its week is locked, so a closed week's points are final.
-- No new promise, new size or new starting limit leaves someone over their limit, and nobody makes a promise while they owe a reason.
+- No new or enlarged promise leaves someone over their limit, and nobody makes a promise while they owe a reason.
+- No booking, holiday, excuse, taking back of one or new starting limit lowers someone's limit to below what they've promised. Finding the dates of a week that isn't locked yet is only tested.
+- No week is locked with anyone over their limit.
+- Once a week is locked, nobody's limit or days away in it ever change. The proof is of the limit itself, and what's checked at run time is each row that it comes from.
+- Booking or excusing changes no promise, reason or tick.
+- Only a lead changes someone else's days away, or a holiday. Only another lead excuses a week or takes that back, in their own name, and only if it's the latest to be locked and has promises of that person's.
 - No reason is given before the lock, and only finishing the task takes one away.
 - A task that's put back, or missed when its week closes, returns to the backlog under the same title.
 - A task isn't in the backlog while it's promised. A finished one is never promised again or returned there, so it earns its points once. Tasks are told apart by id, so someone can still type the same title again.
@@ -39,12 +44,15 @@ These are checked on every change, and it's proved that no call to the server br
 A new release also tests the last two on the rows that it starts with, and won't start if they're false. Two things are only checked at run time: that a new task's id has never been used, and that only a lead sets someone else's name.
 
 ### Limits, and what's accepted
-- The limit that's enforced, and the one that's sent to the board, is the middle of what that person delivered in their own last three weeks with promises, plus one. Before that it's the starting limit, as it was at the lock if the week is locked.
+- The limit that's enforced, and the one that's sent to the board, is the full limit times the days worked, over five, rounded up. Each of the five days from the week's Monday counts once, whether it's booked, a holiday or both.
+- The full limit is the middle of what that person's own last three weeks count as, plus one, skipping those that are excused or have no promises. A week counts as its points times five, over the days worked, rounded down. Before that it's the starting limit, as it was at the lock if the week is locked.
 - A finished task earns all of its points, and any other earns none.
-- Once the team is set up, a limit is never below one. One freak week can't take it outside what the other two would give.
+- Once the team is set up, a limit is below one only for someone who's away all week. One freak week can't take a full limit outside what the other two would give. A short week in which someone delivers their whole limit counts as at least their full limit.
 - A promise is accepted exactly when it fits the limit, its week is being planned, the team is set up and its owner owes no reason. One from the backlog also has to be as they saw it.
-- From a screen that's up to date, an owner's new size is accepted exactly when it fits and the week is being planned. So is their tick while the week is locked, a lead's lock of a week that has promises and has reached its Monday, and a lead's close of a locked week that has reached its Friday or has every promise finished. Finding today's date and this week's Monday is only tested. So is telling that a lead's screen is out of date, which goes by a hash of the week's promises.
+- From a screen that's up to date, an owner's new size is accepted exactly when the week is being planned, and it fits or is no larger than before. So is their tick while the week is locked, a lead's lock of a week that has promises, has reached its Monday and has nobody over their limit, and a lead's close of a locked week that has reached its Friday or has every promise finished. Finding today's date and this week's Monday is only tested. So is telling that a lead's screen is out of date, which goes by a hash of the week's promises.
 - From a screen that's up to date, an owner's reason is accepted exactly when the task is unfinished and its week has been locked. The reason and the note that are saved are the ones that they gave. Neither a reason nor a tick changes any other promise or note.
+- A booking or a cancellation is accepted exactly when it's the caller's own or they're a lead, the person is on the team, the range has a weekday, each of its weekdays is in this calendar week or the next 52 and not in a locked week, and it lowers nobody's limit to below their promises. It then changes just those weekdays. The same goes for a lead's holiday. Finding today's date is only tested.
+- A lead's excuse, or taking one back, is accepted exactly when it's for someone else's promises in the latest week to be locked, and lowers nobody's limit to below their promises. It changes no other excuse.
 
 ### Names
 - The function that gives someone a name accepts it exactly when nobody has it, or they have it already, and changes nobody else's. That a rename or an invitation with a free name goes through, and that a refused invitation isn't mailed, are only tested.
@@ -60,27 +68,29 @@ A new release also tests the last two on the rows that it starts with, and won't
 - The store keeps each reply for a while, so a note that's deleted isn't erased from the disk at once.
 
 ### The boards and the charts
-- A board is sent every promise of its week as it was saved, and no other. It has a place for each owner who has a name, even if they've left, with the deliveries that their limit comes from. That everyone has a name is only tested.
-- A report has each closed week of its period once, in order. Each week's figures and limit, and the totals, are those of the saved promises of the team or the chosen person.
+- A board is sent every promise of its week as it was saved, and no other. It has a place for each owner who has a name, even if they've left, with their days away, who excused them, and the deliveries that their limit comes from. That everyone has a name is only tested.
+- A report has each closed week of its period once, in order. Each week's figures and limit, and the totals, are those of the saved promises of the team or the chosen person. A week is marked as excused exactly when it was.
 - Each miss is counted exactly once, under its reason or as unexplained, and the commonest reason comes first.
 - The table of people has everyone with a name who promised something in the period, with their true figures. The share that's kept is rounded down, so 100% means that nothing was missed.
 - The list of closed weeks has them all, each with its true totals.
 
 ### Only tested
-Everything else: that a put-back, a new starting limit or an edit to the backlog is accepted; the order of reasons that tie; accounts, and that only leads see email addresses; and all that the page does with the server's figures, including drawing the charts and forecasting a limit.
+Everything else: that a put-back, a new starting limit or an edit to the backlog is accepted; the names in a refusal; the Away screen's list; the order of reasons that tie; accounts, and that only leads see email addresses; and all that the page does with the server's figures, including drawing the charts and forecasting a limit.
 
-The tests play generated weeks against a plain model, try each route as the wrong person, and compare what a teammate is sent with a secret and without it. They also try screens that are out of date, races, lost replies, crashes, a week of 2,250 promises, and stray presses that could lose what someone wrote. The access test is in two halves, since a lock only works once, and each reports as "listed as :untested" the routes that the other covers.
+The tests play generated weeks against a plain model, try each route as the wrong person, and compare what a teammate is sent with a secret and without it. They also try screens that are out of date, races, lost replies, crashes, a week of 2,250 promises, and stray presses that could lose what someone wrote. The access test is in three parts, since a lock and an excuse each only work for a while, and each part reports as "listed as :untested" the routes that another covers.
 
 ## Reading the code
 - share/ has what both sides use: a promise and its tally, and the arithmetic of a limit.
-- src/ is the server. Start at state.stet, which has the data and names the rules that rules.stet and invariants.stet test. record.stet finds each person's limit, names.stet keeps their names apart, and access.stet says who may do what. planning.stet, weeks.stet and outcomes.stet then follow a week in order.
+- src/ is the server. Start at state.stet, which has the data and names the rules that rules.stet and invariants.stet test. record.stet finds each person's limit, names.stet keeps their names apart, and access.stet says who may do what. planning.stet, weeks.stet and outcomes.stet then follow a week in order, and away.stet and excuses.stet change what a limit comes from.
 - src/plain.stet defines the brief's words for the claims, and src/privacy.stet is the proof about notes. Neither runs. src/proofs/ has the lemmas, and proofs/found/ has what `stet prove` saves.
 - site/ is the page, which starts in site/src/app.stet.
-- The .tests files are beside what they test, and share the steps in src/scenes.tests. test/two_anns/ is data that an earlier release saved, when two people could have one name.
+- The .tests files are beside what they test, and share the steps in src/scenes.tests. test/two_anns/ is data that an earlier release saved, when two people could have one name, and test/four_weeks/ is from before days away.
 
-The page uses Stet's look, data table, dialogs, toasts, menus, tooltips, combobox, avatars and icons. Stet has no charts, so those are drawn in site/src/charts.stet. It leaves out extra/sortable, since promises have no order and choosing one needs a size, which a drag can't give; tabs, since each screen has its own address; and shortcuts, since the board needs only a few presses a week.
+The page uses Stet's look, data table, dialogs, toasts, menus, tooltips, combobox, avatars and icons. Stet has no charts, so those are drawn in site/src/charts.stet. It leaves out extra/sortable, since promises have no order and choosing one needs a size, which a drag can't give; tabs, since each screen has its own address; and shortcuts, since the board needs only a few presses a week. The Away screen uses the browser's own date fields, since the kit has no date picker, and a plain select for its short list of names, as Insights does.
 
 ## Putting it online
+A release from before days away can't open data that this one has saved, so back it up before you upgrade.
+
 Stet's pages are experimental, and `stet doc KNOWN.pages` lists their known bugs.
 
 For a hosting service, run `stet release --verify --target x86_64-linux-gnu` and then `stet deploy docker`, which adds a Dockerfile and out/backup. Ship everything in out/, and give it these settings. `stet doc DEPLOY BACKUPS` has the rest.
