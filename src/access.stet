@@ -57,6 +57,9 @@ pub fn close_refusal(db: State, week: Int, now: Moment) -> Text? {
 }
 
 pub fn check_may_promise(db: State, person_id: Str, week: Int) {
+  spec owes_none = every key: PromiseKey { not plain.owes_reason_for(db, person_id, key) }
+  claim succeeds == (plain.is_being_planned(db, week) and db.settings is not none and owes_none)
+
   check_planning(db, week)
   if db.settings is none {
     fail calls.invalid("Your lead hasn't set the starting limit yet.")

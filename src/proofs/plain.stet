@@ -40,7 +40,10 @@ pub proof fn walk_is_filter(db: State, found: [Row], keep: fn(Row) -> Bool) {
 pub proof fn after_promising(before: State, after: State, key: PromiseKey, person_id: Str) {
   require after.promises.differs_only_at(before.promises, key)
   require identical(after, State { ..before, promises: after.promises, backlog: after.backlog })
-  claim full_limit(after, person_id, key.0) == full_limit(before, person_id, key.0)
+  claim every monday: Date {
+    limit(after, person_id, key.0, monday) == limit(before, person_id, key.0, monday)
+  }
+
   claim promised(after, person_id, key.0) - points_at(after, key, person_id)
     == promised(before, person_id, key.0) - points_at(before, key, person_id)
 
