@@ -29,11 +29,10 @@ pub view LimitCard(standing: Standing, stage: Stage) {
         ", rounded up."
       }
     </p>
-
-    // Promises that are over the limit can't be locked as they are, and may have no days to count.
     if standing.excused_by is not none {
       <p class="forecast">"This week is excused, so later limits will skip it."</p>
     } else if @weeks_to_go <= 1 and standing.tally.made > 0 and not is_over(standing) {
+      // Promises that are over the limit have to change, and may have no days to be counted by.
       <Forecast standing={standing} stage={stage}/>
     }
   </section>
