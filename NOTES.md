@@ -3,9 +3,7 @@
 ## Open questions
 The brief and the tickets are silent on these. Each says what the app does today.
 
-- **Is a range refused if only its Saturday or Sunday is in a week that can't be changed?** No. Weekends are left out first, so a trip can be booked from the Saturday of a locked week. The alternative is to refuse it whole.
-- **Is a new time zone refused if it moves the week that's being planned to dates that leave someone over their limit?** No, it's treated like any week that moves on. A starting limit that's saved with it is judged on the new dates. The alternative is to refuse it and name them.
-- **Should short weeks be able to raise a limit faster than full ones?** They can, since a week's limit is rounded up. With a full limit of 8 and one day worked, the limit is 2, which counts as 10. Two such weeks make the full limit 11, and two more make it 16. The alternative is to count a week as no more than its full limit.
+- **Should disabling someone clear a week that's already locked?** It doesn't. The ticket puts back their unfinished promises and cancels their bookings from today on, but two rules below say that a locked week's promises and days away never change, and those come first. So such a promise stays on the board until the close, and then returns to the backlog as a miss. The alternative is an exception to both rules, and to the brief.
 
 ## Rules that always hold
 Who may see and do what:
@@ -31,7 +29,7 @@ Promises:
 - No booking, holiday, excuse, taking back of an excuse or new starting limit lowers someone's limit to below what they've promised.
 - No week is locked with anyone over their limit.
 - Once a week is locked, nobody's limit or days away in it ever change.
-- Booking or excusing never changes a promise, a reason or the points that anyone delivered.
+- Booking or excusing never changes a promise, a reason or the points that anyone delivered. Only disabling someone changes both days away and promises, and it only removes theirs.
 - Once a week is locked, nobody can add, remove, resize, reword or hand over a promise, including the lead.
 - A task earns all of its points if it's finished, and none if it isn't.
 - A task is ticked or unticked only by its owner, from the lock until the close, even if that's after Sunday.
@@ -43,12 +41,20 @@ Promises:
 - A task leaves the backlog when it's promised, and comes back if it's put back or missed.
 - A finished task is never promised again, so it earns its points once.
 
+Disabling someone:
+
+- It never loses a task, or leaves two of it.
+- It changes nobody else's promises, days away or limit.
+- If it's refused, or the lead backs out, nothing changes.
+
 ## Other rules that a user would notice
 - Nobody can promise anything until a lead has set the starting limit.
 - A promise and the starting limit are each a whole number of points from 1 to 100.
 - Closing a week opens the next for planning at once. It can't be locked before its Monday, in the team's time zone, while it has no promises, or while anyone is over their limit. The lead's button is then off, and says why or names them.
 - A week that isn't locked by Sunday night moves on to the next Monday, with its promises, and takes the days away of its new dates. Anyone whom that leaves over their limit may reword, shrink or put back a promise, and the board says that they're over.
-- A date can be booked, cancelled, marked or unmarked if it's in this calendar week or the 52 after it, and its week hasn't been locked. A range with a refused date is refused whole, and so is one that has no weekday.
+- A date can be booked, cancelled, marked or unmarked if it's in this calendar week or the 52 after it, and its week hasn't been locked. A range with a refused date is refused whole, and so is one that has no weekday. Its weekends are left out first, so it may start on the Saturday of a locked week.
+- A new time zone is accepted even if it moves the week that's being planned to dates that leave someone over their limit. A starting limit that's saved with it is judged on the new dates.
+- Short weeks can raise a limit faster than full ones, since a week's limit is rounded up. With a full limit of 8 and one day worked, the limit is 2, which counts as 10.
 - Bookings and holidays are kept apart, so unmarking a holiday leaves anyone's own booking of that date.
 - The Away screen lists the days from this week's Monday on. A past week's board has its own.
 - A refusal for lowering a limit names everyone whom it would put over. Someone who is over already holds up only what would lower their limit further.
@@ -62,6 +68,10 @@ Promises:
 - Every teammate is trusted with the backlog. Anyone may add tasks without limit, and reword or delete any that's waiting, with no undo.
 - Escape, a click outside or a reload asks before it discards a note or a backlog title that's being written. Cancel doesn't ask.
 - The charts count closed weeks only. A share that's kept is rounded down, so 100% means that nothing was missed.
+- Disabling someone puts their promises in the week that's being planned back in the backlog, under the same titles and not as misses. It cancels their bookings from today on, in the team's time zone, apart from those in a locked or closed week. Holidays stay.
+- Disable asks first. It names the person, and says how many promises would go back and how many booked days would be cancelled, even if that's none. A booked day that's also a holiday counts. What's cleared is what they have when the lead answers.
+- Enabling someone asks nothing, and brings nothing back.
+- Someone who is already disabled keeps any promises and bookings that they have, even if a screen that's out of date disables them again.
 - Someone who is disabled stays in the history and the charts.
 - An invitation or a new name is refused if someone else has that name, even someone who is only invited, or is disabled. What was typed stays, and no mail is sent. Withdrawing an invitation, or renaming, frees the old name.
 - People may change the capitals of their own name, and a lead may send an invitation again under the same name.
