@@ -96,6 +96,7 @@ test "someone who has left, or hasn't yet joined, is on the board only if they h
   play(() => {
     (lead, (ann, ann_id), (_, bo_id)) = (ready_lead(), invited("ann"), invited("bo"))
     make_promise(ann, "Report", 4)
+    lock_week(lead)
     lead.send(Server.people.invite("cy", "cy@example.com", :teammate))
     for id in [ann_id, bo_id] { lead.send(Server.people.set_disabled(id, true)) }
     expect board_for(lead).standings.map(it => it.name) == ["Admin", "ann"]

@@ -11,6 +11,7 @@ import server/password_reset
 import ./account
 import ./account { UserName }
 import ./account_mail
+import ./leaving
 import ./names
 import ./roles
 import ./roles { Role }
@@ -85,16 +86,19 @@ export mutation set_role(staff: Staff, edit _db: State, edit tx: Tx, id: Text, r
   members.set_role(edit tx, id, role.rank(), members.as_staff(staff), database)
 }
 
-// For someone who has left. They're signed out and can't sign in, and their rows stay.
+// For someone who has left. They're signed out and can't sign in, and their history stays. The
+// store refuses any call of theirs that's still on its way, so none can follow the clearing up.
 export mutation set_disabled(
   staff: Staff,
-  edit _db: State,
+  edit db: State,
   edit tx: Tx,
   id: Text,
   is_disabled: Bool,
 ) {
   if is_disabled {
+    was_disabled = tx.members.get(id)?.disabled == true
     members.disable(edit tx, id, members.as_staff(staff), database)
+    if not was_disabled { leaving.clear_up(edit db, id) }
   } else {
     members.enable(edit tx, id, members.as_staff(staff), database)
   }

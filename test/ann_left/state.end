@@ -1,0 +1,2 @@
+
+3822921503 11225 17 2 5297
