@@ -1,8 +1,9 @@
-import calls { ExportCall, Seen }
+import calls { Edit, ExportCall, Seen }
 import tasks
 import server/scenarios { TestClient, wait }
 import ../share/promise { Points }
 import ./account { joined, signed_in }
+import ./away
 import ./backlog
 import ./history
 import ./insights
@@ -11,10 +12,11 @@ import ./outcomes
 import ./people { invited }
 import ./planning
 import ./scenes {
-  board_for, close_on_friday, finish, holiday, limit_of, lock_week, make_promise, march, play_week,
-  ready_lead, standing_of,
+  board_for, book, close_on_friday, close_week, locking, finish, holiday, limit_of, lock_week,
+  make_promise, march, play_week, ready_lead, standing_of,
 }
 import ./board
+import ./team_settings { Choices }
 
 with scenarios
 
@@ -28,6 +30,11 @@ fn promised(viewer: TestClient) -> List<Text> {
 // Each task in the backlog, and how often it has been missed.
 fn waiting(viewer: TestClient) -> List<(Text, Int)> {
   viewer.send(Server.backlog.list()).map(it => (Text(it.title), it.times_missed))
+}
+
+// The Away screen's rows.
+fn absences(viewer: TestClient) -> List<Text> {
+  viewer.send(Server.away.list()).absences.map(it => "{it.name} {it.first.day} to {it.last.day}")
 }
 
 fn taking(person: TestClient, title: Str, points: Points) -> ExportCall<()> {
@@ -91,6 +98,90 @@ test "a locked week keeps the promises of someone who is disabled, and its close
   })
 }
 
+test "bookings are cancelled from today on, and nobody else's or any holiday" {
+  play(() => {
+    (lead, (ann, ann_id), bo) = (ready_lead(), invited("ann"), joined("bo"))
+    book(ann, march(1), march(4))
+    book(bo, march(4), march(4))
+    lead.send(holiday(march(12)))
+    wait(48h)
+    lead.send(disabling(ann_id))
+    lead.send(enabling(ann_id))
+    expect absences(lead) == ["ann 1 to 2", "bo 4 to 4", "Whole team 12 to 12"]
+    hers = standing_of(signed_in("ann"))
+    expect hers.days_away == [march(1), march(2)] and hers.limit == 5 and limit_of(bo) == 7
+  })
+}
+
+test "today is the team's, and not the day in UTC" {
+  play(() => {
+    (lead, (ann, ann_id)) = (ready_lead(), invited("ann"))
+    (time_zone, hours, left) = each(
+      ("Pacific/Auckland", 27, "ann 1 to 2"),     // It's Wednesday there, and Tuesday in UTC.
+      ("America/Los_Angeles", 41, "ann 1 to 1"),  // It's the other way round.
+    )
+    _ = lead.send(Server.team_settings.save(Edit.of(Choices {}, Choices { time_zone })))
+    book(ann, march(1), march(5))
+    wait(1h * hours)
+    lead.send(disabling(ann_id))
+    expect absences(lead) == [left]
+  })
+}
+
+test "a week that's locked, or closed early, keeps the days away of someone who is disabled" {
+  play(() => {
+    (lead, (ann, ann_id)) = (ready_lead(), invited("ann"))
+    book(ann, march(4), march(9))
+    make_promise(ann, "Report", 5)
+    lock_week(lead)
+    finish(ann, "Report")
+    is_closed = each(false, true)
+    if is_closed { close_week(lead) }
+    lead.send(disabling(ann_id))
+    expect absences(lead) == ["ann 4 to 5"]
+    shown = if is_closed { lead.send(Server.board.closed(1)) } else { board_for(lead) }
+    expect shown.standings.first_where(it => it.person_id == ann_id)?.limit == 5
+  })
+}
+
+test "a disabling that's refused clears nothing" {
+  play(() => {
+    (_, ann, (bo, bo_id), (cy, _)) =
+      (ready_lead(), joined("ann"), invited("bo", :lead), invited("cy", :lead))
+    make_promise(bo, "Survey", 2)
+    book(bo, march(9), march(9))
+    for caller in [cy, ann, copy bo] {
+      expect caller.send(disabling(bo_id)) fails e and e.kind is :forbidden
+    }
+
+    expect promised(bo) == ["Survey"] and absences(bo) == ["bo 9 to 9"] and waiting(bo).is_empty()
+  })
+}
+
+test "a disabling that races the lock either returns the promises or leaves them locked" {
+  play(() => {
+    (lead, (ann, ann_id), (bo, _)) = (ready_lead(), invited("ann"), invited("bo", :lead))
+    book(ann, march(5), march(8))
+    make_promise(ann, "Report", 5)
+    make_promise(bo, "Survey", 2)
+    calls = [(copy bo, locking(bo)), (copy lead, disabling(ann_id))]
+    var statuses = List<Int>()
+    simulate(only: [], () => {
+      statuses = tasks.map_index(2, i => calls[i].0.post_call(calls[i].1).status())
+    })
+
+    expect statuses[1] == 200
+      and board_for(lead).week.stage == if statuses[0] == 200 { :locked } else { :planning }
+    if statuses[0] == 200 {
+      expect promised(lead) == ["Report", "Survey"] and waiting(lead).is_empty()
+      expect absences(lead) == ["ann 5 to 5"]
+    } else {
+      expect promised(lead) == ["Survey"] and waiting(lead) == [("Report", 0)]
+      expect absences(lead).is_empty()
+    }
+  })
+}
+
 test "a promise that races its owner's disabling leaves the task in the backlog, once" {
   play(() => {
     (lead, (ann, ann_id)) = (ready_lead(), invited("ann"))
@@ -119,7 +210,9 @@ test "someone who was disabled in older data keeps what they had, even if they'r
     lead.send(disabling(ann_id))
     lead.send(enabling(ann_id))
     expect promised(lead) == ["Report"] and waiting(lead).is_empty()
+    expect absences(lead) == ["ann 10 to 12"]
     lead.send(disabling(ann_id))
     expect promised(lead).is_empty() and waiting(lead) == [("Report", 0)]
+    expect absences(lead).is_empty()
   })
 }

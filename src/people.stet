@@ -98,7 +98,7 @@ export mutation set_disabled(
   if is_disabled {
     was_disabled = tx.members.get(id)?.disabled == true
     members.disable(edit tx, id, members.as_staff(staff), database)
-    if not was_disabled { leaving.clear_up(edit db, id) }
+    if not was_disabled { leaving.clear_up(edit db, id, tx.now) }
   } else {
     members.enable(edit tx, id, members.as_staff(staff), database)
   }

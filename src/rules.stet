@@ -1,5 +1,6 @@
 // The tests behind the rules that `State.rules` names. Each compares the data as it was before a
 // change with the data after it.
+import server/members { Members }
 import ../share/promise { Promise }
 import ./mondays { is_in_locked_week, monday_of, today }
 import ./names { normalized }
@@ -211,11 +212,36 @@ pub fn excuses_are_timely(before: State, after: State) -> Bool {
   })
 }
 
-pub fn time_off_changes_alone(before: State, after: State) -> Bool {
+pub fn time_off_changes_alone(before: State, after: State, team: Members) -> Bool {
   if time_off_is_unchanged(before, after) { return true }
-  after.promises.all_changes(before.promises, (_, _, _) => false)
+  tasks_stand = after.promises.all_changes(before.promises, (_, _, _) => false)
     and after.backlog.all_changes(before.backlog, (_, _, _) => false)
+
+  (tasks_stand or only_clears_up(before, after, team))
     and weeks_and_settings_are_unchanged(before, after)
+}
+
+// Disabling someone isn't a booking, though it cancels theirs as it puts their promises back.
+fn only_clears_up(before: State, after: State, team: Members) -> Bool {
+  week = before.current_week
+  only_cancels = after.bookings.all_changes(before.bookings, ((person_id, _), _, new_row) => {
+    new_row is none and team.get(person_id)?.disabled == true
+  })
+
+  only_withdraws = after.promises.all_changes(before.promises, (_, old_row, new_row) => {
+    (some(withdrawn), none) = (old_row, new_row) else return false
+    team.get(withdrawn.owner_id)?.disabled == true
+  })
+
+  only_returns = after.backlog.all_changes(before.backlog, (task_id, _, _) => {
+    before.promises.has((week, task_id)) and not after.promises.has((week, task_id))
+  })
+
+  only_cancels
+    and only_withdraws
+    and only_returns
+    and after.holidays.all_changes(before.holidays, (_, _, _) => false)
+    and after.excuses.all_changes(before.excuses, (_, _, _) => false)
 }
 
 fn time_off_is_unchanged(before: State, after: State) -> Bool {

@@ -242,7 +242,7 @@ pub State is saved_state.Stored {
 
     kept_time_off_alone = tx.keeps_rule(
       "booking or excusing changes no promise, reason or tick",
-      rules.time_off_changes_alone(before, after),
+      rules.time_off_changes_alone(before, after, tx.members),
     )
     proved require kept_time_off_alone
 

@@ -390,6 +390,42 @@ test "a booking changes no promise, reason or tick" {
   expect given == not_alone
 }
 
+test "only clearing up after someone who is disabled changes both days away and promises" {
+  var tx = saved_state.fake_tx("lee", friday, Role.lead.rank())
+  leaver = members.add_account(edit tx, "cy@example.com", members.no_password(), database).id
+  members.disable(edit tx, leaver, members.allowed_by_app(), database)
+  stayer = members.add_account(edit tx, "di@example.com", members.no_password(), database).id
+
+  var before = sample(:closed)
+  for id in [leaver, stayer] {
+    before.promises.put((2, id), promise_by(id, 1))
+    book(edit before, id, [march(9)])
+  }
+
+  var after = copy before
+  after.bookings.remove((leaver, march(9)))
+  after.promises.remove((2, leaver))
+  after.backlog.put(leaver, "Report")
+  extra = each("nothing", "book", "cancel", "put back", "delete", "holiday", "excuse", "settings")
+  match extra {
+    "book" => book(edit after, leaver, [march(10)])
+    "cancel" => after.bookings.remove((stayer, march(9)))
+    "put back" => {
+      after.promises.remove((2, stayer))
+      after.backlog.put(stayer, "Report")
+    }
+    "delete" => after.backlog.remove("report")
+    "holiday" => after.holidays.put(march(10), ())
+    "excuse" => after.excuses.put((1, "ann"), "lee")
+    "settings" => set_starting_limit(edit after, 9)
+    else => {}
+  }
+
+  saved_state.run_rules(before, after, edit tx)
+  given = tx.broken_rule.map(broken => "{broken.text()}") else allowed
+  expect given == if extra == "nothing" { allowed } else { not_alone }
+}
+
 test "only its owner writes a note" {
   (writer, owner) = (each("ann", "lee"), each("ann", "lee"))
   before = sample(:closed, :explained(:away))
