@@ -114,7 +114,7 @@ test "a lead who is disabled is sent nothing more, even on a page that they left
 // List what a lower role may use after `except`, so that a route that's added later is refused too.
 const only_for_admins = """
   /_calls/people/* except /_calls/people/list /_calls/people/invite /_calls/people/withdraw
-  /_calls/people/set_disabled
+  /_calls/people/leftovers /_calls/people/set_disabled
   """
 
 const only_for_members = """

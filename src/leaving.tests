@@ -1,5 +1,6 @@
 import calls { Edit, ExportCall, Seen }
 import tasks
+import test_tabs { BrowserTab, css }
 import server/scenarios { TestClient, wait }
 import ../share/promise { Points }
 import ./account { joined, signed_in }
@@ -13,7 +14,7 @@ import ./people { invited }
 import ./planning
 import ./scenes {
   board_for, book, close_on_friday, close_week, locking, finish, holiday, limit_of, lock_week,
-  make_promise, march, play_week, ready_lead, standing_of,
+  make_promise, march, play_week, ready_lead, standing_of, wait_for_monday,
 }
 import ./board
 import ./team_settings { Choices }
@@ -40,6 +41,111 @@ fn absences(viewer: TestClient) -> List<Text> {
 fn taking(person: TestClient, title: Str, points: Points) -> ExportCall<()> {
   task = person.send(Server.backlog.list()).first_where(it => it.title == title) else never
   Server.planning.promise_waiting(board_for(person).week.number, Seen.of(task), points)
+}
+
+// Picks from Ann's menu on the People screen.
+fn choose(tab: BrowserTab, item: Str) {
+  tab.click("Change ann@example.com")
+  tab.click(item)
+}
+
+fn is_told(tab: BrowserTab, promises: Str, days: Str) -> Bool {
+  tab.is_visible("Disable ann?")
+    and tab.is_visible(
+      "{promises} will go back to the backlog, and {days} will be cancelled. Anything in a locked week stays. Enabling them again brings nothing back."
+    )
+}
+
+test "the lead is told what disabling would clear, and can back out or go ahead" with test_tabs {
+  play(() => {
+    (lead, ann, bo) = (ready_lead(), joined("ann"), joined("bo"))
+    make_promise(ann, "Report", 5)
+    make_promise(ann, "Slides", 3)
+    book(ann, march(10), march(15))
+    make_promise(bo, "Survey", 2)
+    tab = lead.open_tab("/people")
+    choose(tab, "Disable")
+    expect is_told(tab, "2 promises", "4 booked days")
+    if each(true, false) { tab.click("Cancel") } else { tab.press("escape") }
+    expect promised(ann) == ["Report", "Slides", "Survey"] and waiting(ann).is_empty()
+    expect absences(ann) == ["ann 10 to 15"]
+
+    choose(tab, "Disable")
+    tab.click("Disable them")
+    expect tab.texts(css(".person .badge")) == ["Disabled"]
+    expect waiting(bo) == [("Report", 0), ("Slides", 0)]
+    tab.click("This week")
+    expect tab.texts(css(".team-total")) == ["Whole team: 2 points promised"]
+    expect tab.texts(css(".lane h3")) == ["bo"]
+    tab.click("Away")
+    expect tab.is_visible("Nobody is away from this week on.")
+    bo.send(taking(bo, "Report", 4))
+    expect standing_of(bo).tally.promised == 6
+  })
+}
+
+test "disabling someone who is over their limit frees the lock" with test_tabs {
+  play(() => {
+    (lead, ann, bo) = (ready_lead(), joined("ann"), joined("bo"))
+    book(ann, march(10), march(12))
+    make_promise(ann, "Report", 5)
+    make_promise(ann, "Slides", 3)
+    make_promise(bo, "Survey", 2)
+    wait_for_monday()
+    expect lock_week(lead) fails e and e.message.ends_with("over their limit: ann.")
+    tab = lead.open_tab("/people")
+    choose(tab, "Disable")
+    expect is_told(tab, "2 promises", "3 booked days")
+    tab.click("Disable them")
+    expect promised(lead) == ["Survey"]
+    lock_week(lead)
+  })
+}
+
+test "the lead is asked even if there's nothing to clear, and what's added meanwhile goes too"
+    with test_tabs {
+  play(() => {
+    (lead, ann) = (ready_lead(), joined("ann"))
+    tab = lead.open_tab("/people")
+    choose(tab, "Disable")
+    expect is_told(tab, "0 promises", "0 booked days")
+    make_promise(ann, "Report", 5)
+    book(ann, march(9), march(9))
+    wait(20s)
+    tab.click("Disable them")
+    expect promised(lead).is_empty() and waiting(lead) == [("Report", 0)]
+    expect absences(lead).is_empty()
+  })
+}
+
+test "the lead isn't told of what's in a locked week, and is told of a booked holiday"
+    with test_tabs {
+  play(() => {
+    (lead, ann) = (ready_lead(), joined("ann"))
+    book(ann, march(5), march(8))
+    lead.send(holiday(march(8)))
+    make_promise(ann, "Report", 5)
+    lock_week(lead)
+    tab = lead.open_tab("/people")
+    choose(tab, "Disable")
+    expect is_told(tab, "0 promises", "1 booked day")
+    tab.click("Disable them")
+    expect absences(lead) == ["ann 5 to 5", "Whole team 8 to 8"]
+  })
+}
+
+test "an answer never enables someone whom another lead has just disabled" with test_tabs {
+  play(() => {
+    (lead, (ann, ann_id), (bo, _)) = (ready_lead(), invited("ann"), invited("bo", :lead))
+    make_promise(ann, "Report", 5)
+    tab = lead.open_tab("/people")
+    choose(tab, "Disable")
+    expect is_told(tab, "1 promise", "0 booked days")
+    bo.send(disabling(ann_id))
+    wait(20s)
+    tab.click("Disable them")
+    expect tab.texts(css(".person .badge")) == ["Disabled"] and waiting(lead) == [("Report", 0)]
+  })
 }
 
 test "the promises of someone who is disabled no longer hold up a holiday" {
@@ -98,15 +204,19 @@ test "a locked week keeps the promises of someone who is disabled, and its close
   })
 }
 
-test "bookings are cancelled from today on, and nobody else's or any holiday" {
+test "bookings are cancelled from today on, and nobody else's or any holiday" with test_tabs {
   play(() => {
-    (lead, (ann, ann_id), bo) = (ready_lead(), invited("ann"), joined("bo"))
+    (lead, ann, bo) = (ready_lead(), joined("ann"), joined("bo"))
     book(ann, march(1), march(4))
     book(bo, march(4), march(4))
     lead.send(holiday(march(12)))
     wait(48h)
-    lead.send(disabling(ann_id))
-    lead.send(enabling(ann_id))
+    tab = lead.open_tab("/people")
+    choose(tab, "Disable")
+    expect is_told(tab, "0 promises", "2 booked days")
+    tab.click("Disable them")
+    choose(tab, "Enable")
+    expect tab.count(css("dialog")) == 0
     expect absences(lead) == ["ann 1 to 2", "bo 4 to 4", "Whole team 12 to 12"]
     hers = standing_of(signed_in("ann"))
     expect hers.days_away == [march(1), march(2)] and hers.limit == 5 and limit_of(bo) == 7

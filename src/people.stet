@@ -5,7 +5,7 @@
 // Nothing here sets a password or an address, since whoever can do that can sign in as anyone, and
 // read what's private to them. People choose their own passwords, by a link that's mailed to them.
 import fields
-import server/backend { After, Staff, Tx }
+import server/backend { After, Now, Staff, Tx }
 import server/members
 import server/password_reset
 import ./account
@@ -84,6 +84,16 @@ export mutation withdraw(staff: Staff, edit db: State, edit tx: Tx, id: Text) {
 export mutation set_role(staff: Staff, edit _db: State, edit tx: Tx, id: Text, role: Role) {
   roles.check_at_least(staff.role, :admin)
   members.set_role(edit tx, id, role.rank(), members.as_staff(staff), database)
+}
+
+pub data Leftovers { promises: Int, booked_days: Int }
+
+// What would be cleared if they were disabled now.
+export query leftovers(_: Staff, db: State, now: Now, id: Text) -> Leftovers {
+  Leftovers {
+    promises: leaving.promises_to_put_back(db, id).size,
+    booked_days: leaving.bookings_to_cancel(db, id, now).size,
+  }
 }
 
 // For someone who has left. They're signed out and can't sign in, and their history stays. The

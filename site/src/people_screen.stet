@@ -2,6 +2,7 @@
 import avatar { Avatar }
 import icons { Icon }
 import extra/data_table
+import widgets/dialog
 import widgets/menus { Menu, MenuItem }
 import widgets/toasts
 import ../../src/account
@@ -55,13 +56,30 @@ view PersonMenu(person: Person, is_admin: Bool) {
         "Make {role.name}"
       </MenuItem>
     }
-    <MenuItem on.click={await Server.people.set_disabled(person.id, not person.is_disabled)}>
-      if person.is_disabled { "Enable" } else { "Disable" }
-    </MenuItem>
+    if person.is_disabled {
+      <MenuItem on.click={await Server.people.set_disabled(person.id, false)}>"Enable"</MenuItem>
+    } else {
+      <MenuItem on.click={await ask_and_disable(person)}>"Disable"</MenuItem>
+    }
     if person.is_invited {
       <MenuItem on.click={await Server.people.withdraw(person.id)}>"Withdraw invitation"</MenuItem>
     }
   </Menu>
+}
+
+// The counts aren't sent back with the answer, since whatever is added meanwhile is cleared too.
+fn ask_and_disable(person: Person) {
+  left = await Server.people.leftovers(person.id)
+  promises = left.promises.with_noun("promise", "promises")
+  days = left.booked_days.with_noun("booked day", "booked days")
+  if await dialog.confirm(
+    "Disable {person.name}?",
+    detail: "{promises} will go back to the backlog, and {days} will be cancelled. Anything in a locked week stays. Enabling them again brings nothing back.",
+    accept: "Disable them",
+    is_destructive: true,
+  ) {
+    await Server.people.set_disabled(person.id, true)
+  }
 }
 
 view InvitationForm(is_admin: Bool) {
