@@ -11,6 +11,7 @@ import ./board { Card }
 import ./insights
 import ./main { play }
 import ./outcomes { Explanation }
+import ./people { Leftovers }
 import ./planning { Terms }
 import ./scenes {
   board_for, close_on_friday, closing, excusing, id_of, locking, march, ready_lead, standing_of,
@@ -35,6 +36,7 @@ type Step =
   | explain(u8, Reason)
   | book(Who?, Offset, Small, Bool)  // With nobody, it's a holiday.
   | excuse(Who, WeeksBack, Bool)
+  | leave_and_return(Who)
 
 type Steps = List<Step> where it.size <= 8
 
@@ -147,10 +149,34 @@ fn Model.excuse(edit self, people: [TestClient], who: Who, week: Int, is_excused
   if is_accepted(reply, is_due and not @squeezes_anyone(after)) { self = after }
 }
 
+// Steps are taken on a Monday, so that's today.
+fn Model.leave_and_return(edit self, edit people: List<TestClient>, who: Who) {
+  var rows = List<Row>(), days_off = List<(Who?, Int)>()
+  for row in @rows {
+    if row.who == who and row.week == @week and not @is_locked {
+      @waiting.push(row.title)
+    } else {
+      rows.push(row)
+    }
+  }
+
+  for (whose, day) in @days_off {
+    is_fixed = day < @monday or @locked_mondays.has(day - day.floor_mod(7))
+    if whose != who or is_fixed { days_off.push((whose, day)) }
+  }
+
+  (lead, id) = (copy people[lead_at], id_of(people[Int(who)]))
+  expect lead.send(Server.people.leftovers(id))
+    == Leftovers { promises: @rows.size - rows.size, booked_days: @days_off.size - days_off.size }
+  for is_disabled in [true, false] { lead.send(Server.people.set_disabled(id, is_disabled)) }
+  people[Int(who)] = signed_in(who.name)
+  (@rows, @days_off) = (rows, days_off)
+}
+
 // `people` has Ann, Bo and then the lead.
 const lead_at = 2
 
-fn Model.take_step(edit self, people: [TestClient], step: Step) {
+fn Model.take_step(edit self, edit people: List<TestClient>, step: Step) {
   match step {
     :promise(who, points) => {
       @tasks += 1
@@ -173,6 +199,7 @@ fn Model.take_step(edit self, people: [TestClient], step: Step) {
     :book(who, offset, days, is_off) =>
       @book(people, who, @monday + offset, @monday + offset + days - 1, is_off)
     :excuse(who, weeks_back, is_excused) => @excuse(people, who, @week - weeks_back, is_excused)
+    :leave_and_return(who) => @leave_and_return(edit people, who)
     :resize(pick, _) | :put_back(pick) | :tick(pick, _) | :explain(pick, _) => {
       if not @rows.is_empty() {
         @change_row(people, @rows.size - 1 - pick % min(@rows.size, 4), step)
@@ -218,9 +245,9 @@ fn Model.change_row(edit self, people: [TestClient], at: Int, step: Step) {
   }
 }
 
-fn Model.take_steps(edit self, people: [TestClient], steps: [Step]) {
+fn Model.take_steps(edit self, edit people: List<TestClient>, steps: [Step]) {
   for step in steps {
-    @take_step(people, step)
+    @take_step(edit people, step)
     shown = board_for(people[0]).week.cards
     expected = @rows.filter(row => row.week == @week)
     expect shown.size == expected.size
@@ -237,8 +264,8 @@ fn Model.take_steps(edit self, people: [TestClient], steps: [Step]) {
 }
 
 // Puts promises back until everyone fits, and sees that there's one to lock.
-fn Model.lock(edit self, people: [TestClient]) {
-  lead = people[lead_at]
+fn Model.lock(edit self, edit people: List<TestClient>) {
+  lead = copy people[lead_at]
   for who in Who.all {
     while @promised(who) > @limit(who) {
       _ = is_accepted(lead.post_call(locking(lead)), false)
@@ -248,7 +275,7 @@ fn Model.lock(edit self, people: [TestClient]) {
 
   if @rows.last()?.week != @week {
     for who in [some(Who.ann), none] { @book(people, who, @monday, @monday, false) }
-    @take_step(people, :promise(:ann, 1))
+    @take_step(edit people, :promise(:ann, 1))
   }
 
   lead.send(locking(lead))
@@ -262,8 +289,8 @@ fn Model.wait_for_next_week(edit self) {
 }
 
 fn Model.play_week(edit self, plan: Plan) {
-  people = [signed_in("ann"), signed_in("bo"), signed_in("admin")]
-  lead = people[lead_at]
+  var people: List<TestClient> = [signed_in("ann"), signed_in("bo"), signed_in("admin")]
+  lead = copy people[lead_at]
   for at, row in copy @rows {
     if row.who is :ann and row.progress is :unfinished {
       @change_row(people, at, :explain(0, :other))
@@ -271,16 +298,16 @@ fn Model.play_week(edit self, plan: Plan) {
   }
 
   kept = min(plan.kept, max(@limit(:ann), 1))
-  @take_steps(people, [Step.promise(:ann, kept)] + plan.before_lock)
+  @take_steps(edit people, [Step.promise(:ann, kept)] + plan.before_lock)
   if plan.after_slipping is some(steps) {
     @wait_for_next_week()
-    @take_steps(people, steps)
+    @take_steps(edit people, steps)
   }
 
-  @lock(people)
+  @lock(edit people)
   @anns_locked_limits.push(@limit(:ann))
   @change_row(people, @rows.find_where(it => it.week == @week) else never, :tick(0, true))
-  @take_steps(people, plan.after_lock)
+  @take_steps(edit people, plan.after_lock)
   wait(24h * plan.closing_day)
   is_all_finished = @rows.all(it => it.week != @week or it.progress is :finished)
   if not is_accepted(lead.post_call(closing(lead)), plan.closing_day >= 4 or is_all_finished) {
