@@ -385,6 +385,19 @@ test "someone who works three days a week is shown both steps of their limit" wi
   })
 }
 
+test "short weeks can raise a limit faster than full ones" {
+  play(() => {
+    lead = ready_lead()
+    for (tuesday, friday) in [(2, 5), (9, 12), (16, 19)] {
+      book(lead, march(tuesday), march(friday))
+      expect limit_of(lead) == 2
+      play_week(lead, [(lead, "Memo", 2, :finished)])
+    }
+
+    expect limit_of(lead) == 11
+  })
+}
+
 test "there's no forecast for promises that are over the limit" with test_tabs {
   play(() => {
     lead = ready_lead()
