@@ -6,7 +6,6 @@ import ../share/promise { Points }
 import ./account { joined, signed_in }
 import ./away
 import ./backlog
-import ./history
 import ./insights
 import ./main { play, play_on_data }
 import ./outcomes

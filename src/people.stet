@@ -12,7 +12,9 @@ import ./account
 import ./account { UserName }
 import ./account_mail
 import ./leaving
+import ./mondays { today }
 import ./names
+import ./plain
 import ./roles
 import ./roles { Role }
 import ./state { database, State }
@@ -92,7 +94,7 @@ pub data Leftovers { promises: Int, booked_days: Int }
 export query leftovers(_: Staff, db: State, now: Now, id: Text) -> Leftovers {
   Leftovers {
     promises: leaving.promises_to_put_back(db, id).size,
-    booked_days: leaving.bookings_to_cancel(db, id, now).size,
+    booked_days: leaving.bookings_to_cancel(db, id, today(db, now)).size,
   }
 }
 
@@ -105,10 +107,22 @@ export mutation set_disabled(
   id: Text,
   is_disabled: Bool,
 ) {
+  spec is_leaving = is_disabled and (old tx).members.get(id)?.disabled != true
+  claim if today(old db, (old tx).now) returns date {
+    if succeeds and is_leaving { plain.is_cleared_up(old db, db, id, date) }
+  }
+
+  claim if fails or not is_leaving { identical(db, old db) }
+
   if is_disabled {
     was_disabled = tx.members.get(id)?.disabled == true
     members.disable(edit tx, id, members.as_staff(staff), database)
-    if not was_disabled { leaving.clear_up(edit db, id, tx.now) }
+    if was_disabled { return }
+
+    // `State.rules` relies on this, and a proof doesn't know it unless it's tested here.
+    if tx.members.get(id)?.disabled != true { panic("they've just been disabled") }
+    day = today(db, tx.now)
+    leaving.clear_up(edit db, id, day)
   } else {
     members.enable(edit tx, id, members.as_staff(staff), database)
   }

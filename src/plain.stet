@@ -1,5 +1,6 @@
 // What the brief's words mean, defined from the list of all the saved rows. None of this runs. The
 // claims in other files compare the real code with it, so don't have it call that code.
+part proofs/leaving
 part proofs/locks
 part proofs/plain
 
@@ -153,6 +154,50 @@ pub spec fn may_promise(db: State, person_id: Str, week: Int, monday: Date, poin
     and db.settings is not none
     and has_room(db, person_id, week, monday, points)
     and every key: PromiseKey { not owes_reason_for(db, person_id, key) }
+}
+
+pub spec fn goes_back(db: State, leaver_id: Str, key: PromiseKey) -> Bool {
+  is_being_planned(db, key.0) and db.promises.row(key)?.owner_id == leaver_id
+}
+
+pub spec fn is_cancelled(db: State, leaver_id: Str, key: (Text, Date), today: Date) -> Bool {
+  (id, day) = key
+  db.bookings.row(key) is not none
+    and id == leaver_id
+    and day >= today
+    and not is_in_locked_week(db, day)
+}
+
+// All that disabling someone does to the team's data.
+pub spec fn is_cleared_up(before: State, after: State, leaver_id: Str, today: Date) -> Bool {
+  are_withdrawn = every key: PromiseKey {
+    after.promises.row(key)
+      == if goes_back(before, leaver_id, key) { none } else { before.promises.row(key) }
+  }
+
+  are_returned = every task_id: Text {
+    key = (before.current_week, task_id)
+    after.backlog.row(task_id)
+      == if goes_back(before, leaver_id, key) {
+        before.promises.row(key)?.title
+      } else {
+        before.backlog.row(task_id)
+      }
+  }
+
+  are_cancelled = every key: (Text, Date) {
+    after.bookings.row(key)
+      == if is_cancelled(before, leaver_id, key, today) { none } else { before.bookings.row(key) }
+  }
+
+  rest_stands = identical(after, State {
+    ..before,
+    promises: after.promises,
+    backlog: after.backlog,
+    bookings: after.bookings,
+  })
+
+  are_withdrawn and are_returned and are_cancelled and rest_stands
 }
 
 pub spec fn is_tally_of(tally: Tally, promises: [Promise]) -> Bool {

@@ -121,6 +121,8 @@ pub fn squeezed(before: State, after: State, monday: Date) -> List<Text> {
     result.has(id) == plain.is_squeezed(before, after, id, monday)
   }
 
+  claim result.is_empty() == plain.squeezes_nobody(before, after, monday)
+
   week = after.current_week
   over_limit(after, monday)
     .filter(id => limit_of(after, id, week, monday) < limit_of(before, id, week, monday))
