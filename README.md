@@ -2,7 +2,7 @@
 
 A weekly commitment board for one team, where what you may promise depends on what you've really finished.
 
-On Monday, teammates choose tasks and size them in points. Each person's full limit is the middle value of what they delivered in their last three weeks, plus one. Days away and holidays shrink a week's limit, and a short week counts as a whole one at the same pace. The lead locks the week, people tick off what they finish, and the lead closes it on Friday or later, or sooner if everything is finished. Each miss gets a reason and goes back to the backlog, and a lead can excuse someone's week so that later limits skip it. Charts show the promises kept and the commonest reasons, for the team or for one person.
+On Monday, teammates choose tasks and size them in points. Each person's full limit is the middle value of what they delivered in their last three weeks, plus one. Days away and holidays shrink a week's limit, and a short week counts as a whole one at the same pace. The lead locks the week, people tick off what they finish, and the lead closes it on Friday or later, or sooner if everything is finished. Each miss gets a reason and goes back to the backlog, and a lead can excuse someone's week so that later limits skip it. Charts show the promises kept and the commonest reasons, for the team or for one person. When someone leaves, a lead disables them, which puts their promises back in the backlog and cancels their bookings from today on, except in a week that's locked.
 
 SPEC.md is the brief. NOTES.md has the rules, and what was decided where the brief is silent.
 
@@ -34,7 +34,7 @@ These are checked on every change, and it's proved that no call to the server br
 - No booking, holiday, excuse, taking back of one or new starting limit lowers someone's limit to below what they've promised. Finding the dates of a week that isn't locked yet is only tested.
 - No week is locked with anyone over their limit.
 - Once a week is locked, nobody's limit or days away in it ever change. The proof is of the limit itself, and what's checked at run time is each row that it comes from.
-- Booking or excusing changes no promise, reason or tick.
+- Booking or excusing changes no promise, reason or tick. The only change that may touch both days away and promises is one that just removes those of someone who is disabled, and returns the tasks to the backlog. That they're disabled by then is checked on every call.
 - Only a lead changes someone else's days away, or a holiday. Only another lead excuses a week or takes that back, in their own name, and only if it's the latest to be locked and has promises of that person's.
 - No reason is given before the lock, and only finishing the task takes one away.
 - A task that's put back, or missed when its week closes, returns to the backlog under the same title.
@@ -53,6 +53,12 @@ A new release also tests the last two on the rows that it starts with, and won't
 - From a screen that's up to date, an owner's reason is accepted exactly when the task is unfinished and its week has been locked. The reason and the note that are saved are the ones that they gave. Neither a reason nor a tick changes any other promise or note.
 - A booking or a cancellation is accepted exactly when it's the caller's own or they're a lead, the person is on the team, the range has a weekday, each of its weekdays is in this calendar week or the next 52 and not in a locked week, and it lowers nobody's limit to below their promises. It then changes just those weekdays. The same goes for a lead's holiday. Finding today's date is only tested.
 - A lead's excuse, or taking one back, is accepted exactly when it's for someone else's promises in the latest week to be locked, and lowers nobody's limit to below their promises. It changes no other excuse.
+
+### Disabling someone
+- A disabling that's accepted moves exactly that person's promises in the week that's being planned to the backlog, under the same titles. It cancels exactly their bookings from today on that aren't in a locked or closed week, and changes nothing else in the team's data. Finding today's date is only tested.
+- It never loses a task or leaves two of it, and changes nobody else's promises, days away or limit, in any week.
+- A disabling that's refused changes none of the team's data. Nor does enabling someone, or disabling someone who already is.
+- Only tested: who may disable whom, the question and its counts, that backing out changes nothing, and that a promise which is on its way as its owner is disabled doesn't stay.
 
 ### Names
 - The function that gives someone a name accepts it exactly when nobody has it, or they have it already, and changes nobody else's. That a rename or an invitation with a free name goes through, and that a refused invitation isn't mailed, are only tested.
@@ -81,10 +87,10 @@ The tests play generated weeks against a plain model, try each route as the wron
 
 ## Reading the code
 - share/ has what both sides use: a promise and its tally, and the arithmetic of a limit.
-- src/ is the server. Start at state.stet, which has the data and names the rules that rules.stet and invariants.stet test. record.stet finds each person's limit, names.stet keeps their names apart, and access.stet says who may do what. planning.stet, weeks.stet and outcomes.stet then follow a week in order, and away.stet and excuses.stet change what a limit comes from.
+- src/ is the server. Start at state.stet, which has the data and names the rules that rules.stet and invariants.stet test. record.stet finds each person's limit, names.stet keeps their names apart, and access.stet says who may do what. planning.stet, weeks.stet and outcomes.stet then follow a week in order, and away.stet and excuses.stet change what a limit comes from. leaving.stet clears up after someone whom people.stet disables.
 - src/plain.stet defines the brief's words for the claims, and src/privacy.stet is the proof about notes. Neither runs. src/proofs/ has the lemmas, and proofs/found/ has what `stet prove` saves.
 - site/ is the page, which starts in site/src/app.stet.
-- The .tests files are beside what they test, and share the steps in src/scenes.tests. test/two_anns/ is data that an earlier release saved, when two people could have one name, and test/four_weeks/ is from before days away.
+- The .tests files are beside what they test, and share the steps in src/scenes.tests. test/two_anns/ is data that an earlier release saved, when two people could have one name, test/four_weeks/ is from before days away, and test/ann_left/ is from before disabling cleared anything.
 
 The page uses Stet's look, data table, dialogs, toasts, menus, tooltips, combobox, avatars and icons. Stet has no charts, so those are drawn in site/src/charts.stet. It leaves out extra/sortable, since promises have no order and choosing one needs a size, which a drag can't give; tabs, since each screen has its own address; and shortcuts, since the board needs only a few presses a week. The Away screen uses the browser's own date fields, since the kit has no date picker, and a plain select for its short list of names, as Insights does.
 
