@@ -18,7 +18,12 @@ Open http://127.0.0.1:8081, sign in with those, set the starting limit, and invi
     stet accept                        # records the stored types, after they change
 
 ## What's proved, and what's only tested
-Each proof is about calls that return, so it says nothing of one that panics, which saves nothing. They all take Stet's store at its word, and trust that sign-in found the right person and role.
+Each rule below is proved, unless it says otherwise. The proofs share these gaps:
+
+- **Dates.** Finding today's date in the team's time zone is only tested, and so is finding the Monday of a week that isn't locked yet. Both follow the time zone, which a lead can change.
+- **The page.** The proofs are about what the server saves and sends. What the page does with that is only tested.
+- **This week's board.** The function that builds a board is proved. The three lines that ask it for this week's are only tested.
+- **Stet itself.** The proofs trust its store, and that its sign-in found the right person and role. They say nothing of a call that panics, though such a call saves nothing.
 
 ### The saved data
 These are checked on every change, and it's proved that no call to the server breaks them, including one that's added later. No change may skip the proof.
@@ -27,61 +32,75 @@ These are checked on every change, and it's proved that no call to the server br
 - Once a week is locked, nobody adds, removes, resizes, rewords or hands over one of its promises.
 - A week is planned, then locked, then closed, and never goes back. Only a lead moves it on, or changes the settings.
 - Locking or closing a week changes no promise, and each week falls in a later calendar week than the one before it.
-- No promise becomes a miss until four days after its week's Monday. Finding today's date in the team's time zone is only tested.
+- No promise becomes a miss until its week's Friday.
 - Only its owner makes or changes a promise or its note. A lead may only remove a promise, before the lock.
 - A task is ticked or unticked only while its week is locked, so a closed week's points are final.
 - No new or enlarged promise leaves someone over their limit, and nobody makes a promise while they owe a reason.
-- No booking, holiday, excuse, taking back of one or new starting limit lowers someone's limit to below what they've promised. Finding the dates of a week that isn't locked yet is only tested.
+- No booking, holiday, excuse, taking back of one or new starting limit lowers someone's limit to below what they've promised. They can still end up over it if an unlocked week moves to new dates, on Sunday night or with a new time zone.
 - No week is locked with anyone over their limit.
-- Once a week is locked, nobody's limit or days away in it ever change. The proof is of the limit itself, and what's checked at run time is each row that it comes from.
-- Booking or excusing changes no promise, reason or tick. The only change that may touch both days away and promises is one that just removes those of someone who is disabled, and returns the tasks to the backlog. That they're disabled by then is checked on every call.
-- Only a lead changes someone else's days away, or a holiday. Only another lead excuses a week or takes that back, in their own name, and only if it's the latest to be locked and has promises of that person's.
+- Once a week is locked, nobody's limit or days away in it ever change.
+- Booking or excusing changes no promise, reason or tick. A change may touch both days away and promises only to remove a disabled person's, and return their tasks to the backlog. That the person is disabled is checked on every call.
+- Only a lead changes someone else's days away, or a holiday.
+- Only a lead excuses someone's week or takes that back, in their own name, and never for themselves. The week has to be the latest that was locked, and the person has to have promises in it.
 - No reason is given before the lock, and only finishing the task takes one away.
 - A task that's put back, or missed when its week closes, returns to the backlog under the same title.
 - A task isn't in the backlog while it's promised. A finished one is never promised again or returned there, so it earns its points once. Tasks are told apart by id, so someone can still type the same title again.
 - A note is kept only on a promise that has a reason, and has the same owner.
 
-A new release also tests the last two on the rows that it starts with, and won't start if they're false. Two things are only checked at run time: that a new task's id has never been used, and that only a lead sets someone else's name.
+A new release also checks the last two rules on the data that it starts with, and won't start if they're false. Two things are only checked at run time: that a new task's id has never been used, and that only a lead sets someone else's name.
 
 ### Limits, and what's accepted
 - The limit that's enforced, and the one that's sent to the board, is the full limit times the days worked, over five, rounded up. Each of the five days from the week's Monday counts once, whether it's booked, a holiday or both.
-- The full limit is the middle of what that person's own last three weeks count as, plus one, skipping those that are excused or have no promises. A week counts as its points times five, over the days worked, rounded down. Before that it's the starting limit, as it was at the lock if the week is locked.
+- The full limit is the middle of what that person's own last three weeks count as, plus one, skipping those that are excused or have no promises. A week counts as its points times five, over the days worked, rounded down. Until they have three such weeks, it's the starting limit. A locked week keeps the starting limit that it was locked with.
 - A finished task earns all of its points, and any other earns none.
 - Once the team is set up, a limit is below one only for someone who's away all week. One freak week can't take a full limit outside what the other two would give. A short week in which someone delivers their whole limit counts as at least their full limit.
-- A promise is accepted exactly when it fits the limit, its week is being planned, the team is set up and its owner owes no reason. One from the backlog also has to be as they saw it.
-- From a screen that's up to date, an owner's new size is accepted exactly when the week is being planned, and it fits or is no larger than before. So is their tick while the week is locked, a lead's lock of a week that has promises, has reached its Monday and has nobody over their limit, and a lead's close of a locked week that has reached its Friday or has every promise finished. Finding today's date and this week's Monday is only tested. So is telling that a lead's screen is out of date, which goes by a hash of the week's promises.
-- From a screen that's up to date, an owner's reason is accepted exactly when the task is unfinished and its week has been locked. The reason and the note that are saved are the ones that they gave. Neither a reason nor a tick changes any other promise or note.
-- A booking or a cancellation is accepted exactly when it's the caller's own or they're a lead, the person is on the team, the range has a weekday, each of its weekdays is in this calendar week or the next 52 and not in a locked week, and it lowers nobody's limit to below their promises. It then changes just those weekdays. The same goes for a lead's holiday. Finding today's date is only tested.
+- A promise is accepted exactly when it fits the limit, its week is being planned, the team is set up and its owner owes no reason. One from the backlog also has to be as they saw it. That a new task is saved under the title that was typed is only tested.
+- A booking or a cancellation is accepted exactly when all of these hold, and then changes just the weekdays in its range. The same goes for a lead's holiday.
+  - It's the caller's own, or they're a lead. A lead can book for anyone who has an account, even if they're disabled or only invited.
+  - The range has a weekday. Each of its weekdays is in this calendar week or the next 52, and not in a locked week.
+  - It lowers nobody's limit to below their promises.
 - A lead's excuse, or taking one back, is accepted exactly when it's for someone else's promises in the latest week to be locked, and lowers nobody's limit to below their promises. It changes no other excuse.
 
+The next five are for a screen that's up to date. Noticing that the promises have changed since a lead looked is only tested.
+
+- An owner's new size is accepted exactly when the week is being planned, and the size fits their limit or is no larger than before.
+- An owner's tick is accepted exactly while the week is locked. It changes no other promise or note.
+- An owner's reason is accepted exactly when the task is unfinished and its week has been locked. The reason and the note are saved as they were given, and no other promise or note changes.
+- A lead's lock is accepted exactly when the week is being planned, has promises, has reached its Monday and has nobody over their limit.
+- A lead's close is accepted exactly when the week is locked, and either has reached its Friday or has every promise finished.
+
 ### Disabling someone
-- A disabling that's accepted moves exactly that person's promises in the week that's being planned to the backlog, under the same titles. It cancels exactly their bookings from today on that aren't in a locked or closed week, and changes nothing else in the team's data. Finding today's date is only tested.
+- Disabling someone puts their promises in the week that's being planned back in the backlog, under the same titles, and cancels their bookings from today on. Anything in a locked or closed week stays, and so does the rest of the team's data.
 - It never loses a task or leaves two of it, and changes nobody else's promises, days away or limit, in any week.
 - A disabling that's refused changes none of the team's data. Nor does enabling someone, or disabling someone who already is.
-- Only tested: who may disable whom, the question and its counts, that backing out changes nothing, and that a promise which is on its way as its owner is disabled doesn't stay.
+- Only tested: who may disable whom; that it goes through and signs them out; the question and its counts; that backing out changes nothing; and that a promise sent at the same moment is refused or cleared.
 
 ### Names
-- The function that gives someone a name accepts it exactly when nobody has it, or they have it already, and changes nobody else's. That a rename or an invitation with a free name goes through, and that a refused invitation isn't mailed, are only tested.
+- A name counts as free for someone exactly when nobody has it, or they have it already. Giving it to them changes nobody else's. That a rename or an invitation with a free name goes through, and that a refused invitation isn't mailed, are only tested.
 - The name that's chosen for an admin at start-up is free. That it's the first free one is only tested.
 - Which names count as the same is only tested. Capitals, spaces at either end and repeated spaces are ignored, and so is whether an accent was typed separately. Letters that merely look alike aren't caught, so "Ann" with a Cyrillic А, or with an invisible character, is another name. Capitals follow Unicode's default rules, which don't pair the Turkish ı with I.
 
 ### Private notes
-- Whether someone else has a note, and what it says, makes no difference to the reply or the refusal that a teammate gets from any of today's calls that read the team's data, or to anything else that they save. Leads may read notes. src/privacy.stet lists those calls by hand, so a new one isn't covered until it's added there. For this week's board, the proof is of the function that makes the reply, and not of the three lines that call it. It says nothing about timing.
-- Only the two boards and the call that gives a reason can look inside a note, and that call copies it nowhere else in the team's data. No export in another file may call those three.
-- An export that's added beside them needn't be listed anywhere to be caught. In src/board.stet it doesn't compile if it saves anything, and in either that or src/outcomes.stet if it uses the network.
-- A change that writes or removes a note is proved to save nothing else in the team's data but a reason or a tick, so an export that calls `explain` can't also copy the note. That leaves out one that takes two changes, or that insists on the note being unchanged, though either has only the words that its caller sent. No claim covers the server's log, a queued mail, or a page that sends a note back as something else.
-- It's also tested that no call by a note's owner or a lead gets it to a teammate, the log or a mail. src/privacy.tests finds the calls by itself, tries one at a time with sample arguments, and fails if a call fits none of them.
+- A teammate who isn't a lead can't tell what someone else's note says, or that there is one. It makes no difference to any reply or refusal that they get, or to anything that they save. This covers each of today's calls that read the team's data, but not how long they take. src/privacy.stet lists those calls by hand, so a new one isn't covered until it's added there.
+- Only three calls can read a note: this week's board, a past week's board, and giving a reason. None copies it anywhere else in the team's data, and no other file's calls may use them.
+- A call that's added beside those three is held back too. In src/board.stet it can't save anything, and neither there nor in src/outcomes.stet can it use the network.
+- A change that writes or removes a note saves nothing else in the team's data but a reason or a tick. A new call could still copy the words that its own caller sent, in a second change or in one that leaves the note as it was.
+- Only tested: that no call by a note's owner or a lead gets it to a teammate, the log or a mail. src/privacy.tests finds the calls by itself, tries one at a time with sample arguments, and fails if a call fits none of them. No proof covers a page that sends a note back as something else.
 - The store keeps each reply for a while, so a note that's deleted isn't erased from the disk at once.
 
 ### The boards and the charts
-- A board is sent every promise of its week as it was saved, and no other. It has a place for each owner who has a name, even if they've left, with their days away, who excused them, and the deliveries that their limit comes from. That everyone has a name is only tested.
-- A report has each closed week of its period once, in order. Each week's figures and limit, and the totals, are those of the saved promises of the team or the chosen person. A week is marked as excused exactly when it was.
+- A board is sent every promise of its week as it was saved, and no other. It has a place for each of their owners, with the right limit, even if they've left.
+- Each person's points, days away, excuse and last three weeks are worked out correctly. Putting those on the board is only tested, and so is the whole team's total.
+- That people with no promises are on this week's board is only tested. A past week's board leaves them out, along with their days away.
+- The charts are sent each closed week of the chosen period once, in order. Each week's figures and limit, and the totals, are those of the saved promises of the team or the chosen person. A week is marked as excused exactly when it was.
 - Each miss is counted exactly once, under its reason or as unexplained, and the commonest reason comes first.
-- The table of people has everyone with a name who promised something in the period, with their true figures. The share that's kept is rounded down, so 100% means that nothing was missed.
-- The list of closed weeks has them all, each with its true totals.
+- The table of people has everyone who promised something in the period, with their true figures. Their share kept is rounded down, so 100% means that nothing was missed.
+- The list of closed weeks has them all, each with its true counts of promises and points. Its dates, its order and its shares kept are only tested.
+
+The board and the table of people go by the list of names. That everyone is in that list is only tested.
 
 ### Only tested
-Everything else: that a put-back, a new starting limit or an edit to the backlog is accepted; the names in a refusal; the Away screen's list; the order of reasons that tie; accounts, and that only leads see email addresses; and all that the page does with the server's figures, including drawing the charts and forecasting a limit.
+Everything else: that a put-back, a new starting limit or an edit to the backlog is accepted; the names in a refusal; the Away screen's list; the list of reasons that someone owes; how often a task has been missed; the order of reasons that tie; accounts, and that only leads see email addresses; and drawing the charts and forecasting a limit.
 
 The tests play generated weeks against a plain model, try each route as the wrong person, and compare what a teammate is sent with a secret and without it. They also try screens that are out of date, races, lost replies, crashes, a week of 2,250 promises, and stray presses that could lose what someone wrote. The access test is in three parts, since a lock and an excuse each only work for a while, and each part reports as "listed as :untested" the routes that another covers.
 
