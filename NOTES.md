@@ -1,9 +1,7 @@
 # Notes
 
 ## Open questions
-The brief and the tickets are silent on these. Each says what the app does today.
-
-- **Should disabling someone clear a week that's already locked?** It doesn't. The ticket puts back their unfinished promises and cancels their bookings from today on, but two rules below say that a locked week's promises and days away never change, and those come first. So such a promise stays on the board until the close, and then returns to the backlog as a miss. The alternative is an exception to both rules, and to the brief.
+None.
 
 ## Rules that always hold
 Who may see and do what:
@@ -44,6 +42,7 @@ Promises:
 Disabling someone:
 
 - It never loses a task, or leaves two of it.
+- It leaves a locked week alone. Their promises and days away in it stay.
 - It changes nobody else's promises, days away or limit.
 - If it's refused, or the lead backs out, nothing changes.
 
@@ -54,6 +53,7 @@ Disabling someone:
 - A week that isn't locked by Sunday night moves on to the next Monday, with its promises, and takes the days away of its new dates. Anyone whom that leaves over their limit may reword, shrink or put back a promise, and the board says that they're over.
 - A date can be booked, cancelled, marked or unmarked if it's in this calendar week or the 52 after it, and its week hasn't been locked. A range with a refused date is refused whole, and so is one that has no weekday. Its weekends are left out first, so it may start on the Saturday of a locked week.
 - A new time zone is accepted even if it moves the week that's being planned to dates that leave someone over their limit. A starting limit that's saved with it is judged on the new dates.
+- A week that's locked on a Sunday is the one that's ending, so it can be closed at once. Moving the team west on a Monday, to where it's still Sunday, does the same if the calendar week before wasn't used.
 - Short weeks can raise a limit faster than full ones, since a week's limit is rounded up. With a full limit of 8 and one day worked, the limit is 2, which counts as 10.
 - Bookings and holidays are kept apart, so unmarking a holiday leaves anyone's own booking of that date.
 - The Away screen lists the days from this week's Monday on. A past week's board has its own.
@@ -61,6 +61,7 @@ Disabling someone:
 - An excused week's misses still need reasons, return to the backlog and count in the charts. Any lead but its owner may take an excuse back, and a second excuse leaves the first lead's name on it.
 - The forecast is of the full limit. There's none while someone is over their limit, or for a week that's excused.
 - Before its Friday, a week can be closed only if every promise in it is finished, and one that has a reason isn't. Until then the lead's button is off, and says why. From Friday on it can be closed, however late it was locked.
+- An unfinished promise of someone who's disabled after the lock holds up a close before Friday. It then returns to the backlog as a miss, and counts against the team's share kept.
 - Closing doesn't wait for reasons, and the misses of someone who has left stay unexplained.
 - Locking or closing is refused once if the promises have changed since the lead saw them. The change that brings everyone within their limit doesn't count, and nor does the tick that turns the close button on. An untick that turns it off withdraws any question that the lead is being asked.
 - A new starting limit applies to the week that's being planned, and never to a locked one.
@@ -68,6 +69,8 @@ Disabling someone:
 - Every teammate is trusted with the backlog. Anyone may add tasks without limit, and reword or delete any that's waiting, with no undo.
 - Escape, a click outside or a reload asks before it discards a note or a backlog title that's being written. Cancel doesn't ask.
 - The charts count closed weeks only. A share that's kept is rounded down, so 100% means that nothing was missed.
+- A period in Insights, such as "4 weeks", is that many closed weeks, however old, and its dates have no year. Someone whose promises all come before it has "nothing to chart yet".
+- A very long name makes Insights scroll sideways on a phone.
 - Disabling someone puts their promises in the week that's being planned back in the backlog, under the same titles and not as misses. It cancels their bookings from today on, in the team's time zone, apart from those in a locked or closed week. Holidays stay.
 - Disable asks first. It names the person, and says how many promises would go back and how many booked days would be cancelled, even if that's none. A booked day that's also a holiday counts. What's cleared is what they have when the lead answers.
 - Enabling someone asks nothing, and brings nothing back.
@@ -75,5 +78,8 @@ Disabling someone:
 - Someone who is disabled stays in the history and the charts.
 - An invitation or a new name is refused if someone else has that name, even someone who is only invited, or is disabled. What was typed stays, and no mail is sent. Withdrawing an invitation, or renaming, frees the old name.
 - People may change the capitals of their own name, and a lead may send an invitation again under the same name.
+- Sending an invitation again gives it the role that's in the form, which starts as teammate.
+- A lead isn't told if the mail relay refuses an invitation. People still says "Invited", and only the server's log has the refusal.
+- Someone may call themselves "Whole team", which is also what the Away list calls a holiday.
 - An admin who's added at start-up is "Admin", or the first that's free of "Admin 2", "Admin 3" and so on.
 - Two people who already share a name in the saved data both keep it, until one chooses another. Either may change its capitals, and an invitation of theirs can be sent again.
