@@ -16,6 +16,7 @@ Who may see and do what:
 - People book and cancel only their own days away, and a lead may do so for anyone. Only a lead marks or unmarks a holiday.
 - Only a lead excuses a week or takes that back, and never their own. It has to have promises of that person's, and it can be done from its lock until the next week's lock.
 - Only leads see email addresses, and invite or disable teammates. An admin is a lead who also gives out roles.
+- Nobody joins by an invitation whose last sender has since been disabled or demoted. Withdrawing those changes nothing for anyone who has joined.
 - Nobody is given a name that someone else has. Capitals, spaces at either end and repeated spaces make no difference.
 
 Promises:
@@ -73,7 +74,8 @@ Disabling someone:
 - A very long name makes Insights scroll sideways on a phone.
 - Disabling someone puts their promises in the week that's being planned back in the backlog, under the same titles and not as misses. It cancels their bookings from today on, in the team's time zone, apart from those in a locked or closed week. Holidays stay.
 - Disable asks first. It names the person, and says how many promises would go back and how many booked days would be cancelled, even if that's none. A booked day that's also a holiday counts. What's cleared is what they have when the lead answers.
-- Enabling someone asks nothing, and brings nothing back.
+- Disabling or demoting someone withdraws each invitation that they were the last to send and that hasn't been accepted, even one that has expired or been disabled. Making an admin a lead is a demotion too.
+- Enabling or promoting someone asks nothing, and brings nothing back.
 - Someone who is already disabled keeps any promises and bookings that they have, even if a screen that's out of date disables them again.
 - Someone who is disabled stays in the history and the charts.
 - An invitation or a new name is refused if someone else has that name, even someone who is only invited, or is disabled. What was typed stays, and no mail is sent. Withdrawing an invitation, or renaming, frees the old name.

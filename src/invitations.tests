@@ -1,7 +1,8 @@
 import calls { ExportCall }
-import server/scenarios { TestClient, anonymous, checkpoint, kill, start }
+import tasks
+import server/scenarios { TestClient, anonymous, checkpoint, kill, start, wait }
 import ./account { mailed_code, signed_in }
-import ./main { play }
+import ./main { play, play_on_data }
 import ./people { id_of, invited }
 import ./reset
 import ./roles { Role }
@@ -33,6 +34,102 @@ test "an admin who is disabled can't come back by an invitation to a spare addre
     spares_link = invite(cy, "spare", role: :admin)
     admin.send(Server.people.set_disabled(cy_id, true))
     expect not link_works(spares_link)
+  })
+}
+
+// Disables them, or demotes them to that role.
+fn removing(id: Str, role: Role?) -> ExportCall<()> {
+  if role is some(lower) {
+    Server.people.set_role(id, lower)
+  } else {
+    Server.people.set_disabled(id, true)
+  }
+}
+
+fn all_names(lead: TestClient) -> List<Text> { lead.send(Server.people.list()).map(it => it.name) }
+
+// Asks for a link as "Forgot your password?" does.
+fn is_mailed_a_new_link(name: Str) -> Bool {
+  wait(11m)  // A second link isn't sent any sooner.
+  since = checkpoint()
+  anonymous().send(Server.reset.send_link("{name}@example.com"))
+  wait(1m)
+  not since.outgoing_calls("MAIL {name}@example.com").is_empty()
+}
+
+test "an invitation is withdrawn even if it has expired, been disabled or been given a higher role" {
+  play(() => {
+    (admin, (cy, cy_id)) = (signed_in("admin"), invited("cy", :lead))
+    for name in ["di", "ed", "fay"] { _ = invite(cy, name) }
+    admin.send(Server.people.set_disabled(id_of(admin, "ed"), true))
+    admin.send(Server.people.set_role(id_of(admin, "fay"), :admin))
+    wait(8 * 24h)
+    expect all_names(admin) == ["Admin", "cy", "di", "ed", "fay"]
+    admin.send(removing(cy_id, each(none, some(Role.teammate))))
+    expect all_names(admin) == ["Admin", "cy"]
+  })
+}
+
+test "a disabling or a demotion that's refused withdraws nothing" {
+  play(() => {
+    ((bo, _), (cy, cy_id)) = (invited("bo", :lead), invited("cy", :admin))
+    link = invite(cy, "di")
+    for caller in [bo, copy cy] {
+      expect caller.send(removing(cy_id, each(none, some(Role.teammate)))) fails e
+        and e.kind is :forbidden
+    }
+
+    expect link_works(link)
+  })
+}
+
+test "nobody joins by an invitation that's sent just as its sender is disabled or demoted" {
+  play(() => {
+    (admin, (cy, cy_id), since) = (signed_in("admin"), invited("cy", :admin), checkpoint())
+    role = each(none, some(Role.lead), some(Role.teammate))
+    calls = [(cy, inviting("spare", role: :admin)), (copy admin, removing(cy_id, role))]
+    simulate(only: [], () => {
+      statuses = tasks.map_index(2, i => calls[i].0.post_call(calls[i].1).status())
+      expect statuses[0] is 200 | 401 | 403 and statuses[1] == 200
+    })
+
+    expect all_names(admin) == ["Admin", "cy"] and not is_mailed_a_new_link("spare")
+    if not since.outgoing_calls("MAIL spare@example.com").is_empty() {
+      expect not link_works(mailed_code("spare", since))
+    }
+  })
+}
+
+test "someone who accepts just as their sender is disabled has either joined or gone" {
+  play(() => {
+    (admin, (cy, cy_id)) = (signed_in("admin"), invited("cy", :lead))
+    calls = [(anonymous(), accepting(invite(cy, "di"))), (copy admin, removing(cy_id, none))]
+    var statuses = List<Int>()
+    simulate(only: [], () => {
+      statuses = tasks.map_index(2, i => calls[i].0.post_call(calls[i].1).status())
+    })
+
+    expect statuses == [200, 200] or statuses == [400, 200]
+    has_joined = statuses[0] == 200
+    expect all_names(admin).has("di") == has_joined
+    signing_in = Server.account.sign_in("di@example.com", "a-password")
+    expect (anonymous().post_call(signing_in).status() == 200) == has_joined
+  })
+}
+
+// The last release that didn't save senders saved these. Cy, an admin, had invited Di and Ed.
+const cy_invited = embed "../test/cy_invited/"
+
+test "an invitation in older data has no known sender, so it stays unless it has been sent again" {
+  play_on_data(cy_invited, () => {
+    // A scene numbers its calls as the one that saved the data did, so let those be forgotten.
+    wait(48h)
+    admin = signed_in("admin")
+    _ = invite(signed_in("cy"), "ed")
+    admin.send(removing(id_of(admin, "cy"), each(none, some(Role.teammate))))
+    expect all_names(admin) == ["Admin", "cy", "di"]
+    since = checkpoint()
+    expect is_mailed_a_new_link("di") and link_works(mailed_code("di", since))
   })
 }
 

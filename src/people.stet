@@ -11,6 +11,7 @@ import server/password_reset
 import ./account
 import ./account { UserName }
 import ./account_mail
+import ./invitations
 import ./leaving
 import ./mondays { today }
 import ./names
@@ -74,18 +75,26 @@ Invitation is backend.Change {
     member = password_reset.invite(edit tx, @email, members.as_staff(staff), database)
     members.set_role(edit tx, member.id, @role.rank(), members.as_staff(staff), database)
     names.give(edit db, member.id, @name)
+    db.invitations.put(member.id, tx.user_id)
   }
 }
 
-// Removes someone who hasn't accepted, which ends their link and frees their address.
+// Removes someone who hasn't accepted.
 export mutation withdraw(staff: Staff, edit db: State, edit tx: Tx, id: Text) {
-  members.withdraw_invitation(edit tx, id, members.as_staff(staff), database)
-  db.names.remove(id)
+  invitations.withdraw(staff, edit db, edit tx, id)
 }
 
-export mutation set_role(staff: Staff, edit _db: State, edit tx: Tx, id: Text, role: Role) {
+export mutation set_role(staff: Staff, edit db: State, edit tx: Tx, id: Text, role: Role) {
   roles.check_at_least(staff.role, :admin)
+  is_demoted = is_demotion(tx.members.get(id), role)
   members.set_role(edit tx, id, role.rank(), members.as_staff(staff), database)
+  if is_demoted {
+    invitations.withdraw_all_sent_by(staff, edit db, edit tx, id)
+  }
+}
+
+fn is_demotion(member: members.Member?, role: Role) -> Bool {
+  member is some(it) and role.rank() < it.role
 }
 
 pub data Leftovers { promises: Int, booked_days: Int }
@@ -118,6 +127,7 @@ export mutation set_disabled(
     was_disabled = tx.members.get(id)?.disabled == true
     members.disable(edit tx, id, members.as_staff(staff), database)
     if was_disabled { return }
+    invitations.withdraw_all_sent_by(staff, edit db, edit tx, id)
 
     // `State.rules` relies on this, and a proof doesn't know it unless it's tested here.
     if tx.members.get(id)?.disabled != true { panic("they've just been disabled") }

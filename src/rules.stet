@@ -5,6 +5,7 @@ import ../share/promise { Promise }
 import ./mondays { is_in_locked_week, monday_of, today }
 import ./names { normalized }
 import ./record
+import ./roles { Role }
 import ./state { State }
 
 // ## Names
@@ -25,6 +26,27 @@ fn is_only_theirs(db: State, person_id: Str, name: Str) -> Bool {
 
   wanted = normalized(name)
   db.names.all().to_list().all(((id, other)) => id == person_id or normalized(other) != wanted)
+}
+
+// ## Invitations
+
+pub fn invitations_name_their_senders(
+  before: State,
+  after: State,
+  user_id: Str,
+  is_lead: Bool,
+  team: Members,
+) -> Bool {
+  after.invitations.all_changes(before.invitations, (id, _, new_row) => {
+    is_open = team.get(id)?.invited == true
+    if new_row is some(sender_id) { is_open and is_lead and sender_id == user_id } else { not is_open }
+  })
+}
+
+pub fn senders_are_leads(db: State, team: Members) -> Bool {
+  db.invitations.all().values().all(sender_id => {
+    team.get(sender_id) is some(sender) and not sender.disabled and sender.role >= Role.lead.rank()
+  })
 }
 
 // ## Promises
@@ -122,6 +144,7 @@ pub fn notes_change_alone(before: State, after: State) -> Bool {
   only_progress
     and after.backlog.all_changes(before.backlog, (_, _, _) => false)
     and after.names.all_changes(before.names, (_, _, _) => false)
+    and after.invitations.all_changes(before.invitations, (_, _, _) => false)
     and weeks_and_settings_are_unchanged(before, after)
     and time_off_is_unchanged(before, after)
 }

@@ -63,6 +63,10 @@ pub type State {
 
   // The id of the lead who excused a week, by its number and the id of the person whose it is.
   pub excuses: store.Table<(Int, Text), Text> = store.Table(),
+
+  // The id of whoever last sent each invitation that hasn't been accepted, by the id of the person
+  // invited. One from before senders were saved has no row.
+  pub invitations: store.Table<Text, Text> = store.Table(),
 }
 
 pub fn State.stage_of(self, week: Int) -> Stage {
@@ -115,6 +119,17 @@ pub State is saved_state.Stored {
 
     only_own_name = after.names.all_changes(before.names, (id, _, _) => id == tx.user_id)
     tx.guard_rule("only a lead can set someone else's name", only_own_name or is_lead)
+
+    tx.guard_rule(
+      "an invitation keeps its last sender until it's accepted or withdrawn",
+      rules.invitations_name_their_senders(before, after, tx.user_id, is_lead, tx.members),
+    )
+
+    // Only a lead can disable or demote anyone, so a teammate's change is spared the walk.
+    tx.guard_rule(
+      "no invitation outlasts its sender's time as a lead",
+      not is_lead or rules.senders_are_leads(after, tx.members),
+    )
 
     kept_names = tx.keeps_rule(
       "nobody is given a name that someone else has",

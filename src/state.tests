@@ -46,8 +46,13 @@ const allowed = "allowed"
 // The name of the first rule that the edit breaks, or else `allowed`. Lee is the lead.
 fn verdict(before: State, user_id: Str, now: Moment = friday, make_edit: fn(edit State)) -> Text {
   role = if user_id == "lee" { Role.lead } else { Role.teammate }
-  var after = copy before, tx = saved_state.fake_tx(user_id, now, role.rank())
+  var after = copy before
+  tx = saved_state.fake_tx(user_id, now, role.rank())
   make_edit(edit after)
+  verdict_in(tx, before, after)
+}
+
+fn verdict_in(take tx: saved_state.Tx, before: State, after: State) -> Text {
   saved_state.run_rules(before, after, edit tx)
   tx.broken_rule.map(broken => "{broken.text()}") else allowed
 }
@@ -79,6 +84,41 @@ test "nobody is given a name that someone else has, though two who share one may
   })
 
   expect both_at_once == refused
+}
+
+fn add_member(edit tx: saved_state.Tx, name: Str, role: Role) -> Text {
+  id = members.add_account(edit tx, "{name}@example.com", members.no_password(), database).id
+  members.set_role(edit tx, id, role.rank(), members.allowed_by_app(), database)
+  id
+}
+
+test "an invitation keeps its last sender until it's accepted or withdrawn" {
+  refused = "an invitation keeps its last sender until it's accepted or withdrawn"
+  (role, was, now) = each<(Role, Text?, Text?)>(
+    (Role.lead, none, some("max")),
+    (Role.lead, some("lee"), some("max")),
+    (Role.lead, some("max"), none),
+    (Role.teammate, none, some("lee")),
+  )
+  var tx = saved_state.fake_tx("lee", friday, role.rank()), before = State {}, after = State {}
+  di = add_member(edit tx, "di", :teammate)
+  if was is some(sender_id) { before.invitations.put(di, sender_id) }
+  if now is some(sender_id) { after.invitations.put(di, sender_id) }
+  expect verdict_in(tx, before, after) == refused
+}
+
+test "no invitation outlasts its sender's time as a lead" {
+  var tx = saved_state.fake_tx("lee", friday, Role.admin.rank())
+  (role, is_disabled) = (each(Role.all), each(false, true))
+  (cy, di) = (add_member(edit tx, "cy", role), add_member(edit tx, "di", :teammate))
+  if is_disabled {
+    members.disable(edit tx, cy, members.allowed_by_app(), database)
+  }
+
+  var db = State {}
+  db.invitations.put(di, cy)
+  refused = "no invitation outlasts its sender's time as a lead"
+  expect verdict_in(tx, db, db) == if is_disabled or role is :teammate { refused } else { allowed }
 }
 
 test "a locked week's promises can't be added to, removed or altered, even by the lead" {
@@ -421,9 +461,7 @@ test "only clearing up after someone who is disabled changes both days away and 
     else => {}
   }
 
-  saved_state.run_rules(before, after, edit tx)
-  given = tx.broken_rule.map(broken => "{broken.text()}") else allowed
-  expect given == if extra == "nothing" { allowed } else { not_alone }
+  expect verdict_in(tx, before, after) == if extra == "nothing" { allowed } else { not_alone }
 }
 
 test "only its owner writes a note" {
@@ -455,6 +493,17 @@ test "a change to a note saves nothing else but a reason or a tick" {
 
   refused = "a change to a note saves nothing else but a reason or a tick"
   expect given == if place == "nowhere" { allowed } else { refused }
+}
+
+test "a change to a note forgets no invitation" {
+  var before = sample(:closed, :explained(:away))
+  before.invitations.put("di", "lee")
+  given = verdict(before, "ann", db => {
+    db.notes.put(report, Private<Note>("ann", "Ill"))
+    db.invitations.remove("di")
+  })
+
+  expect given == "a change to a note saves nothing else but a reason or a tick"
 }
 
 test "a change to a note books nothing" {
