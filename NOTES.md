@@ -75,6 +75,7 @@ Disabling someone:
 - Disabling someone puts their promises in the week that's being planned back in the backlog, under the same titles and not as misses. It cancels their bookings from today on, in the team's time zone, apart from those in a locked or closed week. Holidays stay.
 - Disable asks first. It names the person, and says how many promises would go back and how many booked days would be cancelled, even if that's none. A booked day that's also a holiday counts. What's cleared is what they have when the lead answers.
 - Disabling or demoting someone withdraws each invitation that they were the last to send and that hasn't been accepted, even one that has expired or been disabled. Making an admin a lead is a demotion too.
+- If there are any such invitations, Disable's question says how many, and a demotion asks first and says so too. Any that are sent meanwhile are withdrawn as well.
 - Enabling or promoting someone asks nothing, and brings nothing back.
 - Someone who is already disabled keeps any promises and bookings that they have, even if a screen that's out of date disables them again.
 - Someone who is disabled stays in the history and the charts.

@@ -52,7 +52,7 @@ const shared_routes = """
 test "only a lead can tell what a member's email address is" with scenarios {
   set_time_limit(5m)
   two_worlds.run(play, worlds => {
-    (admin, (bo, _)) = (ready_lead(), invited("bo"))
+    (admin, (bo, bo_id)) = (ready_lead(), invited("bo"))
     _ = worlds.secretly_either(
       owner: admin,
       outsiders: [bo, anonymous()],
@@ -63,6 +63,7 @@ test "only a lead can tell what a member's email address is" with scenarios {
     expect lock_week(bo) fails e and e.kind is :forbidden
     expect close_week(bo) fails e and e.kind is :forbidden
     expect bo.send(excusing(bo, 1)) fails e and e.kind is :forbidden
+    expect bo.send(Server.people.invitations_lost(bo_id, :lead)) fails e and e.kind is :forbidden
   })
 }
 

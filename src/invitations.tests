@@ -1,5 +1,6 @@
 import calls { ExportCall }
 import tasks
+import test_tabs { BrowserTab, css }
 import server/scenarios { TestClient, anonymous, checkpoint, kill, start, wait }
 import ./account { mailed_code, signed_in }
 import ./main { play, play_on_data }
@@ -133,6 +134,92 @@ test "an invitation in older data has no known sender, so it stays unless it has
   })
 }
 
+// ## The questions
+
+// Picks from Cy's menu on the People screen.
+fn choose(tab: BrowserTab, item: Str) {
+  tab.click("Change cy@example.com")
+  tab.click(item)
+}
+
+fn is_listed(tab: BrowserTab, name: Str) -> Bool { tab.is_visible("{name}@example.com") }
+
+test "Disable says how many invitations would go, and withdraws just those" with test_tabs {
+  play(() => {
+    (admin, (cy, _), since) = (signed_in("admin"), invited("cy", :admin), checkpoint())
+    spares_link = invite(cy, "spare", role: :admin)
+    expect link_works(invite(cy, "di"))
+    (di, _) = (signed_in("di"), invite(cy, "ed"))
+    eds_link = invite(admin, "ed")
+    tab = admin.open_tab("/people")
+    choose(tab, "Disable")
+    expect tab.is_visible(
+      "0 promises will go back to the backlog, and 0 booked days will be cancelled. 1 invitation that they sent will be withdrawn. Anything in a locked week stays. Enabling them again brings nothing back."
+    )
+    tab.click("Cancel")
+    expect is_listed(tab, "spare") and all_names(admin).has("spare")
+
+    choose(tab, "Disable")
+    tab.click("Disable them")
+    expect not link_works(spares_link) and not is_listed(tab, "spare")
+    expect not is_mailed_a_new_link("spare")
+    expect di.send(Server.account.my_name()) == "di" and link_works(eds_link)
+    choose(tab, "Enable")
+    expect not link_works(spares_link) and all_names(admin) == ["Admin", "cy", "di", "ed"]
+  })
+}
+
+fn is_asked(tab: BrowserTab, role: Str, invitations: Str) -> Bool {
+  tab.is_visible("Make cy a {role}?")
+    and tab.is_visible(
+      "{invitations} that they sent will be withdrawn. Promoting them again brings nothing back."
+    )
+}
+
+fn cys_role(admin: TestClient) -> Role? {
+  admin.send(Server.people.list()).first_where(it => it.name == "cy")?.role
+}
+
+test "a new role asks first only if it's a demotion that withdraws an invitation" with test_tabs {
+  play(() => {
+    (admin, (cy, _)) = (signed_in("admin"), invited("cy", :lead))
+    first_link = invite(cy, "di")
+    tab = admin.open_tab("/people")
+    choose(tab, "Make admin")
+    expect tab.count(css("dialog")) == 0 and cys_role(admin) == :admin and is_listed(tab, "di")
+
+    kill()
+    start([])
+    choose(tab, "Make lead")
+    expect is_asked(tab, "lead", "1 invitation")
+    tab.click("Cancel")
+    expect cys_role(admin) == :admin and all_names(admin).has("di")
+    choose(tab, "Make lead")
+    tab.click("Demote them")
+    expect cys_role(admin) == :lead and not link_works(first_link) and not is_listed(tab, "di")
+
+    expect link_works(invite(admin, "di"))
+    choose(tab, "Make teammate")
+    expect tab.count(css("dialog")) == 0 and cys_role(admin) == :teammate
+  })
+}
+
+test "a screen that's out of date still asks before a demotion, and what's sent meanwhile goes too"
+    with test_tabs {
+  play(() => {
+    (admin, (cy, cy_id)) = (signed_in("admin"), invited("cy"))
+    tab = admin.open_tab("/people")
+    admin.send(Server.people.set_role(cy_id, :admin))
+    for name in ["di", "ed"] { _ = invite(cy, name) }
+    expect not is_listed(tab, "di")
+    choose(tab, "Make lead")
+    expect is_asked(tab, "lead", "2 invitations")
+    _ = invite(cy, "fay")
+    tab.click("Demote them")
+    expect all_names(admin) == ["Admin", "cy"]
+  })
+}
+
 // ## Generated changes, against a plain list
 
 type Sender = cy | di
@@ -195,15 +282,20 @@ fn Model.take_step(edit self, admin: TestClient, step: Step) {
       @end_invitations(it => it.guest == guest)
     }
     :give_role(sender, role) => {
-      admin.send(Server.people.set_role(id_of(admin, sender.name), role))
+      (id, guests) = (id_of(admin, sender.name), @guests.size)
       if Int(role) < Int(@senders[Int(sender)].role) {
         @end_invitations(it => it.last_sender == sender)
       }
 
+      expect admin.send(Server.people.invitations_lost(id, role)) == guests - @guests.size
+      admin.send(Server.people.set_role(id, role))
       @senders[Int(sender)].role = role
     }
     :set_disabled(sender, is_disabled) => {
-      admin.send(Server.people.set_disabled(id_of(admin, sender.name), is_disabled))
+      id = id_of(admin, sender.name)
+      expect admin.send(Server.people.leftovers(id)).invitations
+        == @guests.count(it => it.last_sender == sender and not it.has_joined)
+      admin.send(Server.people.set_disabled(id, is_disabled))
       if is_disabled { @end_invitations(it => it.last_sender == sender) }
       @senders[Int(sender)].is_disabled = is_disabled
     }

@@ -166,8 +166,12 @@ fn Model.leave_and_return(edit self, edit people: List<TestClient>, who: Who) {
   }
 
   (lead, id) = (copy people[lead_at], id_of(people[Int(who)]))
-  expect lead.send(Server.people.leftovers(id))
-    == Leftovers { promises: @rows.size - rows.size, booked_days: @days_off.size - days_off.size }
+  expect lead.send(Server.people.leftovers(id)) == Leftovers {
+    promises: @rows.size - rows.size,
+    booked_days: @days_off.size - days_off.size,
+    invitations: 0,
+  }
+
   for is_disabled in [true, false] { lead.send(Server.people.set_disabled(id, is_disabled)) }
   people[Int(who)] = signed_in(who.name)
   (@rows, @days_off) = (rows, days_off)

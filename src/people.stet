@@ -97,13 +97,21 @@ fn is_demotion(member: members.Member?, role: Role) -> Bool {
   member is some(it) and role.rank() < it.role
 }
 
-pub data Leftovers { promises: Int, booked_days: Int }
+// How many of their invitations would be withdrawn if they were given that role now.
+export query invitations_lost(request: backend.Request, staff: Staff, id: Text, role: Role) -> Int {
+  roles.check_at_least(staff.role, :admin)
+  if not is_demotion(database.members().get(id), role) { return 0 }
+  database.read(request, db => invitations.sent_by(db, id).size)
+}
+
+pub data Leftovers { promises: Int, booked_days: Int, invitations: Int }
 
 // What would be cleared if they were disabled now.
 export query leftovers(_: Staff, db: State, now: Now, id: Text) -> Leftovers {
   Leftovers {
     promises: leaving.promises_to_put_back(db, id).size,
     booked_days: leaving.bookings_to_cancel(db, id, today(db, now)).size,
+    invitations: invitations.sent_by(db, id).size,
   }
 }
 

@@ -39,7 +39,11 @@ pub fn invitations_name_their_senders(
 ) -> Bool {
   after.invitations.all_changes(before.invitations, (id, _, new_row) => {
     is_open = team.get(id)?.invited == true
-    if new_row is some(sender_id) { is_open and is_lead and sender_id == user_id } else { not is_open }
+    if new_row is some(sender_id) {
+      is_open and is_lead and sender_id == user_id
+    } else {
+      not is_open
+    }
   })
 }
 

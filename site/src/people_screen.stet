@@ -52,9 +52,7 @@ view PersonMenu(person: Person, is_admin: Bool) {
   <Menu class="ghost icon small" aria-label="Change {person.email}">
     view label() { <Icon name={icons.ellipsis}/> }
     for role in Role.all.filter(it => is_admin and it != person.role) key role {
-      <MenuItem on.click={await Server.people.set_role(person.id, role)}>
-        "Make {role.name}"
-      </MenuItem>
+      <MenuItem on.click={await ask_and_set_role(person, role)}>"Make {role.name}"</MenuItem>
     }
     if person.is_disabled {
       <MenuItem on.click={await Server.people.set_disabled(person.id, false)}>"Enable"</MenuItem>
@@ -67,19 +65,38 @@ view PersonMenu(person: Person, is_admin: Bool) {
   </Menu>
 }
 
+// The server says whether it's a demotion, since the role on this screen may be out of date.
+fn ask_and_set_role(person: Person, role: Role) {
+  lost = await Server.people.invitations_lost(person.id, role)
+  if lost == 0
+      or await dialog.confirm(
+        "Make {person.name} a {role.name}?",
+        detail: "{withdrawal(lost)} Promoting them again brings nothing back.",
+        accept: "Demote them",
+        is_destructive: true,
+      ) {
+    await Server.people.set_role(person.id, role)
+  }
+}
+
 // The counts aren't sent back with the answer, since whatever is added meanwhile is cleared too.
 fn ask_and_disable(person: Person) {
   left = await Server.people.leftovers(person.id)
   promises = left.promises.with_noun("promise", "promises")
   days = left.booked_days.with_noun("booked day", "booked days")
+  invitations = if left.invitations == 0 { "" } else { " {withdrawal(left.invitations)}" }
   if await dialog.confirm(
     "Disable {person.name}?",
-    detail: "{promises} will go back to the backlog, and {days} will be cancelled. Anything in a locked week stays. Enabling them again brings nothing back.",
+    detail: "{promises} will go back to the backlog, and {days} will be cancelled.{invitations} Anything in a locked week stays. Enabling them again brings nothing back.",
     accept: "Disable them",
     is_destructive: true,
   ) {
     await Server.people.set_disabled(person.id, true)
   }
+}
+
+fn withdrawal(count: Int) -> Text {
+  "{count.with_noun("invitation", "invitations")} that they sent will be withdrawn."
 }
 
 view InvitationForm(is_admin: Bool) {
