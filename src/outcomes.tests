@@ -1,5 +1,6 @@
+import calls { Edit }
 import test_tabs { css }
-import server/scenarios
+import server/scenarios { TestClient, wait }
 import ./account { joined }
 import ./main { play }
 import ./scenes {
@@ -107,5 +108,49 @@ test "a tick by mistake doesn't erase the private note" with test_tabs {
     tab.click("Cancel")
     expect not tab.is_checked("Report")
     expect board_for(lead).notes.values() == ["In hospital"]
+  })
+}
+
+// ## Two devices
+
+// Ann has promised Report, in a week that's locked.
+fn ann_with_report() -> TestClient {
+  (lead, ann) = (ready_lead(), joined("ann"))
+  make_promise(ann, "Report", 5)
+  lock_week(lead)
+  ann
+}
+
+// Saves a reason as her phone would, over whatever is saved now.
+fn write_note(ann: TestClient, note: Note) {
+  card = card_called(ann, "Report")
+  was = Explanation { reason: card.progress.reason(), note: saved_note(ann) }
+  change = Edit.of(was, Explanation { reason: :away, note })
+  _ = ann.send(Server.outcomes.explain(card.task_id, card.week, change))
+}
+
+fn saved_note(ann: TestClient) -> Note { board_for(ann).notes.values().first() else "" }
+
+test "a tick from a page that hasn't heard of a note is refused, and the next one asks"
+    with test_tabs {
+  play(() => {
+    ann = ann_with_report()
+    (laptop, is_ticked_first) = (ann.open_tab("/"), each(false, true))
+    laptop.set_network(:offline)
+    if is_ticked_first { laptop.click("Report") }
+    write_note(ann, "In hospital")
+    if not is_ticked_first { laptop.click("Report") }
+    wait(5s)
+    laptop.set_network(:ok)
+    wait(15s)
+    expect saved_note(ann) == "In hospital"
+    expect laptop.has_text(css("#notices"), "has a private note")
+    expect not laptop.is_checked("Report")
+    expect laptop.texts(css(".reason, .note")) == ["I was away", "In hospital"]
+
+    laptop.click("Report")
+    laptop.click("Tick it off")
+    expect laptop.texts(css(".mine .summary")) == ["5 of 5 points delivered"]
+    expect saved_note(ann) == "" and laptop.count(css(".reason, .note")) == 0
   })
 }
