@@ -1,5 +1,6 @@
 import calls { Edit }
-import test_tabs { css }
+import test_server { NetworkMode }
+import test_tabs { BrowserTab, css }
 import server/scenarios { TestClient, wait }
 import ./account { joined }
 import ./main { play }
@@ -152,5 +153,57 @@ test "a tick from a page that hasn't heard of a note is refused, and the next on
     laptop.click("Tick it off")
     expect laptop.texts(css(".mine .summary")) == ["5 of 5 points delivered"]
     expect saved_note(ann) == "" and laptop.count(css(".reason, .note")) == 0
+  })
+}
+
+type Link = ok | offline | late_request | lost_request | lost_reply | repeat
+type Seconds = Int where 0 <= it <= 12
+type Presses = Int where 0 <= it <= 2
+
+// Ann presses the box on her laptop, around saving a reason on her phone.
+data Round { link: Link, early: Presses, pause: Seconds, has_note: Bool, late: Presses }
+
+table network_mode(link: Link) -> NetworkMode {
+  :ok           => :ok
+  :offline      => :offline
+  :late_request => :late_request(8s)
+  :lost_request => :lost_request(2)
+  :lost_reply   => :lost_reply(1)
+  :repeat       => :repeat(8s)
+}
+
+fn press_without_agreeing(laptop: BrowserTab, times: Int) {
+  for _ in 0..times {
+    laptop.click("Report")
+    if laptop.is_visible("Tick it off") { laptop.click("Cancel") }
+  }
+}
+
+test "while its owner agrees to nothing, a note stays as she wrote it" (rounds: [Round; 12])
+    with test_tabs {
+  set_time_limit(5m)
+  play(() => {
+    ann = ann_with_report()
+    (laptop, card) = (ann.open_tab("/"), card_called(ann, "Report"))
+    for round in rounds {
+      laptop.set_network(network_mode(round.link), optional: true)
+      press_without_agreeing(laptop, round.early)
+      wait(1s * round.pause)
+      var written: Note = if round.has_note { "In hospital" } else { "" }
+      write_note(ann, written) catch e {
+        expect e.message.contains("needs no reason")
+        written = ""
+      }
+
+      press_without_agreeing(laptop, round.late)
+      laptop.set_network(:ok)
+      wait(40s)
+      expect saved_note(ann) == written
+
+      // The next round starts unticked and with no note, on a page that's up to date.
+      ann.send(Server.outcomes.set_finished(card.task_id, card.week, false))
+      write_note(ann, "")
+      laptop.reload()
+    }
   })
 }
