@@ -37,6 +37,7 @@ Promises:
 - No promise becomes a miss before its week's Friday, which begins at midnight in the team's time zone, four days after the week's Monday. That's the zone that's set at the close, so a lead who moves the team east can close about a day sooner.
 - Nobody makes a new promise while they owe a reason for a miss.
 - A reason is given only after the lock. It can be corrected later, but not taken away, except that finishing the task in time removes the reason and its note.
+- No tick deletes a private note unless its owner agreed to that.
 - A task leaves the backlog when it's promised, and comes back if it's put back or missed.
 - A finished task is never promised again, so it earns its points once.
 
@@ -66,7 +67,7 @@ Disabling someone:
 - Closing doesn't wait for reasons, and the misses of someone who has left stay unexplained.
 - Locking or closing is refused once if the promises have changed since the lead saw them. The change that brings everyone within their limit doesn't count, and nor does the tick that turns the close button on. An untick that turns it off withdraws any question that the lead is being asked.
 - A new starting limit applies to the week that's being planned, and never to a locked one.
-- An owner may give a reason before the week closes, to warn the team. If it has a note, ticking the task off asks first, since that deletes the note.
+- An owner may give a reason before the week closes, to warn the team. If it has a note, ticking the task off asks first, since that deletes the note. A tick from a page that hadn't heard of the note is refused, and ticking again asks. Once they've agreed, the note goes even if it was edited meanwhile.
 - Every teammate is trusted with the backlog. Anyone may add tasks without limit, and reword or delete any that's waiting, with no undo.
 - Escape, a click outside or a reload asks before it discards a note or a backlog title that's being written. Cancel doesn't ask.
 - The charts count closed weeks only. A share that's kept is rounded down, so 100% means that nothing was missed.

@@ -32,7 +32,7 @@ type Step =
   | take_waiting(Who, u8, Small)
   | resize(u8, Small)
   | put_back(u8)
-  | tick(u8, Bool)
+  | tick(u8, is_done: Bool, has_agreed: Bool)
   | explain(u8, Reason)
   | book(Who?, Offset, Small, Bool)  // With nobody, it's a holiday.
   | excuse(Who, WeeksBack, Bool)
@@ -204,7 +204,7 @@ fn Model.take_step(edit self, edit people: List<TestClient>, step: Step) {
       @book(people, who, @monday + offset, @monday + offset + days - 1, is_off)
     :excuse(who, weeks_back, is_excused) => @excuse(people, who, @week - weeks_back, is_excused)
     :leave_and_return(who) => @leave_and_return(edit people, who)
-    :resize(pick, _) | :put_back(pick) | :tick(pick, _) | :explain(pick, _) => {
+    :resize(pick, _) | :put_back(pick) | :tick(pick, _, _) | :explain(pick, _) => {
       if not @rows.is_empty() {
         @change_row(people, @rows.size - 1 - pick % min(@rows.size, 4), step)
       }
@@ -230,9 +230,13 @@ fn Model.change_row(edit self, people: [TestClient], at: Int, step: Step) {
         @waiting.push(row.title)
       }
     }
-    :tick(_, is_done) => {
-      reply = owner.post_call(Server.outcomes.set_finished(card.task_id, row.week, is_done))
-      if is_accepted(reply, is_current and @is_locked) and is_done != (row.progress is :finished) {
+    :tick(_, is_done, has_agreed) => {
+      reply = owner.post_call(
+        Server.outcomes.set_finished(card.task_id, row.week, is_done, may_delete_note: has_agreed)
+      )
+      must_ask = is_done and row.progress is :explained(_) and not has_agreed
+      if is_accepted(reply, is_current and @is_locked and not must_ask)
+          and is_done != (row.progress is :finished) {
         @rows[at].progress = if is_done { :finished } else { :unfinished }
       }
     }
@@ -310,7 +314,7 @@ fn Model.play_week(edit self, plan: Plan) {
 
   @lock(edit people)
   @anns_locked_limits.push(@limit(:ann))
-  @change_row(people, @rows.find_where(it => it.week == @week) else never, :tick(0, true))
+  @change_row(people, @rows.find_where(it => it.week == @week) else never, :tick(0, true, true))
   @take_steps(edit people, plan.after_lock)
   wait(24h * plan.closing_day)
   is_all_finished = @rows.all(it => it.week != @week or it.progress is :finished)

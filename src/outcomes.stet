@@ -12,18 +12,29 @@ import ./state { State }
 // `reason` is none only until one has been given.
 pub data Explanation { reason: Reason?, note: Note }
 
+// Finishing a task deletes its reason and any note. The page may not have heard of the note, so it
+// says whether its owner agreed to that.
 export mutation set_finished(
   edit db: State,
   edit tx: Tx,
   task_id: Text,
   week: Int,
   is_finished: Bool,
+  may_delete_note: Bool = false,
 ) {
-  spec is_theirs = (old db).promises.row((week, task_id))?.owner_id == (old tx).user_id
-  claim succeeds == (is_theirs and plain.is_under_way(old db, week))
+  spec was = (old db).promises.row((week, task_id))
+  spec is_theirs = was?.owner_id == (old tx).user_id
+  spec would_lose_note = is_finished
+    and was?.progress != :finished
+    and (old db).notes.row((week, task_id))?.owner == (old tx).user_id
+  claim succeeds
+    == (is_theirs and plain.is_under_way(old db, week) and (may_delete_note or not would_lose_note))
   claim if succeeds {
     (db.promises.row((week, task_id))?.progress == :finished) == is_finished
   }
+
+  // No note goes unless its owner agreed.
+  claim if not (may_delete_note and is_theirs) { identical(db.notes, (old db).notes) }
 
   // No other task gains or loses its points, or its note.
   claim db.promises.differs_only_at((old db).promises, (week, task_id))
@@ -32,9 +43,16 @@ export mutation set_finished(
   access.check_locked(db, week)
   var promise = access.own_promise(db, tx.user_id, (week, task_id))
   if is_finished == (promise.progress is :finished) { return }
+  if may_delete_note {
+    db.notes.remove((week, task_id))
+  } else if is_finished and db.notes.get((week, task_id))?.owner == tx.user_id {
+    fail calls.invalid(
+      "“{promise.title}” wasn't ticked off, since it now has a private note that this would delete. Tick it again if it's finished."
+    )
+  }
+
   promise.progress = if is_finished { :finished } else { :unfinished }
   db.promises.put((week, task_id), promise)
-  db.notes.remove((week, task_id))
 }
 
 // Gives the reason for a miss, or corrects it. It may come before the week closes, as a warning.

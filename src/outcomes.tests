@@ -1,4 +1,5 @@
 import calls { Edit }
+import tasks
 import test_server { NetworkMode }
 import test_tabs { BrowserTab, css }
 import server/scenarios { TestClient, wait }
@@ -153,6 +154,51 @@ test "a tick from a page that hasn't heard of a note is refused, and the next on
     laptop.click("Tick it off")
     expect laptop.texts(css(".mine .summary")) == ["5 of 5 points delivered"]
     expect saved_note(ann) == "" and laptop.count(css(".reason, .note")) == 0
+  })
+}
+
+test "a reason with no note goes without a question, even if the page hasn't heard of it"
+    with test_tabs {
+  play(() => {
+    ann = ann_with_report()
+    laptop = ann.open_tab("/")
+    laptop.set_network(:offline)
+    write_note(ann, "")
+    laptop.click("Report")
+    laptop.set_network(:ok)
+    wait(15s)
+    expect laptop.is_checked("Report") and card_called(ann, "Report").progress is :finished
+  })
+}
+
+test "once its owner has agreed, a note goes even if it was edited meanwhile" with test_tabs {
+  play(() => {
+    ann = ann_with_report()
+    write_note(ann, "In hospital")
+    laptop = ann.open_tab("/")
+    laptop.click("Report")
+    write_note(ann, "Home again")
+    wait(each(0s, 20s))
+    laptop.click("Tick it off")
+    expect card_called(ann, "Report").progress is :finished and saved_note(ann) == ""
+  })
+}
+
+test "when a tick and a note race, exactly one is saved" {
+  play(() => {
+    ann = ann_with_report()
+    card = card_called(ann, "Report")
+    ticking = Server.outcomes.set_finished(card.task_id, card.week, true)
+    var statuses = List<Int>()
+    simulate(only: [], () => {
+      statuses = tasks.map_index(2, i => match i {
+        0 => ann.post_call(ticking).status()
+        else => ann.post_call(explaining(card, :away, note: "In hospital")).status()
+      })
+    })
+
+    expect statuses.sorted() == [200, 400]
+    expect saved_note(ann) == if statuses[1] == 200 { "In hospital" } else { "" }
   })
 }
 

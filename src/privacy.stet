@@ -212,10 +212,28 @@ pub fn put_back(worlds: Worlds, user: User, seen: Seen<Card>) -> Alike {
   worlds.change_alike(user, (db, tx) => planning.put_back(edit db, edit tx, seen))
 }
 
-pub fn set_finished(worlds: Worlds, user: User, id: Text, week: Int, is_done: Bool) -> Alike {
+pub fn set_finished(
+  worlds: Worlds,
+  user: User,
+  id: Text,
+  week: Int,
+  is_done: Bool,
+  has_agreed: Bool,
+) -> Alike {
+  require worlds.tx.user_id == user.id  // It looks for the caller's own note.
   claim result
 
-  worlds.change_alike(user, (db, tx) => outcomes.set_finished(edit db, edit tx, id, week, is_done))
+  worlds.change_alike(
+    user,
+    (db, tx) => outcomes.set_finished(
+      edit db,
+      edit tx,
+      id,
+      week,
+      is_done,
+      may_delete_note: has_agreed,
+    ),
+  )
 }
 
 pub fn explain(worlds: Worlds, user: User, id: Text, week: Int, why: Edit<Explanation>) -> Alike {

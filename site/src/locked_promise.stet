@@ -18,8 +18,10 @@ pub view LockedPromise(card: Card, note: Note) {
           type="checkbox"
           checked={@is_finished}
           on.change={
-            if note.is_empty() or await agrees_to_lose_note(card) {
+            if not checked or note.is_empty() {
               Server.outcomes.set_finished(card.task_id, card.week, checked)
+            } else if await agrees_to_lose_note(card) {
+              Server.outcomes.set_finished(card.task_id, card.week, true, may_delete_note: true)
             }
           }
         />
