@@ -187,6 +187,38 @@ test "a refusal is shown, and the dates stay" with test_tabs {
   })
 }
 
+// Types into a date field a key at a time, as in "04312027". That takes Chromium.
+fn press_keys(tab: BrowserTab, field: Str, keys: Str) {
+  tab.focus(field)
+  for key in keys.chars { tab.press("{key}") }
+}
+
+test "a last day that isn't a date cancels nothing, and one that's emptied means one day"
+    with test_tabs {
+  set_time_limit(2m)
+  play(() => {
+    (lead, ann) = (ready_lead(), joined("ann"))
+    (first, last) = (date("2027-04-26"), date("2027-04-30"))
+    book(ann, first, last)
+    lead.send(Server.away.set_holiday(first, last, true))
+    (hers, leads) = (ann.open_tab("/away"), lead.open_tab("/away"))
+    leads.type("For", "")
+    (before, keys) = (rows(hers), each("04312027", "0430", "043020277"))
+    for (tab, button) in [(leads, "Unmark holiday"), (hers, "Cancel these days")] {
+      tab.type("First day", "2027-04-26")
+      press_keys(tab, "Last day (optional)", keys)
+      tab.click(button)
+      expect rows(tab) == before
+      expect tab.is_focused("Last day (optional)") and tab.has_text(css(".field-error"), "date")
+    }
+
+    for key in ["backspace", "right", "backspace", "right", "backspace"] { hers.press(key) }
+    hers.click("Cancel these days")
+    expect rows(hers)
+      == ["Whole team | Apr 26, 2027 to Apr 30, 2027 | 5", "ann | Apr 27, 2027 to Apr 30, 2027 | 4"]
+  })
+}
+
 test "a lead books for anyone and marks holidays, which a teammate can only see" with test_tabs {
   play(() => {
     (lead, ann, bo) = (ready_lead().open_tab("/away"), joined("ann"), joined("bo"))
