@@ -1,7 +1,7 @@
 import calls { Edit }
 import tasks
 import test_tabs { BrowserTab, css }
-import server/scenarios { becomes_true, kill, move_clock, start, wait }
+import server/scenarios { TestClient, becomes_true, kill, move_clock, start, wait }
 import ./account { joined, signed_in }
 import ./main { play, play_on_data }
 import ./team_settings { Choices }
@@ -255,6 +255,60 @@ test "a locked week's days are listed apart, until that week is past" with test_
     tab.close()
     wait_for_monday()
     expect rows(lead.open_tab("/away")) == [next_week]
+  })
+}
+
+// Each day of April 2027 that's on the Away list, and whose it is.
+fn days_off(viewer: TestClient) -> List<(Text, Int)> {
+  absences = viewer.send(Server.away.list()).absences
+  absences.flat_map(it => it.first.through(it.last).map(day => (it.name, Int(day.day)))).sorted()
+}
+
+// What's typed as a last day, and the day of April that it means, if the first is the 27th.
+table LastDay | keys: Str   | means: Int? {
+  empty       | ""          | 27
+  later       | "04292027"  | 29
+  earlier     | "04262027"  | none
+  only_month  | "04"        | none
+  no_year     | "0429"      | none
+  short_year  | "042927"    | none
+  long_year   | "042920277" | none
+  no_such_day | "04312027"  | none
+}
+
+test "each of the form's buttons changes just the days that it shows, or nothing" with test_tabs {
+  set_time_limit(5m)
+  play(() => {
+    lead = ready_lead()
+    (whose, id, button, is_away) = each(
+      ("Admin", id_of(lead), "Book", true),
+      ("Admin", id_of(lead), "Cancel these days", false),
+      ("Whole team", "", "Mark holiday", true),
+      ("Whole team", "", "Unmark holiday", false),
+    )
+    (monday, friday) = (date("2027-04-26"), date("2027-04-30"))
+    for last in LastDay.all {
+      lead.send(Server.away.set_booked(id_of(lead), monday, friday, not is_away))
+      lead.send(Server.away.set_holiday(monday, friday, not is_away))
+      var expected = days_off(lead)
+      if last.means is some(last_day) {
+        for day in 27..=last_day {
+          if is_away {
+            expected.push((whose, day))
+          } else {
+            expected.retain(it => it != (whose, day))
+          }
+        }
+      }
+
+      tab = lead.open_tab("/away", browser: last.name)
+      tab.type("For", id)
+      tab.type("First day", "2027-04-27")
+      press_keys(tab, "Last day (optional)", last.keys)
+      tab.click(button)
+      expect days_off(lead) == expected.sorted()
+      tab.close()
+    }
   })
 }
 
