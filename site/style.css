@@ -32,6 +32,8 @@ h1 { font-size: 2rem; line-height: 1.15 }
 .booking-form { display: flex; flex-flow: row wrap; align-items: end; gap: .75rem; max-width: none }
 .booking-form > * { flex: 1 1 10rem; min-width: 0; margin: 0 }
 .booking-form > .buttons { flex: none; gap: .5rem }
+.booking-form:has(.field-error) { align-items: start }
+.booking-form:has(.field-error) > .buttons { margin-top: 1.625rem }
 .booking-form > :not(label, .buttons, :has(input)) { flex-basis: 100% }
 
 /* Signing in */

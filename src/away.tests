@@ -166,8 +166,9 @@ test "someone books a range and a single day, and cancels a part or the whole" w
       and tab.count(css("form select")) == 0
     choose_days(tab, "2027-03-04", last: "2027-03-09")
     tab.click("Book")
+    expect tab.value("First day") == "" and tab.value("Last day (optional)") == ""
     choose_days(tab, "2027-03-02")
-    tab.click("Book")
+    tab.press_in("First day", "enter")
     expect rows(tab) == ["ann | Mar 2, 2027 | 1", "ann | Mar 4, 2027 to Mar 9, 2027 | 4"]
 
     choose_days(tab, "2027-03-05")

@@ -52,16 +52,21 @@ view BookingForm(viewer_id: Text, is_lead: Bool) {
   live names = Server.insights.names()
   var who = viewer_id  // This is empty for the whole team.
   var first: Date? = none
-  var last: Date? = none
   live is_holiday = @who.is_empty()
 
-  fn send(is_away: Bool) {
+  fn send(last: Date?, is_away: Bool) {
     day = @first else fail calls.invalid("Choose the first day.")
-    await save(if @is_holiday { none } else { some(@who) }, day, @last else day, is_away)
-    (@first, @last) = (none, none)
+    await save(if @is_holiday { none } else { some(@who) }, day, last else day, is_away)
+    @first = none
   }
 
-  <form class="card booking-form" on.submit={await send(true)}>
+  <form
+    class="card booking-form"
+    on.submit={
+      await send(form)
+      form.reset()
+    }
+  >
     if is_lead and @names is some(names) {
       <label>
         "For"
@@ -72,12 +77,13 @@ view BookingForm(viewer_id: Text, is_lead: Bool) {
       </label>
     }
     <Field label="First day" type="date" value={edit @first} required/>
-    <Field label="Last day (optional)" type="date" value={edit @last}/>
+    <Field label="Last day (optional)" type="date" name="last"/>
+    // Both buttons submit, since only that tells a mistyped date from an empty one.
     <div class="buttons">
-      <button class="primary">
+      <button class="primary" name="is_away" value="true">
         if @is_holiday { "Mark holiday" } else { "Book" }
       </button>
-      <button type="button" disabled={@first is none} on.click={await send(false)}>
+      <button name="is_away" value="false" disabled={@first is none}>
         if @is_holiday { "Unmark holiday" } else { "Cancel these days" }
       </button>
     </div>
