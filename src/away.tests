@@ -4,6 +4,7 @@ import test_tabs { BrowserTab, css }
 import server/scenarios { TestClient, becomes_true, kill, move_clock, start, wait }
 import ./account { joined, signed_in }
 import ./main { play, play_on_data }
+import ./people { invited }
 import ./team_settings { Choices }
 import ./scenes {
   board_for, book, booking, cancel, close_on_friday, holiday, id_of, limit_of, lock_week, locking,
@@ -240,6 +241,20 @@ test "a lead books for anyone and marks holidays, which a teammate can only see"
     lead.click("Unmark Mar 3, 2027 for Whole team")
     lead.click("Cancel Mar 3, 2027 for ann")
     expect rows(lead).is_empty() and limit_of(ann) == 8
+  })
+}
+
+test "a lead who is demoted with the screen open has a teammate's form" with test_tabs {
+  play(() => {
+    (admin, ann, (cy, cy_id)) = (ready_lead(), joined("ann"), invited("cy", :lead))
+    tab = cy.open_tab("/away")
+    tab.type("For", each(id_of(ann), ""))
+    admin.send(Server.people.set_role(cy_id, :teammate))
+    expect becomes_true(15s, () => tab.count(css("form select")) == 0)
+    choose_days(tab, "2027-03-10")
+    expect tab.texts(css("form button")) == ["Book", "Cancel these days"]
+    tab.click("Book")
+    expect rows(tab) == ["cy | Mar 10, 2027 | 1"]
   })
 }
 
