@@ -274,10 +274,11 @@ test "a locked week's days are listed apart, until that week is past" with test_
   })
 }
 
-// Each day of April 2027 that's on the Away list, and whose it is.
+// Each weekday of April 2027 that's on the Away list, and whose it is.
 fn days_off(viewer: TestClient) -> List<(Text, Int)> {
   absences = viewer.send(Server.away.list()).absences
-  absences.flat_map(it => it.first.through(it.last).map(day => (it.name, Int(day.day)))).sorted()
+  days = absences.flat_map(it => it.first.through(it.last).map(day => (it.name, day)))
+  days.filter(((_, day)) => day.weekday() <= 5).map(((name, day)) => (name, Int(day.day))).sorted()
 }
 
 // What's typed as a last day, and the day of April that it means, if the first is the 27th.
@@ -324,6 +325,36 @@ test "each of the form's buttons changes just the days that it shows, or nothing
       tab.click(button)
       expect days_off(lead) == expected.sorted()
       tab.close()
+    }
+  })
+}
+
+// "For" is chosen, if it's there, and then its viewer is given a role and presses the first button.
+type Choice = own | ann | team | unchanged
+data Turn { choice: Choice, role: Role }
+
+test "the form books for whoever it shows, whatever role its viewer is given meanwhile" (
+  turns: [Turn; 8],
+) with test_tabs {
+  set_time_limit(5m)
+  play(() => {
+    (admin, ann, (cy, cy_id)) = (ready_lead(), joined("ann"), invited("cy", :lead))
+    (tab, ids) = (cy.open_tab("/away"), [cy_id, id_of(ann), ""])
+    var expected = List<(Text, Int)>()
+    for at, turn in turns {
+      if tab.count(css("form select")) == 1 and ids.get(Int(turn.choice)) is some(id) {
+        tab.type("For", id)
+      }
+
+      admin.send(Server.people.set_role(cy_id, turn.role))
+      wait(15s)
+      shown_id = if turn.role is :teammate { copy cy_id } else { tab.value("For") }
+      shown = ["cy", "ann", "Whole team"][ids.find(shown_id) else panic("nobody is shown")]
+      day = [5, 6, 7, 8, 9, 12, 13, 14][at]
+      choose_days(tab, "2027-04-{day.zero_pad(2)}")
+      tab.click(if shown_id.is_empty() { "Mark holiday" } else { "Book" })
+      expected.push((shown, day))
+      expect days_off(admin) == expected.sorted()
     }
   })
 }
