@@ -55,6 +55,7 @@ Disabling someone:
 - Closing a week opens the next for planning at once. It can't be locked before its Monday, in the team's time zone, while it has no promises, or while anyone is over their limit. The lead's button is then off, and says why or names them.
 - A week that isn't locked by Sunday night moves on to the next Monday, with its promises, and takes the days away of its new dates. Anyone whom that leaves over their limit may reword, shrink or put back a promise, and the board says that they're over.
 - A date can be booked, cancelled, marked or unmarked if it's in this calendar week or the 52 after it, and its week hasn't been locked. A range with a refused date is refused whole, and so is one that has no weekday. Its weekends are left out first, so it may start on the Saturday of a locked week.
+- A lead who's made a teammate with Away open has a teammate's form at once, whatever "For" was set to.
 - An empty last day means one day. One that's half typed, or isn't a date, stops each of the form's buttons.
 - A new time zone is accepted even if it moves the week that's being planned to dates that leave someone over their limit. A starting limit that's saved with it is judged on the new dates.
 - A week that's locked on a Sunday is the one that's ending, so it can be closed at once. Moving the team west on a Monday, to where it's still Sunday, does the same if the calendar week before wasn't used.

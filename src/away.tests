@@ -228,6 +228,7 @@ test "a lead books for anyone and marks holidays, which a teammate can only see"
     lead.type("For", id_of(ann))
     choose_days(lead, "2027-03-03")
     lead.click("Book")
+    expect lead.value("For") == id_of(ann)
     lead.type("For", "")
     choose_days(lead, "2027-03-02", last: "2027-03-03")
     lead.click("Mark holiday")
@@ -255,6 +256,20 @@ test "a lead who is demoted with the screen open has a teammate's form" with tes
     expect tab.texts(css("form button")) == ["Book", "Cancel these days"]
     tab.click("Book")
     expect rows(tab) == ["cy | Mar 10, 2027 | 1"]
+  })
+}
+
+test "nothing is booked if the person who was chosen has gone" with test_tabs {
+  play(() => {
+    lead = ready_lead()
+    lead.send(Server.people.invite("di", "di@example.com", :teammate))
+    (tab, di_id) = (lead.open_tab("/away"), people.id_of(lead, "di"))
+    tab.type("For", di_id)
+    lead.send(Server.people.withdraw(di_id))
+    wait(15s)
+    choose_days(tab, "2027-03-10")
+    tab.click("Book")
+    expect tab.is_visible("They're no longer on the team.") and rows(tab).is_empty()
   })
 }
 

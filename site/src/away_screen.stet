@@ -50,8 +50,12 @@ view AwayScreen() at "/away" in Shell {
 
 view BookingForm(viewer_id: Text, is_lead: Bool) {
   live names = Server.insights.names()
-  var who = viewer_id  // This is empty for the whole team.
+  live choices = if is_lead { @names } else { none }
+  var chosen = viewer_id  // This is empty for the whole team.
   var first: Date? = none
+
+  // A choice counts only while it's shown, and a lead may be demoted with the form open.
+  live who = if @choices is none { viewer_id } else { @chosen }
   live is_holiday = @who.is_empty()
 
   fn send(last: Date?, is_away: Bool) {
@@ -67,11 +71,11 @@ view BookingForm(viewer_id: Text, is_lead: Bool) {
       form.reset()
     }
   >
-    if is_lead and @names is some(names) {
+    if @choices is some(choices) {
       <label>
         "For"
-        <select value={edit @who}>
-          for id, name in names key id { <option value={id}>{name}</option> }
+        <select value={edit @chosen}>
+          for id, name in choices key id { <option value={id}>{name}</option> }
           <option value="">"Whole team (a holiday)"</option>
         </select>
       </label>
