@@ -1,7 +1,12 @@
 import test_tabs { css }
 import server/scenarios
+import ./account { joined }
 import ./main { play }
-import ./scenes { ready_lead, three_weeks }
+import ./people
+import ./scenes {
+  book, close_on_friday, finish, holiday, id_of, lock_week, make_promise, march, play_week,
+  ready_lead, three_weeks, wait_for_monday,
+}
 
 with scenarios, test_tabs
 
@@ -32,6 +37,39 @@ test "a past week shows each outcome, and only its owner can correct a reason" {
 
     tab.visit("/weeks/3")
     expect tab.texts(css("li.missed .reason")) == ["No reason yet"]
+  })
+}
+
+test "a past week has a card for anyone who booked one of its days, even if they've left" {
+  play(() => {
+    (lead, ann, bo, cy, _) = (ready_lead(), joined("ann"), joined("bo"), joined("cy"), joined("di"))
+    book(ann, march(1), march(5))
+    book(cy, march(3), march(4))
+    make_promise(bo, "Survey", 2)
+    lock_week(lead)
+    finish(bo, "Survey")
+    close_on_friday(lead)
+    wait_for_monday()
+    lead.send(Server.people.set_disabled(id_of(cy), true))
+
+    tab = bo.open_tab("/weeks/1")
+    expect tab.texts(css(".lane h3, .lane-limit, .days-away")) == [
+      "ann", "Limit 0", "Away Mon, Tue, Wed, Thu, Fri",
+      "bo", "Limit 8",
+      "cy", "Limit 5", "Away Wed, Thu",
+    ]
+    expect tab.texts(css(".team-total")) == ["Whole team: 2 of 2 points delivered"]
+    tab.click("Insights")
+    expect tab.texts(css("tbody a")) == ["bo"]
+  })
+}
+
+test "a holiday alone adds nobody to a past week" {
+  play(() => {
+    (lead, _, bo) = (ready_lead(), joined("ann"), joined("bo"))
+    lead.send(holiday(march(5)))
+    play_week(lead, [(bo, "Survey", 2, :finished)])
+    expect bo.open_tab("/weeks/1").texts(css(".lane h3")) == ["bo"]
   })
 }
 
