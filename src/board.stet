@@ -73,6 +73,15 @@ export query current(request: backend.Request, user: User, now: Now) -> Board {
 }
 
 export query closed(user: User, db: State, now: Now, week: Int) -> Board {
+  // It has everyone who promised or booked something in that week, and nobody else.
+  claim if succeeds {
+    every id: Text {
+      has_place(result, id)
+        == (db.names.row(id) is not none
+          and (plain.promises_of(db, id, week).size > 0 or plain.has_booked_in(db, id, week)))
+    }
+  }
+
   if not (1 <= week < db.current_week) { fail calls.not_found("There's no such closed week.") }
   board_of(db, user, week, now, [])
 }
@@ -83,12 +92,14 @@ pub fn board_of(db: State, user: User, week: Int, now: Moment, always_shown: [Te
     it.limit == plain.limit(db, it.person_id, result.week.number, result.week.monday)
   }
 
+  claim every it in result.standings { are_days_away(it, db, result.week.monday) }
+
   // No promise is hidden or misquoted, even if its owner has left.
   claim result.week.number == week and are_cards_of(result.week.cards, db, week)
   claim every id: Text {
-    if db.names.row(id) is not none and plain.promises_of(db, id, week).size > 0 {
-      any it in result.standings { it.person_id == id }
-    }
+    has_place(result, id)
+      == (db.names.row(id) is not none
+        and (plain.promises_of(db, id, week).size > 0 or always_shown.has(id)))
   }
 
   shown = week_of(db, week, now)
@@ -106,6 +117,18 @@ pub fn board_of(db: State, user: User, week: Int, now: Moment, always_shown: [Te
     excusable: access.excusable(db, user, week),
     viewer_id: user.id,
     viewer_is_lead: access.is_lead(user.role),
+  }
+}
+
+spec fn has_place(shown: Board, person_id: Str) -> Bool {
+  any it in shown.standings { it.person_id == person_id }
+}
+
+spec fn are_days_away(standing: Standing, db: State, monday: Date) -> Bool {
+  every day: Date {
+    standing.days_away.has(day)
+      == (0 <= day.day_number() - monday.day_number() < 5
+        and plain.is_away(db, standing.person_id, day))
   }
 }
 
@@ -164,14 +187,7 @@ fn standings(db: State, week: Int, monday: Date) -> List<Standing> {
     it.recent.map(past => (past.points, past.days_worked)) == all[..min(all.size, 3)]
   }
 
-  claim every it in result {
-    every day: Date {
-      it.days_away.has(day)
-        == (0 <= day.day_number() - monday.day_number() < 5
-          and plain.is_away(db, it.person_id, day))
-    }
-  }
-
+  claim every it in result { are_days_away(it, db, monday) }
   claim every it in result {
     it.excused_by == db.excuses.row((week, it.person_id)).map(id => account.name_of(db, id))
   }

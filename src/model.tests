@@ -326,6 +326,14 @@ fn Model.play_week(edit self, plan: Plan) {
     if row.week == @week and row.progress is not :finished { @waiting.push(row.title) }
   }
 
+  took_part = Who.all.filter(who => {
+    @promised(who) > 0 or [0, 1, 2, 3, 4].any(n => @days_off.has((some(who), @monday + n)))
+  })
+
+  expect lead.send(Server.board.closed(@week)).standings
+      .map(it => (it.name, it.limit, 5 - it.days_away.size))
+      .sorted()
+    == took_part.map(who => (Text(who.name), @limit(who), @days_worked(who, @monday)))
   (@week, @is_locked) = (@week + 1, false)
   @wait_for_next_week()
 }

@@ -30,6 +30,14 @@ pub spec fn is_away(db: State, person_id: Str, day: Date) -> Bool {
   db.holidays.row(day) is not none or db.bookings.row((person_id, day)) is not none
 }
 
+// They booked one of the five days of that week, which has been locked. A holiday isn't a booking.
+pub spec fn has_booked_in(db: State, person_id: Str, week: Int) -> Bool {
+  db.locked_weeks.row(week) is some(locked) and any day: Date {
+    db.bookings.row((person_id, day)) is not none
+      and 0 <= day.day_number() - locked.monday.day_number() < 5
+  }
+}
+
 pub spec fn days_worked(db: State, person_id: Str, monday: Date) -> Int {
   claim 0 <= result <= 5
 
