@@ -61,7 +61,7 @@ Disabling someone:
 - A week that's locked on a Sunday is the one that's ending, so it can be closed at once. Moving the team west on a Monday, to where it's still Sunday, does the same if the calendar week before wasn't used.
 - Short weeks can raise a limit faster than full ones, since a week's limit is rounded up. With a full limit of 8 and one day worked, the limit is 2, which counts as 10.
 - Bookings and holidays are kept apart, so unmarking a holiday leaves anyone's own booking of that date.
-- The Away screen lists the days from this week's Monday on. A past week's board has its own.
+- The Away screen lists the days from this week's Monday on. A past week's board has its own, with a card for anyone who promised something or booked one of its days, even if they've been disabled since. A holiday alone adds nobody, and someone whose invitation is withdrawn loses their card with their name.
 - A refusal for lowering a limit names everyone whom it would put over. Someone who is over already holds up only what would lower their limit further.
 - An excused week's misses still need reasons, return to the backlog and count in the charts. Any lead but its owner may take an excuse back, and a second excuse leaves the first lead's name on it.
 - The forecast is of the full limit. There's none while someone is over their limit, or for a week that's excused.

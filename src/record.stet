@@ -42,6 +42,13 @@ pub fn days_away(db: State, person_id: Str, monday: Date) -> List<Date> {
   days.filter(day => db.holidays.has(day) or db.bookings.has((person_id, day)))
 }
 
+pub fn has_booked_in(db: State, person_id: Str, week: Int) -> Bool {
+  claim result == plain.has_booked_in(db, person_id, week)
+
+  locked = db.locked_weeks.get(week) else return false
+  days_away(db, person_id, locked.monday).any(day => db.bookings.has((person_id, day)))
+}
+
 pub fn days_worked(db: State, person_id: Str, monday: Date) -> Int {
   claim result == plain.days_worked(db, person_id, monday)
 
