@@ -83,8 +83,7 @@ export query closed(user: User, db: State, now: Now, week: Int) -> Board {
   }
 
   if not (1 <= week < db.current_week) { fail calls.not_found("There's no such closed week.") }
-  bookers = db.names.all().keys().filter(id => record.has_booked_in(db, id, week))
-  board_of(db, user, week, now, bookers)
+  board_of(db, user, week, now, record.bookers(db, week))
 }
 
 // It has everyone with a promise in that week, and also those in `always_shown`.

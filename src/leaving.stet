@@ -29,9 +29,6 @@ pub fn bookings_to_cancel(db: State, person_id: Str, today: Date) -> List<(Text,
 
 pub fn clear_up(edit db: State, person_id: Str, today: Date) {
   claim plain.is_cleared_up(old db, db, person_id, today)
-  claim every monday: Date {
-    if plain.may_begin_on(db, monday) { plain.squeezes_nobody(old db, db, monday) }
-  }
 
   (promises, bookings) =
     (promises_to_put_back(db, person_id), bookings_to_cancel(db, person_id, today))
@@ -64,6 +61,4 @@ pub fn clear_up(edit db: State, person_id: Str, today: Date) {
 
     db.bookings.remove(key)
   }
-
-  proof plain.leaving_squeezes_nobody(old db, db, person_id, today)
 }

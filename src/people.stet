@@ -5,6 +5,7 @@
 // Nothing here sets a password or an address, since whoever can do that can sign in as anyone, and
 // read what's private to them. People choose their own passwords, by a link that's mailed to them.
 import fields
+import time { Date }
 import server/backend { After, Now, Staff, Tx }
 import server/members
 import server/password_reset
@@ -81,15 +82,23 @@ Invitation is backend.Change {
 
 // Removes someone who hasn't accepted.
 export mutation withdraw(staff: Staff, edit db: State, edit tx: Tx, id: Text) {
-  invitations.withdraw(staff, edit db, edit tx, id)
+  invitations.withdraw(staff, edit db, edit tx, [id])
 }
 
 export mutation set_role(staff: Staff, edit db: State, edit tx: Tx, id: Text, role: Role) {
+  spec is_lowered = (old tx).members.get(id) is some(member) and role.rank() < member.role
+  claim if succeeds and is_lowered {
+    plain.are_invitations_withdrawn(old db, db, id)
+      and identical(db, State { ..old db, invitations: db.invitations, names: db.names })
+  }
+
+  claim if fails or not is_lowered { identical(db, old db) }
+
   roles.check_at_least(staff.role, :admin)
   is_demoted = is_demotion(tx.members.get(id), role)
   members.set_role(edit tx, id, role.rank(), members.as_staff(staff), database)
   if is_demoted {
-    invitations.withdraw_all_sent_by(staff, edit db, edit tx, id)
+    invitations.withdraw(staff, edit db, edit tx, invitations.sent_by(db, id))
   }
 }
 
@@ -129,18 +138,26 @@ export mutation set_disabled(
     if succeeds and is_leaving { plain.is_cleared_up(old db, db, id, date) }
   }
 
+  claim if succeeds and is_leaving { plain.are_invitations_withdrawn(old db, db, id) }
+  claim if succeeds and is_leaving {
+    every monday: Date {
+      if plain.may_begin_on(db, monday) { plain.squeezes_nobody(old db, db, monday) }
+    }
+  }
+
   claim if fails or not is_leaving { identical(db, old db) }
 
   if is_disabled {
     was_disabled = tx.members.get(id)?.disabled == true
     members.disable(edit tx, id, members.as_staff(staff), database)
     if was_disabled { return }
-    invitations.withdraw_all_sent_by(staff, edit db, edit tx, id)
+    invitations.withdraw(staff, edit db, edit tx, invitations.sent_by(db, id))
 
     // `State.rules` relies on this, and a proof doesn't know it unless it's tested here.
     if tx.members.get(id)?.disabled != true { panic("they've just been disabled") }
     day = today(db, tx.now)
     leaving.clear_up(edit db, id, day)
+    proof plain.leaving_squeezes_nobody(old db, db, id, day)
   } else {
     members.enable(edit tx, id, members.as_staff(staff), database)
   }

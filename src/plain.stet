@@ -176,7 +176,20 @@ pub spec fn is_cancelled(db: State, leaver_id: Str, key: (Text, Date), today: Da
     and not is_in_locked_week(db, day)
 }
 
-// All that disabling someone does to the team's data.
+// The invitations that they were the last to send are gone, with those people's names, and every
+// other invitation and name is as it was.
+pub spec fn are_invitations_withdrawn(before: State, after: State, sender_id: Str) -> Bool {
+  every id: Text {
+    if before.invitations.row(id) == sender_id {
+      after.invitations.row(id) is none and after.names.row(id) is none
+    } else {
+      after.invitations.row(id) == before.invitations.row(id)
+        and after.names.row(id) == before.names.row(id)
+    }
+  }
+}
+
+// All else that disabling someone does to the team's data.
 pub spec fn is_cleared_up(before: State, after: State, leaver_id: Str, today: Date) -> Bool {
   are_withdrawn = every key: PromiseKey {
     after.promises.row(key)
@@ -203,6 +216,8 @@ pub spec fn is_cleared_up(before: State, after: State, leaver_id: Str, today: Da
     promises: after.promises,
     backlog: after.backlog,
     bookings: after.bookings,
+    invitations: after.invitations,
+    names: after.names,
   })
 
   are_withdrawn and are_returned and are_cancelled and rest_stands

@@ -42,7 +42,16 @@ pub fn days_away(db: State, person_id: Str, monday: Date) -> List<Date> {
   days.filter(day => db.holidays.has(day) or db.bookings.has((person_id, day)))
 }
 
-pub fn has_booked_in(db: State, person_id: Str, week: Int) -> Bool {
+// The ids of those who booked a day of that week, if it has been locked.
+pub fn bookers(db: State, week: Int) -> List<Text> {
+  claim every id: Text {
+    result.has(id) == (db.names.row(id) is not none and plain.has_booked_in(db, id, week))
+  }
+
+  db.names.all().keys().filter(id => has_booked_in(db, id, week))
+}
+
+fn has_booked_in(db: State, person_id: Str, week: Int) -> Bool {
   claim result == plain.has_booked_in(db, person_id, week)
 
   locked = db.locked_weeks.get(week) else return false
@@ -115,6 +124,7 @@ pub fn points_left(db: State, person_id: Str, week: Int, monday: Date) -> Int {
 // The ids of those who have promised more than their limit this week.
 pub fn over_limit(db: State, monday: Date) -> List<Text> {
   claim every id: Text { result.has(id) == plain.is_over(db, id, monday) }
+  claim result.is_empty() == every id: Text { not plain.is_over(db, id, monday) }
 
   week = db.current_week
   owners = Set.of(db.promises_in(week).map(promise => promise.owner_id))
