@@ -4,6 +4,8 @@ A weekly commitment board for one team, where what you may promise depends on wh
 
 On Monday, teammates choose tasks and size them in points. Each person's full limit is the middle value of what they delivered in their last three weeks, plus one. Days away and holidays shrink a week's limit, and a short week counts as a whole one at the same pace. The lead locks the week, people tick off what they finish, and the lead closes it on Friday or later, or sooner if everything is finished. Each miss gets a reason and goes back to the backlog, and a lead can excuse someone's week so that later limits skip it. Charts show the promises kept and the commonest reasons, for the team or for one person. When someone leaves, a lead disables them, which puts their promises back in the backlog and cancels their bookings from today on, except in a week that's locked.
 
+Disabling or demoting someone also withdraws the invitations that they were the last to send. That has two limits. Anyone who has already accepted stays, so look through People for a spare account of theirs. So does an invitation that an earlier release saved, since its sender isn't known: withdraw it by hand, or send it again.
+
 SPEC.md is the brief. NOTES.md has the rules, and what was decided where the brief is silent.
 
 ## Starting it
@@ -47,7 +49,7 @@ These are checked on every change, and it's proved that no call to the server br
 - A task isn't in the backlog while it's promised. A finished one is never promised again or returned there, so it earns its points once. Tasks are told apart by id, so someone can still type the same title again.
 - A note is kept only on a promise that has a reason, and has the same owner.
 
-A new release also checks the last two rules on the data that it starts with, and won't start if they're false. Two things are only checked at run time: that a new task's id has never been used, and that only a lead sets someone else's name.
+A new release also checks the last two rules on the data that it starts with, and won't start if they're false. Four things are only checked at run time: that a new task's id has never been used, that only a lead sets someone else's name, that an invitation's saved sender is the lead who sent it and stays saved while it's open, and that each such sender is still a lead or an admin who isn't disabled.
 
 ### Limits, and what's accepted
 - The limit that's enforced, and the one that's sent to the board, is the full limit times the days worked, over five, rounded up. Each of the five days from the week's Monday counts once, whether it's booked, a holiday or both.
@@ -64,16 +66,18 @@ A new release also checks the last two rules on the data that it starts with, an
 The next five are for a screen that's up to date. Noticing that the promises have changed since a lead looked is only tested.
 
 - An owner's new size is accepted exactly when the week is being planned, and the size fits their limit or is no larger than before.
-- An owner's tick is accepted exactly while the week is locked. It changes no other promise or note.
+- An owner's tick is accepted exactly while the week is locked, unless it would delete a note and doesn't say that they agreed. No tick deletes a note without saying so, and none changes another promise or note. That the page says so only once they've agreed is only tested.
 - An owner's reason is accepted exactly when the task is unfinished and its week has been locked. The reason and the note are saved as they were given, and no other promise or note changes.
 - A lead's lock is accepted exactly when the week is being planned, has promises, has reached its Monday and has nobody over their limit.
 - A lead's close is accepted exactly when the week is locked, and either has reached its Friday or has every promise finished.
 
-### Disabling someone
-- Disabling someone puts their promises in the week that's being planned back in the backlog, under the same titles, and cancels their bookings from today on. Anything in a locked or closed week stays, and so does the rest of the team's data.
-- It never loses a task or leaves two of it, and changes nobody else's promises, days away or limit, in any week.
-- A disabling that's refused changes none of the team's data. Nor does enabling someone, or disabling someone who already is.
-- Only tested: who may disable whom; that it goes through and signs them out; the question and its counts; that backing out changes nothing; and that a promise sent at the same moment is refused or cleared.
+### Disabling or demoting someone
+- Disabling someone puts their promises in the week that's being planned back in the backlog, under the same titles, and cancels their bookings from today on. Anything in a locked or closed week stays.
+- Disabling or demoting someone removes from the team's data exactly the invitations that are saved as theirs, and those people's names. The rest of that data stays.
+- Disabling never loses a task or leaves two of it, and changes nobody else's promises, days away or limit, in any week.
+- A disabling or a demotion that's refused changes none of the team's data. Nor does enabling or promoting someone, or disabling someone who already is.
+- Only tested: who may disable whom; that it goes through and signs them out; the questions and their counts; that backing out changes nothing; and that a promise or an invitation sent at the same moment is refused or cleared.
+- Also only tested: that sending an invitation saves its sender, and accepting it forgets them; that a withdrawn link stops working; and that nothing changes for anyone who has joined.
 
 ### Names
 - A name counts as free for someone exactly when nobody has it, or they have it already. Giving it to them changes nobody else's. That a rename or an invitation with a free name goes through, and that a refused invitation isn't mailed, are only tested.
@@ -90,8 +94,8 @@ The next five are for a screen that's up to date. Noticing that the promises hav
 
 ### The boards and the charts
 - A board is sent every promise of its week as it was saved, and no other. It has a place for each of their owners, with the right limit, even if they've left.
-- Each person's points, days away, excuse and last three weeks are worked out correctly. Putting those on the board is only tested, and so is the whole team's total.
-- That people with no promises are on this week's board is only tested. A past week's board leaves them out, along with their days away.
+- A past week's board has a place for exactly those who promised something or booked one of its days. That people with no promises are on this week's board is only tested.
+- Everyone on a board has their true limit and days away. Their points, excuse and last three weeks are worked out correctly, but putting those on the board is only tested, and so is the whole team's total.
 - The charts are sent each closed week of the chosen period once, in order. Each week's figures and limit, and the totals, are those of the saved promises of the team or the chosen person. A week is marked as excused exactly when it was.
 - Each miss is counted exactly once, under its reason or as unexplained, and the commonest reason comes first.
 - The table of people has everyone who promised something in the period, with their true figures. Their share kept is rounded down, so 100% means that nothing was missed.
@@ -100,21 +104,21 @@ The next five are for a screen that's up to date. Noticing that the promises hav
 The board and the table of people go by the list of names. That everyone is in that list is only tested.
 
 ### Only tested
-Everything else: that a put-back, a new starting limit or an edit to the backlog is accepted; the names in a refusal; the Away screen's list; the list of reasons that someone owes; how often a task has been missed; the order of reasons that tie; accounts, and that only leads see email addresses; and drawing the charts and forecasting a limit.
+Everything else: that a put-back, a new starting limit or an edit to the backlog is accepted; the names in a refusal; the Away screen's list, and that its form sends the days and the person that it shows; the list of reasons that someone owes; how often a task has been missed; the order of reasons that tie; accounts, and that only leads see email addresses; and drawing the charts and forecasting a limit.
 
-The tests play generated weeks against a plain model, try each route as the wrong person, and compare what a teammate is sent with a secret and without it. They also try screens that are out of date, races, lost replies, crashes, a week of 2,250 promises, and stray presses that could lose what someone wrote. The access test is in three parts, since a lock and an excuse each only work for a while, and each part reports as "listed as :untested" the routes that another covers.
+The tests play generated weeks against a plain model, try each route as the wrong person, and compare what a teammate is sent with a secret and without it. They also try screens that are out of date, races, lost replies, crashes, a week of 2,250 promises, and stray presses that could lose what someone wrote. Other generated tests play invitations against changes of role, and ticks against notes from a second device. Mistyped dates are tried by real keys in Chromium, and in no other browser. The access test is in three parts, since a lock and an excuse each only work for a while, and each part reports as "listed as :untested" the routes that another covers.
 
 ## Reading the code
 - share/ has what both sides use: a promise and its tally, and the arithmetic of a limit.
-- src/ is the server. Start at state.stet, which has the data and names the rules that rules.stet and invariants.stet test. record.stet finds each person's limit, names.stet keeps their names apart, and access.stet says who may do what. planning.stet, weeks.stet and outcomes.stet then follow a week in order, and away.stet and excuses.stet change what a limit comes from. leaving.stet clears up after someone whom people.stet disables.
+- src/ is the server. Start at state.stet, which has the data and names the rules that rules.stet and invariants.stet test. record.stet finds each person's limit, names.stet keeps their names apart, and access.stet says who may do what. planning.stet, weeks.stet and outcomes.stet then follow a week in order, and away.stet and excuses.stet change what a limit comes from. leaving.stet clears up after someone whom people.stet disables, and invitations.stet withdraws what they sent.
 - src/plain.stet defines the brief's words for the claims, and src/privacy.stet is the proof about notes. Neither runs. src/proofs/ has the lemmas, and proofs/found/ has what `stet prove` saves.
 - site/ is the page, which starts in site/src/app.stet.
-- The .tests files are beside what they test, and share the steps in src/scenes.tests. test/two_anns/ is data that an earlier release saved, when two people could have one name, test/four_weeks/ is from before days away, and test/ann_left/ is from before disabling cleared anything.
+- The .tests files are beside what they test, and share the steps in src/scenes.tests. test/two_anns/ is data that an earlier release saved, when two people could have one name, test/four_weeks/ is from before days away, test/ann_left/ is from before disabling cleared anything, and test/cy_invited/ is from before an invitation's sender was saved.
 
 The page uses Stet's look, data table, dialogs, toasts, menus, tooltips, combobox, avatars and icons. Stet has no charts, so those are drawn in site/src/charts.stet. It leaves out extra/sortable, since promises have no order and choosing one needs a size, which a drag can't give; tabs, since each screen has its own address; and shortcuts, since the board needs only a few presses a week. The Away screen uses the browser's own date fields, since the kit has no date picker, and a plain select for its short list of names, as Insights does.
 
 ## Putting it online
-A release from before days away can't open data that this one has saved, so back it up before you upgrade.
+An earlier release can't open data that this one has saved, so back it up before you upgrade.
 
 Stet's pages are experimental, and `stet doc KNOWN.pages` lists their known bugs.
 
