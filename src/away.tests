@@ -397,8 +397,8 @@ test "each card shows its owner's days away, and why they have no promises" with
     expect tab.texts(css(".lane .summary")) == ["No promises this week", "Away this week"]
     close_on_friday(lead)
     tab.visit("/weeks/1")
-    expect tab.texts(css(".days-away")) == ["Away Tue, Thu, Fri"]
-    expect tab.texts(css(".lane-limit")) == ["Limit 4"]
+    expect tab.texts(css(".days-away")) == ["Away Tue, Thu, Fri", "Away Mon, Tue, Wed, Thu, Fri"]
+    expect tab.texts(css(".lane-limit")) == ["Limit 4", "Limit 0"]
   })
 }
 
