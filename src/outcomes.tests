@@ -237,8 +237,14 @@ test "while its owner agrees to nothing, a note stays as she wrote it" (rounds: 
       wait(1s * round.pause)
       var written: Note = if round.has_note { "In hospital" } else { "" }
       write_note(ann, written) catch e {
-        expect e.message.contains("needs no reason")
-        written = ""
+        if e.message.contains("has changed since you saw it") {
+          // A tick and an untick both landed after the phone had read the reason, so she tries again.
+          expect round.early == 2 and card_called(ann, "Report").progress is :unfinished
+          write_note(ann, written)
+        } else {
+          expect e.message.contains("needs no reason")
+          written = ""
+        }
       }
 
       press_without_agreeing(laptop, round.late)
