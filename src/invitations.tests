@@ -89,8 +89,13 @@ test "nobody joins by an invitation that's sent just as its sender is disabled o
     (admin, (cy, cy_id), since) = (signed_in("admin"), invited("cy", :admin), checkpoint())
     role = each(none, some(Role.lead), some(Role.teammate))
     calls = [(cy, inviting("spare", role: :admin)), (copy admin, removing(cy_id, role))]
+    head_start = each(0s, 1s)  // Without one, the invitation is gone before it's mailed.
     simulate(only: [], () => {
-      statuses = tasks.map_index(2, i => calls[i].0.post_call(calls[i].1).status())
+      statuses = tasks.map_index(2, i => {
+        if i == 1 and head_start > 0s { wait(head_start) }
+        calls[i].0.post_call(calls[i].1).status()
+      })
+
       expect statuses[0] is 200 | 401 | 403 and statuses[1] == 200
     })
 

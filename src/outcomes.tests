@@ -238,7 +238,7 @@ test "while its owner agrees to nothing, a note stays as she wrote it" (rounds: 
       var written: Note = if round.has_note { "In hospital" } else { "" }
       write_note(ann, written) catch e {
         if e.message.contains("has changed since you saw it") {
-          // A tick and an untick both landed after the phone had read the reason, so she tries again.
+          // A tick and an untick landed after the phone had read the reason. She tries again.
           expect round.early == 2 and card_called(ann, "Report").progress is :unfinished
           write_note(ann, written)
         } else {
