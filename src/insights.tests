@@ -1,9 +1,9 @@
 // The answers here were worked out by hand from `three_weeks`.
 import test_tabs { BrowserTab, css }
-import server/scenarios
-import ./account { signed_in }
+import server/scenarios { move_clock }
+import ./account { joined, signed_in }
 import ./main { play }
-import ./scenes { finish, lock_week, make_promise, play_week, ready_lead, three_weeks }
+import ./scenes { finish, id_of, lock_week, make_promise, play_week, ready_lead, three_weeks }
 
 with scenarios, test_tabs
 
@@ -72,6 +72,28 @@ test "a shorter period drops the oldest weeks, and each week shows the limit tha
     tab.click(css("tbody a", text: "ann"))
     expect tab.texts(css("#points-chart small")) == ["Mar 8", "Mar 15", "Mar 22", "Mar 29"]
     expect tab.texts(css(".ceiling")) == ["8", "8", "6", "3"]
+  })
+}
+
+test "a period is that many closed weeks, however old they are" {
+  play(() => {
+    play_week(ready_lead(), [(joined("ann"), "Report", 5, :finished)])
+    for _ in 0..4 {
+      play_week(signed_in("admin"), [(signed_in("admin"), "Memo", 1, :finished)])
+    }
+
+    move_clock(70 * 24h)
+    ann = signed_in("ann")
+    tab = ann.open_tab("/")
+    expect tab.is_visible("Week of June 14, 2027")
+    tab.click("Insights")
+    tab.click("4 weeks")
+    expect tab.texts(css("#promises-chart small")) == ["Mar 8", "Mar 15", "Mar 22", "Mar 29"]
+    expect tab.texts(css("tbody a")) == ["Admin"]
+    tab.type("Whose promises", id_of(ann))
+    expect tab.has_text(css("main"), "There's nothing to chart yet.")
+    tab.click("12 weeks")
+    expect tab.texts(css(".stats dd")) == ["100%", "1 of 1", "5", "of 5 promised", "1", "of 1"]
   })
 }
 

@@ -38,6 +38,22 @@ test "an admin who is disabled can't come back by an invitation to a spare addre
   })
 }
 
+test "an invitation that's sent again takes the form's role, and ends the first link"
+    with test_tabs {
+  play(() => {
+    admin = signed_in("admin")
+    first_link = invite(admin, "di", role: :lead)
+    (tab, since) = (admin.open_tab("/people"), checkpoint())
+    tab.type("Their name", "di")
+    tab.type("Their email", "di@example.com")
+    tab.click("Invite")
+    expect tab.texts(css("tbody td:nth-child(2), tbody td:nth-child(3), tbody .badge"))
+      == ["admin@example.com", "Admin", "Invited", "di@example.com", "Teammate"]
+    second_link = mailed_code("di", since)
+    expect not link_works(first_link) and link_works(second_link)
+  })
+}
+
 // Disables them, or demotes them to that role.
 fn removing(id: Str, role: Role?) -> ExportCall<()> {
   if role is some(lower) {

@@ -203,6 +203,36 @@ test "a locked week keeps the promises of someone who is disabled, and its close
   })
 }
 
+test "a locked promise of someone who is disabled holds up an early close, and is then a miss"
+    with test_tabs {
+  play(() => {
+    (lead, (ann, ann_id), bo) = (ready_lead(), invited("ann"), joined("bo"))
+    make_promise(ann, "Report", 5)
+    make_promise(bo, "Survey", 2)
+    lock_week(lead)
+    finish(bo, "Survey")
+    lead.send(disabling(ann_id))
+    expect close_week(lead) fails e
+      and e.message == "It can't be closed before its Friday while promises are unfinished."
+    close_on_friday(lead)
+    tab = bo.open_tab("/insights")
+    expect tab.texts(css(".stats dd")) == ["50%", "1 of 2", "2", "of 7 promised", "0", "of 1"]
+    expect tab.is_visible("1 miss has no reason yet.")
+  })
+}
+
+test "a lead can book for someone who is disabled, which counts once they're enabled" {
+  play(() => {
+    (lead, (_, ann_id)) = (ready_lead(), invited("ann"))
+    lead.send(disabling(ann_id))
+    lead.send(Server.away.set_booked(ann_id, march(3), march(3), true))
+    expect absences(lead) == ["ann 3 to 3"]
+    expect board_for(lead).standings.map(it => it.name) == ["Admin"]
+    lead.send(enabling(ann_id))
+    expect limit_of(signed_in("ann")) == 7
+  })
+}
+
 test "bookings are cancelled from today on, and nobody else's or any holiday" with test_tabs {
   play(() => {
     (lead, ann, bo) = (ready_lead(), joined("ann"), joined("bo"))

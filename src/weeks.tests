@@ -12,7 +12,7 @@ import ./outcomes
 import ./planning { Terms }
 import ./scenes {
   board_for, card_called, close_on_friday, close_week, closing, explaining, finish, lock_week,
-  locking, make_promise, ready_lead, set_starting_limit, standing_of, wait_for_friday,
+  locking, make_promise, march, ready_lead, set_starting_limit, standing_of, wait_for_friday,
   wait_for_monday,
 }
 import ./team_settings { Choices }
@@ -257,6 +257,37 @@ test "Friday goes by the time zone that's set at the close" {
     moving = Edit.of(Choices {}, Choices { time_zone: "Pacific/Auckland" })
     _ = lead.send(Server.team_settings.save(moving))
     close_week(lead)
+  })
+}
+
+test "a week that's locked on a Sunday is the one that's ending, and can be closed at once" {
+  play(() => {
+    (lead, ann) = (ready_lead(), joined("ann"))
+    make_promise(ann, "Report", 5)
+    wait_until("2027-03-07T09:00:00Z")
+    lock_week(lead)
+    expect board_for(lead).week.monday == march(1)
+    close_week(lead)
+    expect standing_of(ann).reasons_owed == 1
+    expect lead.send(Server.backlog.list()).map(it => (Text(it.title), it.times_missed))
+      == [("Report", 1)]
+    next = board_for(lead).week
+    expect next.monday == march(8) and next.stage is :planning
+  })
+}
+
+test "moving a new team west on a Monday gives it the week that's ending there" {
+  play(() => {
+    (lead, ann) = (ready_lead(), joined("ann"))
+    make_promise(ann, "Report", 5)
+    moving = Edit.of(Choices {}, Choices { time_zone: "Pacific/Honolulu" })
+    _ = lead.send(Server.team_settings.save(moving))
+    expect "{board_for(lead).week.monday}" == "2027-02-22"
+    lock_week(lead)
+    close_week(lead)
+    expect standing_of(ann).reasons_owed == 1
+    next = board_for(lead).week
+    expect next.monday == march(1) and next.stage is :planning
   })
 }
 
