@@ -1,10 +1,7 @@
-// Joining, signing in, and a user's own account.
+// Signing in, and a user's own account.
 import calls { Edit }
-import error
 import server/backend { Password, Session, User }
-import ../share/joining { anyone_may_join }
 import ./access
-import ./account_mail
 import ./names
 import ./roles { Role }
 import ./state { database, State }
@@ -26,12 +23,10 @@ export mutation rename(user: User, edit db: State, name: Edit<UserName>) -> User
 export query is_lead(user: User) -> Bool { access.is_lead(user.role) }
 export query is_admin(user: User) -> Bool { user.role >= Role.admin.rank() }
 
-// The page calls this twice: the first call mails a code, and the second brings it. Without that, a
-// stranger could take someone's address, and be given their records by staff who go by it. The
-// function that's passed last runs in the transaction that adds the user. It can refuse them or
-// save rows.
+// Whoever has an account sees the whole team's board, so nobody may make their own. The page never
+// calls this, and it's only here to tell any other caller why.
 export mutation join(
-  edit session: Session,
+  edit _: Session,
   name: UserName,
   email: Text,
   password: Password,
@@ -39,11 +34,8 @@ export mutation join(
 ) by anyone {
   safe to repeat
 
-  if not anyone_may_join { fail calls.forbidden("You need an invitation to join.") }
-  account_mail.check_can_send()
-  backend.sign_up_with_code(edit session, email, password, code, database, (draft, user) => {
-    names.give(edit draft.state, user.id, name) catch _ { fail error.conflict(names.taken) }
-  })
+  _ = (name, email, password, code)  // Their types still say which calls are well formed.
+  fail calls.forbidden("You need an invitation to join.")
 }
 
 export mutation sign_in(edit session: Session, email: Text, password: Password) by anyone {

@@ -3,8 +3,6 @@ import calls
 import unicode
 import ./state { State, UserName }
 
-pub const taken = "Someone on the team already has that name."
-
 // Two names count as the same if this gives the same for both.
 pub fn normalized(name: Str) -> Text { unicode.name_key(unicode.words(name).join(" ")) }
 
@@ -21,7 +19,9 @@ pub fn give(edit db: State, person_id: Str, name: UserName) {
   claim db.names.differs_only_at((old db).names, person_id)
 
   is_own = db.names.get(person_id) is some(current) and normalized(current) == normalized(name)
-  if not is_own and is_taken(db, name) { fail calls.invalid(taken, field: "name") }
+  if not is_own and is_taken(db, name) {
+    fail calls.invalid("Someone on the team already has that name.", field: "name")
+  }
 
   db.names.put(person_id, name)
 }
