@@ -3,15 +3,14 @@ import test_tabs { css }
 import server/access_test { Customer }
 import server/scenarios { TestClient, anonymous, wait }
 import server/two_worlds
-import ./account { joined, signed_in }
 import ./backlog
 import ./board
 import ./main { play }
-import ./people { invited }
+import ./people
 import ./planning { Terms }
 import ./scenes {
-  board_for, card_called, close_on_friday, close_week, excusing, explaining, finish, lock_week,
-  make_promise, ready_lead, set_starting_limit, wait_for_monday,
+  board_for, card_called, close_on_friday, close_week, excusing, explaining, finish, id_of, joined,
+  lock_week, make_promise, ready_lead, set_starting_limit, signed_in, wait_for_monday,
 }
 
 // This fails if a user can see or change what's another's, or use what's only for leads. It finds
@@ -52,18 +51,21 @@ const shared_routes = """
 test "only a lead can tell what a member's email address is" with scenarios {
   set_time_limit(5m)
   two_worlds.run(play, worlds => {
-    (admin, (bo, bo_id)) = (ready_lead(), invited("bo"))
+    (admin, bo) = (ready_lead(), joined("bo"))
     _ = worlds.secretly_either(
       owner: admin,
       outsiders: [bo, anonymous()],
       () => admin.post_call(Server.people.invite("Ann", "ann@example.com", :teammate)),
       () => admin.post_call(Server.people.invite("Ann", "amy@example.com", :teammate)),
     )
+    ann = admin.send(Server.people.list()).first_where(it => it.name == "Ann") else never
+    expect bo.send(Server.people.withdraw(ann.id)) fails e and e.kind is :forbidden
     play_a_week(admin, bo, "bo")
     expect lock_week(bo) fails e and e.kind is :forbidden
     expect close_week(bo) fails e and e.kind is :forbidden
     expect bo.send(excusing(bo, 1)) fails e and e.kind is :forbidden
-    expect bo.send(Server.people.invitations_lost(bo_id, :lead)) fails e and e.kind is :forbidden
+    expect bo.send(Server.people.invitations_lost(id_of(bo), :lead)) fails e
+      and e.kind is :forbidden
   })
 }
 
@@ -97,12 +99,12 @@ test "a teammate can't tell what a private note says, or that there is one" with
 test "a lead who is disabled is sent nothing more, even on a page that they left open"
     with scenarios, test_tabs {
   play(() => {
-    (lead, ann, (leaver, leaver_id)) = (ready_lead(), joined("ann"), invited("lee", :lead))
+    (lead, ann, leaver) = (ready_lead(), joined("ann"), joined("lee", :lead))
     make_promise(ann, "Report", 5)
     make_promise(leaver, "Handover", 1)
     lock_week(lead)
     (staying, leaving) = (lead.open_tab("/"), leaver.open_tab("/"))
-    lead.send(Server.people.set_disabled(leaver_id, true))
+    lead.send(Server.people.set_disabled(id_of(leaver), true))
     _ = ann.send(explaining(card_called(ann, "Report"), :away, note: "In hospital"))
     wait(90s)
     expect staying.texts(css(".note")) == ["In hospital"]
@@ -148,9 +150,8 @@ fn sign_everyone_up(name: Str) -> Customer {
   (user, signed_out, admin) = (joined(name), joined("old-{name}"), signed_in("admin"))
   set_starting_limit(admin, 100)
   expect signed_out.post("/_calls/sign_out", "").status() == 204
-  ((clerk, _), (leaver, leaver_id)) =
-    (invited("clerk-{name}", :lead), invited("left-{name}", :lead))
-  admin.send(Server.people.set_disabled(leaver_id, true))
+  (clerk, leaver) = (joined("clerk-{name}", :lead), joined("left-{name}", :lead))
+  admin.send(Server.people.set_disabled(id_of(leaver), true))
   Customer {
     people: [user],
     staff: [admin, copy clerk],  // They may see every user's data.

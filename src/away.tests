@@ -2,14 +2,13 @@ import calls { Edit }
 import tasks
 import test_tabs { BrowserTab, css }
 import server/scenarios { TestClient, becomes_true, kill, move_clock, start, wait }
-import ./account { joined, signed_in }
 import ./main { play, play_on_data }
-import ./people { invited }
+import ./people
 import ./team_settings { Choices }
 import ./scenes {
-  board_for, book, booking, cancel, close_on_friday, holiday, id_of, limit_of, lock_week, locking,
-  make_promise, march, play_week, ready_lead, resize, set_starting_limit, standing_of,
-  wait_for_monday,
+  board_for, book, booking, cancel, close_on_friday, holiday, id_of, joined, limit_of, listed_id,
+  lock_week, locking, make_promise, march, play_week, ready_lead, resize, set_starting_limit,
+  signed_in, standing_of, wait_for_monday,
 }
 import ./insights
 import ./planning
@@ -247,10 +246,10 @@ test "a lead books for anyone and marks holidays, which a teammate can only see"
 
 test "a lead who is demoted with the screen open has a teammate's form" with test_tabs {
   play(() => {
-    (admin, ann, (cy, cy_id)) = (ready_lead(), joined("ann"), invited("cy", :lead))
+    (admin, ann, cy) = (ready_lead(), joined("ann"), joined("cy", :lead))
     tab = cy.open_tab("/away")
     tab.type("For", each(id_of(ann), ""))
-    admin.send(Server.people.set_role(cy_id, :teammate))
+    admin.send(Server.people.set_role(id_of(cy), :teammate))
     expect becomes_true(15s, () => tab.count(css("form select")) == 0)
     choose_days(tab, "2027-03-10")
     expect tab.texts(css("form button")) == ["Book", "Cancel these days"]
@@ -263,7 +262,7 @@ test "nothing is booked if the person who was chosen has gone" with test_tabs {
   play(() => {
     lead = ready_lead()
     lead.send(Server.people.invite("di", "di@example.com", :teammate))
-    (tab, di_id) = (lead.open_tab("/away"), people.id_of(lead, "di"))
+    (tab, di_id) = (lead.open_tab("/away"), listed_id(lead, "di"))
     tab.type("For", di_id)
     lead.send(Server.people.withdraw(di_id))
     wait(15s)
@@ -353,7 +352,8 @@ test "the form books for whoever it shows, whatever role its viewer is given mea
 ) with test_tabs {
   set_time_limit(5m)
   play(() => {
-    (admin, ann, (cy, cy_id)) = (ready_lead(), joined("ann"), invited("cy", :lead))
+    (admin, ann, cy) = (ready_lead(), joined("ann"), joined("cy", :lead))
+    cy_id = id_of(cy)
     (tab, ids) = (cy.open_tab("/away"), [cy_id, id_of(ann), ""])
     var expected = List<(Text, Int)>()
     for at, turn in turns {

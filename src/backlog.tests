@@ -1,9 +1,8 @@
 import test_tabs { css }
 import server/scenarios { wait }
-import ./account { joined }
 import ./main { play }
 import ./planning
-import ./scenes { play_week, ready_lead }
+import ./scenes { joined, play_week, ready_lead }
 
 with scenarios
 

@@ -1,11 +1,10 @@
 import test_tabs { css }
 import server/scenarios { becomes_true, wait }
-import ./account { joined, signed_in }
 import ./main { play }
-import ./people { invited }
+import ./people
 import ./scenes {
-  board_for, card_called, close_on_friday, explaining, finish, lock_week, make_promise, play_week,
-  ready_lead, three_weeks, wait_for_friday,
+  board_for, card_called, close_on_friday, explaining, finish, id_of, joined, lock_week,
+  make_promise, play_week, ready_lead, signed_in, three_weeks, wait_for_friday,
 }
 
 with scenarios
@@ -94,11 +93,11 @@ test "a promise is made once, whatever the network does" with test_tabs {
 
 test "someone who has left, or hasn't yet joined, is on the board only if they have a promise" {
   play(() => {
-    (lead, (ann, ann_id), (_, bo_id)) = (ready_lead(), invited("ann"), invited("bo"))
+    (lead, ann, bo) = (ready_lead(), joined("ann"), joined("bo"))
     make_promise(ann, "Report", 4)
     lock_week(lead)
     lead.send(Server.people.invite("cy", "cy@example.com", :teammate))
-    for id in [ann_id, bo_id] { lead.send(Server.people.set_disabled(id, true)) }
+    for id in [id_of(ann), id_of(bo)] { lead.send(Server.people.set_disabled(id, true)) }
     expect board_for(lead).standings.map(it => it.name) == ["Admin", "ann"]
   })
 }

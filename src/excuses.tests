@@ -3,16 +3,14 @@ import test_tabs { css }
 import server/scenarios
 import ../share/promise { Progress }
 import ./board
-import ./account { joined, signed_in }
 import ./backlog
 import ./insights
 import ./main { play }
 import ./outcomes
-import ./people { invited }
 import ./scenes {
-  Team, board_for, close_on_friday, excusing, explaining, finish, id_of, limit_of, lock_week,
-  locking, make_promise, play_week, ready_lead, resize, set_starting_limit, standing_of,
-  three_weeks, wait_for_monday,
+  Team, board_for, close_on_friday, excusing, explaining, finish, id_of, joined, limit_of,
+  lock_week, locking, make_promise, play_week, ready_lead, resize, set_starting_limit, signed_in,
+  standing_of, three_weeks, wait_for_monday,
 }
 
 with scenarios
@@ -81,7 +79,7 @@ const own_week = "Only another lead can excuse your week, or take that back."
 
 test "another lead may take an excuse back, but its owner can't, and a second changes nothing" {
   play(() => {
-    (admin, (lee, _), (max, _)) = (ready_lead(), invited("lee", :lead), invited("max", :lead))
+    (admin, lee, max) = (ready_lead(), joined("lee", :lead), joined("max", :lead))
     make_promise(lee, "Report", 3)
     lock_week(admin)
     for lead in [admin, copy max] { lead.send(excusing(lee, 1)) }

@@ -1,11 +1,10 @@
 import test_tabs { css }
 import server/scenarios
-import ./account { joined }
 import ./main { play }
 import ./people
 import ./scenes {
-  book, close_on_friday, finish, holiday, id_of, lock_week, make_promise, march, play_week,
-  ready_lead, three_weeks, wait_for_monday,
+  book, close_on_friday, finish, holiday, id_of, joined, listed_id, lock_week, make_promise, march,
+  play_week, ready_lead, three_weeks, wait_for_monday,
 }
 import ./away
 
@@ -67,15 +66,15 @@ test "a past week has a card for anyone who booked one of its days, even if they
 
 test "someone who is only invited has a card for their days away, until that's withdrawn" {
   play(() => {
-    (lead, bo, (cy, cy_id)) = (ready_lead(), joined("bo"), people.invited("cy", :lead))
+    (lead, bo, cy) = (ready_lead(), joined("bo"), joined("cy", :lead))
     cy.send(Server.people.invite("di", "di@example.com", :teammate))
-    cy.send(Server.away.set_booked(people.id_of(cy, "di"), march(3), march(4), true))
+    cy.send(Server.away.set_booked(listed_id(cy, "di"), march(3), march(4), true))
     play_week(lead, [(bo, "Survey", 2, :finished)])
     tab = bo.open_tab("/weeks/1")
     expect tab.texts(css(".lane h3, .lane-limit")) == ["bo", "Limit 8", "di", "Limit 5"]
     expect tab.texts(css(".team-total")) == ["Whole team: 2 of 2 points delivered"]
 
-    lead.send(Server.people.set_role(cy_id, :teammate))
+    lead.send(Server.people.set_role(id_of(cy), :teammate))
     tab.reload()
     expect tab.texts(css(".lane h3")) == ["bo"]
     expect tab.texts(css(".team-total")) == ["Whole team: 2 of 2 points delivered"]

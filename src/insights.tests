@@ -1,9 +1,10 @@
 // The answers here were worked out by hand from `three_weeks`.
 import test_tabs { BrowserTab, css }
 import server/scenarios { move_clock }
-import ./account { joined, signed_in }
 import ./main { play }
-import ./scenes { finish, id_of, lock_week, make_promise, play_week, ready_lead, three_weeks }
+import ./scenes {
+  finish, id_of, joined, lock_week, make_promise, play_week, ready_lead, signed_in, three_weeks,
+}
 
 with scenarios, test_tabs
 

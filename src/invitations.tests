@@ -2,11 +2,12 @@ import calls { ExportCall }
 import tasks
 import test_tabs { BrowserTab, css }
 import server/scenarios { TestClient, anonymous, checkpoint, kill, start, wait }
-import ./account { mailed_code, signed_in }
+import ./account
 import ./main { play, play_on_data }
-import ./people { id_of, invited }
+import ./people
 import ./reset
 import ./roles { Role }
+import ./scenes { id_of, joined, listed_id, mailed_code, signed_in }
 
 with scenarios
 
@@ -31,9 +32,9 @@ fn link_works(code: Str) -> Bool {
 
 test "an admin who is disabled can't come back by an invitation to a spare address" {
   play(() => {
-    (admin, (cy, cy_id)) = (signed_in("admin"), invited("cy", :admin))
+    (admin, cy) = (signed_in("admin"), joined("cy", :admin))
     spares_link = invite(cy, "spare", role: :admin)
-    admin.send(Server.people.set_disabled(cy_id, true))
+    admin.send(Server.people.set_disabled(id_of(cy), true))
     expect not link_works(spares_link)
   })
 }
@@ -76,23 +77,23 @@ fn is_mailed_a_new_link(name: Str) -> Bool {
 
 test "an invitation is withdrawn even if it has expired, been disabled or been given a higher role" {
   play(() => {
-    (admin, (cy, cy_id)) = (signed_in("admin"), invited("cy", :lead))
+    (admin, cy) = (signed_in("admin"), joined("cy", :lead))
     for name in ["di", "ed", "fay"] { _ = invite(cy, name) }
-    admin.send(Server.people.set_disabled(id_of(admin, "ed"), true))
-    admin.send(Server.people.set_role(id_of(admin, "fay"), :admin))
+    admin.send(Server.people.set_disabled(listed_id(admin, "ed"), true))
+    admin.send(Server.people.set_role(listed_id(admin, "fay"), :admin))
     wait(8 * 24h)
     expect all_names(admin) == ["Admin", "cy", "di", "ed", "fay"]
-    admin.send(removing(cy_id, each(none, some(Role.teammate))))
+    admin.send(removing(id_of(cy), each(none, some(Role.teammate))))
     expect all_names(admin) == ["Admin", "cy"]
   })
 }
 
 test "a disabling or a demotion that's refused withdraws nothing" {
   play(() => {
-    ((bo, _), (cy, cy_id)) = (invited("bo", :lead), invited("cy", :admin))
+    (bo, cy) = (joined("bo", :lead), joined("cy", :admin))
     link = invite(cy, "di")
     for caller in [bo, copy cy] {
-      expect caller.send(removing(cy_id, each(none, some(Role.teammate)))) fails e
+      expect caller.send(removing(id_of(cy), each(none, some(Role.teammate)))) fails e
         and e.kind is :forbidden
     }
 
@@ -102,9 +103,9 @@ test "a disabling or a demotion that's refused withdraws nothing" {
 
 test "nobody joins by an invitation that's sent just as its sender is disabled or demoted" {
   play(() => {
-    (admin, (cy, cy_id), since) = (signed_in("admin"), invited("cy", :admin), checkpoint())
+    (admin, cy, since) = (signed_in("admin"), joined("cy", :admin), checkpoint())
     role = each(none, some(Role.lead), some(Role.teammate))
-    calls = [(cy, inviting("spare", role: :admin)), (copy admin, removing(cy_id, role))]
+    calls = [(cy, inviting("spare", role: :admin)), (copy admin, removing(id_of(cy), role))]
     head_start = each(0s, 1s)  // Without one, the invitation is gone before it's mailed.
     simulate(only: [], () => {
       statuses = tasks.map_index(2, i => {
@@ -124,8 +125,8 @@ test "nobody joins by an invitation that's sent just as its sender is disabled o
 
 test "someone who accepts just as their sender is disabled has either joined or gone" {
   play(() => {
-    (admin, (cy, cy_id)) = (signed_in("admin"), invited("cy", :lead))
-    calls = [(anonymous(), accepting(invite(cy, "di"))), (copy admin, removing(cy_id, none))]
+    (admin, cy) = (signed_in("admin"), joined("cy", :lead))
+    calls = [(anonymous(), accepting(invite(cy, "di"))), (copy admin, removing(id_of(cy), none))]
     var statuses = List<Int>()
     simulate(only: [], () => {
       statuses = tasks.map_index(2, i => calls[i].0.post_call(calls[i].1).status())
@@ -148,7 +149,7 @@ test "an invitation in older data has no known sender, so it stays unless it has
     wait(48h)
     admin = signed_in("admin")
     _ = invite(signed_in("cy"), "ed")
-    admin.send(removing(id_of(admin, "cy"), each(none, some(Role.teammate))))
+    admin.send(removing(listed_id(admin, "cy"), each(none, some(Role.teammate))))
     expect all_names(admin) == ["Admin", "cy", "di"]
     since = checkpoint()
     expect is_mailed_a_new_link("di") and link_works(mailed_code("di", since))
@@ -167,7 +168,7 @@ fn is_listed(tab: BrowserTab, name: Str) -> Bool { tab.is_visible("{name}@exampl
 
 test "Disable says how many invitations would go, and withdraws just those" with test_tabs {
   play(() => {
-    (admin, (cy, _), since) = (signed_in("admin"), invited("cy", :admin), checkpoint())
+    (admin, cy, since) = (signed_in("admin"), joined("cy", :admin), checkpoint())
     spares_link = invite(cy, "spare", role: :admin)
     expect link_works(invite(cy, "di"))
     (di, _) = (signed_in("di"), invite(cy, "ed"))
@@ -203,7 +204,7 @@ fn cys_role(admin: TestClient) -> Role? {
 
 test "a new role asks first only if it's a demotion that withdraws an invitation" with test_tabs {
   play(() => {
-    (admin, (cy, _)) = (signed_in("admin"), invited("cy", :lead))
+    (admin, cy) = (signed_in("admin"), joined("cy", :lead))
     first_link = invite(cy, "di")
     tab = admin.open_tab("/people")
     choose(tab, "Make admin")
@@ -228,9 +229,9 @@ test "a new role asks first only if it's a demotion that withdraws an invitation
 test "a screen that's out of date still asks before a demotion, and what's sent meanwhile goes too"
     with test_tabs {
   play(() => {
-    (admin, (cy, cy_id)) = (signed_in("admin"), invited("cy"))
+    (admin, cy) = (signed_in("admin"), joined("cy"))
     tab = admin.open_tab("/people")
-    admin.send(Server.people.set_role(cy_id, :admin))
+    admin.send(Server.people.set_role(id_of(cy), :admin))
     for name in ["di", "ed"] { _ = invite(cy, name) }
     expect not is_listed(tab, "di")
     choose(tab, "Make lead")
@@ -299,11 +300,11 @@ fn Model.take_step(edit self, admin: TestClient, step: Step) {
     }
     :withdraw(guest) => {
       if not @guests.any(it => it.guest == guest and not it.has_joined) { return }
-      admin.send(Server.people.withdraw(id_of(admin, guest.name)))
+      admin.send(Server.people.withdraw(listed_id(admin, guest.name)))
       @end_invitations(it => it.guest == guest)
     }
     :give_role(sender, role) => {
-      (id, guests) = (id_of(admin, sender.name), @guests.size)
+      (id, guests) = (listed_id(admin, sender.name), @guests.size)
       if Int(role) < Int(@senders[Int(sender)].role) {
         @end_invitations(it => it.last_sender == sender)
       }
@@ -313,7 +314,7 @@ fn Model.take_step(edit self, admin: TestClient, step: Step) {
       @senders[Int(sender)].role = role
     }
     :set_disabled(sender, is_disabled) => {
-      id = id_of(admin, sender.name)
+      id = listed_id(admin, sender.name)
       expect admin.send(Server.people.leftovers(id)).invitations
         == @guests.count(it => it.last_sender == sender and not it.has_joined)
       admin.send(Server.people.set_disabled(id, is_disabled))
@@ -322,7 +323,7 @@ fn Model.take_step(edit self, admin: TestClient, step: Step) {
     }
     :give_guest_role(guest, role) => {
       at = @guests.find_where(it => it.guest == guest) else return
-      admin.send(Server.people.set_role(id_of(admin, guest.name), role))
+      admin.send(Server.people.set_role(listed_id(admin, guest.name), role))
       @guests[at].role = role
     }
     :restart => {
@@ -337,7 +338,7 @@ test "a link works exactly until its last sender is disabled or demoted, and who
 ) {
   set_time_limit(5m)
   play(() => {
-    (admin, _, _) = (signed_in("admin"), invited("cy", :admin), invited("di", :lead))
+    (admin, _, _) = (signed_in("admin"), joined("cy", :admin), joined("di", :lead))
     var model = Model { senders: [Account { role: :admin }, Account { role: :lead }] }
     for step in [Step.invite(:cy, :fay, :admin), Step.invite(:di, :gus, :teammate)] + steps {
       model.take_step(admin, step)

@@ -3,17 +3,17 @@ import tasks
 import test_tabs { BrowserTab, css }
 import server/scenarios { TestClient, wait }
 import ../share/promise { Points }
-import ./account { joined, signed_in }
 import ./away
 import ./backlog
 import ./insights
 import ./main { play, play_on_data }
 import ./outcomes
-import ./people { invited }
+import ./people
 import ./planning
 import ./scenes {
-  board_for, book, close_on_friday, close_week, locking, finish, holiday, limit_of, lock_week,
-  make_promise, march, play_week, ready_lead, standing_of, wait_for_monday,
+  board_for, book, close_on_friday, close_week, finish, holiday, id_of, joined, limit_of, listed_id,
+  lock_week, locking, make_promise, march, play_week, ready_lead, signed_in, standing_of,
+  wait_for_monday,
 }
 import ./board
 import ./team_settings { Choices }
@@ -135,12 +135,12 @@ test "the lead isn't told of what's in a locked week, and is told of a booked ho
 
 test "an answer never enables someone whom another lead has just disabled" with test_tabs {
   play(() => {
-    (lead, (ann, ann_id), (bo, _)) = (ready_lead(), invited("ann"), invited("bo", :lead))
+    (lead, ann, bo) = (ready_lead(), joined("ann"), joined("bo", :lead))
     make_promise(ann, "Report", 5)
     tab = lead.open_tab("/people")
     choose(tab, "Disable")
     expect is_told(tab, "1 promise", "0 booked days")
-    bo.send(disabling(ann_id))
+    bo.send(disabling(id_of(ann)))
     wait(20s)
     tab.click("Disable them")
     expect tab.texts(css(".person .badge")) == ["Disabled"] and waiting(lead) == [("Report", 0)]
@@ -149,10 +149,10 @@ test "an answer never enables someone whom another lead has just disabled" with 
 
 test "the promises of someone who is disabled no longer hold up a holiday" {
   play(() => {
-    (lead, (ann, ann_id), bo) = (ready_lead(), invited("ann"), joined("bo"))
+    (lead, ann, bo) = (ready_lead(), joined("ann"), joined("bo"))
     make_promise(ann, "Report", 8)
     expect lead.send(holiday(march(5))) fails e and e.message.starts_with("ann has already")
-    lead.send(disabling(ann_id))
+    lead.send(disabling(id_of(ann)))
     lead.send(holiday(march(5)))
     expect limit_of(bo) == 7
   })
@@ -160,7 +160,8 @@ test "the promises of someone who is disabled no longer hold up a holiday" {
 
 test "someone who is enabled again has their record, and can take their task back" {
   play(() => {
-    (lead, (ann, ann_id)) = (ready_lead(), invited("ann"))
+    (lead, ann) = (ready_lead(), joined("ann"))
+    ann_id = id_of(ann)
     for points in [5, 3, 6] { play_week(lead, [(ann, "Report", points, :finished)]) }
     make_promise(ann, "Launch", 4)
     chart = lead.send(Server.insights.report(ann_id, 12))
@@ -179,7 +180,8 @@ test "someone who is enabled again has their record, and can take their task bac
 
 test "an earlier miss stays a miss, and its task isn't returned a second time" {
   play(() => {
-    (lead, (ann, ann_id), bo) = (ready_lead(), invited("ann"), joined("bo"))
+    (lead, ann, bo) = (ready_lead(), joined("ann"), joined("bo"))
+    ann_id = id_of(ann)
     play_week(lead, [(ann, "Report", 5, :unfinished), (ann, "Slides", 3, :unfinished)])
     bo.send(taking(bo, "Report", 2))
     lead.send(disabling(ann_id))
@@ -190,12 +192,12 @@ test "an earlier miss stays a miss, and its task isn't returned a second time" {
 
 test "a locked week keeps the promises of someone who is disabled, and its close returns them" {
   play(() => {
-    (lead, (ann, ann_id)) = (ready_lead(), invited("ann"))
+    (lead, ann) = (ready_lead(), joined("ann"))
     make_promise(ann, "Report", 5)
     make_promise(ann, "Slides", 3)
     lock_week(lead)
     finish(ann, "Slides")
-    lead.send(disabling(ann_id))
+    lead.send(disabling(id_of(ann)))
     expect promised(lead) == ["Report", "Slides"] and waiting(lead).is_empty()
     expect board_for(ann) fails e and e.kind is :signed_out
     close_on_friday(lead)
@@ -206,12 +208,12 @@ test "a locked week keeps the promises of someone who is disabled, and its close
 test "a locked promise of someone who is disabled holds up an early close, and is then a miss"
     with test_tabs {
   play(() => {
-    (lead, (ann, ann_id), bo) = (ready_lead(), invited("ann"), joined("bo"))
+    (lead, ann, bo) = (ready_lead(), joined("ann"), joined("bo"))
     make_promise(ann, "Report", 5)
     make_promise(bo, "Survey", 2)
     lock_week(lead)
     finish(bo, "Survey")
-    lead.send(disabling(ann_id))
+    lead.send(disabling(id_of(ann)))
     expect close_week(lead) fails e
       and e.message == "It can't be closed before its Friday while promises are unfinished."
     close_on_friday(lead)
@@ -223,7 +225,8 @@ test "a locked promise of someone who is disabled holds up an early close, and i
 
 test "a lead can book for someone who is disabled, which counts once they're enabled" {
   play(() => {
-    (lead, (_, ann_id)) = (ready_lead(), invited("ann"))
+    (lead, ann) = (ready_lead(), joined("ann"))
+    ann_id = id_of(ann)
     lead.send(disabling(ann_id))
     lead.send(Server.away.set_booked(ann_id, march(3), march(3), true))
     expect absences(lead) == ["ann 3 to 3"]
@@ -254,7 +257,7 @@ test "bookings are cancelled from today on, and nobody else's or any holiday" wi
 
 test "today is the team's, and not the day in UTC" {
   play(() => {
-    (lead, (ann, ann_id)) = (ready_lead(), invited("ann"))
+    (lead, ann) = (ready_lead(), joined("ann"))
     (time_zone, hours, left) = each(
       ("Pacific/Auckland", 27, "ann 1 to 2"),     // It's Wednesday there, and Tuesday in UTC.
       ("America/Los_Angeles", 41, "ann 1 to 1"),  // It's the other way round.
@@ -262,14 +265,15 @@ test "today is the team's, and not the day in UTC" {
     _ = lead.send(Server.team_settings.save(Edit.of(Choices {}, Choices { time_zone })))
     book(ann, march(1), march(5))
     wait(1h * hours)
-    lead.send(disabling(ann_id))
+    lead.send(disabling(id_of(ann)))
     expect absences(lead) == [left]
   })
 }
 
 test "a week that's locked, or closed early, keeps the days away of someone who is disabled" {
   play(() => {
-    (lead, (ann, ann_id)) = (ready_lead(), invited("ann"))
+    (lead, ann) = (ready_lead(), joined("ann"))
+    ann_id = id_of(ann)
     book(ann, march(4), march(9))
     make_promise(ann, "Report", 5)
     lock_week(lead)
@@ -285,12 +289,11 @@ test "a week that's locked, or closed early, keeps the days away of someone who 
 
 test "a disabling that's refused clears nothing" {
   play(() => {
-    (_, ann, (bo, bo_id), (cy, _)) =
-      (ready_lead(), joined("ann"), invited("bo", :lead), invited("cy", :lead))
+    (_, ann, bo, cy) = (ready_lead(), joined("ann"), joined("bo", :lead), joined("cy", :lead))
     make_promise(bo, "Survey", 2)
     book(bo, march(9), march(9))
     for caller in [cy, ann, copy bo] {
-      expect caller.send(disabling(bo_id)) fails e and e.kind is :forbidden
+      expect caller.send(disabling(id_of(bo))) fails e and e.kind is :forbidden
     }
 
     expect promised(bo) == ["Survey"] and absences(bo) == ["bo 9 to 9"] and waiting(bo).is_empty()
@@ -299,11 +302,11 @@ test "a disabling that's refused clears nothing" {
 
 test "a disabling that races the lock either returns the promises or leaves them locked" {
   play(() => {
-    (lead, (ann, ann_id), (bo, _)) = (ready_lead(), invited("ann"), invited("bo", :lead))
+    (lead, ann, bo) = (ready_lead(), joined("ann"), joined("bo", :lead))
     book(ann, march(5), march(8))
     make_promise(ann, "Report", 5)
     make_promise(bo, "Survey", 2)
-    calls = [(copy bo, locking(bo)), (copy lead, disabling(ann_id))]
+    calls = [(copy bo, locking(bo)), (copy lead, disabling(id_of(ann)))]
     var statuses = List<Int>()
     simulate(only: [], () => {
       statuses = tasks.map_index(2, i => calls[i].0.post_call(calls[i].1).status())
@@ -323,9 +326,9 @@ test "a disabling that races the lock either returns the promises or leaves them
 
 test "a promise that races its owner's disabling leaves the task in the backlog, once" {
   play(() => {
-    (lead, (ann, ann_id)) = (ready_lead(), invited("ann"))
+    (lead, ann) = (ready_lead(), joined("ann"))
     lead.send(Server.backlog.add("Report"))
-    calls = [(copy ann, taking(ann, "Report", 5)), (copy lead, disabling(ann_id))]
+    calls = [(copy ann, taking(ann, "Report", 5)), (copy lead, disabling(id_of(ann)))]
     simulate(only: [], () => {
       statuses = tasks.map_index(2, i => calls[i].0.post_call(calls[i].1).status())
       expect statuses[0] is 200 | 401 | 403 and statuses[1] == 200
@@ -344,7 +347,7 @@ test "someone who was disabled in older data keeps what they had, even if they'r
     // A scene numbers its calls as the one that saved the data did, so let those be forgotten.
     wait(48h)
     lead = signed_in("admin")
-    ann_id = people.id_of(lead, "ann")
+    ann_id = listed_id(lead, "ann")
     expect promised(lead) == ["Report"]
     lead.send(disabling(ann_id))
     lead.send(enabling(ann_id))

@@ -4,7 +4,6 @@
 import calls { Edit, Seen }
 import server/scenarios { Reply, TestClient, wait }
 import ../share/promise { Progress, Reason }
-import ./account { joined, signed_in }
 import ./away
 import ./backlog
 import ./board { Card }
@@ -14,8 +13,8 @@ import ./outcomes { Explanation }
 import ./people { Leftovers }
 import ./planning { Terms }
 import ./scenes {
-  board_for, close_on_friday, closing, excusing, id_of, locking, march, ready_lead, standing_of,
-  wait_for_monday,
+  board_for, close_on_friday, closing, excusing, id_of, joined, locking, march, ready_lead,
+  signed_in, standing_of, wait_for_monday,
 }
 
 type Who = ann | bo

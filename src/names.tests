@@ -2,11 +2,14 @@ import calls { Edit, ExportCall }
 import tasks
 import test_tabs { css }
 import server/scenarios { TestClient, anonymous, checkpoint, start, wait }
-import ./account { joined, mailed_code, signed_in }
+import ./account
 import ./main { play, play_on_data }
-import ./people { id_of }
+import ./people
 import ./reset
-import ./scenes { board_for, finish, lock_week, make_promise, set_starting_limit }
+import ./scenes {
+  board_for, finish, joined, listed_id, lock_week, mailed_code, make_promise, set_starting_limit,
+  signed_in,
+}
 
 with scenarios
 
@@ -80,10 +83,10 @@ test "someone who is invited or disabled keeps their name, unless the invitation
     lead.send(inviting("Alex", "a1"))
     wait(10m)
     expect since.outgoing_calls("MAIL a1@example.com").size == 2
-    lead.send(Server.people.withdraw(id_of(lead, "a1")))
+    lead.send(Server.people.withdraw(listed_id(lead, "a1")))
     lead.send(inviting("alex", "a2"))
     anonymous().send(Server.reset.set_password(mailed_code("a2", since), "a-password"))
-    lead.send(Server.people.set_disabled(id_of(lead, "a2"), true))
+    lead.send(Server.people.set_disabled(listed_id(lead, "a2"), true))
     expect lead.send(inviting("Alex", "a3")) fails e and e.message == refusal
     expect all_names(lead) == ["Admin", "alex"]
   })

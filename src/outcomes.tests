@@ -3,10 +3,10 @@ import tasks
 import test_server { NetworkMode }
 import test_tabs { BrowserTab, css }
 import server/scenarios { TestClient, wait }
-import ./account { joined }
 import ./main { play }
 import ./scenes {
-  board_for, card_called, close_on_friday, explaining, finish, lock_week, make_promise, ready_lead,
+  board_for, card_called, close_on_friday, explaining, finish, joined, lock_week, make_promise,
+  ready_lead,
 }
 
 with scenarios

@@ -1,23 +1,9 @@
 import test_tabs { open_tab }
-import server/scenarios { TestClient, anonymous, checkpoint }
-import ./account { mailed_code, signed_in }
+import server/scenarios { anonymous, checkpoint }
 import ./main { play }
 import ./people
 import ./reset
-import ./roles { Role }
-
-// Returns someone whom the admin has invited, and their account's id.
-pub fn invited(name: Str, role: Role = :teammate) -> (TestClient, Text) {
-  (admin, since) = (signed_in("admin"), checkpoint())
-  admin.send(Server.people.invite(name, "{name}@example.com", role))
-  anonymous().send(Server.reset.set_password(mailed_code(name, since), "a-password"))
-  (signed_in(name), id_of(admin, name))
-}
-
-pub fn id_of(staff: TestClient, name: Str) -> Text {
-  everyone = staff.send(Server.people.list())
-  copy (everyone.first_where(it => it.email == "{name}@example.com") else panic("not listed")).id
-}
+import ./scenes { id_of, joined, listed_id, mailed_code, signed_in }
 
 test "an admin invites someone as a lead, demotes them, and disables them"
     with scenarios, test_tabs {
@@ -44,7 +30,7 @@ test "an admin invites someone as a lead, demotes them, and disables them"
 
 test "a lead can't give a role, or change their equals or an admin" with scenarios {
   play(() => {
-    ((ann, _), _) = (invited("ann", :lead), invited("bo", :lead))
+    (ann, _) = (joined("ann", :lead), joined("bo", :lead))
     inviting = Server.people.invite("cy", "cy@example.com", :lead)
     expect ann.send(inviting) fails e and e.kind is :forbidden
     for person in ann.send(Server.people.list()) {
@@ -55,9 +41,9 @@ test "a lead can't give a role, or change their equals or an admin" with scenari
 
 test "an admin can disable another, even the first, but not themselves" with scenarios {
   play(() => {
-    ((ann, ann_id), first) = (invited("ann", :admin), signed_in("admin"))
-    ann.send(Server.people.set_disabled(id_of(ann, "admin"), true))
+    (ann, first) = (joined("ann", :admin), signed_in("admin"))
+    ann.send(Server.people.set_disabled(listed_id(ann, "admin"), true))
     expect first.send(Server.people.list()) fails e and e.kind is :signed_out
-    expect ann.send(Server.people.set_disabled(ann_id, true)) fails e and e.kind is :forbidden
+    expect ann.send(Server.people.set_disabled(id_of(ann), true)) fails e and e.kind is :forbidden
   })
 }

@@ -1,10 +1,9 @@
 import tasks
 import test_tabs { css }
 import server/scenarios { anonymous, becomes_true, kill, start }
-import ./account { joined }
 import ./main { play }
 import ./scenes {
-  board_for, card_called, make_promise, ready_lead, set_starting_limit, standing_of,
+  board_for, card_called, joined, make_promise, ready_lead, set_starting_limit, standing_of,
 }
 
 with scenarios

@@ -2,11 +2,12 @@
 // later. It finds the calls by itself, and their arguments by what the server says is missing.
 import json
 import server/scenarios { Reply, TestClient, checkpoint, served_routes, wait }
-import ./account { joined }
 import ./backlog
 import ./board { Card }
 import ./main { play }
-import ./scenes { card_called, close_on_friday, explaining, lock_week, make_promise, ready_lead }
+import ./scenes {
+  card_called, close_on_friday, explaining, joined, lock_week, make_promise, ready_lead,
+}
 
 const secret = "In hospital"
 

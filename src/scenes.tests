@@ -1,16 +1,66 @@
-// The steps that many scenes share.
+// The steps that many scenes share. `Server.FILE.NAME(…)` makes the call that the page would, and
+// so does each helper here that's named like `locking`. A client's `send` sends it and returns the
+// result, or fails as it would on the page. `post_call` returns the whole reply.
 import calls { Edit, ExportCall, Seen }
+import test_tabs { BrowserTab }
 import time { Date }
-import server/scenarios { TestClient, checkpoint, wait }
+import server/scenarios {
+  Checkpoint, TestClient, anonymous, as_user, becomes_true, checkpoint, last_as_reply, wait,
+}
 import ../share/promise { Note, Points, Progress, Reason }
-import ./account { joined, signed_in }
+import ./account
 import ./away
 import ./board { Board, Card, Standing }
 import ./excuses
 import ./outcomes { Explanation }
+import ./people
 import ./planning { Terms }
+import ./reset
+import ./roles { Role }
 import ./team_settings { Choices }
 import ./weeks
+
+// ## People
+
+// The settings in `play` add an admin, who is `signed_in("admin")`.
+pub fn signed_in(name: Str) -> TestClient {
+  signing_in = Server.account.sign_in("{name}@example.com", "a-password")
+  as_user(name).with_login(anonymous().post_call(signing_in))
+}
+
+pub fn sign_in_by_form(tab: BrowserTab, name: Str, password: Str) {
+  tab.type("Email", "{name}@example.com")
+  tab.type("Password", password)
+  tab.click("Sign in")
+}
+
+// Returns someone whom the admin has invited, and who has accepted and signed in.
+pub fn joined(name: Str, role: Role = :teammate) -> TestClient {
+  (admin, since) = (signed_in("admin"), checkpoint())
+  admin.send(Server.people.invite(name, "{name}@example.com", role))
+  anonymous().send(Server.reset.set_password(mailed_code(name, since), "a-password"))
+  signed_in(name)
+}
+
+// Returns the code in the newest mail to them, which starts with a link that ends in it.
+pub fn mailed_code(name: Str, since: Checkpoint) -> Text {
+  to_them: Text = "MAIL {name.lower_ascii()}@example.com"
+  expect becomes_true(20s, () => not since.outgoing_calls(to_them).is_empty())
+  line = copy last_as_reply(since.outgoing_calls(to_them)).body.lines()[0]
+  Text(line.cut('#').1 else panic("not a link"))
+}
+
+// This asks them, so it only works while they're signed in.
+pub fn id_of(person: TestClient) -> Text { board_for(person).viewer_id }
+
+// This asks a lead, so it also finds someone who is only invited, or is disabled. `mailbox` is the
+// start of their address.
+pub fn listed_id(lead: TestClient, mailbox: Str) -> Text {
+  everyone = lead.send(Server.people.list())
+  copy (everyone.first_where(it => it.email == "{mailbox}@example.com") else panic("not listed")).id
+}
+
+// ## Settings and boards
 
 // Returns the first lead, who has set the starting limit to 8.
 pub fn ready_lead() -> TestClient {
@@ -32,11 +82,12 @@ pub fn standing_of(person: TestClient) -> Standing {
 }
 
 pub fn limit_of(person: TestClient) -> Int { standing_of(person).limit }
-pub fn id_of(person: TestClient) -> Text { board_for(person).viewer_id }
 
 pub fn card_called(person: TestClient, title: Str) -> Card {
   board_for(person).week.cards.first_where(it => it.title == title) else panic("not promised")
 }
+
+// ## Promises
 
 pub fn make_promise(person: TestClient, title: Str, points: Points) {
   person.send(Server.planning.promise_new(board_for(person).week.number, title, points))
@@ -62,6 +113,8 @@ pub fn explaining(card: Card, reason: Reason?, note: Note = "") -> ExportCall<Ex
   Server.outcomes.explain(card.task_id, card.week, change)
 }
 
+// ## Time off
+
 // A scene starts on March 1.
 pub fn march(day: time.Day) -> Date { Date { year: 2027, month: 3, day } }
 
@@ -84,6 +137,8 @@ pub fn cancel(person: TestClient, first: Date, last: Date) {
 pub fn excusing(person: TestClient, week: Int, is_excused: Bool = true) -> ExportCall<()> {
   Server.excuses.set_excused(week, id_of(person), is_excused)
 }
+
+// ## Weeks
 
 // The calls that lock and close the week as it is now.
 pub fn locking(lead: TestClient) -> ExportCall<()> {

@@ -5,15 +5,14 @@ import time
 import server/scenarios { TestClient, becomes_true, checkpoint, kill, move_clock, start, wait }
 import ../share/limit { Delivery }
 import ../share/promise { Title }
-import ./account { joined }
 import ./backlog
 import ./main { play }
 import ./outcomes
 import ./planning { Terms }
 import ./scenes {
-  board_for, card_called, close_on_friday, close_week, closing, explaining, finish, lock_week,
-  locking, make_promise, march, ready_lead, set_starting_limit, standing_of, wait_for_friday,
-  wait_for_monday,
+  board_for, card_called, close_on_friday, close_week, closing, explaining, finish, joined,
+  lock_week, locking, make_promise, march, ready_lead, set_starting_limit, standing_of,
+  wait_for_friday, wait_for_monday,
 }
 import ./team_settings { Choices }
 
