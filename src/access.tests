@@ -9,8 +9,9 @@ import ./main { play }
 import ./people
 import ./planning { Terms }
 import ./scenes {
-  board_for, card_called, close_on_friday, close_week, excusing, explaining, finish, id_of, joined,
-  lock_week, make_promise, ready_lead, set_starting_limit, signed_in, wait_for_monday,
+  board_for, card_called, close_on_friday, close_week, disabling, excusing, explaining, finish,
+  id_of, inviting, joined, lock_week, make_promise, ready_lead, set_starting_limit, signed_in,
+  wait_for_monday,
 }
 
 // This fails if a user can see or change what's another's, or use what's only for leads. It finds
@@ -55,8 +56,8 @@ test "only a lead can tell what a member's email address is" with scenarios {
     _ = worlds.secretly_either(
       owner: admin,
       outsiders: [bo, anonymous()],
-      () => admin.post_call(Server.people.invite("Ann", "ann@example.com", :teammate)),
-      () => admin.post_call(Server.people.invite("Ann", "amy@example.com", :teammate)),
+      () => admin.post_call(inviting("ann", called: "Ann")),
+      () => admin.post_call(inviting("amy", called: "Ann")),
     )
     ann = admin.send(Server.people.list()).first_where(it => it.name == "Ann") else never
     expect bo.send(Server.people.withdraw(ann.id)) fails e and e.kind is :forbidden
@@ -104,7 +105,7 @@ test "a lead who is disabled is sent nothing more, even on a page that they left
     make_promise(leaver, "Handover", 1)
     lock_week(lead)
     (staying, leaving) = (lead.open_tab("/"), leaver.open_tab("/"))
-    lead.send(Server.people.set_disabled(id_of(leaver), true))
+    lead.send(disabling(id_of(leaver)))
     _ = ann.send(explaining(card_called(ann, "Report"), :away, note: "In hospital"))
     wait(90s)
     expect staying.texts(css(".note")) == ["In hospital"]
@@ -151,7 +152,7 @@ fn sign_everyone_up(name: Str) -> Customer {
   set_starting_limit(admin, 100)
   expect signed_out.post("/_calls/sign_out", "").status() == 204
   (clerk, leaver) = (joined("clerk-{name}", :lead), joined("left-{name}", :lead))
-  admin.send(Server.people.set_disabled(id_of(leaver), true))
+  admin.send(disabling(id_of(leaver)))
   Customer {
     people: [user],
     staff: [admin, copy clerk],  // They may see every user's data.

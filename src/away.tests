@@ -6,9 +6,9 @@ import ./main { play, play_on_data }
 import ./people
 import ./team_settings { Choices }
 import ./scenes {
-  board_for, book, booking, cancel, close_on_friday, holiday, id_of, joined, limit_of, listed_id,
-  lock_week, locking, make_promise, march, play_week, ready_lead, resize, set_starting_limit,
-  signed_in, standing_of, wait_for_monday,
+  board_for, book, booking, cancel, close_on_friday, giving_role, holiday, id_of, inviting, joined,
+  limit_of, listed_id, lock_week, locking, make_promise, march, play_week, ready_lead, resize,
+  set_starting_limit, signed_in, standing_of, wait_for_monday,
 }
 import ./insights
 import ./planning
@@ -249,7 +249,7 @@ test "a lead who is demoted with the screen open has a teammate's form" with tes
     (admin, ann, cy) = (ready_lead(), joined("ann"), joined("cy", :lead))
     tab = cy.open_tab("/away")
     tab.type("For", each(id_of(ann), ""))
-    admin.send(Server.people.set_role(id_of(cy), :teammate))
+    admin.send(giving_role(id_of(cy), :teammate))
     expect becomes_true(15s, () => tab.count(css("form select")) == 0)
     choose_days(tab, "2027-03-10")
     expect tab.texts(css("form button")) == ["Book", "Cancel these days"]
@@ -261,7 +261,7 @@ test "a lead who is demoted with the screen open has a teammate's form" with tes
 test "nothing is booked if the person who was chosen has gone" with test_tabs {
   play(() => {
     lead = ready_lead()
-    lead.send(Server.people.invite("di", "di@example.com", :teammate))
+    lead.send(inviting("di"))
     (tab, di_id) = (lead.open_tab("/away"), listed_id(lead, "di"))
     tab.type("For", di_id)
     lead.send(Server.people.withdraw(di_id))
@@ -361,7 +361,7 @@ test "the form books for whoever it shows, whatever role its viewer is given mea
         tab.type("For", id)
       }
 
-      admin.send(Server.people.set_role(cy_id, turn.role))
+      admin.send(giving_role(cy_id, turn.role))
       wait(15s)
       shown_id = if turn.role is :teammate { copy cy_id } else { tab.value("For") }
       shown = ["cy", "ann", "Whole team"][ids.find(shown_id) else panic("nobody is shown")]

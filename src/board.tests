@@ -1,10 +1,9 @@
 import test_tabs { css }
 import server/scenarios { becomes_true, wait }
 import ./main { play }
-import ./people
 import ./scenes {
-  board_for, card_called, close_on_friday, explaining, finish, id_of, joined, lock_week,
-  make_promise, play_week, ready_lead, signed_in, three_weeks, wait_for_friday,
+  board_for, card_called, close_on_friday, disabling, explaining, finish, id_of, inviting, joined,
+  lock_week, make_promise, play_week, ready_lead, signed_in, three_weeks, wait_for_friday,
 }
 
 with scenarios
@@ -96,8 +95,8 @@ test "someone who has left, or hasn't yet joined, is on the board only if they h
     (lead, ann, bo) = (ready_lead(), joined("ann"), joined("bo"))
     make_promise(ann, "Report", 4)
     lock_week(lead)
-    lead.send(Server.people.invite("cy", "cy@example.com", :teammate))
-    for id in [id_of(ann), id_of(bo)] { lead.send(Server.people.set_disabled(id, true)) }
+    lead.send(inviting("cy"))
+    for id in [id_of(ann), id_of(bo)] { lead.send(disabling(id)) }
     expect board_for(lead).standings.map(it => it.name) == ["Admin", "ann"]
   })
 }

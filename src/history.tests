@@ -1,10 +1,9 @@
 import test_tabs { css }
 import server/scenarios
 import ./main { play }
-import ./people
 import ./scenes {
-  book, close_on_friday, finish, holiday, id_of, joined, listed_id, lock_week, make_promise, march,
-  play_week, ready_lead, three_weeks, wait_for_monday,
+  book, close_on_friday, disabling, finish, giving_role, holiday, id_of, inviting, joined,
+  listed_id, lock_week, make_promise, march, play_week, ready_lead, three_weeks, wait_for_monday,
 }
 import ./away
 
@@ -50,7 +49,7 @@ test "a past week has a card for anyone who booked one of its days, even if they
     finish(bo, "Survey")
     close_on_friday(lead)
     wait_for_monday()
-    lead.send(Server.people.set_disabled(id_of(cy), true))
+    lead.send(disabling(id_of(cy)))
 
     tab = bo.open_tab("/weeks/1")
     expect tab.texts(css(".lane h3, .lane-limit, .days-away")) == [
@@ -67,14 +66,14 @@ test "a past week has a card for anyone who booked one of its days, even if they
 test "someone who is only invited has a card for their days away, until that's withdrawn" {
   play(() => {
     (lead, bo, cy) = (ready_lead(), joined("bo"), joined("cy", :lead))
-    cy.send(Server.people.invite("di", "di@example.com", :teammate))
+    cy.send(inviting("di"))
     cy.send(Server.away.set_booked(listed_id(cy, "di"), march(3), march(4), true))
     play_week(lead, [(bo, "Survey", 2, :finished)])
     tab = bo.open_tab("/weeks/1")
     expect tab.texts(css(".lane h3, .lane-limit")) == ["bo", "Limit 8", "di", "Limit 5"]
     expect tab.texts(css(".team-total")) == ["Whole team: 2 of 2 points delivered"]
 
-    lead.send(Server.people.set_role(id_of(cy), :teammate))
+    lead.send(giving_role(id_of(cy), :teammate))
     tab.reload()
     expect tab.texts(css(".lane h3")) == ["bo"]
     expect tab.texts(css(".team-total")) == ["Whole team: 2 of 2 points delivered"]

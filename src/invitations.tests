@@ -7,22 +7,12 @@ import ./main { play, play_on_data }
 import ./people
 import ./reset
 import ./roles { Role }
-import ./scenes { id_of, joined, listed_id, mailed_code, signed_in }
+import ./scenes {
+  accepting, all_names, choose_for, disabling, giving_role, id_of, invite, inviting, joined,
+  listed_id, mailed_code, signed_in,
+}
 
 with scenarios
-
-fn inviting(name: Str, role: Role = :teammate) -> ExportCall<()> {
-  Server.people.invite(name, "{name}@example.com", role)
-}
-
-// Returns the code in the link that's mailed to them.
-fn invite(sender: TestClient, name: Str, role: Role = :teammate) -> Text {
-  since = checkpoint()
-  sender.send(inviting(name, role: role))
-  mailed_code(name, since)
-}
-
-fn accepting(code: Str) -> ExportCall<()> { Server.reset.set_password(code, "a-password") }
 
 fn link_works(code: Str) -> Bool {
   status = anonymous().post_call(accepting(code)).status()
@@ -34,7 +24,7 @@ test "an admin who is disabled can't come back by an invitation to a spare addre
   play(() => {
     (admin, cy) = (signed_in("admin"), joined("cy", :admin))
     spares_link = invite(cy, "spare", role: :admin)
-    admin.send(Server.people.set_disabled(id_of(cy), true))
+    admin.send(disabling(id_of(cy)))
     expect not link_works(spares_link)
   })
 }
@@ -55,17 +45,6 @@ test "an invitation that's sent again takes the form's role, and ends the first 
   })
 }
 
-// Disables them, or demotes them to that role.
-fn removing(id: Str, role: Role?) -> ExportCall<()> {
-  if role is some(lower) {
-    Server.people.set_role(id, lower)
-  } else {
-    Server.people.set_disabled(id, true)
-  }
-}
-
-fn all_names(lead: TestClient) -> List<Text> { lead.send(Server.people.list()).map(it => it.name) }
-
 // Asks for a link as "Forgot your password?" does.
 fn is_mailed_a_new_link(name: Str) -> Bool {
   wait(11m)  // A second link isn't sent any sooner.
@@ -79,11 +58,12 @@ test "an invitation is withdrawn even if it has expired, been disabled or been g
   play(() => {
     (admin, cy) = (signed_in("admin"), joined("cy", :lead))
     for name in ["di", "ed", "fay"] { _ = invite(cy, name) }
-    admin.send(Server.people.set_disabled(listed_id(admin, "ed"), true))
-    admin.send(Server.people.set_role(listed_id(admin, "fay"), :admin))
+    admin.send(disabling(listed_id(admin, "ed")))
+    admin.send(giving_role(listed_id(admin, "fay"), :admin))
     wait(8 * 24h)
     expect all_names(admin) == ["Admin", "cy", "di", "ed", "fay"]
-    admin.send(removing(id_of(cy), each(none, some(Role.teammate))))
+    cy_id = id_of(cy)
+    admin.send(each(disabling(cy_id), giving_role(cy_id, :teammate)))
     expect all_names(admin) == ["Admin", "cy"]
   })
 }
@@ -92,8 +72,9 @@ test "a disabling or a demotion that's refused withdraws nothing" {
   play(() => {
     (bo, cy) = (joined("bo", :lead), joined("cy", :admin))
     link = invite(cy, "di")
+    cy_id = id_of(cy)
     for caller in [bo, copy cy] {
-      expect caller.send(removing(id_of(cy), each(none, some(Role.teammate)))) fails e
+      expect caller.send(each(disabling(cy_id), giving_role(cy_id, :teammate))) fails e
         and e.kind is :forbidden
     }
 
@@ -104,8 +85,9 @@ test "a disabling or a demotion that's refused withdraws nothing" {
 test "nobody joins by an invitation that's sent just as its sender is disabled or demoted" {
   play(() => {
     (admin, cy, since) = (signed_in("admin"), joined("cy", :admin), checkpoint())
-    role = each(none, some(Role.lead), some(Role.teammate))
-    calls = [(cy, inviting("spare", role: :admin)), (copy admin, removing(id_of(cy), role))]
+    cy_id = id_of(cy)
+    removing = each(disabling(cy_id), giving_role(cy_id, :lead), giving_role(cy_id, :teammate))
+    calls = [(cy, inviting("spare", role: :admin)), (copy admin, removing)]
     head_start = each(0s, 1s)  // Without one, the invitation is gone before it's mailed.
     simulate(only: [], () => {
       statuses = tasks.map_index(2, i => {
@@ -126,7 +108,7 @@ test "nobody joins by an invitation that's sent just as its sender is disabled o
 test "someone who accepts just as their sender is disabled has either joined or gone" {
   play(() => {
     (admin, cy) = (signed_in("admin"), joined("cy", :lead))
-    calls = [(anonymous(), accepting(invite(cy, "di"))), (copy admin, removing(id_of(cy), none))]
+    calls = [(anonymous(), accepting(invite(cy, "di"))), (copy admin, disabling(id_of(cy)))]
     var statuses = List<Int>()
     simulate(only: [], () => {
       statuses = tasks.map_index(2, i => calls[i].0.post_call(calls[i].1).status())
@@ -149,7 +131,8 @@ test "an invitation in older data has no known sender, so it stays unless it has
     wait(48h)
     admin = signed_in("admin")
     _ = invite(signed_in("cy"), "ed")
-    admin.send(removing(listed_id(admin, "cy"), each(none, some(Role.teammate))))
+    cy_id = listed_id(admin, "cy")
+    admin.send(each(disabling(cy_id), giving_role(cy_id, :teammate)))
     expect all_names(admin) == ["Admin", "cy", "di"]
     since = checkpoint()
     expect is_mailed_a_new_link("di") and link_works(mailed_code("di", since))
@@ -157,12 +140,6 @@ test "an invitation in older data has no known sender, so it stays unless it has
 }
 
 // ## The questions
-
-// Picks from Cy's menu on the People screen.
-fn choose(tab: BrowserTab, item: Str) {
-  tab.click("Change cy@example.com")
-  tab.click(item)
-}
 
 fn is_listed(tab: BrowserTab, name: Str) -> Bool { tab.is_visible("{name}@example.com") }
 
@@ -174,19 +151,19 @@ test "Disable says how many invitations would go, and withdraws just those" with
     (di, _) = (signed_in("di"), invite(cy, "ed"))
     eds_link = invite(admin, "ed")
     tab = admin.open_tab("/people")
-    choose(tab, "Disable")
+    choose_for(tab, "cy", "Disable")
     expect tab.is_visible(
       "0 promises will go back to the backlog, and 0 booked days will be cancelled. 1 invitation that they sent will be withdrawn. Anything in a locked week stays. Enabling them again brings nothing back."
     )
     tab.click("Cancel")
     expect is_listed(tab, "spare") and all_names(admin).has("spare")
 
-    choose(tab, "Disable")
+    choose_for(tab, "cy", "Disable")
     tab.click("Disable them")
     expect not link_works(spares_link) and not is_listed(tab, "spare")
     expect not is_mailed_a_new_link("spare")
     expect di.send(Server.account.my_name()) == "di" and link_works(eds_link)
-    choose(tab, "Enable")
+    choose_for(tab, "cy", "Enable")
     expect not link_works(spares_link) and all_names(admin) == ["Admin", "cy", "di", "ed"]
   })
 }
@@ -207,21 +184,21 @@ test "a new role asks first only if it's a demotion that withdraws an invitation
     (admin, cy) = (signed_in("admin"), joined("cy", :lead))
     first_link = invite(cy, "di")
     tab = admin.open_tab("/people")
-    choose(tab, "Make admin")
+    choose_for(tab, "cy", "Make admin")
     expect tab.count(css("dialog")) == 0 and cys_role(admin) == :admin and is_listed(tab, "di")
 
     kill()
     start([])
-    choose(tab, "Make lead")
+    choose_for(tab, "cy", "Make lead")
     expect is_asked(tab, "lead", "1 invitation")
     tab.click("Cancel")
     expect cys_role(admin) == :admin and all_names(admin).has("di")
-    choose(tab, "Make lead")
+    choose_for(tab, "cy", "Make lead")
     tab.click("Demote them")
     expect cys_role(admin) == :lead and not link_works(first_link) and not is_listed(tab, "di")
 
     expect link_works(invite(admin, "di"))
-    choose(tab, "Make teammate")
+    choose_for(tab, "cy", "Make teammate")
     expect tab.count(css("dialog")) == 0 and cys_role(admin) == :teammate
   })
 }
@@ -231,10 +208,10 @@ test "a screen that's out of date still asks before a demotion, and what's sent 
   play(() => {
     (admin, cy) = (signed_in("admin"), joined("cy"))
     tab = admin.open_tab("/people")
-    admin.send(Server.people.set_role(id_of(cy), :admin))
+    admin.send(giving_role(id_of(cy), :admin))
     for name in ["di", "ed"] { _ = invite(cy, name) }
     expect not is_listed(tab, "di")
-    choose(tab, "Make lead")
+    choose_for(tab, "cy", "Make lead")
     expect is_asked(tab, "lead", "2 invitations")
     _ = invite(cy, "fay")
     tab.click("Demote them")
@@ -310,7 +287,7 @@ fn Model.take_step(edit self, admin: TestClient, step: Step) {
       }
 
       expect admin.send(Server.people.invitations_lost(id, role)) == guests - @guests.size
-      admin.send(Server.people.set_role(id, role))
+      admin.send(giving_role(id, role))
       @senders[Int(sender)].role = role
     }
     :set_disabled(sender, is_disabled) => {
@@ -323,7 +300,7 @@ fn Model.take_step(edit self, admin: TestClient, step: Step) {
     }
     :give_guest_role(guest, role) => {
       at = @guests.find_where(it => it.guest == guest) else return
-      admin.send(Server.people.set_role(listed_id(admin, guest.name), role))
+      admin.send(giving_role(listed_id(admin, guest.name), role))
       @guests[at].role = role
     }
     :restart => {

@@ -8,20 +8,16 @@ import ./backlog
 import ./insights
 import ./main { play, play_on_data }
 import ./outcomes
-import ./people
 import ./planning
 import ./scenes {
-  board_for, book, close_on_friday, close_week, finish, holiday, id_of, joined, limit_of, listed_id,
-  lock_week, locking, make_promise, march, play_week, ready_lead, signed_in, standing_of,
-  wait_for_monday,
+  board_for, book, choose_for, close_on_friday, close_week, disabling, enabling, finish, holiday,
+  id_of, joined, limit_of, listed_id, lock_week, locking, make_promise, march, play_week,
+  ready_lead, signed_in, standing_of, wait_for_monday,
 }
 import ./board
 import ./team_settings { Choices }
 
 with scenarios
-
-fn disabling(id: Str) -> ExportCall<()> { Server.people.set_disabled(id, true) }
-fn enabling(id: Str) -> ExportCall<()> { Server.people.set_disabled(id, false) }
 
 fn promised(viewer: TestClient) -> List<Text> {
   board_for(viewer).week.cards.map(it => Text(it.title))
@@ -42,12 +38,6 @@ fn taking(person: TestClient, title: Str, points: Points) -> ExportCall<()> {
   Server.planning.promise_waiting(board_for(person).week.number, Seen.of(task), points)
 }
 
-// Picks from Ann's menu on the People screen.
-fn choose(tab: BrowserTab, item: Str) {
-  tab.click("Change ann@example.com")
-  tab.click(item)
-}
-
 fn is_told(tab: BrowserTab, promises: Str, days: Str) -> Bool {
   tab.is_visible("Disable ann?")
     and tab.is_visible(
@@ -63,13 +53,13 @@ test "the lead is told what disabling would clear, and can back out or go ahead"
     book(ann, march(10), march(15))
     make_promise(bo, "Survey", 2)
     tab = lead.open_tab("/people")
-    choose(tab, "Disable")
+    choose_for(tab, "ann", "Disable")
     expect is_told(tab, "2 promises", "4 booked days")
     if each(true, false) { tab.click("Cancel") } else { tab.press("escape") }
     expect promised(ann) == ["Report", "Slides", "Survey"] and waiting(ann).is_empty()
     expect absences(ann) == ["ann 10 to 15"]
 
-    choose(tab, "Disable")
+    choose_for(tab, "ann", "Disable")
     tab.click("Disable them")
     expect tab.texts(css(".person .badge")) == ["Disabled"]
     expect waiting(bo) == [("Report", 0), ("Slides", 0)]
@@ -93,7 +83,7 @@ test "disabling someone who is over their limit frees the lock" with test_tabs {
     wait_for_monday()
     expect lock_week(lead) fails e and e.message.ends_with("over their limit: ann.")
     tab = lead.open_tab("/people")
-    choose(tab, "Disable")
+    choose_for(tab, "ann", "Disable")
     expect is_told(tab, "2 promises", "3 booked days")
     tab.click("Disable them")
     expect promised(lead) == ["Survey"]
@@ -106,7 +96,7 @@ test "the lead is asked even if there's nothing to clear, and what's added meanw
   play(() => {
     (lead, ann) = (ready_lead(), joined("ann"))
     tab = lead.open_tab("/people")
-    choose(tab, "Disable")
+    choose_for(tab, "ann", "Disable")
     expect is_told(tab, "0 promises", "0 booked days")
     make_promise(ann, "Report", 5)
     book(ann, march(9), march(9))
@@ -126,7 +116,7 @@ test "the lead isn't told of what's in a locked week, and is told of a booked ho
     make_promise(ann, "Report", 5)
     lock_week(lead)
     tab = lead.open_tab("/people")
-    choose(tab, "Disable")
+    choose_for(tab, "ann", "Disable")
     expect is_told(tab, "0 promises", "1 booked day")
     tab.click("Disable them")
     expect absences(lead) == ["ann 5 to 5", "Whole team 8 to 8"]
@@ -138,7 +128,7 @@ test "an answer never enables someone whom another lead has just disabled" with 
     (lead, ann, bo) = (ready_lead(), joined("ann"), joined("bo", :lead))
     make_promise(ann, "Report", 5)
     tab = lead.open_tab("/people")
-    choose(tab, "Disable")
+    choose_for(tab, "ann", "Disable")
     expect is_told(tab, "1 promise", "0 booked days")
     bo.send(disabling(id_of(ann)))
     wait(20s)
@@ -244,10 +234,10 @@ test "bookings are cancelled from today on, and nobody else's or any holiday" wi
     lead.send(holiday(march(12)))
     wait(48h)
     tab = lead.open_tab("/people")
-    choose(tab, "Disable")
+    choose_for(tab, "ann", "Disable")
     expect is_told(tab, "0 promises", "2 booked days")
     tab.click("Disable them")
-    choose(tab, "Enable")
+    choose_for(tab, "ann", "Enable")
     expect tab.count(css("dialog")) == 0
     expect absences(lead) == ["ann 1 to 2", "bo 4 to 4", "Whole team 12 to 12"]
     hers = standing_of(signed_in("ann"))

@@ -7,8 +7,8 @@ import ./main { play, play_on_data }
 import ./people
 import ./reset
 import ./scenes {
-  board_for, finish, joined, listed_id, lock_week, mailed_code, make_promise, set_starting_limit,
-  signed_in,
+  accepting, all_names, board_for, disabling, finish, inviting, joined, listed_id, lock_week,
+  mailed_code, make_promise, set_starting_limit, signed_in,
 }
 
 with scenarios
@@ -22,15 +22,6 @@ fn renaming(person: TestClient, name: UserName) -> ExportCall<UserName> {
 }
 
 fn rename(person: TestClient, name: UserName) { _ = person.send(renaming(person, name)) }
-
-// `mailbox` is the start of their address.
-fn inviting(name: UserName, mailbox: Str) -> ExportCall<()> {
-  Server.people.invite(name, "{mailbox}@example.com", :teammate)
-}
-
-fn all_names(lead: TestClient) -> List<Text> {
-  lead.send(Server.people.list()).map(it => it.name).sorted()
-}
 
 test "nobody takes another's name, whatever its capitals and spaces, until it's given up" {
   play(() => {
@@ -46,7 +37,7 @@ test "nobody takes another's name, whatever its capitals and spaces, until it's 
     expect name_of(bo) == "BO"
     rename(ann, "Ann Park")
     rename(bo, "Ann Lee")
-    expect all_names(signed_in("admin")) == ["Admin", "Ann Lee", "Ann Park"]
+    expect all_names(signed_in("admin")) == ["Admin", "Ann Park", "Ann Lee"]
   })
 }
 
@@ -59,7 +50,7 @@ test "when two people ask for a name at once, exactly one gets it" {
       replies = tasks.map_index(2, i => match (i, is_against_invitation) {
         (0, _) => ann.post_call(anns_call)
         (_, false) => bo.post_call(bos_call)
-        (_, true) => lead.post_call(inviting("Cy", "cy"))
+        (_, true) => lead.post_call(inviting("cy", called: "Cy"))
       })
 
       expect replies.count(reply => reply.status() == 200) == 1
@@ -73,21 +64,21 @@ test "when two people ask for a name at once, exactly one gets it" {
 test "someone who is invited or disabled keeps their name, unless the invitation is withdrawn" {
   play(() => {
     (lead, since) = (signed_in("admin"), checkpoint())
-    lead.send(inviting("Alex", "a1"))
-    expect lead.send(inviting("alex", "a2")) fails e and e.message == refusal
+    lead.send(inviting("a1", called: "Alex"))
+    expect lead.send(inviting("a2", called: "alex")) fails e and e.message == refusal
     expect rename(lead, "ALEX") fails e and e.message == refusal
     wait(10m)
     expect all_names(lead) == ["Admin", "Alex"]
     expect since.outgoing_calls("MAIL a2@example.com").is_empty()
 
-    lead.send(inviting("Alex", "a1"))
+    lead.send(inviting("a1", called: "Alex"))
     wait(10m)
     expect since.outgoing_calls("MAIL a1@example.com").size == 2
     lead.send(Server.people.withdraw(listed_id(lead, "a1")))
-    lead.send(inviting("alex", "a2"))
-    anonymous().send(Server.reset.set_password(mailed_code("a2", since), "a-password"))
-    lead.send(Server.people.set_disabled(listed_id(lead, "a2"), true))
-    expect lead.send(inviting("Alex", "a3")) fails e and e.message == refusal
+    lead.send(inviting("a2", called: "alex"))
+    anonymous().send(accepting(mailed_code("a2", since)))
+    lead.send(disabling(listed_id(lead, "a2")))
+    expect lead.send(inviting("a3", called: "Alex")) fails e and e.message == refusal
     expect all_names(lead) == ["Admin", "alex"]
   })
 }
@@ -95,12 +86,12 @@ test "someone who is invited or disabled keeps their name, unless the invitation
 test "an invitation that's sent again under another's name is refused, and the first still works" {
   play(() => {
     (lead, since) = (signed_in("admin"), checkpoint())
-    lead.send(inviting("Alex", "a1"))
+    lead.send(inviting("a1", called: "Alex"))
     code = mailed_code("a1", since)
-    expect lead.send(inviting("Admin", "a1")) fails e and e.message == refusal
+    expect lead.send(inviting("a1", called: "Admin")) fails e and e.message == refusal
     wait(10m)
     expect since.outgoing_calls("MAIL a1@example.com").size == 1
-    anonymous().send(Server.reset.set_password(code, "a-password"))
+    anonymous().send(accepting(code))
     expect name_of(signed_in("a1")) == "Alex"
   })
 }
@@ -149,7 +140,7 @@ const two_anns = embed "../test/two_anns/"
 fn returning(mailbox: Str) -> TestClient {
   since = checkpoint()
   anonymous().send(Server.reset.send_link("{mailbox}@example.com"))
-  anonymous().send(Server.reset.set_password(mailed_code(mailbox, since), "a-password"))
+  anonymous().send(accepting(mailed_code(mailbox, since)))
   signed_in(mailbox)
 }
 
@@ -157,7 +148,7 @@ test "saved data with two people of one name opens, and both keep it until one c
   play_on_data(two_anns, () => {
     (lead, bo) = (returning("admin"), returning("bo"))
     (ann, other_ann) = (returning("ann"), returning("other-ann"))
-    expect all_names(lead) == ["Admin", "Bo", "ann", "ann"]
+    expect all_names(lead) == ["Admin", "ann", "ann", "Bo"]
     set_starting_limit(lead, 8)
     make_promise(ann, "Report", 5)
     make_promise(other_ann, "Slides", 3)
@@ -172,6 +163,6 @@ test "saved data with two people of one name opens, and both keep it until one c
     rename(ann, "Ann")
     rename(other_ann, "Ann Park")
     expect rename(other_ann, "ann") fails e and e.message == refusal
-    expect all_names(lead) == ["Admin", "Admin 2", "Ann", "Ann Park", "Bo"]
+    expect all_names(lead) == ["Admin", "Ann", "Ann Park", "Bo", "Admin 2"]
   })
 }

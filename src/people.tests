@@ -2,8 +2,9 @@ import test_tabs { open_tab }
 import server/scenarios { anonymous, checkpoint }
 import ./main { play }
 import ./people
-import ./reset
-import ./scenes { id_of, joined, listed_id, mailed_code, signed_in }
+import ./scenes {
+  accepting, choose_for, disabling, id_of, inviting, joined, listed_id, mailed_code, signed_in,
+}
 
 test "an admin invites someone as a lead, demotes them, and disables them"
     with scenarios, test_tabs {
@@ -14,15 +15,13 @@ test "an admin invites someone as a lead, demotes them, and disables them"
     office.type("Their email", "ann@example.com")
     office.type("Their role", "lead")
     office.click("Invite")
-    anonymous().send(Server.reset.set_password(mailed_code("ann", since), "a-password"))
+    anonymous().send(accepting(mailed_code("ann", since)))
 
     ann = signed_in("ann")
     expect ann.send(Server.people.list()).size == 2
-    office.click("Change ann@example.com")
-    office.click("Make teammate")
+    choose_for(office, "ann", "Make teammate")
     expect ann.send(Server.people.list()) fails e and e.kind is :forbidden
-    office.click("Change ann@example.com")
-    office.click("Disable")
+    choose_for(office, "ann", "Disable")
     office.click("Disable them")
     expect ann.send(Server.people.list()) fails e and e.kind is :signed_out
   })
@@ -31,10 +30,9 @@ test "an admin invites someone as a lead, demotes them, and disables them"
 test "a lead can't give a role, or change their equals or an admin" with scenarios {
   play(() => {
     (ann, _) = (joined("ann", :lead), joined("bo", :lead))
-    inviting = Server.people.invite("cy", "cy@example.com", :lead)
-    expect ann.send(inviting) fails e and e.kind is :forbidden
+    expect ann.send(inviting("cy", role: :lead)) fails e and e.kind is :forbidden
     for person in ann.send(Server.people.list()) {
-      expect ann.send(Server.people.set_disabled(person.id, true)) fails e and e.kind is :forbidden
+      expect ann.send(disabling(person.id)) fails e and e.kind is :forbidden
     }
   })
 }
@@ -42,8 +40,8 @@ test "a lead can't give a role, or change their equals or an admin" with scenari
 test "an admin can disable another, even the first, but not themselves" with scenarios {
   play(() => {
     (ann, first) = (joined("ann", :admin), signed_in("admin"))
-    ann.send(Server.people.set_disabled(listed_id(ann, "admin"), true))
+    ann.send(disabling(listed_id(ann, "admin")))
     expect first.send(Server.people.list()) fails e and e.kind is :signed_out
-    expect ann.send(Server.people.set_disabled(id_of(ann), true)) fails e and e.kind is :forbidden
+    expect ann.send(disabling(id_of(ann))) fails e and e.kind is :forbidden
   })
 }

@@ -36,11 +36,23 @@ pub fn sign_in_by_form(tab: BrowserTab, name: Str, password: Str) {
 
 // Returns someone whom the admin has invited, and who has accepted and signed in.
 pub fn joined(name: Str, role: Role = :teammate) -> TestClient {
-  (admin, since) = (signed_in("admin"), checkpoint())
-  admin.send(Server.people.invite(name, "{name}@example.com", role))
-  anonymous().send(Server.reset.set_password(mailed_code(name, since), "a-password"))
+  anonymous().send(accepting(invite(signed_in("admin"), name, role: role)))
   signed_in(name)
 }
+
+// `mailbox` is the start of their address, and also their name unless they're `called` another.
+pub fn inviting(mailbox: Str, role: Role = :teammate, called: Str? = none) -> ExportCall<()> {
+  Server.people.invite(called else mailbox, "{mailbox}@example.com", role)
+}
+
+// Returns the code in the link that's mailed to them.
+pub fn invite(sender: TestClient, name: Str, role: Role = :teammate) -> Text {
+  since = checkpoint()
+  sender.send(inviting(name, role: role))
+  mailed_code(name, since)
+}
+
+pub fn accepting(code: Str) -> ExportCall<()> { Server.reset.set_password(code, "a-password") }
 
 // Returns the code in the newest mail to them, which starts with a link that ends in it.
 pub fn mailed_code(name: Str, since: Checkpoint) -> Text {
@@ -53,11 +65,25 @@ pub fn mailed_code(name: Str, since: Checkpoint) -> Text {
 // This asks them, so it only works while they're signed in.
 pub fn id_of(person: TestClient) -> Text { board_for(person).viewer_id }
 
-// This asks a lead, so it also finds someone who is only invited, or is disabled. `mailbox` is the
-// start of their address.
+// This asks a lead, so it also finds someone who is only invited, or is disabled.
 pub fn listed_id(lead: TestClient, mailbox: Str) -> Text {
   everyone = lead.send(Server.people.list())
   copy (everyone.first_where(it => it.email == "{mailbox}@example.com") else panic("not listed")).id
+}
+
+// In the order that their accounts were added.
+pub fn all_names(lead: TestClient) -> List<Text> {
+  lead.send(Server.people.list()).map(it => it.name)
+}
+
+pub fn disabling(id: Str) -> ExportCall<()> { Server.people.set_disabled(id, true) }
+pub fn enabling(id: Str) -> ExportCall<()> { Server.people.set_disabled(id, false) }
+pub fn giving_role(id: Str, role: Role) -> ExportCall<()> { Server.people.set_role(id, role) }
+
+// Picks from someone's menu on the People screen.
+pub fn choose_for(tab: BrowserTab, mailbox: Str, item: Str) {
+  tab.click("Change {mailbox}@example.com")
+  tab.click(item)
 }
 
 // ## Settings and boards
