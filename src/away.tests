@@ -1,5 +1,4 @@
 import calls { Edit }
-import tasks
 import test_tabs { BrowserTab, css }
 import server/scenarios { TestClient, becomes_true, kill, move_clock, start, wait }
 import ./main { play, play_on_data }
@@ -7,7 +6,7 @@ import ./people
 import ./team_settings { Choices }
 import ./scenes {
   board_for, book, booking, cancel, close_on_friday, giving_role, holiday, id_of, inviting, joined,
-  limit_of, listed_id, lock_week, locking, make_promise, march, play_week, ready_lead, resize,
+  limit_of, listed_id, lock_week, locking, make_promise, march, play_week, race, ready_lead, resize,
   set_starting_limit, signed_in, standing_of, wait_for_monday,
 }
 import ./insights
@@ -121,12 +120,9 @@ test "a range needs a weekday, and its weekends are ignored" {
 test "when a promise and a holiday race, exactly one is accepted" {
   play(() => {
     (lead, ann) = (ready_lead(), joined("ann"))
-    calls = [(copy ann, Server.planning.promise_new(1, "Report", 8)), (lead, holiday(march(5)))]
-    simulate(only: [], () => {
-      statuses = tasks.map_index(2, i => calls[i].0.post_call(calls[i].1).status())
-      expect statuses.sorted() == [200, 400]
-      expect limit_of(ann) == if statuses[0] == 200 { 8 } else { 7 }
-    })
+    statuses = race((ann, Server.planning.promise_new(1, "Report", 8)), (lead, holiday(march(5))))
+    expect statuses.sorted() == [200, 400]
+    expect limit_of(ann) == if statuses[0] == 200 { 8 } else { 7 }
   })
 }
 
@@ -134,12 +130,7 @@ test "when a booking and the lock race, the limit is for good what the reply sai
   play(() => {
     (lead, ann) = (ready_lead(), joined("ann"))
     make_promise(ann, "Report", 3)
-    calls = [(copy ann, booking(ann, march(5), march(5))), (copy lead, locking(lead))]
-    var statuses = List<Int>()
-    simulate(only: [], () => {
-      statuses = tasks.map_index(2, i => calls[i].0.post_call(calls[i].1).status())
-    })
-
+    statuses = race((ann, booking(ann, march(5), march(5))), (lead, locking(lead)))
     expect statuses == [200, 200] or statuses == [400, 200]
     expect cancel(ann, march(5), march(5)) fails e and e.message == locked
     expect limit_of(ann) == if statuses[0] == 200 { 7 } else { 8 }

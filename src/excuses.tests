@@ -1,4 +1,3 @@
-import tasks
 import test_tabs { css }
 import server/scenarios
 import ../share/promise { Progress }
@@ -9,8 +8,8 @@ import ./main { play }
 import ./outcomes
 import ./scenes {
   Team, board_for, close_on_friday, excusing, explaining, finish, id_of, joined, limit_of,
-  lock_week, locking, make_promise, play_week, ready_lead, resize, set_starting_limit, signed_in,
-  standing_of, three_weeks, wait_for_monday,
+  lock_week, locking, make_promise, play_week, race, ready_lead, resize, set_starting_limit,
+  signed_in, standing_of, three_weeks, wait_for_monday,
 }
 
 with scenarios
@@ -107,12 +106,9 @@ test "when an excuse and the next week's lock race, that week's limit is what th
   play(() => {
     Team { lead, ann, .. } = three_weeks()
     make_promise(ann, "Plan", 3)
-    calls = [excusing(ann, 3), locking(lead)]
-    simulate(only: [], () => {
-      statuses = tasks.map_index(2, i => lead.post_call(calls[i]).status())
-      expect statuses == [200, 200] or statuses == [400, 200]
-      expect limit_of(ann) == if statuses[0] == 200 { 8 } else { 6 }
-    })
+    statuses = race((lead, excusing(ann, 3)), (lead, locking(lead)))
+    expect statuses == [200, 200] or statuses == [400, 200]
+    expect limit_of(ann) == if statuses[0] == 200 { 8 } else { 6 }
   })
 }
 

@@ -1,5 +1,4 @@
 import calls { ExportCall }
-import tasks
 import test_tabs { BrowserTab, css }
 import server/scenarios { TestClient, anonymous, checkpoint, kill, start, wait }
 import ./account
@@ -9,7 +8,7 @@ import ./reset
 import ./roles { Role }
 import ./scenes {
   accepting, all_names, choose_for, disabling, giving_role, id_of, invite, inviting, joined,
-  listed_id, mailed_code, signed_in,
+  listed_id, mailed_code, race, signed_in,
 }
 
 with scenarios
@@ -87,17 +86,10 @@ test "nobody joins by an invitation that's sent just as its sender is disabled o
     (admin, cy, since) = (signed_in("admin"), joined("cy", :admin), checkpoint())
     cy_id = id_of(cy)
     removing = each(disabling(cy_id), giving_role(cy_id, :lead), giving_role(cy_id, :teammate))
-    calls = [(cy, inviting("spare", role: :admin)), (copy admin, removing)]
     head_start = each(0s, 1s)  // Without one, the invitation is gone before it's mailed.
-    simulate(only: [], () => {
-      statuses = tasks.map_index(2, i => {
-        if i == 1 and head_start > 0s { wait(head_start) }
-        calls[i].0.post_call(calls[i].1).status()
-      })
-
-      expect statuses[0] is 200 | 401 | 403 and statuses[1] == 200
-    })
-
+    statuses =
+      race((cy, inviting("spare", role: :admin)), (admin, removing), head_start: head_start)
+    expect statuses[0] is 200 | 401 | 403 and statuses[1] == 200
     expect all_names(admin) == ["Admin", "cy"] and not is_mailed_a_new_link("spare")
     if not since.outgoing_calls("MAIL spare@example.com").is_empty() {
       expect not link_works(mailed_code("spare", since))
@@ -108,12 +100,7 @@ test "nobody joins by an invitation that's sent just as its sender is disabled o
 test "someone who accepts just as their sender is disabled has either joined or gone" {
   play(() => {
     (admin, cy) = (signed_in("admin"), joined("cy", :lead))
-    calls = [(anonymous(), accepting(invite(cy, "di"))), (copy admin, disabling(id_of(cy)))]
-    var statuses = List<Int>()
-    simulate(only: [], () => {
-      statuses = tasks.map_index(2, i => calls[i].0.post_call(calls[i].1).status())
-    })
-
+    statuses = race((anonymous(), accepting(invite(cy, "di"))), (admin, disabling(id_of(cy))))
     expect statuses == [200, 200] or statuses == [400, 200]
     has_joined = statuses[0] == 200
     expect all_names(admin).has("di") == has_joined

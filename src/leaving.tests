@@ -1,5 +1,4 @@
 import calls { Edit, ExportCall, Seen }
-import tasks
 import test_tabs { BrowserTab, css }
 import server/scenarios { TestClient, wait }
 import ../share/promise { Points }
@@ -11,7 +10,7 @@ import ./outcomes
 import ./planning
 import ./scenes {
   board_for, book, choose_for, close_on_friday, close_week, disabling, enabling, finish, holiday,
-  id_of, joined, limit_of, listed_id, lock_week, locking, make_promise, march, play_week,
+  id_of, joined, limit_of, listed_id, lock_week, locking, make_promise, march, play_week, race,
   ready_lead, signed_in, standing_of, wait_for_monday,
 }
 import ./board
@@ -296,12 +295,7 @@ test "a disabling that races the lock either returns the promises or leaves them
     book(ann, march(5), march(8))
     make_promise(ann, "Report", 5)
     make_promise(bo, "Survey", 2)
-    calls = [(copy bo, locking(bo)), (copy lead, disabling(id_of(ann)))]
-    var statuses = List<Int>()
-    simulate(only: [], () => {
-      statuses = tasks.map_index(2, i => calls[i].0.post_call(calls[i].1).status())
-    })
-
+    statuses = race((bo, locking(bo)), (lead, disabling(id_of(ann))))
     expect statuses[1] == 200
       and board_for(lead).week.stage == if statuses[0] == 200 { :locked } else { :planning }
     if statuses[0] == 200 {
@@ -318,12 +312,8 @@ test "a promise that races its owner's disabling leaves the task in the backlog,
   play(() => {
     (lead, ann) = (ready_lead(), joined("ann"))
     lead.send(Server.backlog.add("Report"))
-    calls = [(copy ann, taking(ann, "Report", 5)), (copy lead, disabling(id_of(ann)))]
-    simulate(only: [], () => {
-      statuses = tasks.map_index(2, i => calls[i].0.post_call(calls[i].1).status())
-      expect statuses[0] is 200 | 401 | 403 and statuses[1] == 200
-    })
-
+    statuses = race((ann, taking(ann, "Report", 5)), (lead, disabling(id_of(ann))))
+    expect statuses[0] is 200 | 401 | 403 and statuses[1] == 200
     expect promised(lead).is_empty() and waiting(lead) == [("Report", 0)]
   })
 }

@@ -1,5 +1,4 @@
 import calls { Edit, ExportCall }
-import tasks
 import test_tabs { css }
 import server/scenarios { TestClient, anonymous, checkpoint, start, wait }
 import ./account
@@ -8,7 +7,7 @@ import ./people
 import ./reset
 import ./scenes {
   accepting, all_names, board_for, disabling, finish, inviting, joined, listed_id, lock_week,
-  mailed_code, make_promise, set_starting_limit, signed_in,
+  mailed_code, make_promise, race_for_replies, set_starting_limit, signed_in,
 }
 
 with scenarios
@@ -44,19 +43,16 @@ test "nobody takes another's name, whatever its capitals and spaces, until it's 
 test "when two people ask for a name at once, exactly one gets it" {
   play(() => {
     (lead, ann, bo) = (signed_in("admin"), joined("ann"), joined("bo"))
-    (anns_call, bos_call) = (renaming(ann, "Cy"), renaming(bo, "Cy"))
+    hers = (copy ann, renaming(ann, "Cy"))
     is_against_invitation = each(false, true)
-    simulate(only: [], () => {
-      replies = tasks.map_index(2, i => match (i, is_against_invitation) {
-        (0, _) => ann.post_call(anns_call)
-        (_, false) => bo.post_call(bos_call)
-        (_, true) => lead.post_call(inviting("cy", called: "Cy"))
-      })
+    replies = if is_against_invitation {
+      race_for_replies(hers, (lead, inviting("cy", called: "Cy")))
+    } else {
+      race_for_replies(hers, (bo, renaming(bo, "Cy")))
+    }
 
-      expect replies.count(reply => reply.status() == 200) == 1
-      expect replies.count(reply => reply.contains(refusal)) == 1
-    })
-
+    expect replies.count(reply => reply.status() == 200) == 1
+    expect replies.count(reply => reply.contains(refusal)) == 1
     expect all_names(lead).count(name => name == "Cy") == 1
   })
 }

@@ -1,12 +1,11 @@
 import calls { Edit }
-import tasks
 import test_server { NetworkMode }
 import test_tabs { BrowserTab, css }
 import server/scenarios { TestClient, wait }
 import ./main { play }
 import ./scenes {
   board_for, card_called, close_on_friday, explaining, finish, joined, lock_week, make_promise,
-  ready_lead,
+  race, ready_lead,
 }
 
 with scenarios
@@ -189,14 +188,7 @@ test "when a tick and a note race, exactly one is saved" {
     ann = ann_with_report()
     card = card_called(ann, "Report")
     ticking = Server.outcomes.set_finished(card.task_id, card.week, true)
-    var statuses = List<Int>()
-    simulate(only: [], () => {
-      statuses = tasks.map_index(2, i => match i {
-        0 => ann.post_call(ticking).status()
-        else => ann.post_call(explaining(card, :away, note: "In hospital")).status()
-      })
-    })
-
+    statuses = race((ann, ticking), (ann, explaining(card, :away, note: "In hospital")))
     expect statuses.sorted() == [200, 400]
     expect saved_note(ann) == if statuses[1] == 200 { "In hospital" } else { "" }
   })

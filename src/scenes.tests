@@ -2,10 +2,11 @@
 // so does each helper here that's named like `locking`. A client's `send` sends it and returns the
 // result, or fails as it would on the page. `post_call` returns the whole reply.
 import calls { Edit, ExportCall, Seen }
+import tasks
 import test_tabs { BrowserTab }
 import time { Date }
 import server/scenarios {
-  Checkpoint, TestClient, anonymous, as_user, becomes_true, checkpoint, last_as_reply, wait,
+  Checkpoint, Reply, TestClient, anonymous, as_user, becomes_true, checkpoint, last_as_reply, wait,
 }
 import ../share/promise { Note, Points, Progress, Reason }
 import ./account
@@ -229,4 +230,28 @@ pub fn three_weeks() -> Team {
     (bo, "Demo", 2, :unfinished),
   ])
   Team { lead, ann, bo }
+}
+
+// ## Races
+
+// Two people send their calls at once, and the scene is played in each order that's tried. Returns
+// the status of the first's reply, and then the second's.
+pub fn race<A: Owned, B: Owned>(
+  first: (TestClient, ExportCall<A>),
+  second: (TestClient, ExportCall<B>),
+  head_start: Duration = 0s,
+) -> List<Int> {
+  race_for_replies(first, second, head_start: head_start).map(reply => reply.status())
+}
+
+pub fn race_for_replies<A: Owned, B: Owned>(
+  first: (TestClient, ExportCall<A>),
+  second: (TestClient, ExportCall<B>),
+  head_start: Duration = 0s,
+) -> List<Reply> {
+  simulate(only: [], () => tasks.map_index(2, i => {
+    if i == 0 { return first.0.post_call(first.1) }
+    if head_start > 0s { wait(head_start) }
+    second.0.post_call(second.1)
+  }))
 }

@@ -1,5 +1,4 @@
 import calls { Edit }
-import tasks
 import test_tabs { css }
 import time
 import server/scenarios { TestClient, becomes_true, checkpoint, kill, move_clock, start, wait }
@@ -11,7 +10,7 @@ import ./outcomes
 import ./planning { Terms }
 import ./scenes {
   board_for, card_called, close_on_friday, close_week, closing, explaining, finish, joined,
-  lock_week, locking, make_promise, march, ready_lead, set_starting_limit, standing_of,
+  lock_week, locking, make_promise, march, race, ready_lead, set_starting_limit, standing_of,
   wait_for_friday, wait_for_monday,
 }
 import ./team_settings { Choices }
@@ -335,12 +334,7 @@ test "when an untick and an early close race, exactly one of them succeeds" {
     (lead, ann) = half_done()
     finish(ann, "Slides")
     unticking = Server.outcomes.set_finished(card_called(ann, "Slides").task_id, 1, false)
-    calls = [(copy ann, unticking), (copy lead, closing(lead))]
-    simulate(only: [], () => {
-      statuses = tasks.map_index(2, i => calls[i].0.post_call(calls[i].1).status())
-      expect statuses.sorted() == [200, 400]
-    })
-
+    expect race((ann, unticking), (lead, closing(lead))).sorted() == [200, 400]
     expect standing_of(ann).reasons_owed == 0
   })
 }
@@ -369,16 +363,7 @@ test "when a tick and the close race, exactly one of them succeeds" {
     lock_week(lead)
     move_clock(96h)  // This reaches Friday more cheaply than waiting, so more orders are tried.
     ticking = Server.outcomes.set_finished(card_called(ann, "Report").task_id, 1, true)
-    close_call = closing(lead)
-    simulate(only: [], () => {
-      replies = tasks.map_index(2, i => if i == 0 {
-        ann.post_call(ticking)
-      } else {
-        lead.post_call(close_call)
-      })
-
-      expect replies.count(reply => reply.status() == 200) == 1
-    })
+    expect race((ann, ticking), (lead, closing(lead))).count(status => status == 200) == 1
   })
 }
 
