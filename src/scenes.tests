@@ -144,6 +144,7 @@ pub fn explaining(card: Card, reason: Reason?, note: Note = "") -> ExportCall<Ex
 
 // A scene starts on March 1.
 pub fn march(day: time.Day) -> Date { Date { year: 2027, month: 3, day } }
+pub fn date(text: Str) -> Date { Date.parse(text) else never }
 
 // The calls that book that person's days, and that mark a holiday.
 pub fn booking(person: TestClient, first: Date, last: Date) -> ExportCall<()> {
