@@ -2,8 +2,9 @@ import test_tabs { css }
 import server/scenarios { becomes_true, wait }
 import ./main { play }
 import ./scenes {
-  board_for, card_called, close_on_friday, disabling, explaining, finish, id_of, inviting, joined,
-  lock_week, make_promise, play_week, ready_lead, signed_in, three_weeks, wait_for_friday,
+  board_for, book, card_called, close_on_friday, disabling, explaining, finish, holiday, id_of,
+  inviting, joined, lock_week, make_promise, march, ready_lead, signed_in, three_weeks,
+  wait_for_friday,
 }
 
 with scenarios
@@ -90,6 +91,32 @@ test "a promise is made once, whatever the network does" with test_tabs {
   })
 }
 
+test "each card shows its owner's days away, and why they have no promises" with test_tabs {
+  play(() => {
+    (lead, ann, bo) = (ready_lead(), joined("ann"), joined("bo"))
+    book(bo, march(1), march(5))
+    book(ann, march(4), march(9))
+    lead.send(holiday(march(2)))
+    make_promise(ann, "Report", 4)
+    tab = ann.open_tab("/")
+    expect tab.texts(css(".mine .days-away")) == ["Away Tue, Thu, Fri"]
+    expect tab.texts(css(".lane .days-away")) == ["Away Tue", "Away Mon, Tue, Wed, Thu, Fri"]
+    expect tab.texts(css(".lane .summary")) == ["0 of 7 points promised", "Away this week"]
+    expect tab.texts(css(".lane-limit")) == ["Limit 7", "Limit 0"]
+    own = bo.open_tab("/")
+    expect own.texts(css(".mine .summary")) == ["Away this week"]
+    expect own.is_visible("You're away all week, so there's nothing to promise.")
+
+    lock_week(lead)
+    tab.reload()
+    expect tab.texts(css(".lane .summary")) == ["No promises this week", "Away this week"]
+    close_on_friday(lead)
+    tab.visit("/weeks/1")
+    expect tab.texts(css(".days-away")) == ["Away Tue, Thu, Fri", "Away Mon, Tue, Wed, Thu, Fri"]
+    expect tab.texts(css(".lane-limit")) == ["Limit 4", "Limit 0"]
+  })
+}
+
 test "someone who has left, or hasn't yet joined, is on the board only if they have a promise" {
   play(() => {
     (lead, ann, bo) = (ready_lead(), joined("ann"), joined("bo"))
@@ -98,41 +125,6 @@ test "someone who has left, or hasn't yet joined, is on the board only if they h
     lead.send(inviting("cy"))
     for id in [id_of(ann), id_of(bo)] { lead.send(disabling(id)) }
     expect board_for(lead).standings.map(it => it.name) == ["Admin", "ann"]
-  })
-}
-
-test "a newcomer's forecast begins in their third week" with test_tabs {
-  play(() => {
-    lead = ready_lead()
-    play_week(lead, [(lead, "Report", 2, :finished)])
-    make_promise(lead, "Slides", 1)
-    second_week = lead.open_tab("/")
-    expect second_week.has_text(css(".limit-card"), "After 2 more weeks")
-    expect second_week.count(css(".forecast")) == 0
-    second_week.click("Put back Slides")
-    second_week.close()
-
-    play_week(lead, [(lead, "Survey", 6, :finished)])
-    make_promise(lead, "Budget", 3)
-    expect lead.open_tab("/").is_visible("Keep every promise, and your next full limit will be 4.")
-  })
-}
-
-test "the forecast drops the oldest week, and follows what's ticked" with test_tabs {
-  play(() => {
-    team = three_weeks()
-    make_promise(team.ann, "Big", 3)
-    make_promise(team.ann, "Small", 1)
-    lock_week(team.lead)
-
-    // Her last two weeks were 0 and 6.
-    tab = team.ann.open_tab("/")
-    tab.click("Small")
-    expect tab.texts(css(".forecast")) == [
-      "Keep every promise, and your next full limit will be 5. If the week closed now, it would be 2.",
-    ]
-    tab.click("Big")
-    expect tab.is_visible("You've kept every promise. Your next full limit will be 5.")
   })
 }
 

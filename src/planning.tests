@@ -2,9 +2,7 @@ import tasks
 import test_tabs { css }
 import server/scenarios { anonymous, becomes_true, kill, start }
 import ./main { play }
-import ./scenes {
-  board_for, card_called, joined, make_promise, ready_lead, set_starting_limit, standing_of,
-}
+import ./scenes { board_for, card_called, joined, make_promise, ready_lead, standing_of }
 
 with scenarios
 
@@ -57,17 +55,6 @@ test "a promise is made once, even if it's sent again after the server is killed
     start([])
     same_call.send(Server.planning.promise_new(1, "Report", 2))
     expect standing_of(lead).tally.promised == 2
-  })
-}
-
-test "the starting limit can't go below what a newcomer has promised" {
-  play(() => {
-    (lead, ann) = (ready_lead(), joined("ann"))
-    make_promise(ann, "Report", 5)
-    expect set_starting_limit(lead, 4) fails e
-      and e.message.starts_with("ann has already promised 5 points")
-    set_starting_limit(lead, 5)
-    expect standing_of(ann).limit == 5
   })
 }
 

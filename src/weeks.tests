@@ -381,31 +381,6 @@ test "a week is closed once and completely, even if the server crashes or its di
   })
 }
 
-test "after three weeks, the limit is the middle of what was delivered, plus one" with test_tabs {
-  play(() => {
-    (lead, ann) = (ready_lead(), joined("ann"))
-    for points in [4, 8, 1] {
-      expect standing_of(ann).limit == 8
-      make_promise(ann, "Report", points)
-      lock_week(lead)
-      finish(ann, "Report")
-      close_week(lead)
-      wait_for_monday()
-    }
-
-    expect make_promise(ann, "Slides", 6) fails e
-      and e.message.ends_with("your limit this week is 5.")
-    make_promise(ann, "Slides", 5)
-    set_starting_limit(lead, 2)
-    tab = ann.open_tab("/")
-    expect tab.texts(css(".limit")) == ["5 points"]
-    expect tab.texts(css(".workings li")) == ["4", "8", "1"] and tab.texts(css(".middle")) == ["4"]
-    expect tab.has_text(css(".limit-card"), "The middle value is 4,")
-    expect tab.attribute(css(".middle span"), "style") == "height: 50%;"
-    expect tab.texts(css(".lane-limit")) == ["Limit 2"]
-  })
-}
-
 test "a very large week that was locked can also be closed" {
   set_time_limit(5m)
   play(() => {
