@@ -8,11 +8,11 @@ import fields
 import time { Date }
 import server/backend { After, Now, Staff, Tx }
 import server/members
-import server/password_reset
 import ./account
 import ./account { UserName }
 import ./account_mail
 import ./invitations
+import ./invitations { Invitation }
 import ./leaving
 import ./mondays { today }
 import ./names
@@ -60,24 +60,11 @@ export query list(staff: Staff) -> List<Person> {
   })
 }
 
-// Adds a member, and mails them a link. Until they've used it, inviting them again sends a new one.
 // Checking the mail settings needs a port, which a transaction can't use. So this returns `After`,
 // and Invitation's `save` is the transaction.
 export mutation invite(_: Staff, name: UserName, email: Text, role: Role) -> After<Invitation, ()> {
   account_mail.check_can_send()
   After(Invitation { name, email, role })
-}
-
-data Invitation { name: UserName, email: Text, role: Role }
-
-Invitation is backend.Change {
-  fn save(self, staff: Staff, edit db: State, edit tx: Tx) {
-    if @role is not :teammate { roles.check_at_least(staff.role, :admin) }
-    member = password_reset.invite(edit tx, @email, members.as_staff(staff), database)
-    members.set_role(edit tx, member.id, @role.rank(), members.as_staff(staff), database)
-    names.give(edit db, member.id, @name)
-    db.invitations.put(member.id, tx.user_id)
-  }
 }
 
 // Removes someone who hasn't accepted.
@@ -97,9 +84,7 @@ export mutation set_role(staff: Staff, edit db: State, edit tx: Tx, id: Text, ro
   roles.check_at_least(staff.role, :admin)
   is_demoted = is_demotion(tx.members.get(id), role)
   members.set_role(edit tx, id, role.rank(), members.as_staff(staff), database)
-  if is_demoted {
-    invitations.withdraw(staff, edit db, edit tx, invitations.sent_by(db, id))
-  }
+  if is_demoted { invitations.withdraw_sent_by(staff, edit db, edit tx, id) }
 }
 
 fn is_demotion(member: members.Member?, role: Role) -> Bool {
@@ -151,7 +136,7 @@ export mutation set_disabled(
     was_disabled = tx.members.get(id)?.disabled == true
     members.disable(edit tx, id, members.as_staff(staff), database)
     if was_disabled { return }
-    invitations.withdraw(staff, edit db, edit tx, invitations.sent_by(db, id))
+    invitations.withdraw_sent_by(staff, edit db, edit tx, id)
 
     // `State.rules` relies on this, and a proof doesn't know it unless it's tested here.
     if tx.members.get(id)?.disabled != true { panic("they've just been disabled") }

@@ -2,6 +2,7 @@
 import server/backend { Password, Session }
 import server/backend_password_reset
 import ./account_mail
+import ./invitations
 import ./state { database }
 
 // This succeeds whether or not the address has an account, so it can't be used to look for members.
@@ -14,6 +15,6 @@ export mutation send_link(edit session: Session, email: Text) by anyone {
 // only invited, they've now accepted.
 export mutation set_password(edit session: Session, code: Text, password: Password) by anyone {
   backend_password_reset.finish(session, code, password, database, (draft, member) => {
-    draft.state.invitations.remove(member.id)
+    invitations.accept(edit draft.state, member.id)
   })
 }
