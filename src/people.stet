@@ -109,8 +109,7 @@ export query leftovers(_: Staff, db: State, now: Now, id: Text) -> Leftovers {
   }
 }
 
-// For someone who has left. They're signed out and can't sign in, and their history stays. The
-// store refuses any call of theirs that's still on its way, so none can follow the clearing up.
+// For someone who has left. They're signed out and can't sign in, and their history stays.
 export mutation set_disabled(
   staff: Staff,
   edit db: State,
@@ -123,7 +122,6 @@ export mutation set_disabled(
     if succeeds and is_leaving { plain.is_cleared_up(old db, db, id, date) }
   }
 
-  claim if succeeds and is_leaving { plain.are_invitations_withdrawn(old db, db, id) }
   claim if succeeds and is_leaving {
     every monday: Date {
       if plain.may_begin_on(db, monday) { plain.squeezes_nobody(old db, db, monday) }
@@ -133,17 +131,16 @@ export mutation set_disabled(
   claim if fails or not is_leaving { identical(db, old db) }
 
   if is_disabled {
-    was_disabled = tx.members.get(id)?.disabled == true
-    members.disable(edit tx, id, members.as_staff(staff), database)
-    if was_disabled { return }
-    invitations.withdraw_sent_by(staff, edit db, edit tx, id)
-
-    // `State.rules` relies on this, and a proof doesn't know it unless it's tested here.
-    if tx.members.get(id)?.disabled != true { panic("they've just been disabled") }
-    day = today(db, tx.now)
-    leaving.clear_up(edit db, id, day)
-    proof plain.leaving_squeezes_nobody(old db, db, id, day)
+    disable(staff, edit db, edit tx, id)
   } else {
     members.enable(edit tx, id, members.as_staff(staff), database)
   }
+}
+
+// Someone who is disabled already keeps whatever they have. The store refuses any call of theirs
+// that's still on its way, so none can follow the clearing up.
+fn disable(staff: Staff, edit db: State, edit tx: Tx, id: Str) {
+  was_disabled = tx.members.get(id)?.disabled == true
+  members.disable(edit tx, id, members.as_staff(staff), database)
+  if not was_disabled { leaving.clear_up(staff, edit db, edit tx, id) }
 }

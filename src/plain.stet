@@ -189,9 +189,9 @@ pub spec fn are_invitations_withdrawn(before: State, after: State, sender_id: St
   }
 }
 
-// All else that disabling someone does to the team's data.
+// All that disabling someone does to the team's data.
 pub spec fn is_cleared_up(before: State, after: State, leaver_id: Str, today: Date) -> Bool {
-  are_withdrawn = every key: PromiseKey {
+  are_put_back = every key: PromiseKey {
     after.promises.row(key)
       == if goes_back(before, leaver_id, key) { none } else { before.promises.row(key) }
   }
@@ -220,7 +220,11 @@ pub spec fn is_cleared_up(before: State, after: State, leaver_id: Str, today: Da
     names: after.names,
   })
 
-  are_withdrawn and are_returned and are_cancelled and rest_stands
+  are_invitations_withdrawn(before, after, leaver_id)
+    and are_put_back
+    and are_returned
+    and are_cancelled
+    and rest_stands
 }
 
 pub spec fn is_tally_of(tally: Tally, promises: [Promise]) -> Bool {
