@@ -1,12 +1,10 @@
 // Who may do what, and when. Each refusal here is in words that the person will read.
 import calls
-import time { Date }
 import server/backend { User }
 import server/private_rows
-import ../share/limit { working_days }
-import ../share/promise { Note, Promise, Title }
+import ../share/promise { Note, Promise }
 import ./account
-import ./mondays { has_reached_friday, is_in_locked_week, monday_of, today }
+import ./mondays { has_reached_friday, monday_of, today }
 import ./plain
 import ./record
 import ./roles { Role }
@@ -82,49 +80,6 @@ pub fn check_may_book(db: State, user_id: Str, rank: Int, person_id: Str) {
   if not db.names.has(person_id) { fail calls.not_found("They're no longer on the team.") }
 }
 
-const weeks_ahead = 52
-
-// The weekdays from `first` to `last`, if all of them can be changed.
-pub fn days_to_change(db: State, first: Date, last: Date, now: Moment) -> List<Date> {
-  claim if today(db, now) returns day { succeeds == plain.may_change_range(db, first, last, day) }
-  claim if succeeds {
-    every day: Date { result.has(day) == plain.is_weekday_of(first, last, day) }
-  }
-
-  if last.day_number() < first.day_number() {
-    fail calls.invalid("The last day is before the first.")
-  }
-
-  this_monday = today(db, now).monday()
-
-  // This stops at the first refusal, so a range of centuries costs no more than one of a year.
-  var days = List<Date>()
-  for number in first.day_number()..=last.day_number() {
-    invariant every done: Date {
-      days.has(done) == (plain.is_weekday_of(first, last, done) and done.day_number() < number)
-    }
-
-    invariant every done in days { plain.may_change(db, done, today(db, now)) }
-
-    day = Date.from_day_number(number)
-    if day.weekday() > working_days { continue }
-    if not (0 <= number - this_monday.day_number() < 7 * (weeks_ahead + 1)) {
-      fail calls.invalid("Choose dates in this week or the {weeks_ahead} after it.")
-    }
-
-    if is_in_locked_week(db, day) {
-      fail calls.invalid(
-        "The week of {day.monday()} has been locked, so its days away can't be changed."
-      )
-    }
-
-    days.push(day)
-  }
-
-  if days.is_empty() { fail calls.invalid("Only Monday to Friday count.") }
-  days
-}
-
 // Why that lead can't excuse the person's week, or take an excuse back.
 pub fn excuse_refusal(db: State, lead_id: Str, week: Int, person_id: Str) -> Text? {
   is_open = match db.stage_of(db.current_week) {
@@ -150,35 +105,6 @@ pub fn excuse_refusal(db: State, lead_id: Str, week: Int, person_id: Str) -> Tex
 pub fn excusable(db: State, user: User, week: Int) -> List<Text> {
   if not is_lead(user.role) { return [] }
   db.names.all().keys().filter(id => excuse_refusal(db, user.id, week, id) is none)
-}
-
-const over_advice = "That would put them over their limit, so put some back first."
-
-// This follows the edit that it judges, since a refusal undoes the whole change.
-pub fn check_nobody_is_squeezed(
-  before: State,
-  after: State,
-  now: Moment,
-  advice: Str = over_advice,
-) {
-  week = after.current_week
-  squeezed = record.squeezed(before, after, monday_of(after, week, now))
-  if squeezed.is_empty() { return }
-  sentences = squeezed.map(id => {
-    promised = record.tally(after, id, week).promised.with_noun("point", "points")
-    "{account.name_of(after, id)} has already promised {promised} this week."
-  })
-
-  fail calls.invalid("{sentences.join(" ")} {advice}")
-}
-
-// The title of a task that's in the backlog, where anyone on the team may change it.
-pub fn waiting_task(db: State, id: Str) -> Title {
-  if db.promises.get((db.current_week, id)) is some(promise) {
-    fail calls.invalid("{account.name_of(db, promise.owner_id)} has just promised that task.")
-  }
-
-  db.backlog.get(id) else fail calls.not_found("That task is no longer in the backlog.")
 }
 
 pub fn own_promise(db: State, person_id: Str, key: PromiseKey) -> Promise {

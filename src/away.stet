@@ -1,10 +1,13 @@
 // Booking days away, and marking the whole team's holidays.
+import calls
 import fields
 import time { Date }
 import server/backend { Now, Staff, Tx, User }
 import server/store
+import ../share/limit { working_days }
 import ./access
-import ./mondays { monday_of, today }
+import ./limits
+import ./mondays { is_in_locked_week, monday_of, today }
 import ./plain
 import ./roles { Role }
 import ./state { State }
@@ -98,9 +101,9 @@ export mutation set_booked(
 
   access.check_may_book(db, tx.user_id, tx.role, person_id)
   before = copy db
-  days = access.days_to_change(before, first, last, tx.now)
+  days = days_to_change(before, first, last, tx.now)
   set_all(edit db.bookings, days.map(day => (person_id, day)), is_booked)
-  access.check_nobody_is_squeezed(before, db, tx.now)
+  limits.check_nobody_is_squeezed(before, db, tx.now)
 }
 
 // Marks or unmarks each weekday from `first` to `last`.
@@ -128,8 +131,51 @@ export mutation set_holiday(
   }
 
   before = copy db
-  set_all(edit db.holidays, access.days_to_change(before, first, last, now), is_holiday)
-  access.check_nobody_is_squeezed(before, db, now)
+  set_all(edit db.holidays, days_to_change(before, first, last, now), is_holiday)
+  limits.check_nobody_is_squeezed(before, db, now)
+}
+
+const weeks_ahead = 52
+
+// The weekdays from `first` to `last`, if all of them can be changed.
+fn days_to_change(db: State, first: Date, last: Date, now: Moment) -> List<Date> {
+  claim if today(db, now) returns day { succeeds == plain.may_change_range(db, first, last, day) }
+  claim if succeeds {
+    every day: Date { result.has(day) == plain.is_weekday_of(first, last, day) }
+  }
+
+  if last.day_number() < first.day_number() {
+    fail calls.invalid("The last day is before the first.")
+  }
+
+  this_monday = today(db, now).monday()
+
+  // This stops at the first refusal, so a range of centuries costs no more than one of a year.
+  var days = List<Date>()
+  for number in first.day_number()..=last.day_number() {
+    invariant every done: Date {
+      days.has(done) == (plain.is_weekday_of(first, last, done) and done.day_number() < number)
+    }
+
+    invariant every done in days { plain.may_change(db, done, today(db, now)) }
+
+    day = Date.from_day_number(number)
+    if day.weekday() > working_days { continue }
+    if not (0 <= number - this_monday.day_number() < 7 * (weeks_ahead + 1)) {
+      fail calls.invalid("Choose dates in this week or the {weeks_ahead} after it.")
+    }
+
+    if is_in_locked_week(db, day) {
+      fail calls.invalid(
+        "The week of {day.monday()} has been locked, so its days away can't be changed."
+      )
+    }
+
+    days.push(day)
+  }
+
+  if days.is_empty() { fail calls.invalid("Only Monday to Friday count.") }
+  days
 }
 
 // This isn't given the State, which is how privacy.stet's proof knows that no note affects it.

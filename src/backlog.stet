@@ -3,7 +3,7 @@ import calls { Edit, Seen }
 import fields
 import server/backend { Tx, User }
 import ../share/promise { Title }
-import ./access
+import ./account
 import ./record
 import ./state { State }
 
@@ -13,6 +13,15 @@ pub Task is fields.Fields
 
 pub fn task_of(db: State, id: Str, title: Title) -> Task {
   Task { id, title, times_missed: record.times_missed(db, id, db.current_week) }
+}
+
+// The title of a task that's in the backlog, where anyone on the team may change it.
+pub fn waiting_task(db: State, id: Str) -> Title {
+  if db.promises.get((db.current_week, id)) is some(promise) {
+    fail calls.invalid("{account.name_of(db, promise.owner_id)} has just promised that task.")
+  }
+
+  db.backlog.get(id) else fail calls.not_found("That task is no longer in the backlog.")
 }
 
 // The store never repeats an id, but a proof doesn't know that unless it's tested here.
@@ -37,13 +46,13 @@ export mutation add(_: User, edit db: State, edit tx: Tx, title: Title) {
 }
 
 export mutation reword(_: User, edit db: State, id: Text, title: Edit<Title>) -> Title {
-  new_title = title.over(access.waiting_task(db, id))
+  new_title = title.over(waiting_task(db, id))
   db.backlog.put(id, new_title)
   new_title
 }
 
 export mutation delete(_: User, edit db: State, seen: Seen<Task>) {
   id = seen.value.id
-  seen.check_unchanged(task_of(db, id, access.waiting_task(db, id)))
+  seen.check_unchanged(task_of(db, id, waiting_task(db, id)))
   db.backlog.remove(id)
 }

@@ -2,6 +2,7 @@
 import calls
 import server/backend { Staff, Tx }
 import ./access
+import ./limits
 import ./mondays { monday_of }
 import ./plain
 import ./state { State }
@@ -40,5 +41,5 @@ export mutation set_excused(
     db.excuses.insert((week, person_id), tx.user_id)
   }
 
-  access.check_nobody_is_squeezed(before, db, tx.now)
+  limits.check_nobody_is_squeezed(before, db, tx.now)
 }

@@ -1,15 +1,15 @@
 // Making promises and changing them, before the week is locked.
 import calls { Edit, Seen }
-import time { Date }
 import server/backend { Tx }
 import ../share/promise { Points, Promise, Title }
 import ./access
 import ./backlog { Task, task_of }
 import ./board { Card, card_of }
+import ./limits
 import ./mondays { monday_of }
 import ./plain
 import ./record
-import ./state { PromiseKey, State }
+import ./state { State }
 
 pub data Terms { title: Title, points: Points }
 
@@ -28,7 +28,7 @@ export mutation promise_new(edit db: State, edit tx: Tx, week: Int, title: Title
   backlog.check_unused(db, key.1)
   db.promises.insert(key, Promise { owner_id: tx.user_id, title, points })
   proof plain.after_promising(old db, db, key, tx.user_id)
-  check_limit(db, tx.user_id, week, monday_of(db, week, tx.now))
+  limits.check_is_within(db, tx.user_id, week, monday_of(db, week, tx.now))
 }
 
 export mutation promise_waiting(
@@ -52,12 +52,12 @@ export mutation promise_waiting(
 
   task_id = seen.value.id
   access.check_may_promise(db, tx.user_id, week)
-  title = access.waiting_task(db, task_id)
+  title = backlog.waiting_task(db, task_id)
   seen.check_unchanged(task_of(db, task_id, title))
   db.backlog.remove(task_id)
   db.promises.insert((week, task_id), Promise { owner_id: tx.user_id, title, points })
   proof plain.after_promising(old db, db, (week, task_id), tx.user_id)
-  check_limit(db, tx.user_id, week, monday_of(db, week, tx.now))
+  limits.check_is_within(db, tx.user_id, week, monday_of(db, week, tx.now))
 }
 
 export mutation revise(
@@ -89,7 +89,7 @@ export mutation revise(
 
   // Someone whose week has moved on to shorter dates may be over their limit already.
   if terms.points > saved.points {
-    check_limit(db, tx.user_id, week, monday_of(db, week, tx.now))
+    limits.check_is_within(db, tx.user_id, week, monday_of(db, week, tx.now))
   }
 
   terms
@@ -104,14 +104,4 @@ export mutation put_back(edit db: State, edit tx: Tx, seen: Seen<Card>) {
   if saved.progress is :finished { panic("nothing is finished before its week is locked") }
   db.promises.remove((week, task_id))
   db.backlog.put(task_id, saved.title)
-}
-
-// This follows the edit that it judges, since a refusal undoes the whole change.
-fn check_limit(db: State, person_id: Str, week: Int, monday: Date) {
-  claim succeeds == plain.has_room(db, person_id, week, monday, 0)
-
-  if record.points_left(db, person_id, week, monday) >= 0 { return }
-  promised = record.tally(db, person_id, week).promised
-  limit = record.limit_of(db, person_id, week, monday)
-  fail calls.invalid("That would make {promised} points, and your limit this week is {limit}.")
 }

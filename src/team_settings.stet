@@ -3,7 +3,7 @@ import calls { Edit }
 import tzdata
 import server/backend { Now, Staff }
 import ../share/promise { Points }
-import ./access
+import ./limits
 import ./state { Settings, State }
 
 // The defaults are what the form offers until a lead has saved it.
@@ -27,6 +27,6 @@ export mutation save(_: Staff, edit db: State, now: Now, change: Edit<Choices>) 
   before = copy db
   db.settings = Settings { starting_limit: chosen.starting_limit, time_zone: chosen.time_zone }
   advice = "Put some back first, or wait until the week is locked."
-  access.check_nobody_is_squeezed(before, db, now, advice: advice)
+  limits.check_nobody_is_squeezed(before, db, now, advice: advice)
   chosen
 }
