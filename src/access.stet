@@ -1,16 +1,35 @@
 // Who may do what, and when. Each refusal here is in words that the person will read.
 import calls
 import server/backend { User }
+import server/members { Member }
 import server/private_rows
 import ../share/promise { Note, Promise }
-import ./account
 import ./mondays { has_reached_friday, monday_of, today }
+import ./names
 import ./plain
 import ./record
 import ./roles { Role }
 import ./state { PromiseKey, State }
 
+// ## Roles and accounts
+
 pub fn is_lead(rank: Int) -> Bool { rank >= Role.lead.rank() }
+pub fn is_admin(rank: Int) -> Bool { rank >= Role.admin.rank() }
+
+pub fn check_is_admin(rank: Int) {
+  if not is_admin(rank) { fail calls.forbidden("You aren't allowed to do that.") }
+}
+
+pub fn check_may_invite_as(rank: Int, role: Role) {
+  if role is not :teammate { check_is_admin(rank) }
+}
+
+// This is what the People screen offers. The store enforces it, by `top_role` in state.stet.
+pub fn may_change_account(user_id: Str, rank: Int, member: Member) -> Bool {
+  member.role < rank or (member.role == rank and is_admin(rank) and member.id != user_id)
+}
+
+// ## Weeks
 
 // Calls name their week, so that a screen that's out of date can't act on a later one.
 pub fn check_planning(db: State, week: Int) {
@@ -42,7 +61,7 @@ pub fn lock_refusal(db: State, week: Int, now: Moment) -> Text? {
   if week != db.current_week { return "That week isn't open yet." }
   if today(db, now) < monday_of(db, week, now) { return "It can't be locked before its Monday." }
   if db.promises.count_under(week) == 0 { return "There are no promises to lock yet." }
-  over = record.over_limit(db, monday_of(db, week, now)).map(id => account.name_of(db, id))
+  over = record.over_limit(db, monday_of(db, week, now)).map(id => names.name_of(db, id))
   if over.is_empty() { return none }
   "It can't be locked while anyone is over their limit: {over.join(", ")}."
 }
@@ -53,6 +72,8 @@ pub fn close_refusal(db: State, week: Int, now: Moment) -> Text? {
   if db.promises_in(week).all(promise => promise.progress is :finished) { return none }
   "It can't be closed before its Friday while promises are unfinished."
 }
+
+// ## Promises and notes
 
 pub fn check_may_promise(db: State, person_id: Str, week: Int) {
   spec owes_none = every key: PromiseKey { not plain.owes_reason_for(db, person_id, key) }
@@ -67,6 +88,33 @@ pub fn check_may_promise(db: State, person_id: Str, week: Int) {
     fail calls.invalid("Give a reason for each of your misses before you promise more.")
   }
 }
+
+pub fn own_promise(db: State, person_id: Str, key: PromiseKey) -> Promise {
+  promise = any_promise(db, key)
+  if promise.owner_id != person_id { fail calls.forbidden("That's someone else's promise.") }
+  promise
+}
+
+pub fn promise_to_put_back(db: State, person_id: Str, rank: Int, key: PromiseKey) -> Promise {
+  if is_lead(rank) { any_promise(db, key) } else { own_promise(db, person_id, key) }
+}
+
+fn any_promise(db: State, key: PromiseKey) -> Promise {
+  db.promises.get(key) else fail calls.not_found("That promise is no longer on the board.")
+}
+
+// The private note on a promise, if it has one that this user may read.
+pub fn note(db: State, user: User, key: PromiseKey) -> Note? {
+  claim (result is not none)
+    == (db.notes.row(key) is some(saved)
+      and (saved.owner == user.id or user.role >= Role.lead.rank()))
+
+  stored = try db.notes.get(key)
+  reader = if is_lead(user.role) { stored.owner } else { user.id }
+  stored.read(private_rows.read_as(reader))
+}
+
+// ## Time off
 
 pub fn may_book(user_id: Str, rank: Int, person_id: Str) -> Bool {
   person_id == user_id or is_lead(rank)
@@ -105,29 +153,4 @@ pub fn excuse_refusal(db: State, lead_id: Str, week: Int, person_id: Str) -> Tex
 pub fn excusable(db: State, user: User, week: Int) -> List<Text> {
   if not is_lead(user.role) { return [] }
   db.names.all().keys().filter(id => excuse_refusal(db, user.id, week, id) is none)
-}
-
-pub fn own_promise(db: State, person_id: Str, key: PromiseKey) -> Promise {
-  promise = any_promise(db, key)
-  if promise.owner_id != person_id { fail calls.forbidden("That's someone else's promise.") }
-  promise
-}
-
-pub fn promise_to_put_back(db: State, person_id: Str, rank: Int, key: PromiseKey) -> Promise {
-  if is_lead(rank) { any_promise(db, key) } else { own_promise(db, person_id, key) }
-}
-
-fn any_promise(db: State, key: PromiseKey) -> Promise {
-  db.promises.get(key) else fail calls.not_found("That promise is no longer on the board.")
-}
-
-// The private note on a promise, if it has one that this user may read.
-pub fn note(db: State, user: User, key: PromiseKey) -> Note? {
-  claim (result is not none)
-    == (db.notes.row(key) is some(saved)
-      and (saved.owner == user.id or user.role >= Role.lead.rank()))
-
-  stored = try db.notes.get(key)
-  reader = if is_lead(user.role) { stored.owner } else { user.id }
-  stored.read(private_rows.read_as(reader))
 }

@@ -3,12 +3,7 @@ import calls { Edit }
 import server/backend { Password, Session, User }
 import ./access
 import ./names
-import ./roles { Role }
-import ./state { database, State }
-
-pub type UserName = state.UserName
-
-pub fn name_of(db: State, user_id: Str) -> Text { db.names.get(user_id) else "" }
+import ./state { database, State, UserName }
 
 export query my_name(user: User, db: State) -> UserName {
   db.names.get(user.id) else fail calls.not_found()
@@ -21,7 +16,7 @@ export mutation rename(user: User, edit db: State, name: Edit<UserName>) -> User
 }
 
 export query is_lead(user: User) -> Bool { access.is_lead(user.role) }
-export query is_admin(user: User) -> Bool { user.role >= Role.admin.rank() }
+export query is_admin(user: User) -> Bool { access.is_admin(user.role) }
 
 // Whoever has an account sees the whole team's board, so nobody may make their own. The page never
 // calls this, and it's only here to tell any other caller why.

@@ -3,7 +3,7 @@ import calls { Edit, Seen }
 import fields
 import server/backend { Tx, User }
 import ../share/promise { Title }
-import ./account
+import ./names
 import ./record
 import ./state { State }
 
@@ -18,7 +18,7 @@ pub fn task_of(db: State, id: Str, title: Title) -> Task {
 // The title of a task that's in the backlog, where anyone on the team may change it.
 pub fn waiting_task(db: State, id: Str) -> Title {
   if db.promises.get((db.current_week, id)) is some(promise) {
-    fail calls.invalid("{account.name_of(db, promise.owner_id)} has just promised that task.")
+    fail calls.invalid("{names.name_of(db, promise.owner_id)} has just promised that task.")
   }
 
   db.backlog.get(id) else fail calls.not_found("That task is no longer in the backlog.")

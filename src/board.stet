@@ -9,8 +9,8 @@ import server/backend { Now, User }
 import ../share/limit { Delivery, limit_for_days, working_days }
 import ../share/promise { Note, Points, Progress, Promise, Stage, Tally, Title }
 import ./access
-import ./account
 import ./mondays { monday_of }
+import ./names
 import ./plain
 import ./record
 import ./state { database, PromiseKey, State }
@@ -189,7 +189,7 @@ fn standings(db: State, week: Int, monday: Date) -> List<Standing> {
 
   claim every it in result { are_days_away(it, db, monday) }
   claim every it in result {
-    it.excused_by == db.excuses.row((week, it.person_id)).map(id => account.name_of(db, id))
+    it.excused_by == db.excuses.row((week, it.person_id)).map(id => names.name_of(db, id))
   }
 
   claim every id: Text {
@@ -209,7 +209,7 @@ fn standings(db: State, week: Int, monday: Date) -> List<Standing> {
       days_away,
       recent: record.recent_deliveries(db, id, week),
       reasons_owed: record.unexplained_misses(db, id).size,
-      excused_by: db.excuses.get((week, id)).map(lead_id => account.name_of(db, lead_id)),
+      excused_by: db.excuses.get((week, id)).map(lead_id => names.name_of(db, lead_id)),
     }
   })
 }

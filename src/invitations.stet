@@ -3,8 +3,8 @@
 import server/backend { Staff, Tx }
 import server/members
 import server/password_reset
+import ./access
 import ./names
-import ./roles
 import ./roles { Role }
 import ./state { database, State, UserName }
 
@@ -16,7 +16,7 @@ pub Invitation is backend.Change {
   // Adds a member, and queues a link for account_mail.stet to mail. Until they've used it, inviting
   // them again sends a new one.
   fn save(self, staff: Staff, edit db: State, edit tx: Tx) {
-    if @role is not :teammate { roles.check_at_least(staff.role, :admin) }
+    access.check_may_invite_as(staff.role, @role)
     member = password_reset.invite(edit tx, @email, members.as_staff(staff), database)
     members.set_role(edit tx, member.id, @role.rank(), members.as_staff(staff), database)
     names.give(edit db, member.id, @name)

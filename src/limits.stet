@@ -2,8 +2,8 @@
 // follows the edit that it judges, since a refusal undoes the whole change.
 import calls
 import time { Date }
-import ./account
 import ./mondays { monday_of }
+import ./names
 import ./plain
 import ./record
 import ./state { State }
@@ -32,7 +32,7 @@ pub fn check_nobody_is_squeezed(
   if squeezed.is_empty() { return }
   sentences = squeezed.map(id => {
     promised = record.tally(after, id, week).promised.with_noun("point", "points")
-    "{account.name_of(after, id)} has already promised {promised} this week."
+    "{names.name_of(after, id)} has already promised {promised} this week."
   })
 
   fail calls.invalid("{sentences.join(" ")} {advice}")

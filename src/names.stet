@@ -3,6 +3,8 @@ import calls
 import unicode
 import ./state { State, UserName }
 
+pub fn name_of(db: State, person_id: Str) -> Text { db.names.get(person_id) else "" }
+
 // Two names count as the same if this gives the same for both.
 pub fn normalized(name: Str) -> Text { unicode.name_key(unicode.words(name).join(" ")) }
 

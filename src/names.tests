@@ -14,10 +14,10 @@ with scenarios
 
 const refusal = "Someone on the team already has that name."
 
-fn name_of(person: TestClient) -> UserName { person.send(Server.account.my_name()) }
+fn own_name(person: TestClient) -> UserName { person.send(Server.account.my_name()) }
 
 fn renaming(person: TestClient, name: UserName) -> ExportCall<UserName> {
-  Server.account.rename(Edit.of(name_of(person), name))
+  Server.account.rename(Edit.of(own_name(person), name))
 }
 
 fn rename(person: TestClient, name: UserName) { _ = person.send(renaming(person, name)) }
@@ -29,11 +29,11 @@ test "nobody takes another's name, whatever its capitals and spaces, until it's 
     rename(bo, "Bo")
     for name in ["Ann Lee", " ann  LEE ", "admin"] {
       expect rename(bo, name) fails e and e.message == refusal
-      expect name_of(bo) == "Bo"
+      expect own_name(bo) == "Bo"
     }
 
     rename(bo, "BO")
-    expect name_of(bo) == "BO"
+    expect own_name(bo) == "BO"
     rename(ann, "Ann Park")
     rename(bo, "Ann Lee")
     expect all_names(signed_in("admin")) == ["Admin", "Ann Park", "Ann Lee"]
@@ -88,7 +88,7 @@ test "an invitation that's sent again under another's name is refused, and the f
     wait(10m)
     expect since.outgoing_calls("MAIL a1@example.com").size == 1
     anonymous().send(accepting(code))
-    expect name_of(signed_in("a1")) == "Alex"
+    expect own_name(signed_in("a1")) == "Alex"
   })
 }
 
@@ -115,7 +115,7 @@ test "both forms say that a name is taken, and keep what was typed" with test_ta
 // Restarts the server with a new admin's address, and returns the name that they're given.
 fn new_admins_name(mailbox: Str) -> UserName {
   start(["ADMIN_EMAIL={mailbox}@example.com"])
-  name_of(signed_in(mailbox))
+  own_name(signed_in(mailbox))
 }
 
 test "an admin who's added at start-up gets the first name that's free" {

@@ -8,8 +8,7 @@ import fields
 import time { Date }
 import server/backend { After, Now, Staff, Tx }
 import server/members
-import ./account
-import ./account { UserName }
+import ./access
 import ./account_mail
 import ./invitations
 import ./invitations { Invitation }
@@ -19,7 +18,7 @@ import ./names
 import ./plain
 import ./roles
 import ./roles { Role }
-import ./state { database, State }
+import ./state { database, State, UserName }
 
 // If the role went to whoever joined first, a stranger could take over a new server. If no admin
 // can sign in, a new ADMIN_EMAIL adds another, who can then disable the old ones.
@@ -50,13 +49,12 @@ pub Person is fields.Fields
 export query list(staff: Staff) -> List<Person> {
   database.members().list().items.map(member => Person {
     id: member.id,
-    name: account.name_of(database.state(), member.id),
+    name: names.name_of(database.state(), member.id),
     email: member.name,
     role: roles.with_rank(member.role),
     is_invited: member.invited,
     is_disabled: member.disabled,
-    may_change: member.role < staff.role
-      or (member.role == staff.role and staff.role >= Role.admin.rank() and member.id != staff.id),
+    may_change: access.may_change_account(staff.id, staff.role, member),
   })
 }
 
@@ -81,7 +79,7 @@ export mutation set_role(staff: Staff, edit db: State, edit tx: Tx, id: Text, ro
 
   claim if fails or not is_lowered { identical(db, old db) }
 
-  roles.check_at_least(staff.role, :admin)
+  access.check_is_admin(staff.role)
   is_demoted = is_demotion(tx.members.get(id), role)
   members.set_role(edit tx, id, role.rank(), members.as_staff(staff), database)
   if is_demoted { invitations.withdraw_sent_by(staff, edit db, edit tx, id) }
@@ -93,7 +91,7 @@ fn is_demotion(member: members.Member?, role: Role) -> Bool {
 
 // How many of their invitations would be withdrawn if they were given that role now.
 export query invitations_lost(request: backend.Request, staff: Staff, id: Text, role: Role) -> Int {
-  roles.check_at_least(staff.role, :admin)
+  access.check_is_admin(staff.role)
   if not is_demotion(database.members().get(id), role) { return 0 }
   database.read(request, db => invitations.sent_by(db, id).size)
 }
