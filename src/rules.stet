@@ -1,5 +1,5 @@
 // The tests behind the rules that `State.rules` names. Each compares the data as it was before a
-// change with the data after it.
+// change with the data after it. Both files have the same headings, in the same order.
 import server/members { Members }
 import ../share/promise { Promise }
 import ./mondays { is_in_locked_week, monday_of, today }
@@ -9,6 +9,10 @@ import ./roles { Role }
 import ./state { State }
 
 // ## Names
+
+pub fn names_are_their_owners(before: State, after: State, user_id: Str) -> Bool {
+  after.names.all_changes(before.names, (id, _, _) => id == user_id)
+}
 
 // This isn't an invariant or a unique index, since older data may have two people of one name.
 pub fn new_names_are_free(before: State, after: State) -> Bool {
@@ -63,18 +67,6 @@ pub fn locked_promises_stand(before: State, after: State) -> Bool {
   })
 }
 
-pub fn promises_fit_limits(before: State, after: State, now: Moment) -> Bool {
-  after.promises.all_changes(before.promises, ((week, _), old_row, new_row) => {
-    made = new_row else return true
-    if old_row is some(was) and was.owner_id == made.owner_id and was.points >= made.points {
-      return true
-    }
-
-    week == after.current_week
-      and record.points_left(after, made.owner_id, week, monday_of(after, week, now)) >= 0
-  })
-}
-
 // A lead may remove someone else's promise, but can't make or change one.
 pub fn promises_are_their_owners(before: State, after: State, user_id: Str, is_lead: Bool) -> Bool {
   after.promises.all_changes(before.promises, (_, old_row, new_row) => match (old_row, new_row) {
@@ -91,24 +83,7 @@ pub fn ticks_change_only_while_locked(before: State, after: State) -> Bool {
   })
 }
 
-// ## The backlog
-
-pub fn withdrawn_tasks_return(before: State, after: State) -> Bool {
-  after.promises.all_changes(before.promises, ((_, task_id), old_row, new_row) => {
-    (some(withdrawn), none) = (old_row, new_row) else return true
-    after.backlog.get(task_id) == withdrawn.title
-  })
-}
-
-pub fn misses_return(before: State, after: State) -> Bool {
-  week = before.current_week
-  after.current_week == week
-    or after.promises.all().under(week).to_list().all((((_, task_id), promise)) => {
-      promise.progress is :finished or after.backlog.get(task_id) == promise.title
-    })
-}
-
-// ## Reasons and notes
+// ## Reasons
 
 pub fn reasons_come_first(before: State, after: State) -> Bool {
   after.promises.all_changes(before.promises, (_, old_row, new_row) => {
@@ -129,28 +104,6 @@ pub fn reasons_stay(before: State, after: State) -> Bool {
   after.promises.all_changes(before.promises, (_, old_row, new_row) => {
     (old_row?.progress, new_row?.progress) is not (some(:explained(_)), some(:unfinished))
   })
-}
-
-pub fn notes_are_their_owners(before: State, after: State, user_id: Str) -> Bool {
-  after.notes.all_changes(before.notes, (key, _, new_row) => {
-    after.promises.get(key)?.owner_id == user_id and (new_row is none or new_row?.owner == user_id)
-  })
-}
-
-// So a mutation that calls `explain` can't also save the note that it gets back.
-pub fn notes_change_alone(before: State, after: State) -> Bool {
-  if after.notes.all_changes(before.notes, (_, _, _) => false) { return true }
-  only_progress = after.promises.all_changes(before.promises, (_, old_row, new_row) => {
-    (some(was), some(now)) = (old_row, new_row) else return false
-    now == Promise { ..was, progress: now.progress }
-  })
-
-  only_progress
-    and after.backlog.all_changes(before.backlog, (_, _, _) => false)
-    and after.names.all_changes(before.names, (_, _, _) => false)
-    and after.invitations.all_changes(before.invitations, (_, _, _) => false)
-    and weeks_and_settings_are_unchanged(before, after)
-    and time_off_is_unchanged(before, after)
 }
 
 // ## Weeks and settings
@@ -194,7 +147,36 @@ pub fn weeks_and_settings_are_unchanged(before: State, after: State) -> Bool {
     and after.locked_weeks.all_changes(before.locked_weeks, (_, _, _) => false)
 }
 
+// ## The backlog
+
+pub fn withdrawn_tasks_return(before: State, after: State) -> Bool {
+  after.promises.all_changes(before.promises, ((_, task_id), old_row, new_row) => {
+    (some(withdrawn), none) = (old_row, new_row) else return true
+    after.backlog.get(task_id) == withdrawn.title
+  })
+}
+
+pub fn misses_return(before: State, after: State) -> Bool {
+  week = before.current_week
+  after.current_week == week
+    or after.promises.all().under(week).to_list().all((((_, task_id), promise)) => {
+      promise.progress is :finished or after.backlog.get(task_id) == promise.title
+    })
+}
+
 // ## Limits
+
+pub fn promises_fit_limits(before: State, after: State, now: Moment) -> Bool {
+  after.promises.all_changes(before.promises, ((week, _), old_row, new_row) => {
+    made = new_row else return true
+    if old_row is some(was) and was.owner_id == made.owner_id and was.points >= made.points {
+      return true
+    }
+
+    week == after.current_week
+      and record.points_left(after, made.owner_id, week, monday_of(after, week, now)) >= 0
+  })
+}
 
 pub fn locks_wait_until_all_fit(before: State, after: State) -> Bool {
   after.locked_weeks.all_changes(before.locked_weeks, (_, _, new_row) => {
@@ -275,4 +257,28 @@ fn time_off_is_unchanged(before: State, after: State) -> Bool {
   after.bookings.all_changes(before.bookings, (_, _, _) => false)
     and after.holidays.all_changes(before.holidays, (_, _, _) => false)
     and after.excuses.all_changes(before.excuses, (_, _, _) => false)
+}
+
+// ## Notes
+
+pub fn notes_are_their_owners(before: State, after: State, user_id: Str) -> Bool {
+  after.notes.all_changes(before.notes, (key, _, new_row) => {
+    after.promises.get(key)?.owner_id == user_id and (new_row is none or new_row?.owner == user_id)
+  })
+}
+
+// So a mutation that calls `explain` can't also save the note that it gets back.
+pub fn notes_change_alone(before: State, after: State) -> Bool {
+  if after.notes.all_changes(before.notes, (_, _, _) => false) { return true }
+  only_progress = after.promises.all_changes(before.promises, (_, old_row, new_row) => {
+    (some(was), some(now)) = (old_row, new_row) else return false
+    now == Promise { ..was, progress: now.progress }
+  })
+
+  only_progress
+    and after.backlog.all_changes(before.backlog, (_, _, _) => false)
+    and after.names.all_changes(before.names, (_, _, _) => false)
+    and after.invitations.all_changes(before.invitations, (_, _, _) => false)
+    and weeks_and_settings_are_unchanged(before, after)
+    and time_off_is_unchanged(before, after)
 }

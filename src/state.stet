@@ -117,8 +117,20 @@ pub State is saved_state.Stored {
   fn rules(before: State, after: State, edit tx: saved_state.Tx) {
     is_lead = tx.role >= Role.lead.rank()
 
-    only_own_name = after.names.all_changes(before.names, (id, _, _) => id == tx.user_id)
-    tx.guard_rule("only a lead can set someone else's name", only_own_name or is_lead)
+    // ## Names
+
+    tx.guard_rule(
+      "only a lead can set someone else's name",
+      is_lead or rules.names_are_their_owners(before, after, tx.user_id),
+    )
+
+    kept_names = tx.keeps_rule(
+      "nobody is given a name that someone else has",
+      rules.new_names_are_free(before, after),
+    )
+    proved require kept_names
+
+    // ## Invitations
 
     tx.guard_rule(
       "an invitation keeps its last sender until it's accepted or withdrawn",
@@ -131,23 +143,13 @@ pub State is saved_state.Stored {
       not is_lead or rules.senders_are_leads(after, tx.members),
     )
 
-    kept_names = tx.keeps_rule(
-      "nobody is given a name that someone else has",
-      rules.new_names_are_free(before, after),
-    )
-    proved require kept_names
+    // ## Promises
 
     kept_locked = tx.keeps_rule(
       "a locked week's promises can't be added to, removed or altered",
       rules.locked_promises_stand(before, after),
     )
     proved require kept_locked
-
-    kept_limits = tx.keeps_rule(
-      "nobody adds or enlarges a promise beyond their limit",
-      rules.promises_fit_limits(before, after, tx.now),
-    )
-    proved require kept_limits
 
     kept_owners = tx.keeps_rule(
       "only its owner makes or changes a promise",
@@ -160,6 +162,8 @@ pub State is saved_state.Stored {
       rules.ticks_change_only_while_locked(before, after),
     )
     proved require kept_ticks
+
+    // ## Reasons
 
     kept_reasons = tx.keeps_rule(
       "nobody makes a promise while they owe a reason",
@@ -176,6 +180,8 @@ pub State is saved_state.Stored {
     kept_reasons_given =
       tx.keeps_rule("a reason is never taken off a miss", rules.reasons_stay(before, after))
     proved require kept_reasons_given
+
+    // ## Weeks and settings
 
     kept_order = tx.keeps_rule(
       "a week is planned, then locked, then closed",
@@ -207,6 +213,8 @@ pub State is saved_state.Stored {
     )
     proved require kept_leads
 
+    // ## The backlog
+
     kept_withdrawn = tx.keeps_rule(
       "a task that's put back returns to the backlog",
       rules.withdrawn_tasks_return(before, after),
@@ -219,6 +227,14 @@ pub State is saved_state.Stored {
     )
     proved require kept_misses
 
+    // ## Limits
+
+    kept_limits = tx.keeps_rule(
+      "nobody adds or enlarges a promise beyond their limit",
+      rules.promises_fit_limits(before, after, tx.now),
+    )
+    proved require kept_limits
+
     kept_fitting_locks = tx.keeps_rule(
       "no week is locked with anyone over their limit",
       rules.locks_wait_until_all_fit(before, after),
@@ -230,6 +246,8 @@ pub State is saved_state.Stored {
       rules.nobody_is_squeezed(before, after, tx.now),
     )
     proved require kept_room
+
+    // ## Time off
 
     kept_own_days = tx.keeps_rule(
       "only a lead changes someone else's days away, or a holiday",
@@ -261,6 +279,8 @@ pub State is saved_state.Stored {
     )
     proved require kept_time_off_alone
 
+    // ## Notes
+
     kept_notes = tx.keeps_rule(
       "only its owner writes or removes a note",
       rules.notes_are_their_owners(before, after, tx.user_id),
@@ -273,13 +293,15 @@ pub State is saved_state.Stored {
     )
     proved require kept_notes_alone
 
-    // No mutation breaks the invariants below, either.
-    if not tx.skips_proof {
-      proved require if invariants.is_valid(before) { invariants.is_valid(after) }
-    }
+    // ## Proved, but not guarded here
 
-    // Nor does any touch what a locked week's limits come from (proofs/locks.stet).
+    // The tests that break a rule on purpose skip the proof, as `keeps_rule` allows for by itself.
+    // No mutation can, since package.stet forbids `skip_proof`.
     if not tx.skips_proof {
+      // No mutation breaks the invariants below, either.
+      proved require if invariants.is_valid(before) { invariants.is_valid(after) }
+
+      // Nor does any touch what a locked week's limits come from (proofs/locks.stet).
       proved require plain.keeps_the_past(before, after)
     }
   }
