@@ -1,6 +1,7 @@
 // The tests behind the rules that `State.rules` names. Each compares the data as it was before a
-// change with the data after it. Both files have the same headings, in the same order.
+// change with the data after it. They're in the same order here as there.
 import server/members { Members }
+import server/store
 import ../share/promise { Promise }
 import ./mondays { is_in_locked_week, monday_of, today }
 import ./names { normalized }
@@ -61,9 +62,7 @@ pub fn senders_are_leads(db: State, team: Members) -> Bool {
 
 pub fn locked_promises_stand(before: State, after: State) -> Bool {
   after.promises.all_changes(before.promises, ((week, _), old_row, new_row) => {
-    if before.stage_of(week) is :planning { return true }
-    (some(was), some(now)) = (old_row, new_row) else return false
-    now == Promise { ..was, progress: now.progress }
+    before.stage_of(week) is :planning or only_progress_differs(old_row, new_row)
   })
 }
 
@@ -122,7 +121,7 @@ pub fn weeks_go_forward(before: State, after: State) -> Bool {
 pub fn promises_outlast_the_stage(before: State, after: State) -> Bool {
   week = before.current_week
   after.stage_of(week) == before.stage_of(week)
-    or after.promises.all_changes(before.promises, (_, _, _) => false)
+    or is_unchanged(before.promises, after.promises)
 }
 
 // Only a close makes a miss, since a closed week's ticks are final.
@@ -144,7 +143,7 @@ pub fn weeks_never_overlap(before: State, after: State) -> Bool {
 pub fn weeks_and_settings_are_unchanged(before: State, after: State) -> Bool {
   after.settings == before.settings
     and after.current_week == before.current_week
-    and after.locked_weeks.all_changes(before.locked_weeks, (_, _, _) => false)
+    and is_unchanged(before.locked_weeks, after.locked_weeks)
 }
 
 // ## The backlog
@@ -196,7 +195,7 @@ pub fn nobody_is_squeezed(before: State, after: State, now: Moment) -> Bool {
 
 pub fn days_away_are_their_owners(before: State, after: State, user_id: Str) -> Bool {
   after.bookings.all_changes(before.bookings, ((person_id, _), _, _) => person_id == user_id)
-    and after.holidays.all_changes(before.holidays, (_, _, _) => false)
+    and is_unchanged(before.holidays, after.holidays)
 }
 
 pub fn locked_days_stand(before: State, after: State) -> Bool {
@@ -223,8 +222,8 @@ pub fn excuses_are_timely(before: State, after: State) -> Bool {
 
 pub fn time_off_changes_alone(before: State, after: State, team: Members) -> Bool {
   if time_off_is_unchanged(before, after) { return true }
-  tasks_stand = after.promises.all_changes(before.promises, (_, _, _) => false)
-    and after.backlog.all_changes(before.backlog, (_, _, _) => false)
+  tasks_stand = is_unchanged(before.promises, after.promises)
+    and is_unchanged(before.backlog, after.backlog)
 
   (tasks_stand or only_clears_up(before, after, team))
     and weeks_and_settings_are_unchanged(before, after)
@@ -249,14 +248,8 @@ fn only_clears_up(before: State, after: State, team: Members) -> Bool {
   only_cancels
     and only_withdraws
     and only_returns
-    and after.holidays.all_changes(before.holidays, (_, _, _) => false)
-    and after.excuses.all_changes(before.excuses, (_, _, _) => false)
-}
-
-fn time_off_is_unchanged(before: State, after: State) -> Bool {
-  after.bookings.all_changes(before.bookings, (_, _, _) => false)
-    and after.holidays.all_changes(before.holidays, (_, _, _) => false)
-    and after.excuses.all_changes(before.excuses, (_, _, _) => false)
+    and is_unchanged(before.holidays, after.holidays)
+    and is_unchanged(before.excuses, after.excuses)
 }
 
 // ## Notes
@@ -269,16 +262,36 @@ pub fn notes_are_their_owners(before: State, after: State, user_id: Str) -> Bool
 
 // So a mutation that calls `explain` can't also save the note that it gets back.
 pub fn notes_change_alone(before: State, after: State) -> Bool {
-  if after.notes.all_changes(before.notes, (_, _, _) => false) { return true }
+  if is_unchanged(before.notes, after.notes) { return true }
   only_progress = after.promises.all_changes(before.promises, (_, old_row, new_row) => {
-    (some(was), some(now)) = (old_row, new_row) else return false
-    now == Promise { ..was, progress: now.progress }
+    only_progress_differs(old_row, new_row)
   })
 
   only_progress
-    and after.backlog.all_changes(before.backlog, (_, _, _) => false)
-    and after.names.all_changes(before.names, (_, _, _) => false)
-    and after.invitations.all_changes(before.invitations, (_, _, _) => false)
+    and is_unchanged(before.backlog, after.backlog)
+    and is_unchanged(before.names, after.names)
+    and is_unchanged(before.invitations, after.invitations)
     and weeks_and_settings_are_unchanged(before, after)
     and time_off_is_unchanged(before, after)
+}
+
+// ## What several rules share
+
+inline fn is_unchanged<K: store.SavedKey, V: Copy + Owned + Equal, By: store.Indexes<K, V>>(
+  before: store.Table<K, V, store.InMemory, By>,
+  after: store.Table<K, V, store.InMemory, By>,
+) -> Bool {
+  after.all_changes(before, (_, _, _) => false)
+}
+
+fn time_off_is_unchanged(before: State, after: State) -> Bool {
+  is_unchanged(before.bookings, after.bookings)
+    and is_unchanged(before.holidays, after.holidays)
+    and is_unchanged(before.excuses, after.excuses)
+}
+
+// A promise that's added or removed differs by more than that.
+fn only_progress_differs(old_row: Promise?, new_row: Promise?) -> Bool {
+  (some(was), some(now)) = (old_row, new_row) else return false
+  now == Promise { ..was, progress: now.progress }
 }
