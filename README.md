@@ -1,130 +1,100 @@
 # Promises for the Week
 
-A weekly commitment board for one team, where what you may promise depends on what you've really finished.
+This is a weekly commitment board for one team. It helps people promise only what they can finish, by setting each person's limit from what they've really finished lately.
 
-On Monday, teammates choose tasks and size them in points. Each person's full limit is the middle value of what they delivered in their last three weeks, plus one. Days away and holidays shrink a week's limit, and a short week counts as a whole one at the same pace. The lead locks the week, people tick off what they finish, and the lead closes it on Friday or later, or sooner if everything is finished. Each miss gets a reason and goes back to the backlog, and a lead can excuse someone's week so that later limits skip it. Charts show the promises kept and the commonest reasons, for the team or for one person. When someone leaves, a lead disables them, which puts their promises back in the backlog and cancels their bookings from today on, except in a week that's locked.
+On Monday, teammates choose tasks and size them in points. The lead locks the week, people tick off what they finish, and the lead closes it. Each miss gets a reason and goes back to the backlog, and charts show how many promises were kept and why the rest weren't.
 
-Disabling or demoting someone also withdraws the invitations that they were the last to send. That has two limits. Anyone who has already accepted stays, so look through People for a spare account of theirs. So does an invitation that an earlier release saved, since its sender isn't known: withdraw it by hand, or send it again.
+SPEC.md is the brief, and NOTES.md has the rules in full.
 
-SPEC.md is the brief. NOTES.md has the rules, and what was decided where the brief is silent.
+## Trying a week
+The app is written in Stet. Start its server from this folder:
 
-## Starting it
-It's written in Stet. Its tests and `stet run --watch` need Node 22.15 or later.
+    ADMIN_EMAIL=you@example.com ADMIN_PASSWORD=only-for-trying-it stet run
 
-    ADMIN_EMAIL=you@example.com ADMIN_PASSWORD=… stet run --watch
+It saves in data/, and prints each mail in place of sending it. People join only by invitation, so without those two settings nobody can sign in to a new team.
 
-Open http://127.0.0.1:8081, sign in with those, set the starting limit, and invite your team under People. `stet run` prints each invitation in place of mailing it. The server also starts with no settings, but then nobody can sign in, since people join only by invitation. Admins can demote or disable each other.
+1. Open http://127.0.0.1:8080, and sign in with that address and password. You're an admin, which is a lead who can also give out roles.
+2. Press **Set the starting limit**, leave it at 8, and press **Save settings**.
+3. Under **People**, enter Ann and ann@example.com, and press **Invite**.
+4. Open the link that the server prints, in a private window. Set a password for Ann, and sign in as her.
+5. As Ann, enter the task Report with 5 points, and press **Promise**. Then try Slides with 4. It's refused: "That would make 9 points, and your limit this week is 8."
+6. As the admin, go to **This week**, and press **Lock the week** and then **Lock it**. Nobody can now remove or resize her promise.
+7. As Ann, tick off Report.
+8. As the admin, press **Close the week** and then **Close it**. With anything unfinished, you'd have to wait until Friday.
 
-    stet prove --thorough              # proves the claims
-    stet test --thorough --scripts     # runs the tests, and opens the built page in Chromium
-    stet accept                        # records the stored types, after they change
+**History** now lists that week, with 5 of 5 points delivered, and the next one is open for promises.
+
+### How a limit is worked out
+Ann keeps the starting limit until she has three weeks behind her. Say that she delivers 5 points, then 2, and then 4 in a week when she works only three days.
+
+- The short week counts as a whole one at the same pace. That's 4 × 5 ÷ 3, rounded down to 6.
+- The middle value of 5, 2 and 6 is 5. Her full limit is one more, which is 6.
+- If she books two days of the next week under **Away**, her limit in it is 6 × 3 ÷ 5, rounded up to 4.
 
 ## What's proved, and what's only tested
-Each rule below is proved, unless it says otherwise. The proofs share these gaps:
+    stet prove --thorough              # proves the claims
+    stet test --thorough --scripts     # runs the tests, and opens the built page in Chromium
 
-- **Dates.** Finding today's date in the team's time zone is only tested, and so is finding the Monday of a week that isn't locked yet. Both follow the time zone, which a lead can change.
-- **The page.** The proofs are about what the server saves and sends. What the page does with that is only tested.
-- **This week's board.** The function that builds a board is proved. The three lines that ask it for this week's are only tested.
-- **Stet itself.** The proofs trust its store, and that its sign-in found the right person and role. They say nothing of a call that panics, though such a call saves nothing.
+The proofs are about what the server saves and sends. They trust Stet's store and its sign-in, and say nothing of a call that panics, though such a call saves nothing.
 
-### The saved data
-These are checked on every change, and it's proved that no call to the server breaks them, including one that's added later. No change may skip the proof.
+**These are proved of every call that changes the data,** including one that's added later. src/state.stet lists each rule.
+- A week is planned, locked and closed in that order, and only by a lead. No promise becomes a miss before its Friday.
+- Once a week is locked, nobody adds, removes, resizes or rewords its promises, and its limits and days away never change.
+- No new or enlarged promise leaves someone over their limit, and no week is locked with anyone over. No booking, holiday, excuse or new starting limit lowers a limit to below what's promised.
+- Only its owner makes or changes a promise, though a lead may remove it before the lock. Nobody makes one while they owe a reason.
+- Only a lead changes someone else's days away, a holiday or an excuse.
+- A task that's put back or missed returns to the backlog, and a finished one earns its points once.
+- Nobody is given a name that someone else has.
 
-- Nobody is given a name that someone else has, though two people who already share one may keep it. "Names" below says which count as the same.
-- Once a week is locked, nobody adds, removes, resizes, rewords or hands over one of its promises.
-- A week is planned, then locked, then closed, and never goes back. Only a lead moves it on, or changes the settings.
-- Locking or closing a week changes no promise, and each week falls in a later calendar week than the one before it.
-- No promise becomes a miss until its week's Friday.
-- Only its owner makes or changes a promise or its note. A lead may only remove a promise, before the lock.
-- A task is ticked or unticked only while its week is locked, so a closed week's points are final.
-- No new or enlarged promise leaves someone over their limit, and nobody makes a promise while they owe a reason.
-- No booking, holiday, excuse, taking back of one or new starting limit lowers someone's limit to below what they've promised. They can still end up over it if an unlocked week moves to new dates, on Sunday night or with a new time zone.
-- No week is locked with anyone over their limit.
-- Once a week is locked, nobody's limit or days away in it ever change.
-- Booking or excusing changes no promise, reason or tick. A change may touch both days away and promises only to remove a disabled person's, and return their tasks to the backlog. That the person is disabled is checked on every call.
-- Only a lead changes someone else's days away, or a holiday.
-- Only a lead excuses someone's week or takes that back, in their own name, and never for themselves. The week has to be the latest that was locked, and the person has to have promises in it.
-- No reason is given before the lock, and only finishing the task takes one away.
-- A task that's put back, or missed when its week closes, returns to the backlog under the same title.
-- A task isn't in the backlog while it's promised. A finished one is never promised again or returned there, so it earns its points once. Tasks are told apart by id, so someone can still type the same title again.
-- A note is kept only on a promise that has a reason, and has the same owner.
+**These are proved of today's calls.**
+- The limit that's enforced, and the one that's sent to a board, are worked out as in the example above.
+- A promise, a booking, a holiday and an excuse are each accepted exactly when the rules allow. So are a new size, a tick, a reason, a lock and a close, from a screen that's up to date.
+- Disabling someone clears exactly the promises and bookings that NOTES.md says. It loses no task, and changes nobody else's promises, days away or limit. Disabling or demoting them removes exactly the invitations that are saved as theirs.
+- A teammate who isn't a lead can't tell from any reply what someone else's private note says, or that there is one. This covers the calls that src/privacy.stet lists by hand, and not how long they take.
+- Only the boards and giving a reason can read a note, though a new call or a page could still copy words that its own user sent. No tick deletes a note unless it says that its owner agreed.
+- A board is sent every promise of its week as it was saved. The charts are sent the true figures of the chosen weeks, with each miss counted once.
 
-A new release also checks the last two rules on the data that it starts with, and won't start if they're false. Four things are only checked at run time: that a new task's id has never been used, that only a lead sets someone else's name, that an invitation's saved sender is the lead who sent it and stays saved while it's open, and that each such sender is still a lead or an admin who isn't disabled.
+**These are only checked as the server runs,** on each change that they concern. A new task's id has never been used, and only a lead sets someone else's name. An open invitation keeps its sender, who is still a lead and isn't disabled. Someone who is cleared up after has been disabled.
 
-### Limits, and what's accepted
-- The limit that's enforced, and the one that's sent to the board, is the full limit times the days worked, over five, rounded up. Each of the five days from the week's Monday counts once, whether it's booked, a holiday or both.
-- The full limit is the middle of what that person's own last three weeks count as, plus one, skipping those that are excused or have no promises. A week counts as its points times five, over the days worked, rounded down. Until they have three such weeks, it's the starting limit. A locked week keeps the starting limit that it was locked with.
-- A finished task earns all of its points, and any other earns none.
-- Once the team is set up, a limit is below one only for someone who's away all week. One freak week can't take a full limit outside what the other two would give. A short week in which someone delivers their whole limit counts as at least their full limit.
-- A promise is accepted exactly when it fits the limit, its week is being planned, the team is set up and its owner owes no reason. One from the backlog also has to be as they saw it. That a new task is saved under the title that was typed is only tested.
-- A booking or a cancellation is accepted exactly when all of these hold, and then changes just the weekdays in its range. The same goes for a lead's holiday.
-  - It's the caller's own, or they're a lead. A lead can book for anyone who has an account, even if they're disabled or only invited.
-  - The range has a weekday. Each of its weekdays is in this calendar week or the next 52, and not in a locked week.
-  - It lowers nobody's limit to below their promises.
-- A lead's excuse, or taking one back, is accepted exactly when it's for someone else's promises in the latest week to be locked, and lowers nobody's limit to below their promises. It changes no other excuse.
+**Take anything else as only tested,** unless a claim in the code says it. The main gaps are these.
+- No proof covers what the page does, such as asking before it acts, drawing the charts or forecasting a limit.
+- The proofs rely on today's date in the team's time zone, and on the Monday of a week that isn't locked yet. Finding those is only tested.
+- Accounts are only tested. That covers who may disable whom, that a withdrawn link stops working, that only leads see email addresses, and which names count as the same.
+- Asking for this week's board is only tested, and so are who is on it and the points and totals that it shows. So is noticing that its promises have changed since a lead looked.
+- It's only tested that everyone is in the list of names, which the boards and the table of people go by.
+- It's only tested that no call by a note's owner or a lead gets it to a teammate, the log or a mail.
 
-The next five are for a screen that's up to date. Noticing that the promises have changed since a lead looked is only tested.
+The tests play generated weeks against a plain model, and try each route as the wrong person. They also try races, lost replies, crashes and screens that are out of date. The only real browser that they use is Chromium. The access test is in three parts, and each reports as "listed as :untested" the routes that another covers.
 
-- An owner's new size is accepted exactly when the week is being planned, and the size fits their limit or is no larger than before.
-- An owner's tick is accepted exactly while the week is locked, unless it would delete a note and doesn't say that they agreed. No tick deletes a note without saying so, and none changes another promise or note. That the page says so only once they've agreed is only tested.
-- An owner's reason is accepted exactly when the task is unfinished and its week has been locked. The reason and the note are saved as they were given, and no other promise or note changes.
-- A lead's lock is accepted exactly when the week is being planned, has promises, has reached its Monday and has nobody over their limit.
-- A lead's close is accepted exactly when the week is locked, and either has reached its Friday or has every promise finished.
-
-### Disabling or demoting someone
-- Disabling someone puts their promises in the week that's being planned back in the backlog, under the same titles, and cancels their bookings from today on. Anything in a locked or closed week stays.
-- Disabling or demoting someone removes from the team's data exactly the invitations that are saved as theirs, and those people's names. The rest of that data stays.
-- Disabling never loses a task or leaves two of it, and changes nobody else's promises, days away or limit, in any week.
-- A disabling or a demotion that's refused changes none of the team's data. Nor does enabling or promoting someone, or disabling someone who already is.
-- Only tested: who may disable whom; that it goes through and signs them out; the questions and their counts; that backing out changes nothing; and that a promise or an invitation sent at the same moment is refused or cleared.
-- Also only tested: that sending an invitation saves its sender, and accepting it forgets them; that a withdrawn link stops working; and that nothing changes for anyone who has joined.
-
-### Names
-- A name counts as free for someone exactly when nobody has it, or they have it already. Giving it to them changes nobody else's. That a rename or an invitation with a free name goes through, and that a refused invitation isn't mailed, are only tested.
-- The name that's chosen for an admin at start-up is free. That it's the first free one is only tested.
-- Which names count as the same is only tested. Capitals, spaces at either end and repeated spaces are ignored, and so is whether an accent was typed separately. Letters that merely look alike aren't caught, so "Ann" with a Cyrillic А, or with an invisible character, is another name. Capitals follow Unicode's default rules, which don't pair the Turkish ı with I.
-
-### Private notes
-- A teammate who isn't a lead can't tell what someone else's note says, or that there is one. It makes no difference to any reply or refusal that they get, or to anything that they save. This covers each of today's calls that read the team's data, but not how long they take. src/privacy.stet lists those calls by hand, so a new one isn't covered until it's added there.
-- Only three calls can read a note: this week's board, a past week's board, and giving a reason. None copies it anywhere else in the team's data, and no other file's calls may use them.
-- A call that's added beside those three is held back too. In src/board.stet it can't save anything, and neither there nor in src/outcomes.stet can it use the network.
-- A change that writes or removes a note saves nothing else in the team's data but a reason or a tick. A new call could still copy the words that its own caller sent, in a second change or in one that leaves the note as it was.
-- Only tested: that no call by a note's owner or a lead gets it to a teammate, the log or a mail. src/privacy.tests finds the calls by itself, tries one at a time with sample arguments, and fails if a call fits none of them. No proof covers a page that sends a note back as something else.
-- The store keeps each reply for a while, so a note that's deleted isn't erased from the disk at once.
-
-### The boards and the charts
-- A board is sent every promise of its week as it was saved, and no other. It has a place for each of their owners, with the right limit, even if they've left.
-- A past week's board has a place for exactly those who promised something or booked one of its days. That people with no promises are on this week's board is only tested.
-- Everyone on a board has their true limit and days away. Their points, excuse and last three weeks are worked out correctly, but putting those on the board is only tested, and so is the whole team's total.
-- The charts are sent each closed week of the chosen period once, in order. Each week's figures and limit, and the totals, are those of the saved promises of the team or the chosen person. A week is marked as excused exactly when it was.
-- Each miss is counted exactly once, under its reason or as unexplained, and the commonest reason comes first.
-- The table of people has everyone who promised something in the period, with their true figures. Their share kept is rounded down, so 100% means that nothing was missed.
-- The list of closed weeks has them all, each with its true counts of promises and points. Its dates, its order and its shares kept are only tested.
-
-The board and the table of people go by the list of names. That everyone is in that list is only tested.
-
-### Only tested
-Everything else: that a put-back, a new starting limit or an edit to the backlog is accepted; the names in a refusal; the Away screen's list, and that its form sends the days and the person that it shows; the list of reasons that someone owes; how often a task has been missed; the order of reasons that tie; accounts, and that only leads see email addresses; and drawing the charts and forecasting a limit.
-
-The tests play generated weeks against a plain model, try each route as the wrong person, and compare what a teammate is sent with a secret and without it. They also try screens that are out of date, races, lost replies, crashes, a week of 2,250 promises, and stray presses that could lose what someone wrote. Other generated tests play invitations against changes of role, and ticks against notes from a second device. Mistyped dates are tried by real keys in Chromium, and in no other browser. The access test is in three parts, since a lock and an excuse each only work for a while, and each part reports as "listed as :untested" the routes that another covers.
+## Known limits
+- Any admin can demote or disable any other, including the first.
+- Someone who accepted an invitation stays when its sender is disabled or demoted, so look through People for a spare account of theirs. So does an invitation that was saved before senders were, until you withdraw it or send it again.
+- A lead isn't told if the mail relay refuses an invitation. People still says "Invited", and only the server's log has the refusal.
+- Names that merely look alike aren't caught, such as "Ann" with a Cyrillic А or an invisible character, and the Turkish ı isn't paired with I. Someone may also call themselves "Whole team", which is what the Away list calls a holiday.
+- A deleted note isn't erased from the disk at once, since the store keeps each reply for a while.
+- A very long name makes Insights scroll sideways on a phone.
+- Stet's support for pages is experimental.
 
 ## Reading the code
 - share/ has what both sides use: a promise and its tally, and the arithmetic of a limit.
-- src/ is the server. Start at state.stet, which has the data and names the rules that rules.stet and invariants.stet test. record.stet finds each person's limit, names.stet keeps their names apart, and access.stet says who may do what. planning.stet, weeks.stet and outcomes.stet then follow a week in order, and away.stet and excuses.stet change what a limit comes from. leaving.stet clears up after someone whom people.stet disables, and invitations.stet withdraws what they sent.
+- src/ is the server. Start at state.stet, which has the data and names the rules that rules.stet and invariants.stet test. access.stet says who may do what.
+  - planning.stet, weeks.stet and outcomes.stet follow a week in order, and board.stet, history.stet and insights.stet show it.
+  - record.stet works out each person's limit, and limits.stet refuses what would break one. away.stet and excuses.stet change what a limit comes from.
+  - people.stet has what leads do to accounts. invitations.stet follows an invitation from start to end, leaving.stet clears up after someone who is disabled, and names.stet keeps names apart.
 - src/plain.stet defines the brief's words for the claims, and src/privacy.stet is the proof about notes. Neither runs. src/proofs/ has the lemmas, and proofs/found/ has what `stet prove` saves.
 - site/ is the page, which starts in site/src/app.stet.
-- The .tests files are beside what they test, and share the steps in src/scenes.tests. test/two_anns/ is data that an earlier release saved, when two people could have one name, test/four_weeks/ is from before days away, test/ann_left/ is from before disabling cleared anything, and test/cy_invited/ is from before an invitation's sender was saved.
+- The .tests files are in src/, named for what they test, and share the steps in scenes.tests. The folders in test/ hold data that earlier releases saved, and each is described beside the test that opens it.
+
+`stet run --watch` serves the app at http://127.0.0.1:8081, and takes each edit as you make it. That and the tests need Node 22.15 or later. After you change a type that's saved, run `stet accept`.
 
 The page uses Stet's look, data table, dialogs, toasts, menus, tooltips, combobox, avatars and icons. Stet has no charts, so those are drawn in site/src/charts.stet. It leaves out extra/sortable, since promises have no order and choosing one needs a size, which a drag can't give; tabs, since each screen has its own address; and shortcuts, since the board needs only a few presses a week. The Away screen uses the browser's own date fields, since the kit has no date picker, and a plain select for its short list of names, as Insights does.
 
 ## Putting it online
-An earlier release can't open data that this one has saved, so back it up before you upgrade.
-
-Stet's pages are experimental, and `stet doc KNOWN.pages` lists their known bugs.
-
-For a hosting service, run `stet release --verify --target x86_64-linux-gnu` and then `stet deploy docker`, which adds a Dockerfile and out/backup. Ship everything in out/, and give it these settings. `stet doc DEPLOY BACKUPS` has the rest.
+For a hosting service, run `stet release --verify --target x86_64-linux-gnu` and then `stet deploy docker`, which adds a Dockerfile and out/backup. Ship everything in out/, and give it these settings.
 - HOST=0.0.0.0 serves other machines, and PORT is 8080 by default. HOSTS lists the names that people call it by, separated by commas, such as notes.example.com or a router's nas.lan or nas.fritz.box. The server refuses any other, apart from an address or a local name such as localhost.
 - STET_BEHIND_PROXY=https says that a proxy in front of it handles TLS. With no proxy, as on a local network, set it to `none`. Passwords and cookies then travel unencrypted.
 - DATA is the folder that it saves in, which has to be on a disk that lasts. After the first start, set DATA_THERE=1, so that it won't start empty if that disk is missing. Back it up with `out/backup --from FOLDER --to NEW_FOLDER`, and never with cp.
-- ADMIN_EMAIL and ADMIN_PASSWORD add an admin. Use an address that's yours, since its mail can reset the password. If no admin can sign in, a new address adds another. They're called "Admin", or "Admin 2" and so on if that's taken.
+- ADMIN_EMAIL and ADMIN_PASSWORD add an admin. Use an address that's yours, since its mail can reset the password. If no admin can sign in, a new address adds another. They're given the first name that's free of "Admin", "Admin 2" and so on.
 - SMTP is the mail relay's HOST:PORT, and SMTP_LOGIN is user:password@HOST if it needs a login. MAIL_FROM is the sender's address, and SITE_URL is where a mail's links lead.
+
+Back up before you upgrade, since an earlier release may not open what a later one has saved. A new release first checks that the saved rows agree with one another, and won't start if they don't.
