@@ -120,8 +120,7 @@ pub fn weeks_go_forward(before: State, after: State) -> Bool {
 // The rules about promises go by the stage before a change, so they'd let a lock drop one.
 pub fn promises_outlast_the_stage(before: State, after: State) -> Bool {
   week = before.current_week
-  after.stage_of(week) == before.stage_of(week)
-    or is_unchanged(before.promises, after.promises)
+  after.stage_of(week) == before.stage_of(week) or is_unchanged(before.promises, after.promises)
 }
 
 // Only a close makes a miss, since a closed week's ticks are final.
@@ -222,8 +221,8 @@ pub fn excuses_are_timely(before: State, after: State) -> Bool {
 
 pub fn time_off_changes_alone(before: State, after: State, team: Members) -> Bool {
   if time_off_is_unchanged(before, after) { return true }
-  tasks_stand = is_unchanged(before.promises, after.promises)
-    and is_unchanged(before.backlog, after.backlog)
+  tasks_stand =
+    is_unchanged(before.promises, after.promises) and is_unchanged(before.backlog, after.backlog)
 
   (tasks_stand or only_clears_up(before, after, team))
     and weeks_and_settings_are_unchanged(before, after)
